@@ -1,0 +1,16 @@
+# Notes
+
+## Open questions about the spec
+- **Is an earlier alternative of the same `alt` an "earlier branch"?** Taken as no. Only one alternative runs, so a `destroy` in the first doesn't flag a message in the second. It flags messages after the block. An earlier round of a loop, and any other part of a `par`, do count.
+- **Can a destroyed participant be created again?** Taken as yes, since a loop often creates and destroys a worker. A message to it isn't flagged if it has been created again on every way there.
+- **What does a reply pair with after alternatives that left different calls open?** Taken as the most recent open call of each way there, so a reply has a list of calls.
+- **What do hierarchical numbers follow?** Taken as the nesting of blocks, and not of calls, which can differ from one way to the next.
+
+## Rules that must always hold
+1. A reply pairs with the most recent unanswered call going the other way on its own branch, and never with a call in another alternative or parallel part of a block that it's in.
+2. Alternatives that leave different calls open are reported.
+3. A message to a participant that may have been destroyed is always flagged.
+4. A sketch with nothing wrong in it gets no warnings.
+5. Nothing that I wrote is dropped: each step is in the tree, in order, or the text is refused with the place of the mistake. No text crashes the parser.
+6. No two messages have the same number, and numbers rise down the page.
+7. Each participant is listed once, in order of first mention, by whichever of its names I use.
