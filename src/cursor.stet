@@ -1,0 +1,68 @@
+// Reads the words, names and symbols of one line, and skips the spaces between them.
+import unicode
+import ./errors { Mistake, ParseError }
+import ./tree { Location }
+
+// `rest` is the end of `line` that hasn't been read, and never starts with a space.
+pub type Cursor { line_number: Int, line: Str, rest: Str }
+
+pub fn Cursor.new(line_number: Int, line: Str) -> Cursor {
+  Cursor { line_number, line, rest: without_leading_spaces(line) }
+}
+
+pub fn Cursor.is_at_end(self) -> Bool { @rest.is_empty() }
+
+pub fn Cursor.location(self) -> Location {
+  Location { line: @line_number, column: @line.char_count() - @rest.char_count() + 1 }
+}
+
+pub fn Cursor.error(self, take mistake: Mistake) -> ParseError {
+  ParseError { at: @location(), mistake }
+}
+
+// Moves past `symbol` if it comes next.
+pub fn Cursor.eat(edit self, symbol: Str) -> Bool {
+  after = @rest.strip_prefix(symbol) else return false
+  @rest = without_leading_spaces(after)
+  true
+}
+
+// Reads a participant's name, which is a word or anything in double quotes.
+pub fn Cursor.name(edit self) -> Text {
+  (name, after) = if @rest.strip_prefix("\"") is some(quoted) {
+    (inside, after_quote) = quoted.cut('"')
+    (unicode.trim(inside), after_quote else fail @error(:unclosed_quote))
+  } else {
+    split_word(@rest)
+  }
+
+  if name.is_empty() { fail @error(:expected_name) }
+  @rest = without_leading_spaces(after)
+  name
+}
+
+// Reads the rest of the line as free text.
+pub fn Cursor.text(self) -> Text { unicode.trim(@rest) }
+
+// Reads the free text after a colon. Both may be left out.
+pub fn Cursor.text_after_colon(edit self) -> Text {
+  if not @is_at_end() and not @eat(":") { fail @error(:expected_colon) }
+  @text()
+}
+
+fn without_leading_spaces(text: Str) -> Str {
+  unicode.split_prefix_where(text, char => char.is_space()).1
+}
+
+// A word may have hyphens inside it. Those at its end are left, since they begin an arrow.
+fn split_word(text: Str) -> (Str, Str) {
+  word = unicode.split_prefix_where(text, is_word_char).0.trim_end_chars("-")
+  (word, text.trim_prefix(word))
+}
+
+fn is_word_char(char: Char) -> Bool {
+  char is '_' | '.' | '-'
+    or unicode.is_letter(char)
+    or unicode.is_digit(char)
+    or unicode.category(char) is :nonspacing_mark | :spacing_mark
+}

@@ -1,0 +1,19 @@
+// The mistakes that leave a text with no clear meaning, so that it has no tree.
+import ./tree { Location }
+
+pub data ParseError { at: Location, mistake: Mistake }
+
+pub type Mistake = expected_name | expected_arrow | expected_colon | unclosed_quote
+
+pub ParseError is Shown {
+  fn text(self) -> Text {
+    explanation: Text = match @mistake {
+      :expected_name => "expected a participant's name"
+      :expected_arrow => "expected an arrow such as ->, --> or ->>"
+      :expected_colon => "expected a colon before the text"
+      :unclosed_quote => "this quote isn't closed"
+    }
+
+    "{@at}: {explanation}"
+  }
+}

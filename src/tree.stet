@@ -1,0 +1,15 @@
+// The typed tree that a text is parsed into. It refers to participants by their full names.
+
+// Both count from 1, and a column counts characters.
+pub data Location { line: Int, column: Int }
+
+pub Location is Shown {
+  fn text(self) -> Text { "{@line}:{@column}" }
+}
+
+pub type Step = message(Message)
+
+pub data Message { at: Location, sender: Text, receiver: Text, kind: MessageKind, text: Text }
+
+// A call waits for a reply, and a signal doesn't.
+pub type MessageKind = call | reply | signal

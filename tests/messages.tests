@@ -1,0 +1,41 @@
+import sequence { Location, Message }
+import ./helpers { only_message, refusal }
+
+test "a message has a place, two ends and a text" {
+  expect only_message("\n  Client -> Server: hello ") == Message {
+    at: Location { line: 2, column: 3 },
+    sender: "Client",
+    receiver: "Server",
+    kind: :call,
+    text: "hello",
+  }
+}
+
+expect only_message(each("A -> B", "B <- A")) is Message { sender: "A", kind: :call, .. }
+expect only_message(each("A-->B", "B<--A")) is Message { sender: "A", kind: :reply, .. }
+expect only_message(each("A ->> B", "B <<- A")) is Message { sender: "A", kind: :signal, .. }
+
+test "a name is a word in any script, or anything in quotes" {
+  name = each("auth-service", "db.main_2", "Küche", "सेवा", "客户")
+  expect only_message("{name}-->{name}").sender == name
+  expect only_message(`"Web: a -> b" -> " B ": x`)
+    is Message { sender: "Web: a -> b", receiver: "B", .. }
+}
+
+test "the text runs to the end of the line, and may be left out" {
+  expect only_message(`A -> B: x: "y -> z # 1`).text == `x: "y -> z # 1`
+  expect only_message(each("A -> B", "A -> B:")).text == ""
+}
+
+test "comments, blank lines, a byte order mark and any line ending are understood" {
+  ending = each("\n", "\r\n", "\r")
+  message =
+    only_message(["\u{feff}# intro", " \t", "A\u{a0}-> B: hi", "  # A -> C", ""].join(ending))
+  expect message.at.line == 3 and message.sender == "A" and message.text == "hi"
+}
+
+expect refusal("A -> B\nWeb Client -> B") == "2:5: expected an arrow such as ->, --> or ->>"
+expect refusal("Küche -> : hi") == "1:10: expected a participant's name"
+expect refusal(`"" -> B`) == "1:1: expected a participant's name"
+expect refusal("A -> B hi") == "1:8: expected a colon before the text"
+expect refusal(`A -> "B: hi`) == "1:6: this quote isn't closed"
