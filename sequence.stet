@@ -2,6 +2,7 @@
 
 pub module
 
+import ./src/builder
 import ./src/errors
 import ./src/statements
 import ./src/tree
@@ -9,22 +10,21 @@ import ./src/tree
 must only panic explicitly
 
 pub type Location = tree.Location
+pub type Participant = tree.Participant
 pub type Step = tree.Step
 pub type Message = tree.Message
 pub type MessageKind = tree.MessageKind
 pub type ParseError = errors.ParseError
 pub type Mistake = errors.Mistake
 
-pub data Diagram { steps: List<Step> }
+pub data Diagram {
+  // By full name, in order of first mention.
+  participants: Map<Text, Participant>,
+  steps: List<Step>,
+}
 
 // Fails at a line that has no clear meaning.
 pub fn parse(text: Str) -> Diagram fails ParseError {
-  var steps = List<Step>()
-  for statement in statements.read_all(text) {
-    match statement.content {
-      :step(step) => steps.push(step)
-    }
-  }
-
-  Diagram { steps }
+  outline = builder.build(statements.read_all(text))
+  Diagram { participants: outline.participants, steps: outline.steps }
 }

@@ -27,6 +27,25 @@ pub fn Cursor.eat(edit self, symbol: Str) -> Bool {
   true
 }
 
+// Reads a word and returns it in lower case. It's empty if no word comes next.
+pub fn Cursor.keyword(edit self) -> Text {
+  (word, after) = split_word(@rest)
+  @rest = without_leading_spaces(after)
+  word.lower_ascii()
+}
+
+// Moves past `keyword` if it's the next word.
+pub fn Cursor.eat_keyword(edit self, keyword: Str) -> Bool {
+  var ahead = self
+  if ahead.keyword() != keyword { return false }
+  self = ahead
+  true
+}
+
+pub fn Cursor.expect_end(self) {
+  if not @is_at_end() { fail @error(:expected_line_end) }
+}
+
 // Reads a participant's name, which is a word or anything in double quotes.
 pub fn Cursor.name(edit self) -> Text {
   (name, after) = if @rest.strip_prefix("\"") is some(quoted) {

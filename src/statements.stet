@@ -1,10 +1,11 @@
 // Reads each line of a text as one statement, without regard to the lines around it.
 import ./cursor { Cursor }
-import ./tree { Location, Message, MessageKind, Step }
+import ./tree { Location, Message, MessageKind, Participant, Step }
 
 pub data Statement { at: Location, content: Content }
 
-pub type Content = step(Step)
+// A message whose arrow points left is kept apart, since its receiver is mentioned first.
+pub type Content = declaration(Participant) | step(Step) | leftward(Message)
 
 // An arrow comes before any shorter one that it starts with.
 table Arrow    | symbol: Str | kind: MessageKind | points_left: Bool {
@@ -25,18 +26,40 @@ pub fn read_all(text: Str) -> List<Statement> {
     var cursor = Cursor.new(index + 1, line)
     if cursor.is_at_end() or cursor.eat("#") { continue }
     at = cursor.location()
-    statements.push(Statement { at, content: :step(:message(read_message(edit cursor, at))) })
+    statements.push(Statement { at, content: read_content(cursor, at) })
   }
 
   statements
 }
 
-fn read_message(edit cursor: Cursor, at: Location) -> Message {
+fn read_content(start: Cursor, at: Location) -> Content {
+  var cursor = start
+  keyword = cursor.keyword()
+
+  // No word is reserved, so one that an arrow follows is a participant's name.
+  if eat_arrow(edit cursor) is not none { return read_message(start, at) }
+
+  match keyword {
+    "participant" => :declaration(read_participant(cursor, at, is_actor: false))
+    "actor" => :declaration(read_participant(cursor, at, is_actor: true))
+    else => read_message(start, at)
+  }
+}
+
+fn read_participant(take cursor: Cursor, at: Location, is_actor: Bool) -> Participant {
+  name = cursor.name()
+  alias: Text? = if cursor.eat_keyword("as") { cursor.name() } else { none }
+  cursor.expect_end()
+  Participant { at, name, alias, is_actor }
+}
+
+fn read_message(take cursor: Cursor, at: Location) -> Content {
   left = cursor.name()
   arrow = eat_arrow(edit cursor) else fail cursor.error(:expected_arrow)
   right = cursor.name()
   (sender, receiver) = if arrow.points_left { (right, left) } else { (left, right) }
-  Message { at, sender, receiver, kind: arrow.kind, text: cursor.text_after_colon() }
+  message = Message { at, sender, receiver, kind: arrow.kind, text: cursor.text_after_colon() }
+  if arrow.points_left { :leftward(message) } else { :step(:message(message)) }
 }
 
 fn eat_arrow(edit cursor: Cursor) -> Arrow? {

@@ -7,6 +7,9 @@ pub Location is Shown {
   fn text(self) -> Text { "{@line}:{@column}" }
 }
 
+// `at` is its declaration, or its first mention if it has none.
+pub data Participant { at: Location, name: Text, alias: Text? = none, is_actor: Bool = false }
+
 pub type Step = message(Message)
 
 pub data Message { at: Location, sender: Text, receiver: Text, kind: MessageKind, text: Text }
