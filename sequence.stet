@@ -14,6 +14,10 @@ pub type Participant = tree.Participant
 pub type Step = tree.Step
 pub type Message = tree.Message
 pub type MessageKind = tree.MessageKind
+pub type Note = tree.Note
+pub type Placement = tree.Placement
+pub type Event = tree.Event
+pub type EventKind = tree.EventKind
 pub type ParseError = errors.ParseError
 pub type Mistake = errors.Mistake
 

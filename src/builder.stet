@@ -33,6 +33,8 @@ fn Builder.add_step(edit self, take step: Step) {
       message.sender = @roster.mention(message.sender, message.at)
       message.receiver = @roster.mention(message.receiver, message.at)
     }
+    :note(note) => for edit name in note.participants { name = @roster.mention(name, note.at) }
+    :event(event) => event.participant = @roster.mention(event.participant, event.at)
   }
 
   @steps.push(step)

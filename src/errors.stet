@@ -7,6 +7,7 @@ pub type Mistake =
   | expected_name
   | expected_arrow
   | expected_colon
+  | expected_placement
   | expected_line_end
   | unclosed_quote
   | name_taken(Text)
@@ -17,6 +18,7 @@ pub ParseError is Shown {
       :expected_name => "expected a participant's name"
       :expected_arrow => "expected an arrow such as ->, --> or ->>"
       :expected_colon => "expected a colon before the text"
+      :expected_placement => "expected over, left of or right of"
       :expected_line_end => "expected the end of the line"
       :unclosed_quote => "this quote isn't closed"
       :name_taken(name) => "{name} is already declared differently"

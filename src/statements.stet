@@ -1,6 +1,8 @@
 // Reads each line of a text as one statement, without regard to the lines around it.
 import ./cursor { Cursor }
-import ./tree { Location, Message, MessageKind, Participant, Step }
+import ./tree {
+  Event, EventKind, Location, Message, MessageKind, Note, Participant, Placement, Step,
+}
 
 pub data Statement { at: Location, content: Content }
 
@@ -42,6 +44,11 @@ fn read_content(start: Cursor, at: Location) -> Content {
   match keyword {
     "participant" => :declaration(read_participant(cursor, at, is_actor: false))
     "actor" => :declaration(read_participant(cursor, at, is_actor: true))
+    "note" => :step(:note(read_note(cursor, at)))
+    "activate" => read_event(cursor, at, :activate)
+    "deactivate" => read_event(cursor, at, :deactivate)
+    "create" => read_event(cursor, at, :create)
+    "destroy" => read_event(cursor, at, :destroy)
     else => read_message(start, at)
   }
 }
@@ -51,6 +58,22 @@ fn read_participant(take cursor: Cursor, at: Location, is_actor: Bool) -> Partic
   alias: Text? = if cursor.eat_keyword("as") { cursor.name() } else { none }
   cursor.expect_end()
   Participant { at, name, alias, is_actor }
+}
+
+fn read_note(take cursor: Cursor, at: Location) -> Note {
+  misplaced = cursor.error(:expected_placement)
+  placement = Placement.from_name(cursor.keyword()) else fail misplaced
+  if placement != :over { _ = cursor.eat_keyword("of") }
+
+  var participants: List<Text> = [cursor.name()]
+  while cursor.eat(",") { participants.push(cursor.name()) }
+  Note { at, placement, participants, text: cursor.text_after_colon() }
+}
+
+fn read_event(take cursor: Cursor, at: Location, take kind: EventKind) -> Content {
+  participant = cursor.name()
+  cursor.expect_end()
+  :step(:event(Event { at, participant, kind }))
 }
 
 fn read_message(take cursor: Cursor, at: Location) -> Content {

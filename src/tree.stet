@@ -10,9 +10,18 @@ pub Location is Shown {
 // `at` is its declaration, or its first mention if it has none.
 pub data Participant { at: Location, name: Text, alias: Text? = none, is_actor: Bool = false }
 
-pub type Step = message(Message)
+pub type Step = message(Message) | note(Note) | event(Event)
 
 pub data Message { at: Location, sender: Text, receiver: Text, kind: MessageKind, text: Text }
 
 // A call waits for a reply, and a signal doesn't.
 pub type MessageKind = call | reply | signal
+
+pub data Note { at: Location, placement: Placement, participants: List<Text>, text: Text }
+
+pub type Placement = over | left | right
+
+// Something that happens to one participant.
+pub data Event { at: Location, participant: Text, kind: EventKind }
+
+pub type EventKind = activate | deactivate | create | destroy
