@@ -18,6 +18,9 @@ pub type Note = tree.Note
 pub type Placement = tree.Placement
 pub type Event = tree.Event
 pub type EventKind = tree.EventKind
+pub type Block = tree.Block
+pub type BlockKind = tree.BlockKind
+pub type Branch = tree.Branch
 pub type ParseError = errors.ParseError
 pub type Mistake = errors.Mistake
 

@@ -1,5 +1,8 @@
 // The mistakes that leave a text with no clear meaning, so that it has no tree.
-import ./tree { Location }
+import ./tree { BlockKind, Location }
+
+// Code that walks the tree, here and in callers, uses stack for each level of blocks.
+pub const max_nesting = 100
 
 pub data ParseError { at: Location, mistake: Mistake }
 
@@ -11,6 +14,11 @@ pub type Mistake =
   | expected_line_end
   | unclosed_quote
   | name_taken(Text)
+  | else_outside_alt
+  | and_outside_par
+  | end_outside_block
+  | unclosed_block(BlockKind)
+  | nested_too_deep
 
 pub ParseError is Shown {
   fn text(self) -> Text {
@@ -22,6 +30,11 @@ pub ParseError is Shown {
       :expected_line_end => "expected the end of the line"
       :unclosed_quote => "this quote isn't closed"
       :name_taken(name) => "{name} is already declared differently"
+      :else_outside_alt => "else has to be directly inside an alt"
+      :and_outside_par => "and has to be directly inside a par"
+      :end_outside_block => "there's no block to end"
+      :unclosed_block(kind) => "this {kind.name} has no end"
+      :nested_too_deep => "blocks can't be nested more than {max_nesting} deep"
     }
 
     "{@at}: {explanation}"

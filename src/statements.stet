@@ -1,13 +1,21 @@
 // Reads each line of a text as one statement, without regard to the lines around it.
 import ./cursor { Cursor }
 import ./tree {
-  Event, EventKind, Location, Message, MessageKind, Note, Participant, Placement, Step,
+  BlockKind, Event, EventKind, Location, Message, MessageKind, Note, Participant, Placement, Step,
 }
 
 pub data Statement { at: Location, content: Content }
 
-// A message whose arrow points left is kept apart, since its receiver is mentioned first.
-pub type Content = declaration(Participant) | step(Step) | leftward(Message)
+// The Text of a line that begins a branch is its label.
+pub type Content =
+  | declaration(Participant)
+  | step(Step)
+  // A message whose arrow points left, so that its receiver is mentioned first.
+  | leftward(Message)
+  | block_start(BlockKind, Text)
+  | next_alternative(Text)
+  | next_part(Text)
+  | block_end
 
 // An arrow comes before any shorter one that it starts with.
 table Arrow    | symbol: Str | kind: MessageKind | points_left: Bool {
@@ -41,6 +49,8 @@ fn read_content(start: Cursor, at: Location) -> Content {
   // No word is reserved, so one that an arrow follows is a participant's name.
   if eat_arrow(edit cursor) is not none { return read_message(start, at) }
 
+  if BlockKind.from_name(keyword) is some(kind) { return :block_start(kind, cursor.text()) }
+
   match keyword {
     "participant" => :declaration(read_participant(cursor, at, is_actor: false))
     "actor" => :declaration(read_participant(cursor, at, is_actor: true))
@@ -49,6 +59,12 @@ fn read_content(start: Cursor, at: Location) -> Content {
     "deactivate" => read_event(cursor, at, :deactivate)
     "create" => read_event(cursor, at, :create)
     "destroy" => read_event(cursor, at, :destroy)
+    "else" => :next_alternative(cursor.text())
+    "and" => :next_part(cursor.text())
+    "end" => {
+      cursor.expect_end()
+      :block_end
+    }
     else => read_message(start, at)
   }
 }

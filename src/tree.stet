@@ -10,7 +10,7 @@ pub Location is Shown {
 // `at` is its declaration, or its first mention if it has none.
 pub data Participant { at: Location, name: Text, alias: Text? = none, is_actor: Bool = false }
 
-pub type Step = message(Message) | note(Note) | event(Event)
+pub type Step = message(Message) | note(Note) | event(Event) | block(Block)
 
 pub data Message { at: Location, sender: Text, receiver: Text, kind: MessageKind, text: Text }
 
@@ -25,3 +25,10 @@ pub type Placement = over | left | right
 pub data Event { at: Location, participant: Text, kind: EventKind }
 
 pub type EventKind = activate | deactivate | create | destroy
+
+// A block has at least one branch, and only an alt or a par has more.
+pub data Block { at: Location, kind: BlockKind, branches: List<Branch>, end: Location }
+
+pub type BlockKind = alt | opt | loop | par
+
+pub data Branch { at: Location, label: Text, steps: List<Step> }
