@@ -4,12 +4,14 @@ pub module
 
 import ./src/builder
 import ./src/errors
+import ./src/numbering
 import ./src/statements
 import ./src/tree
 
 must only panic explicitly
 
 pub type Location = tree.Location
+pub type Number = tree.Number
 pub type Participant = tree.Participant
 pub type Step = tree.Step
 pub type Message = tree.Message
@@ -32,6 +34,23 @@ pub data Diagram {
 
 // Fails at a line that has no clear meaning.
 pub fn parse(text: Str) -> Diagram fails ParseError {
-  outline = builder.build(statements.read_all(text))
+  var outline = builder.build(statements.read_all(text))
+  numbering.number_steps(edit outline.steps, Number {})
   Diagram { participants: outline.participants, steps: outline.steps }
+}
+
+// Returns every message, from every branch, in the order they were written.
+pub fn Diagram.messages(self) -> List<Message> { messages_in(@steps) }
+
+fn messages_in(steps: [Step]) -> List<Message> {
+  var messages = List<Message>()
+  for step in steps {
+    match step {
+      :message(message) => messages.push(message)
+      :block(block) => for branch in block.branches { messages.append(messages_in(branch.steps)) }
+      :note(_) | :event(_) => {}
+    }
+  }
+
+  messages
 }

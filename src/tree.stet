@@ -7,12 +7,28 @@ pub Location is Shown {
   fn text(self) -> Text { "{@line}:{@column}" }
 }
 
+// A hierarchical number, such as 2.1.3. Those in a parsed diagram all have at least one part.
+pub data Number { parts: List<Int> = [] }
+
+pub Number is Ordered
+
+pub Number is Shown {
+  fn text(self) -> Text { @parts.map(part => "{part}").join(".") }
+}
+
 // `at` is its declaration, or its first mention if it has none.
 pub data Participant { at: Location, name: Text, alias: Text? = none, is_actor: Bool = false }
 
 pub type Step = message(Message) | note(Note) | event(Event) | block(Block)
 
-pub data Message { at: Location, sender: Text, receiver: Text, kind: MessageKind, text: Text }
+pub data Message {
+  at: Location,
+  number: Number = Number {},
+  sender: Text,
+  receiver: Text,
+  kind: MessageKind,
+  text: Text,
+}
 
 // A call waits for a reply, and a signal doesn't.
 pub type MessageKind = call | reply | signal
@@ -27,8 +43,14 @@ pub data Event { at: Location, participant: Text, kind: EventKind }
 pub type EventKind = activate | deactivate | create | destroy
 
 // A block has at least one branch, and only an alt or a par has more.
-pub data Block { at: Location, kind: BlockKind, branches: List<Branch>, end: Location }
+pub data Block {
+  at: Location,
+  number: Number = Number {},
+  kind: BlockKind,
+  branches: List<Branch>,
+  end: Location,
+}
 
 pub type BlockKind = alt | opt | loop | par
 
-pub data Branch { at: Location, label: Text, steps: List<Step> }
+pub data Branch { at: Location, number: Number = Number {}, label: Text, steps: List<Step> }

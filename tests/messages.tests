@@ -1,9 +1,10 @@
-import sequence { Location, Message }
+import sequence { Location, Message, Number }
 import ./helpers { only_message, refusal }
 
 test "a message has a place, two ends and a text" {
   expect only_message("\n  Client -> Server: hello ") == Message {
     at: Location { line: 2, column: 3 },
+    number: Number { parts: [1] },
     sender: "Client",
     receiver: "Server",
     kind: :call,

@@ -1,0 +1,33 @@
+// Numbers messages by the blocks that they're in, so that adding a message to one branch doesn't
+// renumber anything outside it.
+import ./tree { Number, Step }
+
+// Messages and blocks take the numbers 1, 2 and so on under `parent`.
+pub fn number_steps(edit steps: List<Step>, parent: Number) {
+  var count = 0
+  for edit step in steps {
+    match edit step {
+      :message(message) => {
+        count += 1
+        message.number = child(parent, count)
+      }
+      :block(block) => {
+        count += 1
+        block.number = child(parent, count)
+        has_branch_level = block.kind is :alt | :par
+        for index, edit branch in block.branches {
+          branch.number = if has_branch_level {
+            child(block.number, index + 1)
+          } else {
+            block.number
+          }
+
+          number_steps(edit branch.steps, branch.number)
+        }
+      }
+      :note(_) | :event(_) => {}
+    }
+  }
+}
+
+fn child(parent: Number, position: Int) -> Number { Number { parts: parent.parts + [position] } }
