@@ -5,8 +5,10 @@ pub module
 import ./src/builder
 import ./src/errors
 import ./src/numbering
+import ./src/pairing
 import ./src/statements
 import ./src/tree
+import ./src/warnings
 
 must only panic explicitly
 
@@ -23,6 +25,9 @@ pub type EventKind = tree.EventKind
 pub type Block = tree.Block
 pub type BlockKind = tree.BlockKind
 pub type Branch = tree.Branch
+pub type Warning = warnings.Warning
+pub type Concern = warnings.Concern
+pub type Link = warnings.Link
 pub type ParseError = errors.ParseError
 pub type Mistake = errors.Mistake
 
@@ -30,17 +35,35 @@ pub data Diagram {
   // By full name, in order of first mention.
   participants: Map<Text, Participant>,
   steps: List<Step>,
+  // In order of their lines.
+  warnings: List<Warning>,
 }
 
 // Fails at a line that has no clear meaning.
 pub fn parse(text: Str) -> Diagram fails ParseError {
   var outline = builder.build(statements.read_all(text))
   numbering.number_steps(edit outline.steps, Number {})
-  Diagram { participants: outline.participants, steps: outline.steps }
+  var found = pairing.pair_steps(edit outline.steps)
+  found.sort_by_int(warning => warning.at.line)
+  Diagram { participants: outline.participants, steps: outline.steps, warnings: found }
 }
 
 // Returns every message, from every branch, in the order they were written.
 pub fn Diagram.messages(self) -> List<Message> { messages_in(@steps) }
+
+// Finds a message by its place, such as a call that a reply answers.
+pub fn Diagram.message_at(self, at: Location) -> read Message? { find_message(@steps, at) }
+
+fn find_message(steps: [Step], at: Location) -> read Message? {
+  match try steps.get(steps.partition_point(step => step.at().line <= at.line) - 1) {
+    :message(message) if message.at == at => message
+    :block(block) => {
+      started = block.branches.partition_point(branch => branch.at.line <= at.line)
+      find_message((try block.branches.get(started - 1)).steps, at)
+    }
+    else => none
+  }
+}
 
 fn messages_in(steps: [Step]) -> List<Message> {
   var messages = List<Message>()

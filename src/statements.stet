@@ -21,9 +21,9 @@ pub type Content =
 table Arrow    | symbol: Str | kind: MessageKind | points_left: Bool {
   signal_right | "->>"       | :signal           | false
   call_right   | "->"        | :call             | false
-  reply_right  | "-->"       | :reply            | false
+  reply_right  | "-->"       | :reply([])        | false
   signal_left  | "<<-"       | :signal           | true
-  reply_left   | "<--"       | :reply            | true
+  reply_left   | "<--"       | :reply([])        | true
   call_left    | "<-"        | :call             | true
 }
 

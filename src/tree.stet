@@ -21,6 +21,15 @@ pub data Participant { at: Location, name: Text, alias: Text? = none, is_actor: 
 
 pub type Step = message(Message) | note(Note) | event(Event) | block(Block)
 
+pub fn Step.at(self) -> Location {
+  match self {
+    :message(message) => message.at
+    :note(note) => note.at
+    :event(event) => event.at
+    :block(block) => block.at
+  }
+}
+
 pub data Message {
   at: Location,
   number: Number = Number {},
@@ -30,8 +39,9 @@ pub data Message {
   text: Text,
 }
 
-// A call waits for a reply, and a signal doesn't.
-pub type MessageKind = call | reply | signal
+// A call waits for a reply, and a signal doesn't. A reply has the places of the calls that it
+// answers, in order. That's one call, unless the diagram has a warning.
+pub type MessageKind = call | reply(List<Location>) | signal
 
 pub data Note { at: Location, placement: Placement, participants: List<Text>, text: Text }
 
@@ -52,5 +62,8 @@ pub data Block {
 }
 
 pub type BlockKind = alt | opt | loop | par
+
+// An alt without an else is the same as an opt, and a loop may have no rounds.
+pub fn Block.may_be_skipped(self) -> Bool { @kind != :par and @branches.size < 2 }
 
 pub data Branch { at: Location, number: Number = Number {}, label: Text, steps: List<Step> }

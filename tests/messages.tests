@@ -13,7 +13,7 @@ test "a message has a place, two ends and a text" {
 }
 
 expect only_message(each("A -> B", "B <- A")) is Message { sender: "A", kind: :call, .. }
-expect only_message(each("A-->B", "B<--A")) is Message { sender: "A", kind: :reply, .. }
+expect only_message(each("A-->B", "B<--A")) is Message { sender: "A", kind: :reply(_), .. }
 expect only_message(each("A ->> B", "B <<- A")) is Message { sender: "A", kind: :signal, .. }
 
 test "a name is a word in any script, or anything in quotes" {

@@ -1,0 +1,110 @@
+// Pairs each reply with its call, on every way through a diagram at once.
+import ./stacks { Graph, Stacks }
+import ./tree { Block, Location, Message, Step }
+import ./warnings { Concern, Link, Warning }
+
+// Each channel has a stack of its own, of what's open on it.
+type Channel = calls(Link)
+
+// What's open on each channel that a branch has used.
+type Changes = Map<Channel, Stacks>
+
+type Pairing {
+  graph: Graph = Graph.new(),
+  // The changes of the branch that's being followed, and of those around it, outermost first. A
+  // branch only holds what it changed, so its cost doesn't grow with the number of participants.
+  changes: Changes = Map(),
+  outer_changes: List<Changes> = [],
+  warnings: List<Warning> = [],
+}
+
+// Fills in the calls that each reply answers, and returns warnings in no particular order.
+pub fn pair_steps(edit steps: List<Step>) -> List<Warning> {
+  var pairing = Pairing {}
+  for channel, open in pairing.follow_branch(edit steps) {
+    for at in pairing.graph.items(open) { pairing.warn(at, :left_open, channel) }
+  }
+
+  pairing.warnings
+}
+
+// Returns the branch's changes without applying them.
+fn Pairing.follow_branch(edit self, edit steps: List<Step>) -> Changes {
+  @outer_changes.push(replace(edit @changes, Map()))
+  for edit step in steps {
+    match edit step {
+      :message(message) => @follow_message(edit message)
+      :block(block) => @follow_choice(edit block)
+      :note(_) | :event(_) => {}
+    }
+  }
+
+  outer = @outer_changes.pop() else panic("each branch pops what it pushed")
+  replace(edit @changes, outer)
+}
+
+fn Pairing.follow_message(edit self, edit message: Message) {
+  match edit message.kind {
+    :call => @open(:calls(Link { caller: message.sender, callee: message.receiver }), message.at)
+    :reply(calls) => {
+      calls = @close(:calls(Link { caller: message.receiver, callee: message.sender }), message.at)
+    }
+    :signal => {}
+  }
+}
+
+// A loop is followed as if it were an opt. If one round leaves things as it found them then so does
+// any number of rounds, and otherwise the loop is reported.
+fn Pairing.follow_choice(edit self, edit block: Block) {
+  mark = @graph.mark()
+  var outcomes = Map<Channel, List<Stacks>>()
+  for edit branch in block.branches {
+    for channel, open in @follow_branch(edit branch.steps) {
+      outcomes.get_or_insert(channel, []).push(open)
+    }
+  }
+
+  for channel, edit ends in outcomes {
+    if block.may_be_skipped() or ends.size < block.branches.size { ends.push(@open_on(channel)) }
+
+    // What one branch opened can't be open after another, and that's the cheaper test.
+    is_uneven = ends.any(end => @graph.has_items_since(end, mark))
+      or ends.any(end => not @graph.are_same(end, ends[0]))
+
+    if is_uneven { @warn(block.at, :uneven, channel) }
+    @changes[channel] = @graph.union(ends)
+  }
+}
+
+fn Pairing.open(edit self, channel: Channel, at: Location) {
+  @changes[channel] = @graph.push(@open_on(channel), at)
+}
+
+// Returns the places of whatever was opened last, on each way here.
+fn Pairing.close(edit self, channel: Channel, at: Location) -> List<Location> {
+  popped = @graph.pop(@open_on(channel))
+  @changes[channel] = popped.rest
+  if popped.may_be_empty { @warn(at, :nothing_open, channel) }
+  popped.items
+}
+
+fn Pairing.open_on(self, channel: Channel) -> Stacks {
+  if @changes.get(channel) is some(open) { return open }
+  for changes in reverse @outer_changes {
+    if changes.get(channel) is some(open) { return open }
+  }
+
+  stacks.empty
+}
+
+fn Pairing.warn(edit self, at: Location, fault: Fault, channel: Channel) {
+  @warnings.push(Warning { at, concern: concern_for(fault, channel) })
+}
+
+type Fault = nothing_open | left_open | uneven
+
+table concern_for(fault: Fault, channel: Channel) -> Concern {
+  :nothing_open | :calls(link) => :unmatched_reply(link)
+  :left_open    | :calls(link) => :unanswered_call(link)
+  :uneven       | :calls(link) => :uneven_calls(link)
+}

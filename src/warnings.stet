@@ -1,0 +1,32 @@
+// What's suspicious in a diagram that still has a clear meaning. Each warning is about something
+// that happens on at least one way through the diagram, and perhaps not on all of them.
+import ./tree { Location }
+
+pub data Warning { at: Location, concern: Concern }
+
+pub type Concern =
+  // At a reply that may have no call to answer.
+  | unmatched_reply(Link)
+  // At a call that may still be open when the diagram ends.
+  | unanswered_call(Link)
+  // At an alt, opt or loop. Which calls are open after it depends on the way through it.
+  | uneven_calls(Link)
+
+// The direction of a call. Its reply goes the other way.
+pub data Link { caller: Text, callee: Text }
+
+pub Link is Shown {
+  fn text(self) -> Text { "from {@caller} to {@callee}" }
+}
+
+pub Warning is Shown {
+  fn text(self) -> Text {
+    explanation = match @concern {
+      :unmatched_reply(link) => "there may be no open call {link} for this reply"
+      :unanswered_call(link) => "this call {link} may never be answered"
+      :uneven_calls(link) => "the ways through this block leave different calls {link} open"
+    }
+
+    "{@at}: {explanation}"
+  }
+}

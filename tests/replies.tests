@@ -1,0 +1,58 @@
+import sequence { Location }
+import ./helpers { answered, sketch, warnings }
+
+test "a reply pairs with the most recent unanswered call going the other way" {
+  text = "A -> B: x; A -> B: y; B -> A: back; A -> C: z; B --> A; B --> A; C --> A; A --> B"
+  expect answered(text) == ["y", "x", "z", "back"] and warnings(text) == []
+}
+
+expect answered("A -> A: think; A --> A") == ["think"]
+expect answered("participant Server as S; A -> S: x; Server --> A") == ["x"]
+expect warnings("A ->> B") == []
+expect warnings("A ->> B; B --> A") == ["2:1: there may be no open call from A to B for this reply"]
+
+expect warnings("A -> B; A --> B") == [
+  "1:1: this call from A to B may never be answered",
+  "2:1: there may be no open call from B to A for this reply",
+]
+
+test "each alternative may answer a call from before the block" {
+  text = "A -> B: x; alt; B --> A; else; B --> A; end"
+  expect answered(text) == ["x", "x"] and warnings(text) == []
+}
+
+test "a reply doesn't pair with a call in another alternative" {
+  expect answered("A -> B: x; alt; A -> B: y; else; B --> A; end") == ["x"]
+  expect answered("alt; A -> B: y; else; B --> A; end") == [""]
+}
+
+test "alternatives that leave different calls open are reported, even if there are as many" {
+  text = "alt; A -> B: x; else; A -> B: y; end; B --> A"
+  expect answered(text) == ["x or y"]
+  expect warnings(text)
+    == ["1:1: the ways through this block leave different calls from A to B open"]
+}
+
+test "a call that only some ways answer is reported" {
+  block =
+    each("opt; B --> A; end", "alt; B --> A; end", "alt; else; B --> A; end", "loop; B --> A; end")
+  expect warnings("A -> B; {block}") == [
+    "1:1: this call from A to B may never be answered",
+    "2:1: the ways through this block leave different calls from A to B open",
+  ]
+}
+
+expect warnings("A -> B; loop; A -> B; opt; A -> B; B --> A; end; B --> A; end; B --> A") == []
+expect answered("A -> B: x; opt; A -> B: y; end; B --> A; B --> A") == ["x or y", "x"]
+
+test "200 optional calls, with 2^200 ways through them, are all followed" {
+  diagram = sketch("opt; A -> B; end; ".repeat(200) + "B --> A")
+  expect diagram.messages()[200].kind is :reply(calls) and calls.size == 200
+}
+
+test "only a message's own place finds it" {
+  diagram = sketch("; note over A; alt; else; A -> B: x; end")
+  expect diagram.message_at(Location { line: 5, column: 1 })?.text == "x"
+  expect diagram.message_at(Location { line: 5, column: 2 }) is none
+  expect diagram.message_at(Location { line: each(-1, 1, 2, 3, 4, 6, 7), column: 1 }) is none
+}
