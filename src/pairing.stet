@@ -1,5 +1,5 @@
 // Pairs each reply with its call, on every way through a diagram at once.
-import ./stacks { Graph, Stacks }
+import ./stacks { Graph, Mark, Stacks }
 import ./tree { Block, Location, Message, Step }
 import ./warnings { Concern, Link, Warning }
 
@@ -34,7 +34,11 @@ fn Pairing.follow_branch(edit self, edit steps: List<Step>) -> Changes {
   for edit step in steps {
     match edit step {
       :message(message) => @follow_message(edit message)
-      :block(block) => @follow_choice(edit block)
+      :block(block) => if block.kind == :par {
+        @follow_parts(edit block)
+      } else {
+        @follow_choice(edit block)
+      }
       :note(_) | :event(_) => {}
     }
   }
@@ -73,6 +77,32 @@ fn Pairing.follow_choice(edit self, edit block: Block) {
 
     if is_uneven { @warn(block.at, :uneven, channel) }
     @changes[channel] = @graph.union(ends)
+  }
+}
+
+// Every part runs. So a part can answer what's still open from before the block, but what it leaves
+// open itself is kept from the other parts until the block ends.
+fn Pairing.follow_parts(edit self, edit block: Block) {
+  var outcomes = Map<Channel, List<(Stacks, Mark)>>()
+  for edit part in block.branches {
+    mark = @graph.mark()
+    for channel, open in @follow_branch(edit part.steps) {
+      outcomes.get_or_insert(channel, []).push((open, mark))
+      @changes[channel] = @graph.below(open, mark)
+    }
+  }
+
+  for channel, ends in outcomes {
+    // Restacking forgets which of a part's calls go with which older ones, so it's avoided if it
+    // can be.
+    if ends is [(open, _)] {
+      @changes[channel] = open
+      continue
+    }
+
+    for (open, mark) in ends {
+      @changes[channel] = @graph.restack(open, mark, @open_on(channel))
+    }
   }
 }
 

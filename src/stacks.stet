@@ -56,13 +56,41 @@ pub fn Graph.items(self, stacks: Stacks) -> List<Location> {
     .filter_map(each => if @node(each) is :item(item, _) { item } else { none })
 }
 
-// An item is only pushed once, so sets with the same tops have the same stacks.
+// Compares sets by their top nodes, each of which decides what may be below it.
 pub fn Graph.are_same(edit self, a: Stacks, b: Stacks) -> Bool { a == b or @tops(a) == @tops(b) }
 
 // Returns whether one of the stacks has an item that was pushed after `mark`.
 pub fn Graph.has_items_since(self, stacks: Stacks, mark: Mark) -> Bool {
   @reach(stacks, each => each.is_after(mark))
     .any(each => each.is_after(mark) and @node(each) is :item(_, _))
+}
+
+// Returns the stacks without the items that were pushed after `mark`.
+pub fn Graph.below(edit self, stacks: Stacks, mark: Mark) -> Stacks {
+  @union(@reach(stacks, each => each.is_after(mark)).filter(each => not each.is_after(mark)))
+}
+
+// Returns the items that were pushed after `mark`, placed on top of each stack in `base`.
+pub fn Graph.restack(edit self, stacks: Stacks, mark: Mark, base: Stacks) -> Stacks {
+  // The oldest nodes come first, so a node's children are moved before it is.
+  var moved = Map<Stacks, Stacks>()
+  for each in @reach(stacks, each => each.is_after(mark)) {
+    moved[each] = if not each.is_after(mark) {
+      base
+    } else {
+      match @node(each) {
+        :bottom => base
+        :item(item, below) => @push(moved_to(moved, below), item)
+        :any_of(sets) => @union(sets.map(set => moved_to(moved, set)))
+      }
+    }
+  }
+
+  moved_to(moved, stacks)
+}
+
+fn moved_to(moved: Map<Stacks, Stacks>, stacks: Stacks) -> Stacks {
+  moved.get(stacks) else panic("a node only refers to nodes before it")
 }
 
 fn Stacks.is_after(self, mark: Mark) -> Bool { @index >= mark.size }

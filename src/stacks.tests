@@ -40,6 +40,19 @@ test "a graph behaves like sets of plain lists" (changes: List<Change>) {
   }
 }
 
+test "the items above a mark can be lifted off, and put on another base" {
+  var graph = Graph.new()
+  first = graph.push(empty, Location { line: 1, column: 1 })
+  mark = graph.mark()
+  second = graph.push(first, Location { line: 2, column: 1 })
+  either = graph.union([first, second])
+  expect graph.below(either, mark) == first
+
+  moved = graph.restack(either, mark, empty)
+  popped = graph.pop(moved)
+  expect lines(popped.items) == Set.of([2]) and popped.may_be_empty and popped.rest == empty
+}
+
 test "a mark tells new items from old ones" {
   var graph = Graph.new()
   before = graph.push(empty, Location { line: 1, column: 1 })

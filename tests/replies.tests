@@ -56,3 +56,20 @@ test "only a message's own place finds it" {
   expect diagram.message_at(Location { line: 5, column: 2 }) is none
   expect diagram.message_at(Location { line: each(-1, 1, 2, 3, 4, 6, 7), column: 1 }) is none
 }
+
+test "a reply doesn't pair with a call in another parallel part" {
+  expect answered("A -> B: x; par; A -> B: y; and; B --> A; end; B --> A") == ["x", "y"]
+  expect answered("par; A -> B: y; and; B --> A; end") == [""]
+}
+
+test "the calls of every parallel part are open after the block" {
+  text =
+    "A -> B: x; par; A -> B: y; and; A -> C: c; A -> B: z; end; C --> A; B --> A; B --> A; B --> A"
+  expect answered(text) == ["c", "z", "y", "x"] and warnings(text) == []
+}
+
+test "two parallel parts can't both answer one call" {
+  text = "A -> B: x; par; B --> A; and; B --> A; end"
+  expect answered(text) == ["x", ""]
+  expect warnings(text) == ["5:1: there may be no open call from A to B for this reply"]
+}
