@@ -1,10 +1,11 @@
-// Pairs each reply with its call, on every way through a diagram at once.
+// Pairs each reply with its call, and each deactivation with its activation, on every way through a
+// diagram at once.
 import ./stacks { Graph, Mark, Stacks }
-import ./tree { Block, Location, Message, Step }
+import ./tree { Block, Event, Location, Message, Step }
 import ./warnings { Concern, Link, Warning }
 
 // Each channel has a stack of its own, of what's open on it.
-type Channel = calls(Link)
+type Channel = calls(Link) | activations(Text)
 
 // What's open on each channel that a branch has used.
 type Changes = Map<Channel, Stacks>
@@ -18,7 +19,7 @@ type Pairing {
   warnings: List<Warning> = [],
 }
 
-// Fills in the calls that each reply answers, and returns warnings in no particular order.
+// Fills in what each reply and deactivation closes, and returns warnings in no particular order.
 pub fn pair_steps(edit steps: List<Step>) -> List<Warning> {
   var pairing = Pairing {}
   for channel, open in pairing.follow_branch(edit steps) {
@@ -39,7 +40,8 @@ fn Pairing.follow_branch(edit self, edit steps: List<Step>) -> Changes {
       } else {
         @follow_choice(edit block)
       }
-      :note(_) | :event(_) => {}
+      :event(event) => @follow_event(edit event)
+      :note(_) => {}
     }
   }
 
@@ -54,6 +56,16 @@ fn Pairing.follow_message(edit self, edit message: Message) {
       calls = @close(:calls(Link { caller: message.receiver, callee: message.sender }), message.at)
     }
     :signal => {}
+  }
+}
+
+fn Pairing.follow_event(edit self, edit event: Event) {
+  channel = Channel.activations(event.participant)
+  match edit event.kind {
+    :activate => @open(channel, event.at)
+    :deactivate(activations) => activations = @close(channel, event.at)
+    :destroy => @changes[channel] = stacks.empty
+    :create => {}
   }
 }
 
@@ -134,7 +146,10 @@ fn Pairing.warn(edit self, at: Location, fault: Fault, channel: Channel) {
 type Fault = nothing_open | left_open | uneven
 
 table concern_for(fault: Fault, channel: Channel) -> Concern {
-  :nothing_open | :calls(link) => :unmatched_reply(link)
-  :left_open    | :calls(link) => :unanswered_call(link)
-  :uneven       | :calls(link) => :uneven_calls(link)
+  :nothing_open | :calls(link)       => :unmatched_reply(link)
+  :left_open    | :calls(link)       => :unanswered_call(link)
+  :uneven       | :calls(link)       => :uneven_calls(link)
+  :nothing_open | :activations(name) => :not_active(name)
+  :left_open    | :activations(name) => :left_active(name)
+  :uneven       | :activations(name) => :uneven_activations(name)
 }

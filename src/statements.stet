@@ -56,7 +56,7 @@ fn read_content(start: Cursor, at: Location) -> Content {
     "actor" => :declaration(read_participant(cursor, at, is_actor: true))
     "note" => :step(:note(read_note(cursor, at)))
     "activate" => read_event(cursor, at, :activate)
-    "deactivate" => read_event(cursor, at, :deactivate)
+    "deactivate" => read_event(cursor, at, :deactivate([]))
     "create" => read_event(cursor, at, :create)
     "destroy" => read_event(cursor, at, :destroy)
     "else" => :next_alternative(cursor.text())

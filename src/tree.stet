@@ -50,7 +50,8 @@ pub type Placement = over | left | right
 // Something that happens to one participant.
 pub data Event { at: Location, participant: Text, kind: EventKind }
 
-pub type EventKind = activate | deactivate | create | destroy
+// A deactivation has the places of the activations that it ends, as a reply has its calls'.
+pub type EventKind = activate | deactivate(List<Location>) | create | destroy
 
 // A block has at least one branch, and only an alt or a par has more.
 pub data Block {

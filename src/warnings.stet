@@ -11,6 +11,10 @@ pub type Concern =
   | unanswered_call(Link)
   // At an alt, opt or loop. Which calls are open after it depends on the way through it.
   | uneven_calls(Link)
+  // The same three, for the activations of the participant that's named.
+  | not_active(Text)
+  | left_active(Text)
+  | uneven_activations(Text)
 
 // The direction of a call. Its reply goes the other way.
 pub data Link { caller: Text, callee: Text }
@@ -25,6 +29,10 @@ pub Warning is Shown {
       :unmatched_reply(link) => "there may be no open call {link} for this reply"
       :unanswered_call(link) => "this call {link} may never be answered"
       :uneven_calls(link) => "the ways through this block leave different calls {link} open"
+      :not_active(name) => "{name} may not be active here"
+      :left_active(name) => "this activation of {name} may never end"
+      :uneven_activations(name) =>
+        "the ways through this block leave different activations of {name} open"
     }
 
     "{@at}: {explanation}"

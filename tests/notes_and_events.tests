@@ -24,7 +24,7 @@ test "events name their participant in full" {
   expect diagram.steps is [
     :event(Event { participant: "Job", kind: :create, .. }),
     :event(Event { participant: "Job", kind: :activate, .. }),
-    :event(Event { participant: "Job", kind: :deactivate, .. }),
+    :event(Event { participant: "Job", kind: :deactivate(_), .. }),
     :event(Event { participant: "Job", kind: :destroy, .. }),
   ]
 }
