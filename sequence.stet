@@ -4,6 +4,7 @@ pub module
 
 import ./src/builder
 import ./src/errors
+import ./src/lifetimes
 import ./src/numbering
 import ./src/pairing
 import ./src/statements
@@ -44,6 +45,7 @@ pub fn parse(text: Str) -> Diagram fails ParseError {
   var outline = builder.build(statements.read_all(text))
   numbering.number_steps(edit outline.steps, Number {})
   var found = pairing.pair_steps(edit outline.steps)
+  found.append(lifetimes.check(outline.steps))
   found.sort_by_int(warning => warning.at.line)
   Diagram { participants: outline.participants, steps: outline.steps, warnings: found }
 }

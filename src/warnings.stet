@@ -15,6 +15,11 @@ pub type Concern =
   | not_active(Text)
   | left_active(Text)
   | uneven_activations(Text)
+  // At a message or an event that needs this participant to exist.
+  | destroyed(Text)
+  | not_created(Text)
+  // At a create.
+  | already_exists(Text)
 
 // The direction of a call. Its reply goes the other way.
 pub data Link { caller: Text, callee: Text }
@@ -33,6 +38,9 @@ pub Warning is Shown {
       :left_active(name) => "this activation of {name} may never end"
       :uneven_activations(name) =>
         "the ways through this block leave different activations of {name} open"
+      :destroyed(name) => "{name} may have been destroyed"
+      :not_created(name) => "{name} may not have been created yet"
+      :already_exists(name) => "{name} may already exist"
     }
 
     "{@at}: {explanation}"

@@ -1,0 +1,48 @@
+import ./helpers { warnings }
+
+expect warnings("create B; A ->> B; destroy B; note over B") == []
+expect warnings("A ->> B; destroy B; create B; A ->> B") == []
+expect warnings("A ->> B; create B") == ["1:1: B may not have been created yet"]
+expect warnings("opt; create B; end; A ->> B") == ["4:1: B may not have been created yet"]
+expect warnings("create B; create B") == ["2:1: B may already exist"]
+
+test "a destroyed participant can't receive, send or be destroyed again" {
+  step = each("A ->> B", "B ->> A", "B ->> B", "destroy B")
+  expect warnings("destroy B; {step}") == ["2:1: B may have been destroyed"]
+}
+
+test "a message is flagged after any branch that may have destroyed its receiver" {
+  block = each(
+    "alt; destroy B; else; ; end",
+    "alt; ; else; destroy B; end",
+    "opt; opt; destroy B; end; end",
+    "par; destroy B; and; ; end",
+    "destroy B; loop; create B; destroy B; end",
+    "destroy B; ; opt; create B; end",
+  )
+
+  expect warnings("{block}; A ->> B") == ["6:1: B may have been destroyed"]
+}
+
+test "one alternative doesn't see what another destroys" {
+  expect warnings("alt; destroy B; else; A ->> B; end") == []
+}
+
+test "a participant that every alternative creates again is safe" {
+  expect warnings("destroy B; alt; create B; else; create B; end; A ->> B") == []
+}
+
+test "a loop's later rounds see what its earlier ones destroyed" {
+  expect warnings("loop; alt; A ->> B; else; destroy B; end; end")
+    == ["3:1: B may have been destroyed", "5:1: B may have been destroyed"]
+
+  expect warnings("loop; create B; A ->> B; destroy B; end") == []
+  expect warnings("loop; create B; end") == ["2:1: B may already exist"]
+}
+
+test "a parallel part may destroy a participant at any time, even if it then creates it again" {
+  expect warnings("par; A ->> B; and; destroy B; create B; end; A ->> B")
+    == ["2:1: B may have been destroyed"]
+
+  expect warnings("par; A ->> B; destroy B; and; A ->> C; end") == []
+}
