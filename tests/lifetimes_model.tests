@@ -1,0 +1,97 @@
+// Runs small diagrams one action at a time, in every order and with any number of rounds, and
+// expects a warning for exactly what goes wrong in some run.
+import sequence
+import ./scripts { Action, Group, Item, Script }
+
+type Life = unborn | alive | dead
+
+data State { todo: List<Item>, lives: List<Life> }
+
+const cast: List<Text> = ["A", "B"]
+
+// Returns each thing that could happen next, which may be just a choice, and what's left after it.
+fn moves(todo: [Item]) -> List<(Action?, List<Item>)> {
+  [item, ..] = todo else return []
+  rest = copy todo[1..]
+  group = match item {
+    :action(action) => return [(action, rest)]
+    :group(group) => group
+  }
+
+  var found = List<(Action?, List<Item>)>()
+  match group.shape {
+    :alt | :opt => {
+      for branch in group.branches { found.push((none, branch + rest)) }
+      if group.branches.size == 1 { found.push((none, rest)) }
+    }
+    :loop => found = [(none, rest), (none, group.branches[0] + todo)]
+    :par => {
+      for index, part in group.branches {
+        for (action, left) in moves(part) {
+          var after = group
+          after.branches[index] = left
+          found.push((action, List.filled(1, Item.group(after)) + rest))
+        }
+      }
+
+      if found.is_empty() { found.push((none, rest)) }
+    }
+  }
+
+  found
+}
+
+fn first_life(script: Script, name: Str) -> Life {
+  first =
+    script.actions.first_where(action => action.first == name and action.act is :create | :destroy)
+  if first?.act == :create { :unborn } else { :alive }
+}
+
+fn faults_in_any_run(script: Script) -> Set<(Int, Text, Life)> {
+  var faults = Set<(Int, Text, Life)>()
+  var states =
+    Set.of([State { todo: script.items, lives: cast.map(name => first_life(script, name)) }])
+  var next = 0
+  while next < states.size {
+    state = copy states.key_at(next)
+    next += 1
+    for (move, todo) in moves(state.todo) {
+      var lives = state.lives
+      if move is some(action) {
+        for index, name in cast {
+          if name != action.first and (name != action.second or action.act != :signal) { continue }
+          if (lives[index] == :alive) == (action.act == :create) {
+            faults.add((action.line, name, lives[index]))
+          }
+
+          if action.act == :create { lives[index] = :alive }
+          if action.act == :destroy { lives[index] = :dead }
+        }
+      }
+
+      states.add(State { todo, lives })
+    }
+  }
+
+  faults
+}
+
+fn reported(text: Str) -> List<(Int, Text, Life)> {
+  sequence.parse(text).warnings.filter_map(warning => match warning.concern {
+    :not_created(name) => (warning.at.line, name, Life.unborn)
+    :already_exists(name) => (warning.at.line, name, Life.alive)
+    :destroyed(name) => (warning.at.line, name, Life.dead)
+    else => none
+  })
+}
+
+test "the warnings about lifetimes are the faults of the runs, once each" {
+  set_time_limit(120s)
+  for seed in 0..3000 {
+    script =
+      scripts.draw(seed, 1 + seed % 10, [:signal, :signal, :create, :create, :destroy, :activate])
+    found = reported(script.text)
+    expect (script.text, Set.of(found)) == (script.text, faults_in_any_run(script))
+    expect Set.of(found).size == found.size
+  }
+}
