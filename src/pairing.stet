@@ -7,8 +7,14 @@ import ./warnings { Concern, Link, Warning }
 // Each channel has a stack of its own, of what's open on it.
 type Channel = calls(Link) | activations(Text)
 
-// What's open on each channel that a branch has used.
-type Changes = Map<Channel, Stacks>
+// How much a stack's height changes on the ways through some steps.
+type Growth = exactly(Int) | varies | cleared
+
+// What a branch leaves open on a channel, and its growth since the branch began.
+data Change { open: Stacks, growth: Growth }
+
+// Has the channels that a branch has used.
+type Changes = Map<Channel, Change>
 
 type Pairing {
   graph: Graph = Graph.new(),
@@ -22,8 +28,8 @@ type Pairing {
 // Fills in what each reply and deactivation closes, and returns warnings in no particular order.
 pub fn pair_steps(edit steps: List<Step>) -> List<Warning> {
   var pairing = Pairing {}
-  for channel, open in pairing.follow_branch(edit steps) {
-    for at in pairing.graph.items(open) { pairing.warn(at, :left_open, channel) }
+  for channel, change in pairing.follow_branch(edit steps) {
+    for at in pairing.graph.items(change.open) { pairing.warn(at, :left_open, channel) }
   }
 
   pairing.warnings
@@ -64,7 +70,7 @@ fn Pairing.follow_event(edit self, edit event: Event) {
   match edit event.kind {
     :activate => @open(channel, event.at)
     :deactivate(activations) => activations = @close(channel, event.at)
-    :destroy => @changes[channel] = stacks.empty
+    :destroy => @change(channel, stacks.empty, :cleared)
     :create => {}
   }
 }
@@ -73,23 +79,33 @@ fn Pairing.follow_event(edit self, edit event: Event) {
 // any number of rounds, and otherwise the loop is reported.
 fn Pairing.follow_choice(edit self, edit block: Block) {
   mark = @graph.mark()
-  var outcomes = Map<Channel, List<Stacks>>()
+  var outcomes = Map<Channel, List<Change>>()
   for edit branch in block.branches {
-    for channel, open in @follow_branch(edit branch.steps) {
-      outcomes.get_or_insert(channel, []).push(open)
+    for channel, change in @follow_branch(edit branch.steps) {
+      outcomes.get_or_insert(channel, []).push(change)
     }
   }
 
   for channel, edit ends in outcomes {
-    if block.may_be_skipped() or ends.size < block.branches.size { ends.push(@open_on(channel)) }
+    if block.may_be_skipped() or ends.size < block.branches.size {
+      ends.push(Change { open: @open_on(channel), growth: :exactly(0) })
+    }
 
-    // What one branch opened can't be open after another, and that's the cheaper test.
-    is_uneven = ends.any(end => @graph.has_items_since(end, mark))
-      or ends.any(end => not @graph.are_same(end, ends[0]))
+    open = @graph.union(ends.map(end => end.open))
+    growth = common_growth(ends)
+    @change(channel, open, growth)
 
-    if is_uneven { @warn(block.at, :uneven, channel) }
-    @changes[channel] = @graph.union(ends)
+    // What one branch opened can't be open after another. Otherwise the branches can only differ in
+    // how many of the older items they closed, and only if one of them leaves some.
+    if @graph.has_items_since(open, mark) or (growth == :varies and open != stacks.empty) {
+      @warn(block.at, :uneven, channel)
+    }
   }
+}
+
+fn common_growth(ends: [Change]) -> Growth {
+  first = ends.first() else return :exactly(0)
+  if ends.all(end => end.growth == first.growth) { first.growth } else { :varies }
 }
 
 // Every part runs. So a part can answer what's still open from before the block, but what it leaves
@@ -98,9 +114,9 @@ fn Pairing.follow_parts(edit self, edit block: Block) {
   var outcomes = Map<Channel, List<(Stacks, Mark)>>()
   for edit part in block.branches {
     mark = @graph.mark()
-    for channel, open in @follow_branch(edit part.steps) {
-      outcomes.get_or_insert(channel, []).push((open, mark))
-      @changes[channel] = @graph.below(open, mark)
+    for channel, change in @follow_branch(edit part.steps) {
+      outcomes.get_or_insert(channel, []).push((change.open, mark))
+      @change(channel, @graph.below(change.open, mark), change.growth)
     }
   }
 
@@ -108,32 +124,45 @@ fn Pairing.follow_parts(edit self, edit block: Block) {
     // Restacking forgets which of a part's calls go with which older ones, so it's avoided if it
     // can be.
     if ends is [(open, _)] {
-      @changes[channel] = open
+      @change(channel, open, :exactly(0))
       continue
     }
 
     for (open, mark) in ends {
-      @changes[channel] = @graph.restack(open, mark, @open_on(channel))
+      @change(channel, @graph.restack(open, mark, @open_on(channel)), :exactly(0))
     }
   }
 }
 
 fn Pairing.open(edit self, channel: Channel, at: Location) {
-  @changes[channel] = @graph.push(@open_on(channel), at)
+  @change(channel, @graph.push(@open_on(channel), at), :exactly(1))
 }
 
 // Returns the places of whatever was opened last, on each way here.
 fn Pairing.close(edit self, channel: Channel, at: Location) -> List<Location> {
   popped = @graph.pop(@open_on(channel))
-  @changes[channel] = popped.rest
+  @change(channel, popped.rest, :exactly(-1))
   if popped.may_be_empty { @warn(at, :nothing_open, channel) }
   popped.items
 }
 
+fn Pairing.change(edit self, channel: Channel, open: Stacks, growth: Growth) {
+  so_far = @changes.get(channel)?.growth else :exactly(0)
+  @changes[channel] = Change { open, growth: total_growth(so_far, growth) }
+}
+
+// Once a stack has been cleared, none of the older items are left, whatever else happens.
+table total_growth(first: Growth, second: Growth) -> Growth {
+  :exactly(a) | :exactly(b) => :exactly(a + b)
+  :cleared    | _           => :cleared
+  _           | :cleared    => :cleared
+  _           | _           => :varies
+}
+
 fn Pairing.open_on(self, channel: Channel) -> Stacks {
-  if @changes.get(channel) is some(open) { return open }
+  if @changes.get(channel) is some(change) { return change.open }
   for changes in reverse @outer_changes {
-    if changes.get(channel) is some(open) { return open }
+    if changes.get(channel) is some(change) { return change.open }
   }
 
   stacks.empty

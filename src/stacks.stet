@@ -21,7 +21,7 @@ pub data Popped {
   rest: Stacks,
 }
 
-// The set that has only the empty stack.
+// The set that has only the empty stack. No other value stands for it.
 pub const empty = Stacks { index: 0 }
 
 pub fn Graph.new() -> Graph { Graph { nodes: [:bottom] } }
@@ -55,9 +55,6 @@ pub fn Graph.items(self, stacks: Stacks) -> List<Location> {
   @reach(stacks, _ => true)
     .filter_map(each => if @node(each) is :item(item, _) { item } else { none })
 }
-
-// Compares sets by their top nodes, each of which decides what may be below it.
-pub fn Graph.are_same(edit self, a: Stacks, b: Stacks) -> Bool { a == b or @tops(a) == @tops(b) }
 
 // Returns whether one of the stacks has an item that was pushed after `mark`.
 pub fn Graph.has_items_since(self, stacks: Stacks, mark: Mark) -> Bool {

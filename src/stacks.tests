@@ -30,12 +30,12 @@ test "a graph behaves like sets of plain lists" (changes: List<Change>) {
       }
       :union(first, second) => {
         (a, b) = (sets[Int(first) % sets.size], sets[Int(second) % sets.size])
-        expect graph.are_same(a.stacks, b.stacks) == (a.listed == b.listed)
         Both { stacks: graph.union([a.stacks, b.stacks]), listed: a.listed.union(b.listed) }
       }
     }
 
     expect lines(graph.items(made.stacks)) == Set.of(made.listed.keys().flat_map(stack => stack))
+    expect (made.stacks == empty) == made.listed.all(stack => stack.is_empty())
     sets.push(made)
   }
 }

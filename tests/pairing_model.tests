@@ -6,7 +6,7 @@ import ./scripts { Action, Item }
 // The parallel parts that something is inside, each as its block's line and its own index.
 type Parts = List<(Int, Int)>
 
-type Happening = action(Action, Parts) | choice_ends(Int, Int, Parts)
+type Happening = action(Action, Parts) | choice_starts(Int) | choice_ends(Int, Int, Parts)
 
 // A loop runs no times, or `rounds` times in the same way.
 fn ways(items: [Item], parts: Parts, rounds: Int) -> List<List<Happening>> {
@@ -29,6 +29,7 @@ fn ways(items: [Item], parts: Parts, rounds: Int) -> List<List<Happening>> {
           }
         }
 
+        for edit way in found { way.push(:choice_starts(group.line)) }
         found = each_then_each(found, choices)
       }
     }
@@ -63,16 +64,17 @@ data Findings {
 fn expected(items: [Item], rounds: Int) -> (Findings, Bool) {
   var found = Findings {}, inside_parts = Set<Int>()
 
-  // For each block and topic, what each of the block's branches may leave open.
-  var left_by = Map<(Int, Text), Map<Int, Set<List<Int>>>>()
+  // For each block, topic and state at the block's start, each branch and what it may leave open.
+  var left_by = Map<(Int, Text, List<Opened>), Set<(Int, List<Opened>)>>()
   for way in ways(items, [], rounds) {
-    var open = List<Opened>()
+    var open = List<Opened>(), at_start = Map<Int, List<Opened>>()
     for happening in way {
       match happening {
         :action(action, parts) => found.follow(action, parts, edit open)
+        :choice_starts(line) => at_start[line] = open
         :choice_ends(line, branch, parts) => for topic in topics {
-          lines = open.filter(each => each.is_seen(topic, parts)).map(each => each.line)
-          left_by.get_or_insert((line, topic), Map()).get_or_insert(branch, Set()).add(lines)
+          left = open.filter(each => each.is_seen(topic, parts))
+          left_by.get_or_insert((line, topic, at_start[line]), Set()).add((branch, left))
           if not parts.is_empty() { inside_parts.add(line) }
         }
       }
@@ -81,8 +83,8 @@ fn expected(items: [Item], rounds: Int) -> (Findings, Bool) {
     for each in open { found.left_open.add((each.line, each.topic)) }
   }
 
-  for key, branches in left_by {
-    if branches.any((_, left) => left != branches[0]) { found.uneven.add(key) }
+  for (line, topic, _), ends in left_by {
+    if ends.any(a => ends.any(b => a.0 != b.0 and a.1 != b.1)) { found.uneven.add((line, topic)) }
   }
 
   (found, found.uneven.any(key => inside_parts.has(key.0)))

@@ -73,3 +73,10 @@ test "two parallel parts can't both answer one call" {
   expect answered(text) == ["x", ""]
   expect warnings(text) == ["5:1: there may be no open call from A to B for this reply"]
 }
+
+// Both branches of the outer opt may leave the call open or not, but on one way they differ.
+test "a block is reported even if it was already uncertain which calls were open" {
+  diagram = sketch("opt; A -> B; end; opt; opt; B --> A; end; end")
+  uneven = diagram.warnings.filter(warning => warning.concern is :uneven_calls(_))
+  expect uneven.map(warning => warning.at.line) == [1, 4, 5]
+}
