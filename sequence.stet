@@ -3,6 +3,7 @@
 pub module
 
 import ./src/builder
+import ./src/destruction
 import ./src/errors
 import ./src/lifetimes
 import ./src/numbering
@@ -42,6 +43,15 @@ pub data Diagram {
 
 // Fails at a line that has no clear meaning.
 pub fn parse(text: Str) -> Diagram fails ParseError {
+  // A message to or from a participant that may have been destroyed is always flagged.
+  claim if succeeds {
+    every who: Text, at: Location {
+      if destruction.meets(result.steps, who, at, false) {
+        result.warnings.has(Warning { at, concern: :destroyed(who) })
+      }
+    }
+  }
+
   var outline = builder.build(statements.read_all(text))
   numbering.number_steps(edit outline.steps, Number {})
   var found = pairing.pair_steps(edit outline.steps)

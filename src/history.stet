@@ -38,6 +38,17 @@ fn Past.alongside(self, other: Past) -> Past {
 
 // The history of a single use.
 pub fn History.of(at: Location, participant: Str, role: Role) -> History {
+  claim every who: Text, before: Bool {
+    result.ends(who, before)
+      == if who != participant or role == :takes_part { before } else { role == :destroyed }
+  }
+
+  claim if role == :takes_part {
+    result.involves(participant, at) and result.meets(participant, at, true)
+  }
+
+  claim if role == :destroyed { result.destroys(participant) }
+
   var history = History { uses: [Use { at, participant, role, past: untouched }] }
   match role {
     :takes_part => {}
@@ -51,15 +62,47 @@ pub fn History.of(at: Location, participant: Str, role: Role) -> History {
 pub fn History.ending(self, participant: Str) -> Past { @endings.get(participant) else untouched }
 
 // This stretch runs, and then the later one does.
-pub fn History.then(take self, take later: History) -> History {
-  for edit use in later.uses { use.past = @ending(use.participant).then(use.past) }
-  for name, past in later.endings { @endings[name] = @ending(name).then(past) }
-  @uses.append(take later.uses)
+pub fn History.then(take self, later: History) -> History {
+  claim result.includes(old self) and result.includes(later)
+  claim every who: Text, before: Bool {
+    result.ends(who, before) == later.ends(who, (old self).ends(who, before))
+  }
+
+  claim every who: Text, at: Location, before: Bool {
+    if (old self).meets(who, at, before) or later.meets(who, at, (old self).ends(who, before)) {
+      result.meets(who, at, before)
+    }
+  }
+
+  uses = later.uses.map(use => Use { ..use, past: @ending(use.participant).then(use.past) })
+  @uses.append(uses)
+  for name, past in later.endings {
+    invariant every who: Text {
+      @ending(who)
+        == if _rest.has(who) {
+          (old self).ending(who)
+        } else {
+          (old self).ending(who).then(later.ending(who))
+        }
+    }
+
+    @endings[name] = @ending(name).then(past)
+  }
+
   self
 }
 
 // Just one of the two stretches runs.
-pub fn History.either(take self, take other: History) -> History {
+pub fn History.either(self, other: History) -> History {
+  claim result.includes(self) and result.includes(other)
+  claim every who: Text, before: Bool {
+    result.ends(who, before) == (@ends(who, before) or other.ends(who, before))
+  }
+
+  claim every who: Text, at: Location, before: Bool {
+    if @meets(who, at, before) or other.meets(who, at, before) { result.meets(who, at, before) }
+  }
+
   var endings = Map<Text, Past>()
   for name, past in @endings { endings[name] = past.either(other.ending(name)) }
   for name, past in other.endings { endings[name] = @ending(name).either(past) }
@@ -67,16 +110,60 @@ pub fn History.either(take self, take other: History) -> History {
 }
 
 // Both stretches run, with their steps mixed in any order.
-pub fn History.alongside(take self, take other: History) -> History {
+pub fn History.alongside(take self, other: History) -> History {
+  claim result.includes(old self) and result.includes(other)
+  claim every who: Text, before: Bool {
+    result.ends(who, before)
+      == ((old self).ends(who, false)
+        or other.ends(who, false)
+        or (before and (old self).ends(who, true) and other.ends(who, true)))
+  }
+
+  claim every who: Text, at: Location, before: Bool {
+    if (old self).meets(who, at, before)
+        or other.meets(who, at, before)
+        or ((old self).involves(who, at) and other.destroys(who))
+        or (other.involves(who, at) and (old self).destroys(who)) {
+      result.meets(who, at, before)
+    }
+  }
+
   uses = raced_by(@uses, other.uses) + raced_by(other.uses, @uses)
-  for name, past in other.endings { @endings[name] = @ending(name).alongside(past) }
+  for name, past in other.endings {
+    invariant every who: Text {
+      @ending(who)
+        == if _rest.has(who) {
+          (old self).ending(who)
+        } else {
+          (old self).ending(who).alongside(other.ending(who))
+        }
+    }
+
+    @endings[name] = @ending(name).alongside(past)
+  }
+
   History { uses, endings: @endings }
 }
 
 // Any of the rivals may come just before any of the uses.
 fn raced_by(uses: [Use], rivals: [Use]) -> List<Use> {
+  claim result.size == uses.size
+  claim every index, use in uses {
+    result[index] == (Use { ..use, past: result[index].past })
+      and result[index].past.untouched == use.past.untouched
+      and result[index].past.destroyed
+        == (use.past.destroyed or any rival in rivals {
+          rival.participant == use.participant and rival.role == :destroyed
+        })
+  }
+
   var created = Set<Text>(), destroyed = Set<Text>()
-  for rival in rivals {
+  for index, rival in rivals {
+    invariant every who: Text {
+      destroyed.has(who)
+        == any done in rivals[..index] { done.participant == who and done.role == :destroyed }
+    }
+
     if rival.role == :created { created.add(rival.participant) }
     if rival.role == :destroyed { destroyed.add(rival.participant) }
   }
@@ -93,10 +180,49 @@ fn raced_by(uses: [Use], rivals: [Use]) -> List<Use> {
 
 // The stretch runs once or more. Only the last round that touched a participant matters, so a
 // second round can start in every state that a later one can.
-pub fn History.repeated(take self) -> History {
+pub fn History.repeated(self) -> History {
+  claim result.includes(self)
+  claim every who: Text, before: Bool { result.ends(who, before) == @ends(who, before) }
+  claim every who: Text, at: Location, before: Bool {
+    if @meets(who, at, before or @ends(who, before)) { result.meets(who, at, before) }
+  }
+
   uses = @uses.map(use => {
     Use { ..use, past: use.past.either(@ending(use.participant).then(use.past)) }
   })
 
   History { uses, endings: @endings }
 }
+
+// What a history says about the questions in destruction.stet, which have the same names.
+
+pub spec fn History.ends(self, who: Text, before: Bool) -> Bool {
+  @ending(who).leaves_destroyed(before)
+}
+
+pub spec fn History.meets(self, who: Text, at: Location, before: Bool) -> Bool {
+  any use in @uses { use.is_of(who, at) and use.past.leaves_destroyed(before) }
+}
+
+pub spec fn History.involves(self, who: Text, at: Location) -> Bool {
+  any use in @uses { use.is_of(who, at) }
+}
+
+pub spec fn History.destroys(self, who: Text) -> Bool {
+  any use in @uses { use.participant == who and use.role == :destroyed }
+}
+
+pub spec fn History.includes(self, part: History) -> Bool {
+  (every who: Text, at: Location {
+    if part.involves(who, at) { @involves(who, at) }
+  })
+    and every who: Text {
+      if part.destroys(who) { @destroys(who) }
+    }
+}
+
+spec fn Use.is_of(self, who: Text, at: Location) -> Bool {
+  @participant == who and @at == at and @role == :takes_part
+}
+
+spec fn Past.leaves_destroyed(self, before: Bool) -> Bool { @destroyed or (before and @untouched) }

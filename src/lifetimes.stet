@@ -1,15 +1,28 @@
 // Follows participants being created and destroyed, and flags the steps that may find one in the
 // wrong state.
+import ./destruction
 import ./history { History, Role, Use }
-import ./tree { Block, Branch, EventKind, Step }
+import ./tree { Block, Branch, EventKind, Location, Step }
 import ./warnings { Warning }
 
 pub fn check(steps: [Step]) -> List<Warning> {
+  claim every who: Text, at: Location {
+    if destruction.meets(steps, who, at, false) {
+      result.has(Warning { at, concern: :destroyed(who) })
+    }
+  }
+
   uses = steps_history(steps).uses
   latecomers = find_latecomers(uses)
 
   var found = List<Warning>()
-  for use in uses {
+  for index, use in uses {
+    invariant every done in uses[..index] {
+      if done.role == :takes_part and done.past.destroyed {
+        found.has(Warning { at: done.at, concern: :destroyed(done.participant) })
+      }
+    }
+
     Use { at, participant, role, past } = use
     is_late = latecomers.has(participant)
     if role == :created {
@@ -40,12 +53,21 @@ fn find_latecomers(uses: [Use]) -> Set<Text> {
 }
 
 fn steps_history(steps: [Step]) -> History {
+  claim covers(result, steps)
+
   var history = History {}
-  for step in steps { history = history.then(step_history(step)) }
+  for index, step in steps {
+    invariant covers(history, steps[..index])
+
+    history = history.then(step_history(step))
+  }
+
   history
 }
 
 fn step_history(step: Step) -> History {
+  claim covers_step(result, step)
+
   match step {
     :message(message) => {
       sent = History.of(message.at, message.sender, :takes_part)
@@ -59,6 +81,8 @@ fn step_history(step: Step) -> History {
 }
 
 fn block_history(block: Block) -> History {
+  claim covers_step(result, :block(block))
+
   once = branches_history(block.branches, is_parallel: block.kind == :par)
   entered = if block.kind == :loop { once.repeated() } else { once }
   if block.may_be_skipped() { entered.either(History {}) } else { entered }
@@ -66,6 +90,13 @@ fn block_history(block: Block) -> History {
 
 // Joining two histories takes time for both, so the branches are joined by halves.
 fn branches_history(branches: [Branch], is_parallel: Bool) -> History {
+  claim every branch in branches { covers_uses(result, branch.steps) }
+  claim if is_parallel {
+    covers_parts(result, branches)
+  } else {
+    every branch in branches { covers(result, branch.steps) }
+  }
+
   if branches.is_empty() { return History {} }
   if branches is [only] { return steps_history(only.steps) }
 
@@ -79,4 +110,51 @@ table role_in(kind: EventKind) -> Role {
   :activate or :deactivate(_) => :takes_part
   :create                     => :created
   :destroy                    => :destroyed
+}
+
+// These say that a history misses nothing that destruction.stet says of the steps.
+
+spec fn covers(history: History, steps: [Step]) -> Bool {
+  covers_uses(history, steps) and every who: Text, before: Bool {
+    if destruction.ends(steps, who, before) { history.ends(who, before) }
+  }
+}
+
+spec fn covers_uses(history: History, steps: [Step]) -> Bool {
+  (every who: Text, at: Location, before: Bool {
+    if destruction.meets(steps, who, at, before) { history.meets(who, at, before) }
+  })
+    and (every who: Text, at: Location {
+      if destruction.involves(steps, who, at) { history.involves(who, at) }
+    })
+    and every who: Text {
+      if destruction.destroys(steps, who) { history.destroys(who) }
+    }
+}
+
+spec fn covers_step(history: History, step: Step) -> Bool {
+  (every who: Text, before: Bool {
+    if destruction.step_ends(step, who, before) { history.ends(who, before) }
+  })
+    and (every who: Text, at: Location, before: Bool {
+      if destruction.step_meets(step, who, at, before) { history.meets(who, at, before) }
+    })
+    and (every who: Text, at: Location {
+      if destruction.step_involves(step, who, at) { history.involves(who, at) }
+    })
+    and every who: Text {
+      if destruction.step_destroys(step, who) { history.destroys(who) }
+    }
+}
+
+spec fn covers_parts(history: History, parts: [Branch]) -> Bool {
+  (every who: Text, at: Location {
+    if destruction.races(parts, who, at) { history.meets(who, at, false) }
+  })
+    and (every who: Text {
+      if any part in parts { destruction.ends(part.steps, who, false) } { history.ends(who, false) }
+    })
+    and every who: Text {
+      if every part in parts { destruction.ends(part.steps, who, true) } { history.ends(who, true) }
+    }
 }

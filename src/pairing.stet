@@ -37,11 +37,14 @@ pub fn pair_steps(edit steps: List<Step>) -> List<Warning> {
 
 // Returns the branch's changes without applying them.
 fn Pairing.follow_branch(edit self, edit steps: List<Step>) -> Changes {
+  claim terminates
+
   @outer_changes.push(replace(edit @changes, Map()))
   for edit step in steps {
     match edit step {
       :message(message) => @follow_message(edit message)
       :block(block) => if block.kind == :par {
+        // allow(deep-input): the builder refuses blocks that are nested deeper than max_nesting.
         @follow_parts(edit block)
       } else {
         @follow_choice(edit block)
@@ -153,7 +156,7 @@ fn Pairing.change(edit self, channel: Channel, open: Stacks, growth: Growth) {
 
 // Once a stack has been cleared, none of the older items are left, whatever else happens.
 table total_growth(first: Growth, second: Growth) -> Growth {
-  :exactly(a) | :exactly(b) => :exactly(a + b)
+  :exactly(a) | :exactly(b) => :exactly(a.checked_add(b) else panic("a line adds at most 1"))
   :cleared    | _           => :cleared
   _           | :cleared    => :cleared
   _           | _           => :varies
