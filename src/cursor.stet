@@ -73,8 +73,9 @@ fn without_leading_spaces(text: Str) -> Str {
   unicode.split_prefix_where(text, char => char.is_space()).1
 }
 
-// A word may have hyphens inside it. Those at its end are left, since they begin an arrow.
+// A word may have hyphens inside it, but not at either end, where they'd be part of an arrow.
 fn split_word(text: Str) -> (Str, Str) {
+  if text.starts_with("-") { return ("", text) }
   word = unicode.split_prefix_where(text, is_word_char).0.trim_end_chars("-")
   (word, text.trim_prefix(word))
 }

@@ -40,3 +40,6 @@ expect refusal("Küche -> : hi") == "1:10: expected a participant's name"
 expect refusal(`"" -> B`) == "1:1: expected a participant's name"
 expect refusal("A -> B hi") == "1:8: expected a colon before the text"
 expect refusal(`A -> "B: hi`) == "1:6: this quote isn't closed"
+
+// An arrow from another notation mustn't be read as a message to someone called "-B".
+expect refusal(each("A->>-B", "A<<--B")) == "1:5: expected a participant's name"
