@@ -14,3 +14,15 @@
 5. Nothing that I wrote is dropped: each step is in the tree, in order, or the text is refused with the place of the mistake. No text crashes the parser.
 6. No two messages have the same number, and numbers rise down the page.
 7. Each participant is listed once, in order of first mention, by whichever of its names I use.
+
+## Other rules
+- Keywords may be in any case, and aren't reserved: a word that an arrow follows is a name. Names are compared exactly, so `db` and `DB` are two participants.
+- A declaration holds for the whole text, even above it. Repeating one is harmless, but giving a name or an alias two meanings is refused.
+- A line may end in LF, CR LF or CR, and a byte order mark is ignored. A `#` after the start of a line is ordinary text.
+- A refused text gets one error. A line that can't be read comes first, then a clash of names, then a mistake in nesting.
+- A call to oneself needs a reply like any other. `A ->> A` doesn't.
+- A participant exists from the start, unless it has a `create` above any `destroy` of it.
+- `destroy` ends the activations that its branch can see, but leaves calls open. A note may be about a participant that doesn't exist.
+- The parts of a `par` answer earlier calls in written order, so a second reply to the same call is unmatched. The calls that they leave open count as made in written order.
+- A loop is paired as if it ran once or not at all. If a second round could pair differently, the loop is reported as uneven.
+- If two parts of a `par` use the same caller and callee (or activate the same participant), and one holds an uneven block for them, the steps after the `par` may get extra pairs and warnings. None are missed.
