@@ -4,7 +4,7 @@ import ./errors { Mistake, ParseError }
 import ./tree { Location }
 
 // `rest` is the end of `line` that hasn't been read, and never starts with a space.
-pub type Cursor { line_number: Int, line: Str, rest: Str }
+pub type Cursor { line_number: Int, line: Str, pub readonly rest: Str }
 
 pub fn Cursor.new(line_number: Int, line: Str) -> Cursor {
   Cursor { line_number, line, rest: without_leading_spaces(line) }
@@ -22,6 +22,8 @@ pub fn Cursor.error(self, take mistake: Mistake) -> ParseError {
 
 // Moves past `symbol` if it comes next.
 pub fn Cursor.eat(edit self, symbol: Str) -> Bool {
+  claim if result { @rest.size <= old @rest.size - symbol.size }
+
   after = @rest.strip_prefix(symbol) else return false
   @rest = without_leading_spaces(after)
   true
@@ -48,6 +50,8 @@ pub fn Cursor.expect_end(self) {
 
 // Reads a participant's name, which is a word or anything in double quotes.
 pub fn Cursor.name(edit self) -> Text {
+  claim @rest.size <= old @rest.size
+
   (name, after) = if @rest.strip_prefix("\"") is some(quoted) {
     (inside, after_quote) = quoted.cut('"')
     (unicode.trim(inside), after_quote else fail @error(:unclosed_quote))

@@ -77,6 +77,8 @@ fn read_participant(take cursor: Cursor, at: Location, is_actor: Bool) -> Partic
 }
 
 fn read_note(take cursor: Cursor, at: Location) -> Note {
+  claim terminates
+
   misplaced = cursor.error(:expected_placement)
   placement = Placement.from_name(cursor.keyword()) else fail misplaced
   if placement != :over { _ = cursor.eat_keyword("of") }
