@@ -1,7 +1,7 @@
 // Writes out every way through a small diagram, pairs each one with a plain list, and expects the
 // package to find just what those ways have between them.
 import sequence { Location, Step }
-import ./scripts { Action, Item }
+import ./scripts { Action, Group, Item, Script }
 
 // The parallel parts that something is inside, each as its block's line and its own index.
 type Parts = List<(Int, Int)>
@@ -60,9 +60,8 @@ data Findings {
   uneven: Set<(Int, Text)> = Set(),
 }
 
-// Also says whether one of the uneven blocks is in a parallel part.
-fn expected(items: [Item], rounds: Int) -> (Findings, Bool) {
-  var found = Findings {}, inside_parts = Set<Int>()
+fn expected(items: [Item], rounds: Int) -> Findings {
+  var found = Findings {}
 
   // For each block, topic and state at the block's start, each branch and what it may leave open.
   var left_by = Map<(Int, Text, List<Opened>), Set<(Int, List<Opened>)>>()
@@ -75,7 +74,6 @@ fn expected(items: [Item], rounds: Int) -> (Findings, Bool) {
         :choice_ends(line, branch, parts) => for topic in topics {
           left = open.filter(each => each.is_seen(topic, parts))
           left_by.get_or_insert((line, topic, at_start[line]), Set()).add((branch, left))
-          if not parts.is_empty() { inside_parts.add(line) }
         }
       }
     }
@@ -87,16 +85,20 @@ fn expected(items: [Item], rounds: Int) -> (Findings, Bool) {
     if ends.any(a => ends.any(b => a.0 != b.0 and a.1 != b.1)) { found.uneven.add((line, topic)) }
   }
 
-  (found, found.uneven.any(key => inside_parts.has(key.0)))
+  found
+}
+
+fn topic_of(action: Action) -> Text {
+  match action.act {
+    :call => action.first + action.second
+    :reply => action.second + action.first
+    :activate | :deactivate | :destroy => action.first
+    :signal | :create => ""
+  }
 }
 
 fn Findings.follow(edit self, action: Action, parts: Parts, edit open: List<Opened>) {
-  topic: Text = match action.act {
-    :call => action.first + action.second
-    :reply => action.second + action.first
-    else => action.first
-  }
-
+  topic = topic_of(action)
   match action.act {
     :call | :activate => open.push(Opened { line: action.line, topic, parts })
     :reply | :deactivate => match open.find_last_where(each => each.is_seen(topic, parts)) {
@@ -156,32 +158,73 @@ fn are_rivals(items: [Item], a: Int, b: Int) -> Bool {
 }
 
 fn has_line(items: [Item], line: Int) -> Bool {
-  items.any(item => match item {
-    :action(action) => action.line == line
-    :group(group) => group.branches.any(branch => has_line(branch, line))
+  scripts.actions_in(items).any(action => action.line == line)
+}
+
+// Whether this is the one case in which the package may find more than can happen (NOTES.md): two
+// parts of a par use the topic, and what one of them opens and leaves open depends on the way.
+fn is_tangled(group: Group, topic: Str) -> Bool {
+  users =
+    group.branches.count(part => scripts.actions_in(part).any(each => topic_of(each) == topic))
+  group.shape == :par and users >= 2 and group.branches.any(part => {
+    Set.of(ways(part, [], rounds: 1).map(way => left_open_by(way, topic))).size > 1
   })
+}
+
+fn left_open_by(way: [Happening], topic: Str) -> List<Opened> {
+  var found = Findings {}, open = List<Opened>()
+  for happening in way {
+    if happening is :action(action, parts) { found.follow(action, parts, edit open) }
+  }
+
+  open.filter(each => each.topic == topic)
+}
+
+// Returns the findings that have to be exact, which are all but those that a tangled par of their
+// own topic comes before. A block is judged at its end, and a call that's left open at the text's.
+fn Findings.exact_part(self, script: Script) -> Findings {
+  groups = scripts.groups_in(script.items)
+  var exact_until = Map.of(topics, topic => (topic, Int.max_value()))
+  for group in groups {
+    for topic, edit line in exact_until {
+      if is_tangled(group, topic) { line = min(line, group.end) }
+    }
+  }
+
+  topic_at = Map.of(script.actions, action => (action.line, topic_of(action)))
+  end_of = Map.of(groups, group => (group.line, group.end))
+  Findings {
+    pairs: @pairs.filter(((line, _)) => line < exact_until[topic_at[line]]),
+    unmatched: @unmatched.filter(((line, topic)) => line < exact_until[topic]),
+    left_open: @left_open.filter(((_, topic)) => exact_until[topic] == Int.max_value()),
+    uneven: @uneven.filter(((line, topic)) => end_of[line] < exact_until[topic]),
+  }
+}
+
+fn expect_agreement(script: Script) {
+  found = reported(script.text)
+  model = expected(script.items, rounds: 1)
+  expect not found.pairs.any(pair => are_rivals(script.items, pair.0, pair.1))
+  expect found.pairs.has_all(model.pairs) and found.uneven.has_all(model.uneven)
+  expect found.unmatched.has_all(model.unmatched) and found.left_open.has_all(model.left_open)
+  expect (script.text, found.exact_part(script)) == (script.text, model.exact_part(script))
+
+  // Following each loop once hides nothing unless a block is reported.
+  if found.uneven.is_empty() { expect found == expected(script.items, rounds: 3) }
 }
 
 test "pairs and warnings are those of the ways through a diagram" {
   set_time_limit(120s)
   acts: List<scripts.Act> =
     each([:call, :reply], [:call, :reply, :activate, :activate, :deactivate, :destroy])
-  for seed in 0..3000 {
-    script = scripts.draw(seed, 1 + seed % 14, acts)
-    found = reported(script.text)
-    (model, has_uneven_part) = expected(script.items, rounds: 1)
-    expect not found.pairs.any(pair => are_rivals(script.items, pair.0, pair.1))
+  for seed in 0..3000 { expect_agreement(scripts.draw(seed, 1 + seed % 14, acts)) }
+}
 
-    // With an uneven block in a parallel part, the package may find more than can happen
-    // (NOTES.md).
-    if has_uneven_part {
-      expect found.pairs.has_all(model.pairs) and found.uneven.has_all(model.uneven)
-      expect found.unmatched.has_all(model.unmatched) and found.left_open.has_all(model.left_open)
-    } else {
-      expect (script.text, found) == (script.text, model)
-    }
-
-    // Following each loop once hides nothing unless a block is reported.
-    if found.uneven.is_empty() { expect found == expected(script.items, rounds: 3).0 }
+// A free drawing seldom has calls open before a par, choices inside it and replies after it.
+test "the same holds around a par" {
+  set_time_limit(120s)
+  acts: List<scripts.Act> = each([:call, :reply], [:activate, :activate, :deactivate, :destroy])
+  for seed in 0..2000 {
+    expect_agreement(scripts.draw_around_par(seed, 3 + seed % 6, acts))
   }
 }

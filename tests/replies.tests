@@ -80,3 +80,10 @@ test "a block is reported even if it was already uncertain which calls were open
   uneven = diagram.warnings.filter(warning => warning.concern is :uneven_calls(_))
   expect uneven.map(warning => warning.at.line) == [1, 4, 5]
 }
+
+test "an uneven block in the only part that uses a caller and callee causes no false alarms" {
+  text = "A -> B: x; par; opt; B --> A; A -> B: y; end; and; A ->> C; end; B --> A"
+  expect answered(text) == ["x", "x or y"]
+  expect warnings(text)
+    == ["3:1: the ways through this block leave different calls from A to B open"]
+}

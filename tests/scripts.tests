@@ -6,7 +6,7 @@ pub type Shape = alt | opt | loop | par
 
 // An event only uses `first`, and a message goes from `first` to `second`.
 pub data Action { line: Int, act: Act, first: Text, second: Text }
-pub data Group { line: Int, shape: Shape, branches: List<List<Item>> }
+pub data Group { line: Int, end: Int, shape: Shape, branches: List<List<Item>> }
 pub type Item = action(Action) | group(Group)
 
 pub data Script { items: List<Item>, text: Text, actions: List<Action> }
@@ -20,15 +20,39 @@ pub fn draw(seed: Int, size: Int, acts: [Act]) -> Script {
   Script { items, text: writer.lines.join("\n"), actions: writer.actions }
 }
 
+// Draws a par with about `size` actions and blocks in it, between some actions of the first kind in
+// `acts` and some of any kind.
+pub fn draw_around_par(seed: Int, size: Int, acts: [Act]) -> Script {
+  var writer = Writer { rng: random.new(seed), acts }, items = List<Item>()
+  for _ in 0..2 { items.push(:action(writer.action(acts[..1]))) }
+  items.push(:group(writer.group(:par, size)))
+  for _ in 0..3 { items.push(:action(writer.action(acts))) }
+  Script { items, text: writer.lines.join("\n"), actions: writer.actions }
+}
+
+pub fn actions_in(items: [Item]) -> List<Action> {
+  items.flat_map(item => match item {
+    :action(action) => List.filled(1, action)
+    :group(group) => group.branches.flat_map(branch => actions_in(branch))
+  })
+}
+
+pub fn groups_in(items: [Item]) -> List<Group> {
+  items.flat_map(item => {
+    :group(group) = item else return List<Group>()
+    List.filled(1, group) + group.branches.flat_map(branch => groups_in(branch))
+  })
+}
+
 fn Writer.items(edit self, size: Int) -> List<Item> {
   var items = List<Item>(), left = size
   while left > 0 {
     if @rng.below(3) == 0 {
       inner = @rng.below(left)
-      items.push(:group(@group(inner)))
+      items.push(:group(@group(Shape.all[@rng.below(4)], inner)))
       left -= inner
     } else {
-      items.push(:action(@action()))
+      items.push(:action(@action(copy @acts)))
     }
 
     left -= 1
@@ -37,10 +61,9 @@ fn Writer.items(edit self, size: Int) -> List<Item> {
   items
 }
 
-fn Writer.group(edit self, size: Int) -> Group {
-  shape = Shape.all[@rng.below(4)]
+fn Writer.group(edit self, shape: Shape, size: Int) -> Group {
   @lines.push(shape.name)
-  var group = Group { line: @lines.size, shape, branches: [] }, left = size
+  var group = Group { line: @lines.size, end: 0, shape, branches: [] }, left = size
   if shape is :alt | :par {
     for _ in 0..[0, 1, 1, 1, 2][@rng.below(5)] {
       share = @rng.below(left + 1)
@@ -52,12 +75,13 @@ fn Writer.group(edit self, size: Int) -> Group {
 
   group.branches.push(@items(left))
   @lines.push("end")
+  group.end = @lines.size
   group
 }
 
 // Most calls go from A to B, and most events happen to B, so that they often meet.
-fn Writer.action(edit self) -> Action {
-  act = @acts[@rng.below(@acts.size)]
+fn Writer.action(edit self, acts: [Act]) -> Action {
+  act = acts[@rng.below(acts.size)]
   (minor, major) = [("A", "B"), ("A", "B"), ("A", "B"), ("B", "A"), ("B", "B")][@rng.below(5)]
   (first, second) = if act is :call | :signal { (minor, major) } else { (major, minor) }
   @lines.push(match act {
