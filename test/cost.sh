@@ -1,0 +1,53 @@
+#!/bin/sh
+# Runs the built demo on large diagrams of the shapes that would be quadratic if a shortcut in the
+# package were lost. Each takes about a second of CPU time or less, and would take many minutes if
+# it were quadratic, so the limit can be far from both.
+set -eu
+
+work=$(mktemp -d)
+trap 'rm -rf "$work"' EXIT
+stet build demo/main.stet -o "$work/demo"
+
+# Prints COUNT copies of some lines, which semicolons separate. Each @ becomes the copy's number.
+lines() {
+  awk -v count="$1" -v text="$2" 'BEGIN {
+    gsub(/; /, "\n", text)
+    pieces = split(text, piece, "@")
+    for (n = 0; n < count; n++) {
+      for (i = 1; i < pieces; i++) printf "%s%d", piece[i], n
+      print piece[pieces]
+    }
+  }'
+}
+
+# Expects the diagram on standard input to be checked in time, and to get this many warnings.
+check() {
+  cat > "$work/in.seq"
+  if ! (ulimit -t 20; "$work/demo" "$work/in.seq" > "$work/out"); then
+    echo "$1: failed, or took more than 20 s of CPU time" >&2
+    exit 1
+  fi
+
+  found=$(grep -c '^warning' "$work/out" || true)
+  if [ "$found" -ne "$2" ]; then
+    echo "$1: expected $2 warnings, but got $found" >&2
+    exit 1
+  fi
+}
+
+n=200000
+
+{ lines 500000 'A -> B'; lines 500000 'B --> A'; } | check "a million lines" 0
+
+# Each reply looks through the unions that the earlier ones left.
+{ echo 'A -> B'; lines $n 'opt; B --> A; end'; } | check "optional replies" $((2 * n))
+
+# No block may look at the calls that were open before it.
+lines $n 'opt; A -> B; end' | check "optional calls" $((2 * n))
+{ lines $n 'A -> B'; lines $n 'opt; A -> B; B --> A; end'; } | check "blocks over open calls" $n
+{ lines $n 'A -> B'; lines $n 'par; A -> B; and; B --> A; end'; } | check "pars over open calls" $n
+
+# No branch may pay for the participants or the branches that it has nothing to do with.
+lines $n 'create P@; opt; A -> P@; P@ --> A; end; destroy P@' | check "many participants" 0
+{ echo alt; lines $n 'A -> P@; P@ --> A; else'; echo end; } | check "many alternatives" 0
+{ echo par; lines $n 'A -> B; and'; echo end; } | check "many parts" $n
