@@ -5,6 +5,7 @@ pub module
 import ./src/builder
 import ./src/destruction
 import ./src/errors
+import ./src/layout
 import ./src/lifetimes
 import ./src/numbering
 import ./src/pairing
@@ -52,16 +53,31 @@ pub fn parse(text: Str) -> Diagram fails ParseError {
     }
   }
 
+  // Numbers follow the blocks. No two messages have the same one, and they rise down the page.
+  claim if succeeds {
+    numbering.is_numbered(result.steps, []) and numbering.rises(layout.messages(result.steps))
+  }
+
   var outline = builder.build(statements.read_all(text))
   numbering.number_steps(edit outline.steps, Number {})
+  spec unpaired = outline.steps
   var found = pairing.pair_steps(edit outline.steps)
+  proof {
+    numbering.alike_is_numbered(outline.steps, unpaired, [])
+    numbering.numbers_rise(outline.steps, [])
+  }
+
   found.append(lifetimes.check(outline.steps))
   found.sort_by_int(warning => warning.at.line)
   Diagram { participants: outline.participants, steps: outline.steps, warnings: found }
 }
 
 // Returns every message, from every branch, in the order they were written.
-pub fn Diagram.messages(self) -> List<Message> { messages_in(@steps) }
+pub fn Diagram.messages(self) -> List<Message> {
+  claim result == layout.messages(@steps)
+
+  messages_in(@steps)
+}
 
 // Finds a message by its place, such as a call that a reply answers.
 pub fn Diagram.message_at(self, at: Location) -> read Message? { find_message(@steps, at) }
@@ -78,6 +94,8 @@ fn find_message(steps: [Step], at: Location) -> read Message? {
 }
 
 fn messages_in(steps: [Step]) -> List<Message> {
+  claim result == layout.messages(steps)
+
   var messages = List<Message>()
   for step in steps {
     match step {

@@ -14,6 +14,7 @@ type Builder {
 }
 
 type OpenBlock { at: Location, kind: BlockKind, finished: List<Branch> = [], current: Branch }
+  where finished.is_empty() or kind is :alt | :par
 
 pub fn build(take statements: List<Statement>) -> Outline {
   var builder = Builder {}
@@ -54,6 +55,8 @@ fn Builder.add(edit self, take statement: Statement) {
 
 // Returns false unless the innermost open block is of this kind.
 fn Builder.start_branch(edit self, kind: BlockKind, at: Location, label: Str) -> Bool {
+  require kind is :alt | :par
+
   edit block = @open_blocks.last() else return false
   if block.kind != kind { return false }
   block.finished.push(replace(edit block.current, Branch { at, label, steps: [] }))

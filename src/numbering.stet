@@ -1,13 +1,19 @@
 // Numbers messages by the blocks that they're in, so that adding a message to one branch doesn't
 // renumber anything outside it.
-import ./tree { Block, Number, Step }
+part proofs/numbering
+
+import ./layout
+import ./tree { Block, Branch, Message, Number, Step }
 
 // Messages and blocks take the numbers 1, 2 and so on under `parent`.
 pub fn number_steps(edit steps: List<Step>, parent: Number) {
   claim terminates
+  claim is_numbered(steps, parent.parts)
 
   var count = 0
-  for edit step in steps {
+  for index, edit step in steps {
+    invariant count == counted(steps[..index]) and is_numbered(steps[..index], parent.parts)
+
     match edit step {
       :message(message) => {
         count += 1
@@ -23,6 +29,8 @@ pub fn number_steps(edit steps: List<Step>, parent: Number) {
 }
 
 fn number_block(edit block: Block, number: Number) {
+  claim has_number(:block(block), number.parts)
+
   block.number = number
   has_branch_level = block.kind is :alt | :par
   for index, edit branch in block.branches {
@@ -34,3 +42,28 @@ fn number_block(edit block: Block, number: Number) {
 }
 
 fn child(parent: Number, position: Int) -> Number { Number { parts: parent.parts + [position] } }
+
+// The rule, for the claims. The third message or block under 2 is 2.3.
+pub spec fn is_numbered(steps: [Step], parent: [Int]) -> Bool {
+  every i in 0..steps.size { has_number(steps[i], parent + [counted(steps[..i]) + 1]) }
+}
+
+spec fn counted(steps: [Step]) -> Int { steps.count(step => step is :message(_) | :block(_)) }
+
+spec fn has_number(step: Step, parts: [Int]) -> Bool {
+  match step {
+    :message(message) => message.number.parts == parts
+    :block(block) => block.number.parts == parts and every i, branch in block.branches {
+      branch.number.parts == (if block.kind is :alt | :par { parts + [i + 1] } else { parts })
+        and is_numbered(branch.steps, branch.number.parts)
+    }
+    :note(_) | :event(_) => true
+  }
+}
+
+// Whether each message has a greater number than all those before it, so that no two are the same.
+pub spec fn rises(messages: [Message]) -> Bool {
+  every j in 0..messages.size {
+    every i in 0..j { messages[i].number < messages[j].number }
+  }
+}

@@ -1,5 +1,6 @@
 // Pairs each reply with its call, and each deactivation with its activation, on every way through a
 // diagram at once.
+import ./layout
 import ./stacks { Graph, Mark, Stacks }
 import ./tree { Block, Event, Location, Message, Step }
 import ./warnings { Concern, Link, Warning }
@@ -27,6 +28,8 @@ type Pairing {
 
 // Fills in what each reply and deactivation closes, and returns warnings in no particular order.
 pub fn pair_steps(edit steps: List<Step>) -> List<Warning> {
+  claim layout.are_alike(steps, old steps)
+
   var pairing = Pairing {}
   for channel, change in pairing.follow_branch(edit steps) {
     for at in pairing.graph.items(change.open) { pairing.warn(at, :left_open, channel) }
@@ -38,6 +41,7 @@ pub fn pair_steps(edit steps: List<Step>) -> List<Warning> {
 // Returns the branch's changes without applying them.
 fn Pairing.follow_branch(edit self, edit steps: List<Step>) -> Changes {
   claim terminates
+  claim layout.are_alike(steps, old steps)
 
   @outer_changes.push(replace(edit @changes, Map()))
   for edit step in steps {
@@ -81,6 +85,8 @@ fn Pairing.follow_event(edit self, edit event: Event) {
 // A loop is followed as if it were an opt. If one round leaves things as it found them then so does
 // any number of rounds, and otherwise the loop is reported.
 fn Pairing.follow_choice(edit self, edit block: Block) {
+  claim layout.is_like_block(block, old block)
+
   mark = @graph.mark()
   var outcomes = Map<Channel, List<Change>>()
   for edit branch in block.branches {
@@ -114,6 +120,8 @@ fn common_growth(ends: [Change]) -> Growth {
 // Every part runs. So a part can answer what's still open from before the block, but what it leaves
 // open itself is kept from the other parts until the block ends.
 fn Pairing.follow_parts(edit self, edit block: Block) {
+  claim layout.is_like_block(block, old block)
+
   var outcomes = Map<Channel, List<(Stacks, Mark)>>()
   for edit part in block.branches {
     mark = @graph.mark()

@@ -60,7 +60,7 @@ pub data Block {
   kind: BlockKind,
   branches: List<Branch>,
   end: Location,
-}
+} where branches.size == 1 or (branches.size > 1 and kind is :alt | :par)
 
 pub type BlockKind = alt | opt | loop | par
 

@@ -1,0 +1,107 @@
+part of numbering
+
+// Pairing leaves the numbers as they were.
+pub proof fn alike_is_numbered(steps: [Step], others: [Step], parent: [Int]) {
+  require layout.are_alike(steps, others), is_numbered(others, parent)
+  claim is_numbered(steps, parent)
+
+  prove every i in 0..steps.size { has_number(steps[i], parent + [counted(steps[..i]) + 1]) } by {
+    alike_count(steps, others, i)
+    like_has_number(steps[i], others[i], parent + [counted(steps[..i]) + 1])
+  }
+}
+
+proof fn alike_count(steps: [Step], others: [Step], size: Int) {
+  require layout.are_alike(steps, others), 0 <= size <= steps.size
+  claim counted(steps[..size]) == counted(others[..size])
+
+  if size > 0 { alike_count(steps, others, size - 1) }
+}
+
+proof fn like_has_number(step: Step, other: Step, parts: [Int]) {
+  require layout.is_like(step, other), has_number(other, parts)
+  claim has_number(step, parts)
+
+  if step is :block(a) and other is :block(b) {
+    prove every i in 0..a.branches.size {
+      is_numbered(a.branches[i].steps, a.branches[i].number.parts)
+    } by {
+      alike_is_numbered(a.branches[i].steps, b.branches[i].steps, a.branches[i].number.parts)
+    }
+  }
+}
+
+// Whether each number is `parent`, then a part from `low` to `high`, and then anything.
+spec fn are_under(messages: [Message], parent: [Int], low: Int, high: Int) -> Bool {
+  every message in messages {
+    parts = message.number.parts
+    parts.size > parent.size
+      and parts[..parent.size] == parent
+      and low <= parts[parent.size] <= high
+  }
+}
+
+spec fn start_with(messages: [Message], parts: [Int]) -> Bool {
+  every message in messages {
+    message.number.parts.size >= parts.size and message.number.parts[..parts.size] == parts
+  }
+}
+
+proof fn join_rises(first: [Message], second: [Message], parent: [Int], count: Int) {
+  require count >= 0, rises(first), are_under(first, parent, 1, count)
+  require rises(second), start_with(second, parent + [count + 1])
+  claim rises(first + second), are_under(first + second, parent, 1, count + 1)
+
+  prove are_under(second, parent, count + 1, count + 1)
+  prove every a in first {
+    every b in second { a.number < b.number }
+  } by {
+    first_difference(a.number, b.number, parent.size)
+  }
+}
+
+pub proof fn numbers_rise(steps: [Step], parent: [Int]) {
+  require is_numbered(steps, parent)
+  claim rises(layout.messages(steps))
+  claim are_under(layout.messages(steps), parent, 1, counted(steps))
+
+  if steps.last() is some(last) {
+    earlier = steps[..steps.size - 1]
+    numbers_rise(earlier, parent)
+    step_rises(last, parent + [counted(earlier) + 1])
+    join_rises(layout.messages(earlier), layout.step_messages(last), parent, counted(earlier))
+  }
+}
+
+proof fn step_rises(step: Step, parts: [Int]) {
+  require has_number(step, parts)
+  claim rises(layout.step_messages(step)), start_with(layout.step_messages(step), parts)
+
+  if step is :block(block) {
+    if block.kind is :alt | :par {
+      branches_rise(block.branches, parts)
+    } else {
+      numbers_rise(block.branches[0].steps, parts)
+      prove layout.step_messages(step) == layout.messages(block.branches[0].steps)
+    }
+  }
+}
+
+proof fn branches_rise(branches: [Branch], parts: [Int]) {
+  require every i, branch in branches { is_numbered(branch.steps, parts + [i + 1]) }
+  claim rises(layout.branch_messages(branches))
+  claim are_under(layout.branch_messages(branches), parts, 1, branches.size)
+
+  if branches.last() is some(last) {
+    earlier = branches[..branches.size - 1]
+    branches_rise(earlier, parts)
+    numbers_rise(last.steps, parts + [branches.size])
+    join_rises(layout.branch_messages(earlier), layout.messages(last.steps), parts, earlier.size)
+  }
+}
+
+proof fn first_difference(a: Number, b: Number, at: Int) {
+  require 0 <= at < min(a.parts.size, b.parts.size)
+  require a.parts[..at] == b.parts[..at] and a.parts[at] < b.parts[at]
+  claim a < b
+}
