@@ -7,6 +7,7 @@ import ./src/destruction
 import ./src/errors
 import ./src/layout
 import ./src/lifetimes
+import ./src/meaning
 import ./src/numbering
 import ./src/pairing
 import ./src/statements
@@ -53,6 +54,13 @@ pub fn parse(text: Str) -> Diagram fails ParseError {
     }
   }
 
+  // The tree has just what the lines say, in order, under full names. Each participant is listed
+  // once, in order of first mention.
+  claim if succeeds and statements.read_all(text) returns all {
+    layout.lines(result.steps) == meaning.lines(all, all)
+      and result.participants.keys() == meaning.participants(all, all)
+  }
+
   // Numbers follow the blocks. No two messages have the same one, and they rise down the page.
   claim if succeeds {
     numbering.is_numbered(result.steps, []) and numbering.rises(layout.messages(result.steps))
@@ -63,6 +71,7 @@ pub fn parse(text: Str) -> Diagram fails ParseError {
   spec unpaired = outline.steps
   var found = pairing.pair_steps(edit outline.steps)
   proof {
+    layout.alike_lines(outline.steps, unpaired)
     numbering.alike_is_numbered(outline.steps, unpaired, [])
     numbering.numbers_rise(outline.steps, [])
   }

@@ -1,5 +1,76 @@
 // Says, for the claims, what a tree holds from the top of the page to the bottom.
-import ./tree { Block, Branch, Message, Step }
+part proofs/layout
+
+import ./tree { Block, BlockKind, Branch, Location, Message, Placement, Step }
+
+// All that one line says, which leaves out its number and its pairs. A sender is named first.
+pub spec data Line { at: Location, form: Form, names: List<Text> = [], text: Text = "" }
+
+pub spec type Form =
+  | call
+  | reply
+  | signal
+  | note(Placement)
+  | activate
+  | deactivate
+  | create
+  | destroy
+  | start(BlockKind)
+  | next_branch(BlockKind)
+  | end
+
+// Writes a tree out again.
+pub spec fn lines(steps: [Step]) -> [Line] {
+  last = steps.last() else return []
+  lines(steps[..steps.size - 1]) + step_lines(last)
+}
+
+pub spec fn step_lines(step: Step) -> [Line] {
+  :block(block) = step else return [first_line(step)]
+  [first_line(step)]
+    + branch_lines(block.kind, block.branches)
+    + [Line { at: block.end, form: :end }]
+}
+
+// The first branch begins on its block's first line.
+pub spec fn branch_lines(kind: BlockKind, branches: [Branch]) -> [Line] {
+  last = branches.last() else return []
+  if branches.size == 1 { return lines(last.steps) }
+  branch_lines(kind, branches[..branches.size - 1])
+    + [Line { at: last.at, form: :next_branch(kind), text: last.label }]
+    + lines(last.steps)
+}
+
+pub spec fn first_line(step: Step) -> Line {
+  match step {
+    :message(Message { at, sender, receiver, kind, text, .. }) => {
+      form: Form = match kind {
+        :call => :call
+        :reply(_) => :reply
+        :signal => :signal
+      }
+
+      Line { at, form, names: [sender, receiver], text }
+    }
+    :note(note) => Line {
+      at: note.at,
+      form: :note(note.placement),
+      names: note.participants,
+      text: note.text,
+    }
+    :event(event) => {
+      form: Form = match event.kind {
+        :activate => :activate
+        :deactivate(_) => :deactivate
+        :create => :create
+        :destroy => :destroy
+      }
+
+      Line { at: event.at, form, names: [event.participant] }
+    }
+    :block(block) => Line { at: block.at, form: :start(block.kind), text: block.branches[0].label }
+  }
+}
 
 // Every message, from every branch, in written order.
 pub spec fn messages(steps: [Step]) -> [Message] {

@@ -9,10 +9,12 @@ import ./tree { Block, Branch, Message, Number, Step }
 pub fn number_steps(edit steps: List<Step>, parent: Number) {
   claim terminates
   claim is_numbered(steps, parent.parts)
+  claim layout.lines(steps) == layout.lines(old steps)
 
   var count = 0
   for index, edit step in steps {
     invariant count == counted(steps[..index]) and is_numbered(steps[..index], parent.parts)
+    invariant layout.lines(steps[..index]) == layout.lines((old steps)[..index])
 
     match edit step {
       :message(message) => {
@@ -30,10 +32,14 @@ pub fn number_steps(edit steps: List<Step>, parent: Number) {
 
 fn number_block(edit block: Block, number: Number) {
   claim has_number(:block(block), number.parts)
+  claim layout.step_lines(:block(block)) == layout.step_lines(:block(old block))
 
   block.number = number
   has_branch_level = block.kind is :alt | :par
   for index, edit branch in block.branches {
+    invariant layout.branch_lines(block.kind, block.branches[..index])
+      == layout.branch_lines(block.kind, (old block).branches[..index])
+
     branch.number = if has_branch_level { child(number, index + 1) } else { number }
 
     // allow(deep-input): the builder refuses blocks that are nested deeper than max_nesting.

@@ -6,6 +6,15 @@ import ./tree {
 
 pub data Statement { at: Location, content: Content }
 
+// Whether a statement's step is at its own place, and isn't a block, which would take more lines.
+pub spec fn Statement.is_one_line(self) -> Bool {
+  match @content {
+    :step(step) => step is not :block(_) and step.at() == @at
+    :leftward(message) => message.at == @at
+    else => true
+  }
+}
+
 // The Text of a line that begins a branch is its label.
 pub type Content =
   | declaration(Participant)
@@ -28,6 +37,10 @@ table Arrow    | symbol: Str | kind: MessageKind | points_left: Bool {
 }
 
 pub fn read_all(text: Str) -> List<Statement> {
+  claim if succeeds {
+    every statement in result { statement.is_one_line() }
+  }
+
   // A lone CR has to end a line too, or the lines after it would be lost in a message's text.
   lines = text.trim_prefix("\u{feff}").replace("\r\n", "\n").replace("\r", "\n")
 
