@@ -1,7 +1,7 @@
 // Pairs each reply with its call, and each deactivation with its activation, on every way through a
 // diagram at once.
 import ./layout
-import ./stacks { Graph, Mark, Stacks }
+import ./stacks { Graph, Stacks }
 import ./tree { Block, Event, Location, Message, Step }
 import ./warnings { Concern, Link, Warning }
 
@@ -87,7 +87,6 @@ fn Pairing.follow_event(edit self, edit event: Event) {
 fn Pairing.follow_choice(edit self, edit block: Block) {
   claim layout.is_like_block(block, old block)
 
-  mark = @graph.mark()
   var outcomes = Map<Channel, List<Change>>()
   for edit branch in block.branches {
     for channel, change in @follow_branch(edit branch.steps) {
@@ -106,7 +105,7 @@ fn Pairing.follow_choice(edit self, edit block: Block) {
 
     // What one branch opened can't be open after another. Otherwise the branches can only differ in
     // how many of the older items they closed, and only if one of them leaves some.
-    if @graph.has_items_since(open, mark) or (growth == :varies and open != stacks.empty) {
+    if @graph.has_items_since(open, block.at.line) or (growth == :varies and open != stacks.empty) {
       @warn(block.at, :uneven, channel)
     }
   }
@@ -122,25 +121,25 @@ fn common_growth(ends: [Change]) -> Growth {
 fn Pairing.follow_parts(edit self, edit block: Block) {
   claim layout.is_like_block(block, old block)
 
-  var outcomes = Map<Channel, List<(Stacks, Mark)>>()
+  line = block.at.line
+  var outcomes = Map<Channel, List<Stacks>>()
   for edit part in block.branches {
-    mark = @graph.mark()
     for channel, change in @follow_branch(edit part.steps) {
-      outcomes.get_or_insert(channel, []).push((change.open, mark))
-      @change(channel, @graph.below(change.open, mark), change.growth)
+      outcomes.get_or_insert(channel, []).push(change.open)
+      @change(channel, @graph.below(change.open, line), change.growth)
     }
   }
 
   for channel, ends in outcomes {
     // Restacking forgets which of a part's calls go with which older ones, so it's avoided if it
     // can be.
-    if ends is [(open, _)] {
+    if ends is [open] {
       @change(channel, open, :exactly(0))
       continue
     }
 
-    for (open, mark) in ends {
-      @change(channel, @graph.restack(open, mark, @open_on(channel)), :exactly(0))
+    for open in ends {
+      @change(channel, @graph.restack(open, line, @open_on(channel)), :exactly(0))
     }
   }
 }

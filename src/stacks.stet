@@ -5,13 +5,10 @@ import ./tree { Location }
 // Stands for a set of stacks that isn't empty. It keeps its meaning as the graph grows.
 pub type Stacks { index: Size }
 
-// A node only refers to nodes before it.
-type Node = bottom | item(Location, Stacks) | any_of(List<Stacks>)
+// A node only refers to nodes before it. A union keeps the last line that's on top of any stack.
+type Node = bottom | item(Location, Stacks) | any_of(List<Stacks>, Int)
 
 pub type Graph { nodes: List<Node> }
-
-// A point in a graph's growth, which tells the items pushed since then from the older ones.
-pub type Mark { size: Size }
 
 pub data Popped {
   // The top item of each stack, in the order they were pushed.
@@ -25,8 +22,6 @@ pub data Popped {
 pub const empty = Stacks { index: 0 }
 
 pub fn Graph.new() -> Graph { Graph { nodes: [:bottom] } }
-
-pub fn Graph.mark(self) -> Mark { Mark { size: @nodes.size } }
 
 pub fn Graph.push(edit self, stacks: Stacks, item: Location) -> Stacks { @add(:item(item, stacks)) }
 
@@ -47,7 +42,11 @@ pub fn Graph.pop(edit self, stacks: Stacks) -> Popped {
 
 pub fn Graph.union(edit self, sets: [Stacks]) -> Stacks {
   distinct = Set.of(sets).into_list()
-  if distinct is [only] { only } else { @add(:any_of(distinct)) }
+  if distinct is [only] { return only }
+
+  var last_line = 0
+  for set in distinct { last_line = max(last_line, @last_line(set)) }
+  @add(:any_of(distinct, last_line))
 }
 
 // Returns every item that's in one of the stacks.
@@ -56,29 +55,30 @@ pub fn Graph.items(self, stacks: Stacks) -> List<Location> {
     .filter_map(each => if @node(each) is :item(item, _) { item } else { none })
 }
 
-// Returns whether one of the stacks has an item that was pushed after `mark`.
-pub fn Graph.has_items_since(self, stacks: Stacks, mark: Mark) -> Bool {
-  @reach(stacks, each => each.is_after(mark))
-    .any(each => each.is_after(mark) and @node(each) is :item(_, _))
+// Returns whether one of the stacks has an item from `line` or later. This function and the next
+// two only look for those on top of a stack, since lines rise from its bottom to its top.
+pub fn Graph.has_items_since(self, stacks: Stacks, line: Int) -> Bool {
+  stacks != empty and @last_line(stacks) >= line
 }
 
-// Returns the stacks without the items that were pushed after `mark`.
-pub fn Graph.below(edit self, stacks: Stacks, mark: Mark) -> Stacks {
-  @union(@reach(stacks, each => each.is_after(mark)).filter(each => not each.is_after(mark)))
+// Returns the stacks without the items from `line` or later.
+pub fn Graph.below(edit self, stacks: Stacks, line: Int) -> Stacks {
+  reached = @reach(stacks, each => @has_items_since(each, line))
+  @union(reached.filter(each => not @has_items_since(each, line)))
 }
 
-// Returns the items that were pushed after `mark`, placed on top of each stack in `base`.
-pub fn Graph.restack(edit self, stacks: Stacks, mark: Mark, base: Stacks) -> Stacks {
+// Returns the items from `line` or later, placed on top of each stack in `base`.
+pub fn Graph.restack(edit self, stacks: Stacks, line: Int, base: Stacks) -> Stacks {
   // The oldest nodes come first, so a node's children are moved before it is.
   var moved = Map<Stacks, Stacks>()
-  for each in @reach(stacks, each => each.is_after(mark)) {
-    moved[each] = if not each.is_after(mark) {
+  for each in @reach(stacks, each => @has_items_since(each, line)) {
+    moved[each] = if not @has_items_since(each, line) {
       base
     } else {
       match @node(each) {
         :bottom => base
         :item(item, below) => @push(moved_to(moved, below), item)
-        :any_of(sets) => @union(sets.map(set => moved_to(moved, set)))
+        :any_of(sets, _) => @union(sets.map(set => moved_to(moved, set)))
       }
     }
   }
@@ -90,17 +90,23 @@ fn moved_to(moved: Map<Stacks, Stacks>, stacks: Stacks) -> Stacks {
   moved.get(stacks) else panic("a node only refers to nodes before it")
 }
 
-fn Stacks.is_after(self, mark: Mark) -> Bool { @index >= mark.size }
+fn Graph.last_line(self, stacks: Stacks) -> Int {
+  match @node(stacks) {
+    :bottom => 0
+    :item(item, _) => item.line
+    :any_of(_, line) => line
+  }
+}
 
 // Returns the node at the top of each stack, which is an item or the bottom.
 fn Graph.tops(edit self, stacks: Stacks) -> List<Stacks> {
-  if @node(stacks) is not :any_of(_) { return [stacks] }
+  if @node(stacks) is not :any_of(_, _) { return [stacks] }
 
-  var tops = @reach(stacks, each => @node(each) is :any_of(_))
-  tops.retain(each => @node(each) is not :any_of(_))
+  var tops = @reach(stacks, each => @node(each) is :any_of(_, _))
+  tops.retain(each => @node(each) is not :any_of(_, _))
 
   // This keeps a long chain of unions from being walked again by each later one.
-  @node(stacks) = :any_of(tops)
+  @node(stacks) = :any_of(tops, @last_line(stacks))
   tops
 }
 
@@ -117,7 +123,7 @@ fn Graph.reach(self, start: Stacks, can_pass: fn(Stacks) -> Bool) -> List<Stacks
     match @node(stacks) {
       :bottom => {}
       :item(_, below) => found.add(below)
-      :any_of(sets) => found.extend(sets)
+      :any_of(sets, _) => found.extend(sets)
     }
   }
 

@@ -1,10 +1,16 @@
 // Each change makes a new set from earlier ones, which its numbers pick.
-type Change = push(u8) | pop(u8) | union(u8, u8)
+type Change = push(u8) | pop(u8) | union(u8, u8) | below(u8, u8) | restack(u8, u8, u8)
 
 // A set in the graph, and the same set with each stack written out as its items' lines.
 data Both { stacks: Stacks, listed: Set<List<Int>> }
 
 fn lines(items: [Location]) -> Set<Int> { Set.of(items.map(item => item.line)) }
+
+// Returns a stack's older items, and the ones on top of them from `since` or later.
+fn split(stack: [Int], since: Int) -> (List<Int>, List<Int>) {
+  older = (stack.find_last_where(line => line < since) else -1) + 1
+  (copy stack[..older], copy stack[older..])
+}
 
 test "a graph behaves like sets of plain lists" (changes: List<Change>) {
   var graph = Graph.new()
@@ -32,6 +38,20 @@ test "a graph behaves like sets of plain lists" (changes: List<Change>) {
         (a, b) = (sets[Int(first) % sets.size], sets[Int(second) % sets.size])
         Both { stacks: graph.union([a.stacks, b.stacks]), listed: a.listed.union(b.listed) }
       }
+      :below(pick, cut) => {
+        (both, since) = (sets[Int(pick) % sets.size], Int(cut) % (line + 1))
+        Both {
+          stacks: graph.below(both.stacks, since),
+          listed: Set.of(both.listed.map(stack => split(stack, since).0)),
+        }
+      }
+      :restack(first, cut, second) => {
+        (a, b) = (sets[Int(first) % sets.size], sets[Int(second) % sets.size])
+        since = Int(cut) % (line + 1)
+        listed =
+          a.listed.keys().flat_map(stack => b.listed.map(base => base + split(stack, since).1))
+        Both { stacks: graph.restack(a.stacks, since, b.stacks), listed: Set.of(listed) }
+      }
     }
 
     expect lines(graph.items(made.stacks)) == Set.of(made.listed.keys().flat_map(stack => stack))
@@ -40,24 +60,22 @@ test "a graph behaves like sets of plain lists" (changes: List<Change>) {
   }
 }
 
-test "the items above a mark can be lifted off, and put on another base" {
+test "the items from a line on can be lifted off, and put on another base" {
   var graph = Graph.new()
   first = graph.push(empty, Location { line: 1, column: 1 })
-  mark = graph.mark()
   second = graph.push(first, Location { line: 2, column: 1 })
   either = graph.union([first, second])
-  expect graph.below(either, mark) == first
+  expect graph.below(either, 2) == first
 
-  moved = graph.restack(either, mark, empty)
+  moved = graph.restack(either, 2, empty)
   popped = graph.pop(moved)
   expect lines(popped.items) == Set.of([2]) and popped.may_be_empty and popped.rest == empty
 }
 
-test "a mark tells new items from old ones" {
+test "a line tells new items from old ones" {
   var graph = Graph.new()
   before = graph.push(empty, Location { line: 1, column: 1 })
-  mark = graph.mark()
   after = graph.push(before, Location { line: 2, column: 1 })
   (with_new, without_new) = (graph.union([empty, after]), graph.union([empty, before]))
-  expect graph.has_items_since(with_new, mark) and not graph.has_items_since(without_new, mark)
+  expect graph.has_items_since(with_new, 2) and not graph.has_items_since(without_new, 2)
 }
