@@ -25,6 +25,7 @@ type Pairing {
   outer_changes: List<Changes> = [],
   warnings: List<Warning> = [],
 }
+  claim are_in(@changes, @graph) and every changes in @outer_changes { are_in(changes, @graph) }
 
 // Fills in what each reply and deactivation closes, and returns warnings in no particular order.
 pub fn pair_steps(edit steps: List<Step>) -> List<Warning> {
@@ -42,9 +43,13 @@ pub fn pair_steps(edit steps: List<Step>) -> List<Warning> {
 fn Pairing.follow_branch(edit self, edit steps: List<Step>) -> Changes {
   claim terminates
   claim layout.are_alike(steps, old steps)
+  claim @continues(old self) and identical(@changes, old @changes) and are_in(result, @graph)
 
   @outer_changes.push(replace(edit @changes, Map()))
+  spec entered = self
   for edit step in steps {
+    invariant @continues(entered)
+
     match edit step {
       :message(message) => @follow_message(edit message)
       :block(block) => if block.kind == :par {
@@ -86,9 +91,15 @@ fn Pairing.follow_event(edit self, edit event: Event) {
 // any number of rounds, and otherwise the loop is reported.
 fn Pairing.follow_choice(edit self, edit block: Block) {
   claim layout.is_like_block(block, old block)
+  claim @continues(old self)
 
   var outcomes = Map<Channel, List<Change>>()
   for edit branch in block.branches {
+    invariant @continues(old self)
+    invariant every _, ends in outcomes {
+      every end in ends { @graph.owns(end.open) }
+    }
+
     for channel, change in @follow_branch(edit branch.steps) {
       outcomes.get_or_insert(channel, []).push(change)
     }
@@ -120,10 +131,16 @@ fn common_growth(ends: [Change]) -> Growth {
 // open itself is kept from the other parts until the block ends.
 fn Pairing.follow_parts(edit self, edit block: Block) {
   claim layout.is_like_block(block, old block)
+  claim @continues(old self)
 
   line = block.at.line
   var outcomes = Map<Channel, List<Stacks>>()
   for edit part in block.branches {
+    invariant @continues(old self)
+    invariant every _, ends in outcomes {
+      every end in ends { @graph.owns(end) }
+    }
+
     for channel, change in @follow_branch(edit part.steps) {
       outcomes.get_or_insert(channel, []).push(change.open)
       @change(channel, @graph.below(change.open, line), change.growth)
@@ -157,6 +174,8 @@ fn Pairing.close(edit self, channel: Channel, at: Location) -> List<Location> {
 }
 
 fn Pairing.change(edit self, channel: Channel, open: Stacks, growth: Growth) {
+  proved require @graph.owns(open)
+
   so_far = @changes.get(channel)?.growth else :exactly(0)
   @changes[channel] = Change { open, growth: total_growth(so_far, growth) }
 }
@@ -170,6 +189,8 @@ table total_growth(first: Growth, second: Growth) -> Growth {
 }
 
 fn Pairing.open_on(self, channel: Channel) -> Stacks {
+  claim @graph.owns(result)
+
   if @changes.get(channel) is some(change) { return change.open }
   for changes in reverse @outer_changes {
     if changes.get(channel) is some(change) { return change.open }
@@ -191,4 +212,13 @@ table concern_for(fault: Fault, channel: Channel) -> Concern {
   :nothing_open | :activations(name) => :not_active(name)
   :left_open    | :activations(name) => :left_active(name)
   :uneven       | :activations(name) => :uneven_activations(name)
+}
+
+spec fn are_in(changes: Changes, graph: Graph) -> Bool {
+  every _, change in changes { graph.owns(change.open) }
+}
+
+// Whether this is a later state of the same branch.
+spec fn Pairing.continues(self, earlier: Pairing) -> Bool {
+  @graph.extends(earlier.graph) and identical(@outer_changes, earlier.outer_changes)
 }

@@ -1,0 +1,409 @@
+part of stacks
+
+// Whether a node stands for `sets[index]`, given what the nodes before it stand for.
+spec fn stands_for(node: Node, index: Int, sets: [List<Stack>]) -> Bool {
+  0 <= index < sets.size and sets[index].size > 0 and match node {
+    :bottom => index == 0 and is_only_empty(sets[index])
+    :item(item, below) => below.index < index and is_pushed(sets[index], sets[below.index], item)
+    :any_of(parts, line) => (every part in parts { part.index < index })
+      and (every stack: Stack {
+        sets[index].has(stack) == any part in parts { sets[part.index].has(stack) }
+      })
+      and every stack in sets[index] { not stack.has_top_since(line + 1) }
+  }
+}
+
+spec fn Graph.has_child(self, parent: Stacks, child: Stacks) -> Bool {
+  @owns(parent) and match @nodes[parent.index] {
+    :bottom => false
+    :item(_, below) => child == below
+    :any_of(parts, _) => parts.has(child)
+  }
+}
+
+spec fn Graph.is_union_node(self, stacks: Stacks) -> Bool {
+  @owns(stacks) and @nodes[stacks.index] is :any_of(_, _)
+}
+
+spec fn Graph.item_of(self, stacks: Stacks) -> Location? {
+  if @owns(stacks) and @nodes[stacks.index] is :item(item, _) { item } else { none }
+}
+
+spec fn Graph.under(self, stacks: Stacks) -> Stacks {
+  if @owns(stacks) and @nodes[stacks.index] is :item(_, below) { below } else { empty }
+}
+
+spec fn Graph.are_tops(self, tops: [Stacks], set: [Stack]) -> Bool {
+  tops.size > 0
+    and @is_union(set, tops)
+    and every top in tops { @owns(top) and not @is_union_node(top) }
+}
+
+spec fn Graph.all_listed(self, sets: [Stacks]) -> [Stack] {
+  claim @is_union(result, sets)
+
+  last = sets.last() else return []
+  @all_listed(sets[..sets.size - 1]) + @listed(last)
+}
+
+proof fn union_stands(graph: Graph, parts: [Stacks], line: Int) {
+  require parts.size > 0,
+    every part in parts {
+      graph.owns(part) and graph.nodes[part.index].last_line() <= line
+    }
+
+  claim graph.all_listed(parts).size > 0
+  claim every stack in graph.all_listed(parts) { not stack.has_top_since(line + 1) }
+
+  prove graph.all_listed(parts).has(graph.listed(parts[0])[0])
+}
+
+proof fn popped_tops(
+  graph: Graph,
+  set: [Stack],
+  tops: [Stacks],
+  items: [Location],
+  below: [Stacks],
+) {
+  require graph.are_tops(tops, set), below.size == tops.size
+  require every i in 0..tops.size { below[i] == graph.under(tops[i]) }
+  require every item: Location {
+    items.has(item) == any i in 0..tops.size { graph.item_of(tops[i]) == item }
+  }
+
+  claim every item: Location {
+    items.has(item) == any stack in set { stack.top() == item }
+  }
+
+  claim tops.has(empty) == set.has(:empty)
+  claim every each in below { graph.owns(each) }
+  claim every stack in set {
+    any each in below { graph.listed(each).has(stack.popped()) }
+  }
+
+  claim every each in below {
+    every end in graph.listed(each) {
+      any stack in set { end == stack.popped() }
+    }
+  }
+
+  prove every i in 0..tops.size {
+    is_popped(graph.listed(below[i]), graph.listed(tops[i]))
+      and set.has(graph.listed(tops[i])[0])
+      and every stack in graph.listed(tops[i]) { stack.top() == graph.item_of(tops[i]) }
+  } by {
+    popped_top(graph, tops[i])
+  }
+
+  prove every i in 0..tops.size {
+    every end in graph.listed(below[i]) {
+      any stack in set { end == stack.popped() }
+    }
+  } by {
+    popped_top(graph, tops[i])
+    prove every stack in graph.listed(tops[i]) { set.has(stack) }
+  }
+}
+
+proof fn popped_top(graph: Graph, top: Stacks) {
+  require graph.owns(top), not graph.is_union_node(top)
+  claim graph.listed(top).size > 0 and graph.owns(graph.under(top))
+  claim is_popped(graph.listed(graph.under(top)), graph.listed(top))
+  claim every stack in graph.listed(top) { stack.top() == graph.item_of(top) }
+}
+
+// What `reach` returns, if it can pass through just those nodes of `reached` that `passed` has.
+spec fn Graph.is_reach(self, start: Stacks, reached: [Stacks], ends: [Stacks]) -> Bool {
+  @owns(start)
+    and reached.has(start)
+    and (every each in reached { each.index <= start.index })
+    and (every each in ends { reached.has(each) })
+    and (every parent in reached {
+      every child: Stacks {
+        if not ends.has(parent) and @has_child(parent, child) { reached.has(child) }
+      }
+    })
+    and every child in reached {
+      child == start or any parent in reached { not ends.has(parent) and @has_child(parent, child) }
+    }
+}
+
+proof fn reached_tops(graph: Graph, start: Stacks, reached: [Stacks], tops: [Stacks]) {
+  require graph.is_reach(start, reached, tops), graph.is_union_node(start)
+  require every each in reached { tops.has(each) != graph.is_union_node(each) }
+  claim graph.are_tops(tops, graph.listed(start)), every top in tops { top.index < start.index }
+
+  prove every stack in graph.listed(start) {
+    any top in tops { graph.listed(top).has(stack) }
+  } by {
+    down_to_top(graph, start, reached, tops, start, stack)
+  }
+
+  prove every top in tops {
+    every stack in graph.listed(top) { graph.listed(start).has(stack) }
+  } by {
+    up_from_top(graph, start, reached, tops, top, stack)
+  }
+
+  prove graph.listed(start).has(graph.listed(start)[0])
+}
+
+proof fn down_to_top(
+  graph: Graph,
+  start: Stacks,
+  reached: [Stacks],
+  tops: [Stacks],
+  from: Stacks,
+  stack: Stack,
+) {
+  require graph.is_reach(start, reached, tops), reached.has(from), graph.listed(from).has(stack)
+  require every each in reached { tops.has(each) != graph.is_union_node(each) }
+  decreases from.index
+  claim any top in tops { graph.listed(top).has(stack) }
+
+  if graph.nodes[from.index] is :any_of(parts, _)
+      and parts.first_where(part => graph.listed(part).has(stack)) is some(part) {
+    prove graph.has_child(from, part)
+    down_to_top(graph, start, reached, tops, part, stack)
+  }
+}
+
+proof fn up_from_top(
+  graph: Graph,
+  start: Stacks,
+  reached: [Stacks],
+  tops: [Stacks],
+  from: Stacks,
+  stack: Stack,
+) {
+  require graph.is_reach(start, reached, tops), reached.has(from), graph.listed(from).has(stack)
+  require every each in reached { tops.has(each) != graph.is_union_node(each) }
+  decreases start.index - from.index
+  claim graph.listed(start).has(stack)
+
+  if reached.first_where(each => not tops.has(each) and graph.has_child(each, from))
+      is some(parent) {
+    up_from_top(graph, start, reached, tops, parent, stack)
+  }
+}
+
+proof fn reached_items(graph: Graph, start: Stacks, reached: [Stacks]) {
+  require graph.is_reach(start, reached, [])
+  claim every item: Location {
+    (any each in reached { graph.item_of(each) == item })
+      == any stack in graph.listed(start) { stack.has(item) }
+  }
+
+  prove every item: Location {
+    every stack in graph.listed(start) {
+      if stack.has(item) {
+        any each in reached { graph.item_of(each) == item }
+      }
+    }
+  } by {
+    down_to_item(graph, start, reached, start, stack, item)
+  }
+
+  prove every each in reached {
+    if graph.item_of(each) is some(item) {
+      any stack in graph.listed(start) { stack.has(item) }
+    }
+  } by {
+    if graph.item_of(each) is some(top) {
+      up_from_item(graph, start, reached, each, graph.listed(each)[0], top)
+    }
+  }
+}
+
+proof fn down_to_item(
+  graph: Graph,
+  start: Stacks,
+  reached: [Stacks],
+  from: Stacks,
+  stack: Stack,
+  item: Location,
+) {
+  require graph.is_reach(start, reached, []),
+    reached.has(from),
+    graph.listed(from).has(stack),
+    stack.has(item)
+  decreases from.index
+  claim any each in reached { graph.item_of(each) == item }
+
+  if graph.nodes[from.index] is :any_of(parts, _)
+      and parts.first_where(part => graph.listed(part).has(stack)) is some(part) {
+    prove graph.has_child(from, part)
+    down_to_item(graph, start, reached, part, stack, item)
+  }
+
+  if graph.nodes[from.index] is :item(top, below) and top != item {
+    prove graph.has_child(from, below)
+    down_to_item(graph, start, reached, below, stack.popped(), item)
+  }
+}
+
+proof fn up_from_item(
+  graph: Graph,
+  start: Stacks,
+  reached: [Stacks],
+  from: Stacks,
+  stack: Stack,
+  item: Location,
+) {
+  require graph.is_reach(start, reached, []),
+    reached.has(from),
+    graph.listed(from).has(stack),
+    stack.has(item)
+  decreases start.index - from.index
+  claim any whole in graph.listed(start) { whole.has(item) }
+
+  if reached.first_where(each => graph.has_child(each, from)) is some(parent) {
+    up_from_item(graph, start, reached, parent, graph.as_in(parent, stack), item)
+  }
+}
+
+// A child's stack, as its parent has it.
+spec fn Graph.as_in(self, parent: Stacks, stack: Stack) -> Stack {
+  if @owns(parent) and @nodes[parent.index] is :item(top, _) { :on(top, stack) } else { stack }
+}
+
+proof fn reached_below(graph: Graph, start: Stacks, line: Int, reached: [Stacks], older: [Stacks]) {
+  require graph.is_reach(start, reached, older)
+  require every each in reached {
+    older.has(each) != graph.nodes[each.index].has_items_since(line)
+  }
+
+  claim older.size > 0
+  claim every stack in graph.listed(start) {
+    any each in older { graph.listed(each).has(stack.before(line)) }
+  }
+
+  claim every each in older {
+    every end in graph.listed(each) {
+      any stack in graph.listed(start) { end == stack.before(line) }
+    }
+  }
+
+  prove every stack in graph.listed(start) {
+    any each in older { graph.listed(each).has(stack.before(line)) }
+  } by {
+    down_to_older(graph, start, line, reached, older, start, stack)
+  }
+
+  prove every each in older {
+    every end in graph.listed(each) {
+      any stack in graph.listed(start) { end == stack.before(line) }
+    }
+  } by {
+    up_from_older(graph, start, line, reached, older, each, end)
+  }
+
+  prove graph.listed(start).has(graph.listed(start)[0])
+}
+
+proof fn down_to_older(
+  graph: Graph,
+  start: Stacks,
+  line: Int,
+  reached: [Stacks],
+  older: [Stacks],
+  from: Stacks,
+  stack: Stack,
+) {
+  require graph.is_reach(start, reached, older), reached.has(from), graph.listed(from).has(stack)
+  require every each in reached {
+    older.has(each) != graph.nodes[each.index].has_items_since(line)
+  }
+
+  decreases from.index
+  claim any each in older { graph.listed(each).has(stack.before(line)) }
+
+  if older.has(from) { return }
+  if graph.nodes[from.index] is :any_of(parts, _)
+      and parts.first_where(part => graph.listed(part).has(stack)) is some(part) {
+    prove graph.has_child(from, part)
+    down_to_older(graph, start, line, reached, older, part, stack)
+  }
+
+  if graph.nodes[from.index] is :item(_, below) {
+    prove graph.has_child(from, below)
+    down_to_older(graph, start, line, reached, older, below, stack.popped())
+  }
+}
+
+proof fn up_from_older(
+  graph: Graph,
+  start: Stacks,
+  line: Int,
+  reached: [Stacks],
+  older: [Stacks],
+  from: Stacks,
+  stack: Stack,
+) {
+  require graph.is_reach(start, reached, older), reached.has(from), graph.listed(from).has(stack)
+  require every each in reached {
+    older.has(each) != graph.nodes[each.index].has_items_since(line)
+  }
+
+  decreases start.index - from.index
+  claim any whole in graph.listed(start) { whole.before(line) == stack.before(line) }
+
+  if reached.first_where(each => not older.has(each) and graph.has_child(each, from))
+      is some(parent) {
+    up_from_older(graph, start, line, reached, older, parent, graph.as_in(parent, stack))
+  }
+}
+
+proof fn restack_nothing(set: [Stack], line: Int, bases: [Stack]) {
+  require set.size > 0, every stack in set { not stack.has_top_since(line) }
+  claim is_restacked(bases, set, line, bases)
+
+  prove every base in bases { base == set[0].since(line).above(base) }
+}
+
+proof fn restack_item(
+  after: [Stack],
+  moved: [Stack],
+  set: [Stack],
+  below: [Stack],
+  item: Location,
+  line: Int,
+  bases: [Stack],
+) {
+  require item.line >= line, is_pushed(after, moved, item), is_pushed(set, below, item)
+  require is_restacked(moved, below, line, bases)
+  claim is_restacked(after, set, line, bases)
+
+  prove every stack in below {
+    every base in bases {
+      Stack.on(item, stack).since(line).above(base) == :on(item, stack.since(line).above(base))
+    }
+  }
+}
+
+proof fn restack_union(
+  graph: Graph,
+  after: [Stack],
+  moved: [Stacks],
+  set: [Stack],
+  parts: [Stacks],
+  line: Int,
+  bases: [Stack],
+) {
+  require graph.is_union(after, moved), graph.is_union(set, parts), moved.size == parts.size
+  require every i in 0..parts.size {
+    is_restacked(graph.listed(moved[i]), graph.listed(parts[i]), line, bases)
+  }
+
+  claim is_restacked(after, set, line, bases)
+
+  prove every i in 0..parts.size {
+    every end in graph.listed(moved[i]) {
+      any stack in set {
+        any base in bases { end == stack.since(line).above(base) }
+      }
+    }
+  } by {
+    prove every stack in graph.listed(parts[i]) { set.has(stack) }
+  }
+}
