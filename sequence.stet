@@ -61,6 +61,8 @@ pub fn parse(text: Str) -> Diagram fails ParseError {
       and result.participants.keys() == meaning.participants(all, all)
   }
 
+  claim if succeeds { layout.go_down(layout.lines(result.steps)) }
+
   // Numbers follow the blocks. No two messages have the same one, and they rise down the page.
   claim if succeeds {
     numbering.is_numbered(result.steps, []) and numbering.rises(layout.messages(result.steps))

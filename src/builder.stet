@@ -3,7 +3,7 @@ import ./errors { ParseError, max_nesting }
 import ./layout { Line }
 import ./meaning
 import ./roster { Roster }
-import ./statements { Statement }
+import ./statements { Statement, go_down }
 import ./tree { Block, BlockKind, Branch, Location, Participant, Step }
 
 pub data Outline { participants: Map<Text, Participant>, steps: List<Step> }
@@ -19,9 +19,10 @@ type OpenBlock { at: Location, kind: BlockKind, finished: List<Branch> = [], cur
   where finished.is_empty() or kind is :alt | :par
 
 pub fn build(take statements: List<Statement>) -> Outline {
-  proved require every statement in statements { statement.is_one_line() }
+  proved require go_down(statements) and every statement in statements { statement.is_one_line() }
   spec all = old statements
   claim if succeeds { layout.lines(result.steps) == meaning.lines(all, all) }
+  claim if succeeds { layout.go_down(layout.lines(result.steps)) }
   claim if succeeds { result.participants.keys() == meaning.participants(all, all) }
 
   var builder = Builder { roster: Roster.new(statements) }
@@ -37,6 +38,7 @@ pub fn build(take statements: List<Statement>) -> Outline {
     fail ParseError { at: block.at, mistake: :unclosed_block(block.kind) }
   }
 
+  proof meaning.lines_go_down(all, all)
   Outline { participants: builder.roster.mentioned, steps: builder.steps }
 }
 

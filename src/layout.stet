@@ -72,6 +72,13 @@ pub spec fn first_line(step: Step) -> Line {
   }
 }
 
+// Whether each line is further down the page than those before it.
+pub spec fn go_down(page: [Line]) -> Bool {
+  every j in 0..page.size {
+    every i in 0..j { page[i].at.line < page[j].at.line }
+  }
+}
+
 // Every message, from every branch, in written order.
 pub spec fn messages(steps: [Step]) -> [Message] {
   last = steps.last() else return []

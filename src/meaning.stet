@@ -1,7 +1,7 @@
 // Says, for the claims, what a text's statements amount to. It shares nothing with the builder or
 // the roster.
 import ./layout { Line }
-import ./statements { Statement }
+import ./statements { Statement, go_down }
 import ./tree { Participant }
 
 // The lines that the tree has to have for `statements`, which are the start of `all`.
@@ -69,4 +69,14 @@ pub spec fn names_in(statement: Statement) -> [Text] {
     :leftward(message) => [message.receiver, message.sender]
     :block_start(_, _) | :next_alternative(_) | :next_part(_) | :block_end => []
   }
+}
+
+pub proof fn lines_go_down(statements: [Statement], all: [Statement]) {
+  require go_down(statements), every statement in statements { statement.is_one_line() }
+  claim layout.go_down(lines(statements, all))
+  claim every line in lines(statements, all) {
+    any statement in statements { statement.at == line.at }
+  }
+
+  if statements.size > 0 { lines_go_down(statements[..statements.size - 1], all) }
 }

@@ -15,6 +15,12 @@ pub spec fn Statement.is_one_line(self) -> Bool {
   }
 }
 
+pub spec fn go_down(statements: [Statement]) -> Bool {
+  every j in 0..statements.size {
+    every i in 0..j { statements[i].at.line < statements[j].at.line }
+  }
+}
+
 // The Text of a line that begins a branch is its label.
 pub type Content =
   | declaration(Participant)
@@ -41,11 +47,15 @@ pub fn read_all(text: Str) -> List<Statement> {
     every statement in result { statement.is_one_line() }
   }
 
+  claim if succeeds { go_down(result) }
+
   // A lone CR has to end a line too, or the lines after it would be lost in a message's text.
   lines = text.trim_prefix("\u{feff}").replace("\r\n", "\n").replace("\r", "\n")
 
   var statements = List<Statement>()
   for index, line in lines.lines() {
+    invariant go_down(statements) and every statement in statements { statement.at.line <= index }
+
     var cursor = Cursor.new(index + 1, line)
     if cursor.is_at_end() or cursor.eat("#") { continue }
     at = cursor.location()
