@@ -6,7 +6,7 @@ import ./tree { Block, Event, Location, Message, Step }
 import ./warnings { Concern, Link, Warning }
 
 // Each channel has a stack of its own, of what's open on it.
-type Channel = calls(Link) | activations(Text)
+pub type Channel = calls(Link) | activations(Text)
 
 // How much a stack's height changes on the ways through some steps.
 type Growth = exactly(Int) | varies | cleared

@@ -30,3 +30,31 @@ proof fn like_branch_lines(kind: BlockKind, branches: [Branch], others: [Branch]
     alike_lines(branches[last].steps, others[last].steps)
   }
 }
+
+pub proof fn halves_go_down(first: [Line], second: [Line]) {
+  require go_down(first + second)
+  claim go_down(first), go_down(second)
+  claim every a in first {
+    every b in second { a.at.line < b.at.line }
+  }
+
+  prove every i in 0..first.size { (first + second)[i] == first[i] }
+  prove every i in 0..second.size { (first + second)[first.size + i] == second[i] }
+}
+
+pub proof fn branch_is_inside(kind: BlockKind, branches: [Branch], index: Int) {
+  require 0 <= index < branches.size
+  claim every line in lines(branches[index].steps) { branch_lines(kind, branches).has(line) }
+  claim if go_down(branch_lines(kind, branches)) { go_down(lines(branches[index].steps)) }
+
+  if branches.size > 1 {
+    last = branches[branches.size - 1]
+    earlier = branch_lines(kind, branches[..branches.size - 1])
+    heading = Line { at: last.at, form: :next_branch(kind), text: last.label }
+    if index < branches.size - 1 { branch_is_inside(kind, branches[..branches.size - 1], index) }
+    if go_down(branch_lines(kind, branches)) {
+      halves_go_down(earlier + [heading], lines(last.steps))
+      halves_go_down(earlier, [heading])
+    }
+  }
+}

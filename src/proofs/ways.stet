@@ -1,0 +1,113 @@
+part of ways
+
+// Joining two ways is the same as running one and then the other on a plain stack.
+pub proof fn then_runs_both(first: Way, second: Way, start: Stack) {
+  claim first.then(second).end(start) == second.end(first.end(start))
+
+  rest = max(second.closed - first.opened.size(), 0)
+  plain_stack.without_above(first.opened, first.leftover(start), second.closed)
+  plain_stack.without_twice(start, first.closed, rest)
+  plain_stack.above_twice(
+    second.opened,
+    first.opened.without(second.closed),
+    first.leftover(start).without(rest),
+  )
+}
+
+pub proof fn alongside_leaves(first: Way, second: Way, start: Stack) {
+  claim first.alongside(second).leftover(start) == second.leftover(first.leftover(start))
+
+  plain_stack.without_twice(start, first.closed, second.closed)
+}
+
+// What a way leaves open was opened on one of its own lines.
+spec fn is_from(stack: Stack, page: [Line]) -> Bool {
+  every item: Location {
+    if stack.has(item) {
+      any line in page { line.at == item }
+    }
+  }
+}
+
+spec fn are_from(ways: [Way], page: [Line]) -> Bool {
+  every way in ways { is_from(way.opened, page) }
+}
+
+proof fn opened_here(steps: [Step], channel: Channel) {
+  claim are_from(through(steps, channel), layout.lines(steps))
+
+  if steps.last() is some(last) {
+    opened_here(steps[..steps.size - 1], channel)
+    opened_in_step(last, channel)
+  }
+}
+
+proof fn opened_in_step(step: Step, channel: Channel) {
+  claim are_from(through_step(step, channel), layout.step_lines(step))
+
+  if step is :block(block) { opened_in_branches(block.kind, block.branches, channel) }
+}
+
+proof fn opened_in_branches(kind: BlockKind, branches: [Branch], channel: Channel) {
+  claim are_from(through_one(branches, channel), layout.branch_lines(kind, branches))
+  claim are_from(through_parts(branches, channel), layout.branch_lines(kind, branches))
+
+  if branches.last() is some(last) {
+    opened_in_branches(kind, branches[..branches.size - 1], channel)
+    opened_here(last.steps, channel)
+  }
+}
+
+// Whether these lines could come next, when the stack is what's open.
+pub spec fn fits(start: Stack, page: [Line]) -> Bool {
+  opaque
+  layout.go_down(page) and every line in page { start.is_older_than(line.at.line) }
+}
+
+pub proof fn fits_in_turn(steps: [Step], last: Step, channel: Channel, start: Stack) {
+  require fits(start, layout.lines(steps + [last]))
+  claim fits(start, layout.lines(steps))
+  claim every way in through(steps, channel) { fits(way.end(start), layout.step_lines(last)) }
+
+  prove layout.lines(steps + [last]) == layout.lines(steps) + layout.step_lines(last)
+
+  layout.halves_go_down(layout.lines(steps), layout.step_lines(last))
+  opened_here(steps, channel)
+}
+
+// Whether the steps are inside a block that begins at `line`.
+pub spec fn is_inside(steps: [Step], line: Int) -> Bool {
+  opaque
+  layout.go_down(layout.lines(steps)) and every each in layout.lines(steps) { each.at.line >= line }
+}
+
+pub proof fn fits_block(block: Block, start: Stack) {
+  require fits(start, layout.step_lines(:block(block)))
+  claim start.is_older_than(block.at.line)
+  claim every branch in block.branches { is_inside(branch.steps, block.at.line) }
+
+  first = layout.first_line(:block(block))
+  inner = layout.branch_lines(block.kind, block.branches)
+  layout.halves_go_down([first] + inner, [Line { at: block.end, form: :end }])
+  layout.halves_go_down([first], inner)
+  prove layout.step_lines(:block(block))[0] == first
+  prove every i in 0..block.branches.size { is_inside(block.branches[i].steps, block.at.line) } by {
+    layout.branch_is_inside(block.kind, block.branches, i)
+  }
+}
+
+// Inside a block, lines tell a branch's own items from the older ones.
+pub proof fn fits_branch(steps: [Step], channel: Channel, start: Stack, line: Int) {
+  require is_inside(steps, line), start.is_older_than(line)
+  claim fits(start, layout.lines(steps))
+  claim every way in through(steps, channel) { splits(way, start, line) }
+
+  opened_here(steps, channel)
+  prove every way in through(steps, channel) { splits(way, start, line) } by {
+    plain_stack.splits_at(way.opened, way.leftover(start), line)
+  }
+}
+
+pub spec fn splits(way: Way, start: Stack, line: Int) -> Bool {
+  way.end(start).since(line) == way.opened and way.end(start).before(line) == way.leftover(start)
+}

@@ -1,0 +1,171 @@
+// Says, for the claims, what happens to calls and activations on the ways through a tree. It
+// follows one channel along one way at a time, with a plain stack, and shares only the type Channel
+// with the code that pairs them. A loop runs once or not at all.
+
+part proofs/ways
+
+import ./layout { Line }
+import ./pairing { Channel }
+import ./plain_stack { Stack }
+import ./tree { Block, BlockKind, Branch, Location, Step }
+import ./warnings { Link, Warning }
+
+pub spec type Act = opens | closes | clears | nothing
+
+// What a step does to a channel by itself. A reply closes a call that went the other way.
+pub spec fn act(step: Step, channel: Channel) -> Act {
+  match step {
+    :message(message) if channel is :calls(Link { caller, callee }) => match message.kind {
+      :call if message.sender == caller and message.receiver == callee => :opens
+      :reply(_) if message.sender == callee and message.receiver == caller => :closes
+      else => :nothing
+    }
+    :event(event) if channel == :activations(event.participant) => match event.kind {
+      :activate => :opens
+      :deactivate(_) => :closes
+      :destroy => :clears
+      :create => :nothing
+    }
+    else => :nothing
+  }
+}
+
+// One way through some steps. It closes a number of the items that were open before it, or clears
+// them all, and leaves some of its own open.
+pub spec data Way { closed: Int = 0, clears: Bool = false, opened: Stack = :empty }
+  where closed >= 0
+
+// What's left of the items that were open at the start.
+pub spec fn Way.leftover(self, start: Stack) -> Stack {
+  if @clears { :empty } else { start.without(@closed) }
+}
+
+pub spec fn Way.end(self, start: Stack) -> Stack { @opened.above(@leftover(start)) }
+
+// The later way closes what this one opened before it gets to anything older.
+pub spec fn Way.then(self, later: Way) -> Way {
+  Way {
+    closed: @closed + max(later.closed - @opened.size(), 0),
+    clears: @clears or later.clears,
+    opened: later.end(@opened),
+  }
+}
+
+// Neither of two parallel parts closes what the other opened.
+pub spec fn Way.alongside(self, other: Way) -> Way {
+  Way {
+    closed: @closed + other.closed,
+    clears: @clears or other.clears,
+    opened: other.opened.above(@opened),
+  }
+}
+
+// Every way through the steps.
+pub spec fn through(steps: [Step], channel: Channel) -> [Way] {
+  last = steps.last() else return [Way {}]
+  each_then_each(through(steps[..steps.size - 1], channel), through_step(last, channel))
+}
+
+pub spec fn through_step(step: Step, channel: Channel) -> [Way] {
+  match step {
+    :block(block) if block.kind == :par => through_parts(block.branches, channel)
+
+    // A block with a single branch may be skipped.
+    :block(block) if block.branches.size == 1 => through_one(block.branches, channel) + [Way {}]
+    :block(block) => through_one(block.branches, channel)
+    else => match act(step, channel) {
+      :opens => [Way { opened: :on(step.at(), :empty) }]
+      :closes => [Way { closed: 1 }]
+      :clears => [Way { clears: true }]
+      :nothing => [Way {}]
+    }
+  }
+}
+
+pub spec fn through_one(alternatives: [Branch], channel: Channel) -> [Way] {
+  last = alternatives.last() else return []
+  through_one(alternatives[..alternatives.size - 1], channel) + through(last.steps, channel)
+}
+
+pub spec fn through_parts(parts: [Branch], channel: Channel) -> [Way] {
+  last = parts.last() else return [Way {}]
+  each_alongside_each(through_parts(parts[..parts.size - 1], channel), through(last.steps, channel))
+}
+
+pub spec fn each_then_each(firsts: [Way], seconds: [Way]) -> [Way] {
+  opaque
+
+  claim every first in firsts {
+    every second in seconds { result.has(first.then(second)) }
+  }
+
+  claim every way in result {
+    any first in firsts {
+      any second in seconds { way == first.then(second) }
+    }
+  }
+
+  last = firsts.last() else return []
+  each_then_each(firsts[..firsts.size - 1], seconds) + seconds.map(second => last.then(second))
+}
+
+pub spec fn each_alongside_each(firsts: [Way], seconds: [Way]) -> [Way] {
+  opaque
+
+  claim every first in firsts {
+    every second in seconds { result.has(first.alongside(second)) }
+  }
+
+  claim every way in result {
+    any first in firsts {
+      any second in seconds { way == first.alongside(second) }
+    }
+  }
+
+  last = firsts.last() else return []
+  each_alongside_each(firsts[..firsts.size - 1], seconds)
+    + seconds.map(second => last.alongside(second))
+}
+
+pub spec type Finding =
+  // A reply and its call, or a deactivation and its activation.
+  | pair(Location, Location)
+  | nothing_open(Location)
+  | left_open(Location)
+  | uneven(Location)
+
+// Whether some way through a whole diagram leads to the finding.
+pub spec fn can_happen(steps: [Step], channel: Channel, finding: Finding) -> Bool {
+  finds(steps, channel, :empty, finding)
+    or (finding is :left_open(at) and any way in through(steps, channel) { way.opened.has(at) })
+}
+
+// `start` is what's open when the steps begin.
+pub spec fn finds(steps: [Step], channel: Channel, start: Stack, finding: Finding) -> Bool {
+  last = steps.last() else return false
+  earlier = steps[..steps.size - 1]
+  finds(earlier, channel, start, finding)
+    or any way in through(earlier, channel) { step_finds(last, channel, way.end(start), finding) }
+}
+
+pub spec fn step_finds(step: Step, channel: Channel, start: Stack, finding: Finding) -> Bool {
+  match step {
+    :block(block) if block.kind == :par => parts_find(block.branches, channel, start, finding)
+    :block(block) => any branch in block.branches { finds(branch.steps, channel, start, finding) }
+    else => act(step, channel) == :closes and finding == closing(step.at(), start)
+  }
+}
+
+// A reply pairs with the most recent call that's open.
+pub spec fn closing(at: Location, open: Stack) -> Finding {
+  if open is :on(latest, _) { :pair(at, latest) } else { :nothing_open(at) }
+}
+
+// A part only sees what the parts above it left of the older items.
+pub spec fn parts_find(parts: [Branch], channel: Channel, start: Stack, finding: Finding) -> Bool {
+  last = parts.last() else return false
+  earlier = parts[..parts.size - 1]
+  parts_find(earlier, channel, start, finding) or any way in through_parts(earlier, channel) {
+    finds(last.steps, channel, way.leftover(start), finding)
+  }
+}
