@@ -13,6 +13,7 @@ import ./src/pairing
 import ./src/statements
 import ./src/tree
 import ./src/warnings
+import ./src/ways
 
 must only panic explicitly
 
@@ -51,6 +52,15 @@ pub fn parse(text: Str) -> Diagram fails ParseError {
       if destruction.meets(result.steps, who, at, false) {
         result.warnings.has(Warning { at, concern: :destroyed(who) })
       }
+    }
+  }
+
+  // On every way through the diagram, a reply is paired with the most recent open call that went
+  // the other way, or else is flagged. So is a call that's left open. The same goes for
+  // activations.
+  claim if succeeds {
+    every channel: pairing.Channel {
+      ways.is_reported_rightly(result.steps, result.warnings, channel)
     }
   }
 

@@ -1,9 +1,14 @@
 // Pairs each reply with its call, and each deactivation with its activation, on every way through a
 // diagram at once.
+
+part proofs/pairing
+
 import ./layout
+import ./plain_stack { Stack }
 import ./stacks { Graph, Stacks }
-import ./tree { Block, Event, Location, Message, Step }
+import ./tree { Block, Branch, Event, Location, Message, Step }
 import ./warnings { Concern, Link, Warning }
+import ./ways { Finding, Way }
 
 // Each channel has a stack of its own, of what's open on it.
 pub type Channel = calls(Link) | activations(Text)
@@ -12,10 +17,13 @@ pub type Channel = calls(Link) | activations(Text)
 type Growth = exactly(Int) | varies | cleared
 
 // What a branch leaves open on a channel, and its growth since the branch began.
-data Change { open: Stacks, growth: Growth }
+data Change { open: Stacks, growth: Growth, listed: ProofOnly<List<Stack>> }
 
 // Has the channels that a branch has used.
 type Changes = Map<Channel, Change>
+
+// Has a change for each of a block's branches that used the channel.
+type Outcomes = Map<Channel, List<Change>>
 
 type Pairing {
   graph: Graph = Graph.new(),
@@ -30,13 +38,49 @@ type Pairing {
 // Fills in what each reply and deactivation closes, and returns warnings in no particular order.
 pub fn pair_steps(edit steps: List<Step>) -> List<Warning> {
   claim layout.are_alike(steps, old steps)
+  claim if layout.go_down(layout.lines(steps)) {
+    every channel: Channel { ways.is_reported_rightly(steps, result, channel) }
+  }
 
   var pairing = Pairing {}
-  for channel, change in pairing.follow_branch(edit steps) {
-    for at in pairing.graph.items(change.open) { pairing.warn(at, :left_open, channel) }
+  changes = pairing.follow_branch(edit steps)
+  spec followed = pairing
+  for channel, change in changes {
+    invariant are_in(changes, pairing.graph)
+    invariant every each: Channel {
+      finishes(
+        if _rest.has(each) { none } else { changes.get(each) },
+        followed.view(each).faults,
+        pairing.view(each).faults,
+      )
+    }
+
+    pairing.warn_of_left_open(channel, change)
+  }
+
+  prove every each: Channel {
+    if layout.go_down(layout.lines(steps)) {
+      ways.is_reported_rightly(steps, pairing.warnings, each)
+    }
+  } by {
+    whole_diagram(steps, each, changes.get(each), followed.view(each), pairing.warnings)
   }
 
   pairing.warnings
+}
+
+fn Pairing.warn_of_left_open(edit self, channel: Channel, change: Change) {
+  proved require change.is_in(@graph)
+  spec before = (old self).view(channel).faults
+  claim @only_changed(channel, old self) and finishes(change, before, @view(channel).faults)
+
+  items = @graph.items(change.open)
+  for index, at in items {
+    invariant @only_changed(channel, old self)
+      and warns_of(items[..index], before, @view(channel).faults)
+
+    @warn(at, :left_open, channel)
+  }
 }
 
 // Returns the branch's changes without applying them.
@@ -44,30 +88,66 @@ fn Pairing.follow_branch(edit self, edit steps: List<Step>) -> Changes {
   claim terminates
   claim layout.are_alike(steps, old steps)
   claim @continues(old self) and identical(@changes, old @changes) and are_in(result, @graph)
+  claim every each: Channel {
+    branch_agrees(steps, each, (old self).view(each), result.get(each), @view(each))
+  }
 
   @outer_changes.push(replace(edit @changes, Map()))
   spec entered = self
-  for edit step in steps {
-    invariant @continues(entered)
-
-    match edit step {
-      :message(message) => @follow_message(edit message)
-      :block(block) => if block.kind == :par {
-        // allow(deep-input): the builder refuses blocks that are nested deeper than max_nesting.
-        @follow_parts(edit block)
-      } else {
-        @follow_choice(edit block)
-      }
-      :event(event) => @follow_event(edit event)
-      :note(_) => {}
-    }
+  spec var done = List<Step>()
+  prove every each: Channel {
+    @view(each) == branch_view((old self).view(each).open, none, (old self).view(each).faults)
   }
 
+  prove every each: Channel { agrees(done, each, @view(each), @view(each)) } by {
+    no_steps(each, @view(each))
+  }
+
+  for index, edit step in steps {
+    invariant @continues(entered) and done == steps[..index]
+    invariant every each: Channel { agrees(done, each, entered.view(each), @view(each)) }
+
+    spec before = self
+    @follow_step(edit step)
+    prove every each: Channel { agrees(done + [step], each, entered.view(each), @view(each)) } by {
+      next_step(done, step, each, entered.view(each), before.view(each), @view(each))
+    }
+
+    spec done = done + [step]
+  }
+
+  prove done == steps
   outer = @outer_changes.pop() else panic("each branch pops what it pushed")
   replace(edit @changes, outer)
 }
 
+fn Pairing.follow_step(edit self, edit step: Step) {
+  claim layout.is_like(step, old step) and @continues(old self)
+  claim every each: Channel { step_agrees(step, each, (old self).view(each), @view(each)) }
+
+  match edit step {
+    :message(message) => @follow_message(edit message)
+    :block(block) => if block.kind == :par {
+      // allow(deep-input): the builder refuses blocks that are nested deeper than max_nesting.
+      @follow_parts(edit block)
+    } else {
+      @follow_choice(edit block)
+    }
+    :event(event) => @follow_event(edit event)
+    :note(_) => {}
+  }
+
+  prove every each: Channel { step_agrees(step, each, (old self).view(each), @view(each)) } by {
+    if step is not :block(_) { simple_step(step, each, (old self).view(each), @view(each)) }
+  }
+}
+
 fn Pairing.follow_message(edit self, edit message: Message) {
+  claim layout.is_like(:message(message), :message(old message)) and @continues(old self)
+  claim every each: Channel {
+    acts(:message(message), each, (old self).view(each), @view(each))
+  }
+
   match edit message.kind {
     :call => @open(:calls(Link { caller: message.sender, callee: message.receiver }), message.at)
     :reply(calls) => {
@@ -78,6 +158,11 @@ fn Pairing.follow_message(edit self, edit message: Message) {
 }
 
 fn Pairing.follow_event(edit self, edit event: Event) {
+  claim layout.is_like(:event(event), :event(old event)) and @continues(old self)
+  claim every each: Channel {
+    acts(:event(event), each, (old self).view(each), @view(each))
+  }
+
   channel = Channel.activations(event.participant)
   match edit event.kind {
     :activate => @open(channel, event.at)
@@ -90,35 +175,128 @@ fn Pairing.follow_event(edit self, edit event: Event) {
 // A loop is followed as if it were an opt. If one round leaves things as it found them then so does
 // any number of rounds, and otherwise the loop is reported.
 fn Pairing.follow_choice(edit self, edit block: Block) {
-  claim layout.is_like_block(block, old block)
-  claim @continues(old self)
-
-  var outcomes = Map<Channel, List<Change>>()
-  for edit branch in block.branches {
-    invariant @continues(old self)
-    invariant every _, ends in outcomes {
-      every end in ends { @graph.owns(end.open) }
-    }
-
-    for channel, change in @follow_branch(edit branch.steps) {
-      outcomes.get_or_insert(channel, []).push(change)
-    }
+  proved require block.kind != :par
+  spec start = old self
+  spec line = old block.at.line
+  claim layout.is_like_block(block, old block) and @continues(start)
+  claim every each: Channel {
+    step_agrees(:block(block), each, start.view(each), @view(each))
   }
 
-  for channel, edit ends in outcomes {
-    if block.may_be_skipped() or ends.size < block.branches.size {
-      ends.push(Change { open: @open_on(channel), growth: :exactly(0) })
+  var outcomes: Outcomes = Map()
+  spec var done = List<Branch>()
+  prove every each: Channel {
+    alternatives_agree(done, each, line, @view(each), [], @view(each))
+  } by {
+    no_alternatives(each, line, @view(each))
+  }
+
+  for index, edit branch in block.branches {
+    invariant @continues(start) and identical(@changes, start.changes)
+    invariant are_all_in(outcomes, @graph) and done == block.branches[..index]
+    invariant every each: Channel {
+      alternatives_agree(done, each, line, start.view(each), ends_on(outcomes, each), @view(each))
     }
 
-    open = @graph.union(ends.map(end => end.open))
-    growth = common_growth(ends)
-    @change(channel, open, growth)
-
-    // What one branch opened can't be open after another. Otherwise the branches can only differ in
-    // how many of the older items they closed, and only if one of them leaves some.
-    if @graph.has_items_since(open, block.at.line) or (growth == :varies and open != stacks.empty) {
-      @warn(block.at, :uneven, channel)
+    spec (before, earlier) = (self, outcomes)
+    changes = @follow_branch(edit branch.steps)
+    collect(edit outcomes, changes, proof_only(@graph))
+    prove every each: Channel {
+      alternatives_agree(
+        done + [branch],
+        each,
+        line,
+        start.view(each),
+        ends_on(outcomes, each),
+        @view(each),
+      )
+    } by {
+      next_alternative(
+        done,
+        branch,
+        each,
+        line,
+        start.view(each),
+        ends_on(earlier, each),
+        before.view(each),
+        changes.get(each),
+        @view(each),
+      )
     }
+
+    spec done = done + [branch]
+  }
+
+  prove done == block.branches
+  spec followed = self
+  for channel, ends in outcomes {
+    invariant @continues(followed)
+    invariant every each: Channel {
+      if _rest.has(each) {
+        @view(each) == followed.view(each)
+      } else {
+        joins_alternatives(block, ends_on(outcomes, each), followed.view(each), @view(each))
+      }
+    }
+
+    @join_alternatives(block, channel, ends)
+  }
+
+  prove every each: Channel {
+    step_agrees(:block(block), each, start.view(each), @view(each))
+  } by {
+    whole_choice(
+      block,
+      each,
+      start.view(each),
+      ends_on(outcomes, each),
+      followed.view(each),
+      @view(each),
+    )
+  }
+}
+
+fn collect(edit outcomes: Outcomes, changes: Changes, graph: ProofOnly<Graph>) {
+  proved require are_all_in(outcomes, graph) and are_in(changes, graph)
+  claim are_all_in(outcomes, graph)
+  claim every each: Channel {
+    ends_on(outcomes, each) == with_end(ends_on(old outcomes, each), changes.get(each))
+  }
+
+  for channel, change in changes {
+    invariant are_all_in(outcomes, graph)
+    invariant every each: Channel {
+      ends_on(outcomes, each) == with_end(
+        ends_on(old outcomes, each),
+        if _rest.has(each) { none } else { changes.get(each) },
+      )
+    }
+
+    outcomes.get_or_insert(channel, []).push(change)
+  }
+}
+
+fn Pairing.join_alternatives(edit self, block: Block, channel: Channel, take ends: List<Change>) {
+  proved require block.kind != :par and ends.size > 0 and every end in ends { end.is_in(@graph) }
+  claim @only_changed(channel, old self)
+  claim joins_alternatives(block, old ends, (old self).view(channel), @view(channel))
+
+  if block.may_be_skipped() or ends.size < block.branches.size {
+    ends.push(@change_to(@open_on(channel), :exactly(0)))
+  }
+
+  open = @graph.union(ends.map(end => end.open))
+  prove every stack: Stack {
+    @graph.listed(open).has(stack) == any end in ends { end.listed.has(stack) }
+  }
+
+  growth = common_growth(ends)
+  @change(channel, open, growth)
+
+  // What one branch opened can't be open after another. Otherwise the branches can only differ in
+  // how many of the older items they closed, and only if one of them leaves some.
+  if @graph.has_items_since(open, block.at.line) or (growth == :varies and open != stacks.empty) {
+    @warn(block.at, :uneven, channel)
   }
 }
 
@@ -130,43 +308,138 @@ fn common_growth(ends: [Change]) -> Growth {
 // Every part runs. So a part can answer what's still open from before the block, but what it leaves
 // open itself is kept from the other parts until the block ends.
 fn Pairing.follow_parts(edit self, edit block: Block) {
-  claim layout.is_like_block(block, old block)
-  claim @continues(old self)
-
-  line = block.at.line
-  var outcomes = Map<Channel, List<Stacks>>()
-  for edit part in block.branches {
-    invariant @continues(old self)
-    invariant every _, ends in outcomes {
-      every end in ends { @graph.owns(end) }
-    }
-
-    for channel, change in @follow_branch(edit part.steps) {
-      outcomes.get_or_insert(channel, []).push(change.open)
-      @change(channel, @graph.below(change.open, line), change.growth)
-    }
+  proved require block.kind == :par
+  spec start = old self
+  claim layout.is_like_block(block, old block) and @continues(start)
+  claim every each: Channel {
+    step_agrees(:block(block), each, start.view(each), @view(each))
   }
 
-  for channel, ends in outcomes {
-    // Restacking forgets which of a part's calls go with which older ones, so it's avoided if it
-    // can be.
-    if ends is [open] {
-      @change(channel, open, :exactly(0))
-      continue
+  line = block.at.line
+  var outcomes: Outcomes = Map()
+  spec var done = List<Branch>()
+  prove every each: Channel { parts_agree(done, each, line, @view(each), [], @view(each)) } by {
+    no_parts(each, line, @view(each))
+  }
+
+  for index, edit part in block.branches {
+    invariant @continues(start) and are_all_in(outcomes, @graph) and done == block.branches[..index]
+    invariant every each: Channel {
+      parts_agree(done, each, line, start.view(each), ends_on(outcomes, each), @view(each))
     }
 
-    for open in ends {
-      @change(channel, @graph.restack(open, line, @open_on(channel)), :exactly(0))
+    spec (before, earlier) = (self, outcomes)
+    changes = @follow_branch(edit part.steps)
+    spec after = self
+    collect(edit outcomes, changes, proof_only(@graph))
+    @keep_older(changes, line)
+    prove every each: Channel {
+      parts_agree(done + [part], each, line, start.view(each), ends_on(outcomes, each), @view(each))
+    } by {
+      next_part(
+        done,
+        part,
+        each,
+        line,
+        start.view(each),
+        ends_on(earlier, each),
+        before.view(each),
+        changes.get(each),
+        after.view(each),
+        @view(each),
+      )
     }
+
+    spec done = done + [part]
+  }
+
+  prove done == block.branches
+  spec followed = self
+  for channel, ends in outcomes {
+    invariant @continues(followed)
+    invariant every each: Channel {
+      if _rest.has(each) {
+        @view(each) == followed.view(each)
+      } else {
+        joins_parts(ends_on(outcomes, each), line, followed.view(each), @view(each))
+      }
+    }
+
+    @join_parts(channel, ends, line)
+  }
+
+  prove every each: Channel {
+    step_agrees(:block(block), each, start.view(each), @view(each))
+  } by {
+    whole_par(
+      block,
+      each,
+      start.view(each),
+      ends_on(outcomes, each),
+      followed.view(each),
+      @view(each),
+    )
   }
 }
 
+// Applies a part's changes, but leaves out the items from `line` or later.
+fn Pairing.keep_older(edit self, changes: Changes, line: Int) {
+  proved require are_in(changes, @graph)
+  claim @continues(old self)
+  claim every each: Channel {
+    sets_aside(changes.get(each), line, (old self).view(each), @view(each))
+  }
+
+  for channel, change in changes {
+    invariant @continues(old self)
+    invariant every each: Channel {
+      sets_aside(
+        if _rest.has(each) { none } else { changes.get(each) },
+        line,
+        (old self).view(each),
+        @view(each),
+      )
+    }
+
+    @change(channel, @graph.below(change.open, line), change.growth)
+  }
+}
+
+fn Pairing.join_parts(edit self, channel: Channel, ends: [Change], line: Int) {
+  proved require ends.size > 0 and every end in ends { end.is_in(@graph) }
+  spec older = (old self).view(channel).open
+  claim @only_changed(channel, old self)
+  claim joins_parts(ends, line, (old self).view(channel), @view(channel))
+
+  // Restacking forgets which of a part's calls go with which older ones, so it's avoided if it can
+  // be.
+  if ends is [only] { return @change(channel, only.open, :exactly(0)) }
+
+  var open = @open_on(channel)
+  for index, end in ends {
+    invariant @graph.extends(old @graph) and @graph.owns(open)
+    invariant is_piled(@graph.listed(open), piles(ends[..index], line), older)
+
+    spec before = @graph.listed(open)
+    open = @graph.restack(end.open, line, open)
+    proof next_pile(@graph.listed(open), before, ends[..index], end, line, older)
+    prove ends[..index] + [end] == ends[..=index]
+  }
+
+  @change(channel, open, :exactly(0))
+}
+
 fn Pairing.open(edit self, channel: Channel, at: Location) {
+  claim @only_changed(channel, old self) and opens(at, (old self).view(channel), @view(channel))
+
   @change(channel, @graph.push(@open_on(channel), at), :exactly(1))
 }
 
 // Returns the places of whatever was opened last, on each way here.
 fn Pairing.close(edit self, channel: Channel, at: Location) -> List<Location> {
+  claim @only_changed(channel, old self)
+    and closes(at, result, (old self).view(channel), @view(channel))
+
   popped = @graph.pop(@open_on(channel))
   @change(channel, popped.rest, :exactly(-1))
   if popped.may_be_empty { @warn(at, :nothing_open, channel) }
@@ -175,9 +448,16 @@ fn Pairing.close(edit self, channel: Channel, at: Location) -> List<Location> {
 
 fn Pairing.change(edit self, channel: Channel, open: Stacks, growth: Growth) {
   proved require @graph.owns(open)
+  spec from = (old self).view(channel)
+  claim @only_changed(channel, old self) and @view(channel).follows(from, growth)
+  claim @view(channel).open == @graph.listed(open) and @view(channel).faults == from.faults
 
   so_far = @changes.get(channel)?.growth else :exactly(0)
-  @changes[channel] = Change { open, growth: total_growth(so_far, growth) }
+  @changes[channel] = @change_to(open, total_growth(so_far, growth))
+}
+
+fn Pairing.change_to(self, open: Stacks, growth: Growth) -> Change {
+  Change { open, growth, listed: proof_only(@graph.listed(open)) }
 }
 
 // Once a stack has been cleared, none of the older items are left, whatever else happens.
@@ -189,10 +469,12 @@ table total_growth(first: Growth, second: Growth) -> Growth {
 }
 
 fn Pairing.open_on(self, channel: Channel) -> Stacks {
-  claim @graph.owns(result)
+  claim @graph.owns(result) and @graph.listed(result) == @view(channel).open
 
   if @changes.get(channel) is some(change) { return change.open }
-  for changes in reverse @outer_changes {
+  for index, changes in reverse @outer_changes {
+    invariant open_in(@outer_changes[..index], channel) == @view(channel).open
+
     if changes.get(channel) is some(change) { return change.open }
   }
 
@@ -200,6 +482,10 @@ fn Pairing.open_on(self, channel: Channel) -> Stacks {
 }
 
 fn Pairing.warn(edit self, at: Location, fault: Fault, channel: Channel) {
+  spec from = (old self).view(channel)
+  claim @only_changed(channel, old self)
+  claim @view(channel) == (View { ..from, faults: from.faults + [fault.finding(at)] })
+
   @warnings.push(Warning { at, concern: concern_for(fault, channel) })
 }
 
@@ -212,13 +498,4 @@ table concern_for(fault: Fault, channel: Channel) -> Concern {
   :nothing_open | :activations(name) => :not_active(name)
   :left_open    | :activations(name) => :left_active(name)
   :uneven       | :activations(name) => :uneven_activations(name)
-}
-
-spec fn are_in(changes: Changes, graph: Graph) -> Bool {
-  every _, change in changes { graph.owns(change.open) }
-}
-
-// Whether this is a later state of the same branch.
-spec fn Pairing.continues(self, earlier: Pairing) -> Bool {
-  @graph.extends(earlier.graph) and identical(@outer_changes, earlier.outer_changes)
 }

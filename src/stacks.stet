@@ -14,6 +14,7 @@ type Node = bottom | item(Location, Stacks) | any_of(List<Stacks>, Int)
 // `sets` lists the stacks that each node stands for.
 pub type Graph { nodes: List<Node>, sets: ProofOnly<List<List<Stack>>> }
   claim @sets.size == @nodes.size and @nodes.size > 0 and @nodes[0] is :bottom
+  claim @sets[0] == [:empty]
   claim every index, node in @nodes { stands_for(node, index, @sets) }
 
 pub data Popped {

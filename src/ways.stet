@@ -169,3 +169,60 @@ pub spec fn parts_find(parts: [Branch], channel: Channel, start: Stack, finding:
     finds(last.steps, channel, way.leftover(start), finding)
   }
 }
+
+// What a parsed diagram says.
+
+pub spec fn is_reported_rightly(steps: [Step], found: [Warning], channel: Channel) -> Bool {
+  every finding: Finding {
+    if can_happen(steps, channel, finding) { is_reported(steps, found, channel, finding) }
+  }
+}
+
+pub spec fn is_reported(
+  steps: [Step],
+  found: [Warning],
+  channel: Channel,
+  finding: Finding,
+) -> Bool {
+  lists(steps, channel, finding) or is_warned(found, channel, finding)
+}
+
+// Whether the finding is a pair that's in the tree.
+pub spec fn lists(steps: [Step], channel: Channel, finding: Finding) -> Bool {
+  any step in steps { step_lists(step, channel, finding) }
+}
+
+pub spec fn step_lists(step: Step, channel: Channel, finding: Finding) -> Bool {
+  if step is :block(block) {
+    return any branch in block.branches { lists(branch.steps, channel, finding) }
+  }
+
+  act(step, channel) == :closes
+    and finding is :pair(at, item)
+    and at == step.at()
+    and paired_with(step).has(item)
+}
+
+pub spec fn paired_with(step: Step) -> [Location] {
+  match step {
+    :message(message) if message.kind is :reply(calls) => calls
+    :event(event) if event.kind is :deactivate(activations) => activations
+    else => []
+  }
+}
+
+pub spec fn is_warned(found: [Warning], channel: Channel, finding: Finding) -> Bool {
+  any warning in found { finding_in(warning, channel) == finding }
+}
+
+pub spec fn finding_in(warning: Warning, channel: Channel) -> Finding? {
+  match warning.concern {
+    :unmatched_reply(link) if channel == :calls(link) => Finding.nothing_open(warning.at)
+    :unanswered_call(link) if channel == :calls(link) => Finding.left_open(warning.at)
+    :uneven_calls(link) if channel == :calls(link) => Finding.uneven(warning.at)
+    :not_active(name) if channel == :activations(name) => Finding.nothing_open(warning.at)
+    :left_active(name) if channel == :activations(name) => Finding.left_open(warning.at)
+    :uneven_activations(name) if channel == :activations(name) => Finding.uneven(warning.at)
+    else => none
+  }
+}
