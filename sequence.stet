@@ -56,8 +56,8 @@ pub fn parse(text: Str) -> Diagram fails ParseError {
   }
 
   // On every way through the diagram, a reply is paired with the most recent open call that went
-  // the other way, or else is flagged. So is a call that's left open. The same goes for
-  // activations.
+  // the other way, or else is flagged. So is a call that's left open, and a block whose ways leave
+  // different calls open. The same goes for activations.
   claim if succeeds {
     every channel: pairing.Channel {
       ways.is_reported_rightly(result.steps, result.warnings, channel)

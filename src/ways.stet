@@ -151,8 +151,16 @@ pub spec fn finds(steps: [Step], channel: Channel, start: Stack, finding: Findin
 pub spec fn step_finds(step: Step, channel: Channel, start: Stack, finding: Finding) -> Bool {
   match step {
     :block(block) if block.kind == :par => parts_find(block.branches, channel, start, finding)
-    :block(block) => any branch in block.branches { finds(branch.steps, channel, start, finding) }
+    :block(block) => (finding == :uneven(block.at) and differ(through_step(step, channel), start))
+      or any branch in block.branches { finds(branch.steps, channel, start, finding) }
     else => act(step, channel) == :closes and finding == closing(step.at(), start)
+  }
+}
+
+// Whether two of the ways leave different items open.
+pub spec fn differ(all: [Way], start: Stack) -> Bool {
+  any first in all {
+    any second in all { first.end(start) != second.end(start) }
   }
 }
 

@@ -85,6 +85,21 @@ spec fn View.follows(self, from: View, growth: Growth) -> Bool {
   }
 }
 
+// Whether a branch's growth can go from `before` to `after` on this way.
+spec fn grows(before: Growth, way: Way, after: Growth) -> Bool {
+  match after {
+    :exactly(total) => before is :exactly(so_far)
+      and not way.clears
+      and total == so_far + way.opened.size() - way.closed
+    :cleared => before is :cleared or way.clears
+    :varies => true
+  }
+}
+
+spec fn all_grow(before: Growth, all: [Way], after: Growth) -> Bool {
+  every way in all { grows(before, way, after) }
+}
+
 spec fn keeps(faults: [Finding], earlier: [Finding]) -> Bool {
   every fault in earlier { faults.has(fault) }
 }
@@ -100,6 +115,7 @@ spec fn agrees(steps: [Step], channel: Channel, from: View, to: View) -> Bool {
   opaque
   all = ways.through(steps, channel)
   keeps(to.faults, from.faults)
+    and all_grow(from.growth, all, to.growth)
     and (to.is_used or (not from.is_used and do_nothing(all)))
     and every start in from.open {
       if ways.fits(start, layout.lines(steps)) {
@@ -116,6 +132,7 @@ spec fn step_agrees(step: Step, channel: Channel, from: View, to: View) -> Bool 
   opaque
   all = ways.through_step(step, channel)
   keeps(to.faults, from.faults)
+    and all_grow(from.growth, all, to.growth)
     and (to.is_used or (not from.is_used and do_nothing(all)))
     and every start in from.open {
       if ways.fits(start, layout.step_lines(step)) {
@@ -227,12 +244,17 @@ spec fn alternatives_agree(
     and ends.size <= done.size
     and keeps(faults, from.faults)
     and (ends.size > 0 or do_nothing(all))
+    and (every way in all {
+      (ends.size < done.size and way == (Way {}))
+        or any end in ends { grows(:exactly(0), way, end.growth) }
+    })
     and every start in from.open {
       if enters(start, done, line) {
-        (every way in all {
-          (ends.size < done.size and way == (Way {}))
-            or any end in ends { end.listed.has(way.end(start)) }
-        })
+        (every way in all { ways.splits(way, start, line) })
+          and (every way in all {
+            (ends.size < done.size and way == (Way {}))
+              or any end in ends { end.listed.has(way.end(start)) }
+          })
           and every branch in done {
             every finding: Finding {
               if ways.finds(branch.steps, channel, start, finding) {
@@ -287,11 +309,19 @@ proof fn next_alternative(
 
   branches = done + [branch]
   prove branches[..branches.size - 1] == done
+  prove every start in from.open {
+    if start.is_older_than(line) { ways.splits(Way {}, start, line) }
+  } by {
+    plain_stack.splits_at(:empty, start, line)
+  }
+
   prove ways.through_one(branches, channel)
     == ways.through_one(done, channel) + ways.through(branch.steps, channel)
   prove every start in from.open {
     if enters(start, branches, line) {
-      enters(start, done, line) and ways.fits(start, layout.lines(branch.steps))
+      enters(start, done, line)
+        and ways.fits(start, layout.lines(branch.steps))
+        and every way in ways.through(branch.steps, channel) { ways.splits(way, start, line) }
     }
   } by {
     ways.fits_branch(branch.steps, channel, start, line)
@@ -302,12 +332,36 @@ spec fn joins_alternatives(block: Block, ends: [Change], from: View, to: View) -
   opaque
   if ends.size == 0 { return to == from }
   may_idle = block.branches.size == 1 or ends.size < block.branches.size
-  to.is_used
-    and (to.faults == from.faults or to.faults == from.faults + [:uneven(block.at)])
+  growth = shared_growth(ends, may_idle)
+  to.follows(from, growth)
+    and (to.faults == from.faults + [:uneven(block.at)]
+      or (to.faults == from.faults and is_even(to.open, block.at.line, growth)))
     and every stack: Stack {
       to.open.has(stack)
         == ((may_idle and from.open.has(stack)) or any end in ends { end.listed.has(stack) })
     }
+}
+
+spec fn shared_growth(ends: [Change], may_idle: Bool) -> Growth {
+  first = ends.first() else return :exactly(0)
+  is_shared = (not may_idle or first.growth == :exactly(0))
+    and every end in ends { end.growth == first.growth }
+  if is_shared { first.growth } else { :varies }
+}
+
+spec fn is_even(open: [Stack], line: Int, growth: Growth) -> Bool {
+  every stack in open {
+    not stack.has_top_since(line) and (growth != :varies or stack == :empty)
+  }
+}
+
+// If no way leaves an item of its own, then equal growth means that they close as many older ones.
+proof fn even_ways(all: [Way], start: Stack, open: [Stack], line: Int, growth: Growth) {
+  require is_even(open, line, growth), all_grow(:exactly(0), all, growth)
+  require every way in all { open.has(way.end(start)) and ways.splits(way, start, line) }
+  claim not ways.differ(all, start)
+
+  prove every way in all { way.opened == :empty }
 }
 
 proof fn whole_choice(
@@ -333,6 +387,22 @@ proof fn whole_choice(
     }
   } by {
     ways.fits_block(block, start)
+  }
+
+  if ends.size > 0 {
+    all = ways.through_step(:block(block), channel)
+    growth = shared_growth(ends, block.branches.size == 1 or ends.size < block.branches.size)
+    prove all_grow(:exactly(0), all, growth)
+    prove every start in from.open {
+      if enters(start, block.branches, block.at.line) and ways.differ(all, start) {
+        to.faults.has(:uneven(block.at))
+      }
+    } by {
+      plain_stack.splits_at(:empty, start, block.at.line)
+      if is_even(to.open, block.at.line, growth) {
+        even_ways(all, start, to.open, block.at.line, growth)
+      }
+    }
   }
 }
 
@@ -401,6 +471,7 @@ spec fn parts_agree(
   opaque
   all = ways.through_parts(done, channel)
   keeps(to.faults, from.faults)
+    and all_grow(from.growth, all, to.growth)
     and to.is_used == (from.is_used or ends.size > 0)
     and (ends.size > 0 or do_nothing(all))
     and every start in from.open {
