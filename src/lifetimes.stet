@@ -12,6 +12,8 @@ pub fn check(steps: [Step]) -> List<Warning> {
     }
   }
 
+  claim every warning in result { is_about_lifetime(warning) }
+
   uses = steps_history(steps).uses
   latecomers = find_latecomers(uses)
 
@@ -110,6 +112,10 @@ table role_in(kind: EventKind) -> Role {
   :activate or :deactivate(_) => :takes_part
   :create                     => :created
   :destroy                    => :destroyed
+}
+
+spec fn is_about_lifetime(warning: Warning) -> Bool {
+  warning.concern is :destroyed(_) | :not_created(_) | :already_exists(_)
 }
 
 // These say that a history misses nothing that destruction.stet says of the steps.

@@ -1,7 +1,7 @@
 // Pairs each reply with its call, and each deactivation with its activation, on every way through a
 // diagram at once.
 
-part proofs/pairing
+part proofs/exact_pairing, proofs/pairing
 
 import ./layout
 import ./plain_stack { Stack }

@@ -62,11 +62,15 @@ pub spec fn Way.alongside(self, other: Way) -> Way {
 
 // Every way through the steps.
 pub spec fn through(steps: [Step], channel: Channel) -> [Way] {
+  claim result.size > 0
+
   last = steps.last() else return [Way {}]
   each_then_each(through(steps[..steps.size - 1], channel), through_step(last, channel))
 }
 
 pub spec fn through_step(step: Step, channel: Channel) -> [Way] {
+  claim result.size > 0
+
   match step {
     :block(block) if block.kind == :par => through_parts(block.branches, channel)
 
@@ -83,11 +87,15 @@ pub spec fn through_step(step: Step, channel: Channel) -> [Way] {
 }
 
 pub spec fn through_one(alternatives: [Branch], channel: Channel) -> [Way] {
+  claim result.size >= alternatives.size
+
   last = alternatives.last() else return []
   through_one(alternatives[..alternatives.size - 1], channel) + through(last.steps, channel)
 }
 
 pub spec fn through_parts(parts: [Branch], channel: Channel) -> [Way] {
+  claim result.size > 0
+
   last = parts.last() else return [Way {}]
   each_alongside_each(through_parts(parts[..parts.size - 1], channel), through(last.steps, channel))
 }
@@ -178,11 +186,50 @@ pub spec fn parts_find(parts: [Branch], channel: Channel, start: Stack, finding:
   }
 }
 
-// What a parsed diagram says.
+// Whether the steps have the one case in which more may be reported than can happen: two parts of
+// a par use the channel, and what one of them opens and leaves open depends on the way through it.
+pub spec fn is_tangled(steps: [Step], channel: Channel) -> Bool {
+  any step in steps { step_is_tangled(step, channel) }
+}
 
+pub spec fn step_is_tangled(step: Step, channel: Channel) -> Bool {
+  :block(block) = step else return false
+  is_shared = block.kind == :par and users(block.branches, channel) >= 2
+  any branch in block.branches {
+    (is_shared and open_differently(through(branch.steps, channel)))
+      or is_tangled(branch.steps, channel)
+  }
+}
+
+pub spec fn open_differently(all: [Way]) -> Bool {
+  any first in all {
+    any second in all { first.opened != second.opened }
+  }
+}
+
+pub spec fn users(parts: [Branch], channel: Channel) -> Int {
+  parts.count(part => uses(part.steps, channel))
+}
+
+pub spec fn uses(steps: [Step], channel: Channel) -> Bool {
+  any step in steps { step_uses(step, channel) }
+}
+
+pub spec fn step_uses(step: Step, channel: Channel) -> Bool {
+  :block(block) = step else return act(step, channel) != :nothing
+  any branch in block.branches { uses(branch.steps, channel) }
+}
+
+// Whether a parsed diagram reports all that can happen, and nothing else unless it's tangled.
 pub spec fn is_reported_rightly(steps: [Step], found: [Warning], channel: Channel) -> Bool {
   every finding: Finding {
-    if can_happen(steps, channel, finding) { is_reported(steps, found, channel, finding) }
+    if can_happen(steps, channel, finding) {
+      is_reported(steps, found, channel, finding)
+    } else {
+      not is_reported(steps, found, channel, finding)
+        or is_tangled(steps, channel)
+        or finding is :uneven(_)
+    }
   }
 }
 

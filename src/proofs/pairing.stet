@@ -115,6 +115,7 @@ spec fn agrees(steps: [Step], channel: Channel, from: View, to: View) -> Bool {
   opaque
   all = ways.through(steps, channel)
   keeps(to.faults, from.faults)
+    and is_exact(steps, channel, from, to)
     and all_grow(from.growth, all, to.growth)
     and (to.is_used or (not from.is_used and do_nothing(all)))
     and every start in from.open {
@@ -132,6 +133,7 @@ spec fn step_agrees(step: Step, channel: Channel, from: View, to: View) -> Bool 
   opaque
   all = ways.through_step(step, channel)
   keeps(to.faults, from.faults)
+    and step_is_exact(step, channel, from, to)
     and all_grow(from.growth, all, to.growth)
     and (to.is_used or (not from.is_used and do_nothing(all)))
     and every start in from.open {
@@ -148,6 +150,8 @@ spec fn step_agrees(step: Step, channel: Channel, from: View, to: View) -> Bool 
 proof fn no_steps(channel: Channel, view: View) {
   about agrees([], channel, view, view)
   claim agrees([], channel, view, view)
+
+  exact_no_steps(channel, view)
 }
 
 proof fn next_step(done: [Step], step: Step, channel: Channel, from: View, middle: View, to: View) {
@@ -157,6 +161,7 @@ proof fn next_step(done: [Step], step: Step, channel: Channel, from: View, middl
 
   claim agrees(done + [step], channel, from, to)
 
+  exact_next_step(done, step, channel, from, middle, to)
   steps = done + [step]
   firsts = ways.through(done, channel)
   seconds = ways.through_step(step, channel)
@@ -204,7 +209,10 @@ spec fn acts(step: Step, channel: Channel, from: View, to: View) -> Bool {
   match ways.act(step, channel) {
     :opens => opens(step.at(), from, to)
     :closes => closes(step.at(), ways.paired_with(step), from, to)
-    :clears => to.follows(from, :cleared) and to.faults == from.faults and to.open == [:empty]
+    :clears => from.open.size > 0
+      and to.follows(from, :cleared)
+      and to.faults == from.faults
+      and to.open == [:empty]
     :nothing => to == from
   }
 }
@@ -216,6 +224,7 @@ proof fn simple_step(step: Step, channel: Channel, from: View, to: View) {
 
   claim step_agrees(step, channel, from, to)
 
+  exact_simple_step(step, channel, from, to)
   prove every start in from.open { start.without(1) == start.popped() }
   prove step_agrees(step, channel, from, to) by { cases ways.act(step, channel) }
 }
@@ -241,6 +250,7 @@ spec fn alternatives_agree(
   faults = to.faults
   all = ways.through_one(done, channel)
   to == (View { ..from, faults })
+    and alternatives_are_exact(done, channel, line, from, ends, to)
     and ends.size <= done.size
     and keeps(faults, from.faults)
     and (ends.size > 0 or do_nothing(all))
@@ -307,6 +317,7 @@ proof fn next_alternative(
 
   claim alternatives_agree(done + [branch], channel, line, from, with_end(ends, change), to)
 
+  exact_next_alternative(done, branch, channel, line, from, ends, middle, change, to)
   branches = done + [branch]
   prove branches[..branches.size - 1] == done
   prove every start in from.open {
@@ -381,6 +392,7 @@ proof fn whole_choice(
 
   claim step_agrees(:block(block), channel, from, to)
 
+  exact_choice(block, channel, from, ends, middle, to)
   prove every start in from.open {
     if ways.fits(start, layout.step_lines(:block(block))) {
       enters(start, block.branches, block.at.line)
@@ -471,6 +483,7 @@ spec fn parts_agree(
   opaque
   all = ways.through_parts(done, channel)
   keeps(to.faults, from.faults)
+    and parts_are_exact(done, channel, line, from, ends, to)
     and all_grow(from.growth, all, to.growth)
     and to.is_used == (from.is_used or ends.size > 0)
     and (ends.size > 0 or do_nothing(all))
@@ -503,6 +516,8 @@ spec fn sets_aside(change: Change?, line: Int, from: View, to: View) -> Bool {
 proof fn no_parts(channel: Channel, line: Int, view: View) {
   about parts_agree([], channel, line, view, [], view)
   claim parts_agree([], channel, line, view, [], view)
+
+  exact_no_parts(channel, line, view)
 }
 
 proof fn next_part(
@@ -527,6 +542,7 @@ proof fn next_part(
 
   claim parts_agree(done + [part], channel, line, from, with_end(ends, change), to)
 
+  exact_next_part(done, part, channel, line, from, ends, middle, change, followed, to)
   parts = done + [part]
   firsts = ways.through_parts(done, channel)
   seconds = ways.through(part.steps, channel)
@@ -628,6 +644,7 @@ proof fn whole_par(
 
   claim step_agrees(:block(block), channel, from, to)
 
+  exact_par(block, channel, from, ends, middle, to)
   prove every start in from.open {
     if ways.fits(start, layout.step_lines(:block(block))) {
       enters(start, block.branches, block.at.line)
@@ -669,4 +686,5 @@ proof fn whole_diagram(
 
   prove if layout.go_down(layout.lines(steps)) { ways.fits(:empty, layout.lines(steps)) }
   prove every way in ways.through(steps, channel) { way.end(:empty) == way.opened }
+  prove change is not none or do_nothing(ways.through(steps, channel))
 }

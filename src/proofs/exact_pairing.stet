@@ -1,0 +1,484 @@
+// The half of the pairing's proof which shows that it finds no more than can happen.
+
+part of pairing
+
+// Whether each stack in `open` is the end of one of the ways from one of the starts.
+spec fn are_ends(open: [Stack], all: [Way], starts: [Stack]) -> Bool {
+  every end in open {
+    any start in starts {
+      any way in all { end == way.end(start) }
+    }
+  }
+}
+
+spec fn is_new(finding: Finding, from: View, to: View) -> Bool {
+  finding is not :uneven(_) and to.faults.has(finding) and not from.faults.has(finding)
+}
+
+spec fn is_exact(steps: [Step], channel: Channel, from: View, to: View) -> Bool {
+  opaque
+  (from.is_used or not to.is_used or ways.uses(steps, channel))
+    and if not ways.is_tangled(steps, channel)
+        and every start in from.open { ways.fits(start, layout.lines(steps)) } {
+          are_ends(to.open, ways.through(steps, channel), from.open) and every finding: Finding {
+            if ways.lists(steps, channel, finding) or is_new(finding, from, to) {
+              any start in from.open { ways.finds(steps, channel, start, finding) }
+            }
+          }
+        }
+}
+
+spec fn step_is_exact(step: Step, channel: Channel, from: View, to: View) -> Bool {
+  opaque
+  (from.is_used or not to.is_used or ways.step_uses(step, channel))
+    and if not ways.step_is_tangled(step, channel)
+        and every start in from.open { ways.fits(start, layout.step_lines(step)) } {
+          are_ends(to.open, ways.through_step(step, channel), from.open)
+            and every finding: Finding {
+              if ways.step_lists(step, channel, finding) or is_new(finding, from, to) {
+                any start in from.open { ways.step_finds(step, channel, start, finding) }
+              }
+            }
+        }
+}
+
+proof fn exact_no_steps(channel: Channel, view: View) {
+  claim is_exact([], channel, view, view)
+
+  prove every start in view.open { start == (Way {}).end(start) }
+}
+
+proof fn exact_next_step(
+  done: [Step],
+  step: Step,
+  channel: Channel,
+  from: View,
+  middle: View,
+  to: View,
+) {
+  require is_exact(done, channel, from, middle), step_is_exact(step, channel, middle, to)
+  claim is_exact(done + [step], channel, from, to)
+
+  steps = done + [step]
+  firsts = ways.through(done, channel)
+  seconds = ways.through_step(step, channel)
+  prove steps[..steps.size - 1] == done and steps[done.size] == step
+  prove ways.uses(steps, channel) == (ways.uses(done, channel) or ways.step_uses(step, channel))
+  prove ways.is_tangled(steps, channel)
+    == (ways.is_tangled(done, channel) or ways.step_is_tangled(step, channel))
+  if ways.is_tangled(steps, channel)
+      or any start in from.open { not ways.fits(start, layout.lines(steps)) } {
+    return
+  }
+
+  prove every start in from.open {
+    ways.fits(start, layout.lines(done))
+      and every way in firsts { ways.fits(way.end(start), layout.step_lines(step)) }
+  } by {
+    ways.fits_in_turn(done, step, channel, start)
+  }
+
+  prove are_ends(middle.open, firsts, from.open)
+  prove every start in middle.open { ways.fits(start, layout.step_lines(step)) }
+  ends_in_turn(from.open, firsts, middle.open, seconds, to.open)
+  prove every finding: Finding {
+    if ways.lists(steps, channel, finding) or is_new(finding, from, to) {
+      any start in from.open { ways.finds(steps, channel, start, finding) }
+    }
+  } by {
+    cases ways.lists(done, channel, finding) or is_new(finding, from, middle)
+  }
+}
+
+proof fn ends_in_turn(
+  starts: [Stack],
+  firsts: [Way],
+  middles: [Stack],
+  seconds: [Way],
+  ends: [Stack],
+) {
+  require are_ends(middles, firsts, starts), are_ends(ends, seconds, middles)
+  claim are_ends(ends, ways.each_then_each(firsts, seconds), starts)
+
+  prove every start in starts {
+    every first in firsts {
+      every second in seconds {
+        first.then(second).end(start) == second.end(first.end(start))
+      }
+    }
+  } by {
+    ways.then_runs_both(first, second, start)
+  }
+}
+
+proof fn exact_simple_step(step: Step, channel: Channel, from: View, to: View) {
+  require step is not :block(_), acts(step, channel, from, to)
+  claim step_is_exact(step, channel, from, to)
+
+  way = ways.through_step(step, channel)[0]
+  prove every start in from.open { start.without(1) == start.popped() }
+  prove from.open.size == 0 or from.open.has(from.open[0])
+  prove every end in to.open {
+    any start in from.open { end == way.end(start) }
+  } by {
+    cases ways.act(step, channel)
+  }
+}
+
+// ---- Alternatives
+
+spec fn are_followed_exactly(branches: [Branch], channel: Channel, line: Int, from: View) -> Bool {
+  (every branch in branches { not ways.is_tangled(branch.steps, channel) })
+    and every start in from.open { enters(start, branches, line) }
+}
+
+spec fn alternatives_are_exact(
+  done: [Branch],
+  channel: Channel,
+  line: Int,
+  from: View,
+  ends: [Change],
+  to: View,
+) -> Bool {
+  opaque
+  all = ways.through_one(done, channel)
+  (ends.size == 0 or any branch in done { ways.uses(branch.steps, channel) })
+    and (ends.size >= done.size or all.has(Way {}))
+    and if are_followed_exactly(done, channel, line, from) {
+      (every end in ends { are_ends(end.listed, all, from.open) }) and every finding: Finding {
+        if is_new(finding, from, to)
+            or any branch in done { ways.lists(branch.steps, channel, finding) } {
+          any start in from.open {
+            any branch in done { ways.finds(branch.steps, channel, start, finding) }
+          }
+        }
+      }
+    }
+}
+
+proof fn exact_next_alternative(
+  done: [Branch],
+  branch: Branch,
+  channel: Channel,
+  line: Int,
+  from: View,
+  ends: [Change],
+  middle: View,
+  change: Change?,
+  to: View,
+) {
+  require alternatives_are_exact(done, channel, line, from, ends, middle), middle.open == from.open
+  require branch_agrees(branch.steps, channel, middle, change, to)
+  claim alternatives_are_exact(done + [branch], channel, line, from, with_end(ends, change), to)
+
+  branches = done + [branch]
+  all = ways.through_one(branches, channel)
+  latest = ways.through(branch.steps, channel)
+  prove branches[..branches.size - 1] == done and branches[done.size] == branch
+  prove all == ways.through_one(done, channel) + latest
+  prove change is not none or latest[0] == (Way {})
+  prove change is none or ways.uses(branch.steps, channel)
+  if not are_followed_exactly(branches, channel, line, from) { return }
+
+  prove are_followed_exactly(done, channel, line, from)
+  prove every start in from.open { ways.fits(start, layout.lines(branch.steps)) } by {
+    ways.fits_branch(branch.steps, channel, start, line)
+  }
+
+  prove every end in ends { are_ends(end.listed, all, from.open) }
+  if change is some(end) { prove are_ends(end.listed, all, from.open) }
+  prove every finding: Finding {
+    if is_new(finding, from, to)
+        or any each in branches { ways.lists(each.steps, channel, finding) } {
+      any start in from.open {
+        any each in branches { ways.finds(each.steps, channel, start, finding) }
+      }
+    }
+  } by {
+    cases is_new(finding, middle, to) or ways.lists(branch.steps, channel, finding)
+  }
+}
+
+proof fn exact_choice(
+  block: Block,
+  channel: Channel,
+  from: View,
+  ends: [Change],
+  middle: View,
+  to: View,
+) {
+  require block.kind != :par, middle == (View { ..from, faults: middle.faults })
+  require alternatives_are_exact(block.branches, channel, block.at.line, from, ends, middle)
+  require joins_alternatives(block, ends, middle, to)
+  claim step_is_exact(:block(block), channel, from, to)
+
+  step = Step.block(block)
+  if ways.step_is_tangled(step, channel)
+      or any start in from.open { not ways.fits(start, layout.step_lines(step)) } {
+    return
+  }
+
+  prove every start in from.open { enters(start, block.branches, block.at.line) } by {
+    ways.fits_block(block, start)
+  }
+
+  prove are_followed_exactly(block.branches, channel, block.at.line, from)
+  prove every start in from.open { start == (Way {}).end(start) }
+  prove every end in ends {
+    are_ends(end.listed, ways.through_step(step, channel), from.open)
+  }
+
+  prove are_ends(to.open, ways.through_step(step, channel), from.open)
+}
+
+// ---- Parallel parts
+
+spec fn are_leftovers(open: [Stack], all: [Way], starts: [Stack]) -> Bool {
+  every end in open {
+    any start in starts {
+      any way in all { end == way.leftover(start) }
+    }
+  }
+}
+
+spec fn are_steady(parts: [Branch], channel: Channel) -> Bool {
+  every part in parts { not ways.open_differently(ways.through(part.steps, channel)) }
+}
+
+spec fn is_only_pile(tops: [Stack], all: [Way]) -> Bool {
+  every top in tops {
+    every way in all { top == way.opened }
+  }
+}
+
+spec fn parts_are_exact(
+  done: [Branch],
+  channel: Channel,
+  line: Int,
+  from: View,
+  ends: [Change],
+  to: View,
+) -> Bool {
+  opaque
+  all = ways.through_parts(done, channel)
+  ends.size <= ways.users(done, channel)
+    and if are_followed_exactly(done, channel, line, from) {
+      are_leftovers(to.open, all, from.open)
+        and (ends.size != 1 or are_ends(ends[0].listed, all, from.open))
+        and (not are_steady(done, channel) or is_only_pile(piles(ends, line), all))
+        and every finding: Finding {
+          if is_new(finding, from, to)
+              or any part in done { ways.lists(part.steps, channel, finding) } {
+            any start in from.open { ways.parts_find(done, channel, start, finding) }
+          }
+        }
+    }
+}
+
+proof fn exact_no_parts(channel: Channel, line: Int, view: View) {
+  claim parts_are_exact([], channel, line, view, [], view)
+
+  prove every start in view.open { start == (Way {}).leftover(start) }
+}
+
+proof fn exact_next_part(
+  done: [Branch],
+  part: Branch,
+  channel: Channel,
+  line: Int,
+  from: View,
+  ends: [Change],
+  middle: View,
+  change: Change?,
+  followed: View,
+  to: View,
+) {
+  require parts_are_exact(done, channel, line, from, ends, middle)
+  require ends.size > 0 or do_nothing(ways.through_parts(done, channel))
+  require branch_agrees(part.steps, channel, middle, change, followed),
+    sets_aside(change, line, followed, to)
+  claim parts_are_exact(done + [part], channel, line, from, with_end(ends, change), to)
+
+  parts = done + [part]
+  firsts = ways.through_parts(done, channel)
+  seconds = ways.through(part.steps, channel)
+  prove parts[..parts.size - 1] == done and parts[done.size] == part
+  prove ways.through_parts(parts, channel) == ways.each_alongside_each(firsts, seconds)
+  prove if change is none { do_nothing(seconds) } else { ways.uses(part.steps, channel) }
+  prove with_end(ends, change).size <= ways.users(parts, channel)
+  if not are_followed_exactly(parts, channel, line, from) { return }
+
+  prove are_followed_exactly(done, channel, line, from)
+  prove are_leftovers(middle.open, firsts, from.open)
+  prove every start in middle.open {
+    ways.fits(start, layout.lines(part.steps))
+      and every way in seconds { ways.splits(way, start, line) }
+  } by {
+    ways.fits_branch(part.steps, channel, start, line)
+  }
+
+  if change is some(end) {
+    prove are_ends(end.listed, seconds, middle.open)
+    after_used_part(from.open, firsts, middle.open, seconds, end.listed, line, to.open)
+    if are_steady(parts, channel) {
+      prove are_steady(done, channel)
+      prove (ends + [end])[..ends.size] == ends
+      steady_pile(piles(ends, line), firsts, middle.open, seconds, end.listed, line)
+      prove is_only_pile(piles(ends + [end], line), ways.through_parts(parts, channel))
+    }
+  } else {
+    after_idle_part(firsts, seconds)
+    prove if are_steady(parts, channel) { are_steady(done, channel) }
+  }
+
+  prove with_end(ends, change).size != 1
+    or are_ends(with_end(ends, change)[0].listed, ways.through_parts(parts, channel), from.open)
+  prove every finding: Finding {
+    if is_new(finding, middle, to) or ways.lists(part.steps, channel, finding) {
+      any start in from.open { ways.parts_find(parts, channel, start, finding) }
+    }
+  } by {
+    found_in_part(done, part, channel, from.open, middle.open, finding)
+  }
+
+  prove every finding: Finding {
+    if is_new(finding, from, middle)
+        or any each in done { ways.lists(each.steps, channel, finding) } {
+      any start in from.open { ways.parts_find(parts, channel, start, finding) }
+    }
+  } by {
+    prove any start in from.open { ways.parts_find(done, channel, start, finding) }
+  }
+}
+
+proof fn found_in_part(
+  done: [Branch],
+  part: Branch,
+  channel: Channel,
+  starts: [Stack],
+  middles: [Stack],
+  finding: Finding,
+) {
+  require are_leftovers(middles, ways.through_parts(done, channel), starts)
+  require any middle in middles { ways.finds(part.steps, channel, middle, finding) }
+  claim any start in starts { ways.parts_find(done + [part], channel, start, finding) }
+
+  prove (done + [part])[..done.size] == done
+}
+
+proof fn after_idle_part(firsts: [Way], seconds: [Way]) {
+  require seconds.size > 0, do_nothing(seconds)
+  claim every way: Way {
+    ways.each_alongside_each(firsts, seconds).has(way) == firsts.has(way)
+  }
+
+  prove every first in firsts { first.alongside(seconds[0]) == first }
+}
+
+proof fn after_used_part(
+  starts: [Stack],
+  firsts: [Way],
+  middles: [Stack],
+  seconds: [Way],
+  ends: [Stack],
+  line: Int,
+  older: [Stack],
+) {
+  require are_leftovers(middles, firsts, starts),
+    are_ends(ends, seconds, middles),
+    stacks.is_below(older, ends, line)
+  require every middle in middles {
+    every second in seconds { ways.splits(second, middle, line) }
+  }
+
+  claim are_leftovers(older, ways.each_alongside_each(firsts, seconds), starts)
+  claim if do_nothing(firsts) {
+    are_ends(ends, ways.each_alongside_each(firsts, seconds), starts)
+  }
+
+  prove are_leftovers(older, seconds, middles)
+  prove every start in starts {
+    every first in firsts {
+      every second in seconds {
+        first.alongside(second).leftover(start) == second.leftover(first.leftover(start))
+      }
+    }
+  } by {
+    ways.alongside_leaves(first, second, start)
+  }
+}
+
+proof fn steady_pile(
+  tops: [Stack],
+  firsts: [Way],
+  middles: [Stack],
+  seconds: [Way],
+  ends: [Stack],
+  line: Int,
+) {
+  require is_only_pile(tops, firsts),
+    not ways.open_differently(seconds),
+    are_ends(ends, seconds, middles)
+  require every middle in middles {
+    every second in seconds { ways.splits(second, middle, line) }
+  }
+
+  claim is_only_pile(restacked(ends, line, tops), ways.each_alongside_each(firsts, seconds))
+
+  prove every end in ends {
+    every second in seconds { end.since(line) == second.opened }
+  }
+}
+
+proof fn exact_par(
+  block: Block,
+  channel: Channel,
+  from: View,
+  ends: [Change],
+  middle: View,
+  to: View,
+) {
+  require block.kind == :par,
+    parts_are_exact(block.branches, channel, block.at.line, from, ends, middle)
+  require middle.is_used == (from.is_used or ends.size > 0)
+  require ends.size > 0 or do_nothing(ways.through_parts(block.branches, channel))
+  require joins_parts(ends, block.at.line, middle, to)
+  claim step_is_exact(:block(block), channel, from, to)
+
+  step = Step.block(block)
+  prove ends.size == 0 or ways.step_uses(step, channel)
+  if ways.step_is_tangled(step, channel)
+      or any start in from.open { not ways.fits(start, layout.step_lines(step)) } {
+    return
+  }
+
+  prove every start in from.open { enters(start, block.branches, block.at.line) } by {
+    ways.fits_block(block, start)
+  }
+
+  prove are_followed_exactly(block.branches, channel, block.at.line, from)
+  prove ends.size < 2 or are_steady(block.branches, channel)
+  all = ways.through_parts(block.branches, channel)
+  if ends.size == 0 {
+    prove every way in all {
+      every start in from.open { way.end(start) == way.leftover(start) }
+    }
+  }
+
+  if ends.size >= 2 {
+    piled_ends(to.open, piles(ends, block.at.line), middle.open, all, from.open)
+  }
+
+  prove are_ends(to.open, all, from.open)
+}
+
+proof fn piled_ends(ends: [Stack], tops: [Stack], older: [Stack], all: [Way], starts: [Stack]) {
+  require is_piled(ends, tops, older), is_only_pile(tops, all), are_leftovers(older, all, starts)
+  claim are_ends(ends, all, starts)
+
+  prove every top in tops {
+    every way in all {
+      every start in starts { way.end(start) == top.above(way.leftover(start)) }
+    }
+  }
+}
