@@ -74,18 +74,22 @@ pub fn Graph.union(edit self, sets: [Stacks]) -> Stacks {
   proved require sets.size > 0 and every set in sets { @owns(set) }
   claim @extends(old self) and @owns(result)
   claim (old self).is_union(@listed(result), sets)
+  claim result == empty or any stack in @listed(result) { stack != :empty }
 
   distinct = Set.of(sets).into_list()
   prove every set: Stacks { distinct.has(set) == sets.has(set) }
   if distinct is [only] { return only }
 
-  var last_line = 0
+  var last_line = Int.min_value()
   for index, set in distinct {
     invariant every done in distinct[..index] { @node(done).last_line() <= last_line }
+    invariant last_line == Int.min_value()
+      or any done in distinct[..index] { @node(done).has_items_since(last_line) }
 
     last_line = max(last_line, @node(set).last_line())
   }
 
+  prove distinct[0] != distinct[1]
   spec all = @all_listed(distinct)
   proof union_stands(self, distinct, last_line)
   @add(:any_of(distinct, last_line), proof_only(all))
@@ -107,7 +111,7 @@ pub fn Graph.items(self, stacks: Stacks) -> List<Location> {
 // two only look for those on top of a stack, since lines rise from its bottom to its top.
 pub fn Graph.has_items_since(self, stacks: Stacks, line: Int) -> Bool {
   proved require @owns(stacks)
-  claim result or every stack in @listed(stacks) { not stack.has_top_since(line) }
+  claim result == any stack in @listed(stacks) { stack.has_top_since(line) }
 
   @node(stacks).has_items_since(line)
 }
@@ -211,7 +215,7 @@ fn Node.has_items_since(self, line: Int) -> Bool { self is not :bottom and @last
 
 fn Node.last_line(self) -> Int {
   match self {
-    :bottom => 0
+    :bottom => Int.min_value()
     :item(item, _) => item.line
     :any_of(_, line) => line
   }

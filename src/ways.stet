@@ -226,9 +226,7 @@ pub spec fn is_reported_rightly(steps: [Step], found: [Warning], channel: Channe
     if can_happen(steps, channel, finding) {
       is_reported(steps, found, channel, finding)
     } else {
-      not is_reported(steps, found, channel, finding)
-        or is_tangled(steps, channel)
-        or finding is :uneven(_)
+      not is_reported(steps, found, channel, finding) or is_tangled(steps, channel)
     }
   }
 }

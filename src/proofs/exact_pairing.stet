@@ -12,12 +12,62 @@ spec fn are_ends(open: [Stack], all: [Way], starts: [Stack]) -> Bool {
 }
 
 spec fn is_new(finding: Finding, from: View, to: View) -> Bool {
-  finding is not :uneven(_) and to.faults.has(finding) and not from.faults.has(finding)
+  to.faults.has(finding) and not from.faults.has(finding)
+}
+
+// Whether the ways really differ in their growth.
+spec fn are_mixed(all: [Way]) -> Bool {
+  any first in all {
+    any second in all {
+      not first.clears and (second.clears or net(first) != net(second))
+    }
+  }
+}
+
+spec fn net(way: Way) -> Int { way.opened.size() - way.closed }
+
+// Whether a growth that varies has a reason to.
+spec fn may_become(before: Growth, all: [Way], after: Growth) -> Bool {
+  after != :varies
+    or (before != :cleared
+      and (any way in all { not way.clears })
+      and (before == :varies or are_mixed(all)))
+}
+
+spec fn adds_up(first: Way, second: Way, both: Way) -> Bool {
+  both.clears == (first.clears or second.clears)
+    and (both.clears or net(both) == net(first) + net(second))
+}
+
+proof fn growth_in_turn(
+  before: Growth,
+  firsts: [Way],
+  middle: Growth,
+  seconds: [Way],
+  after: Growth,
+  all: [Way],
+) {
+  require firsts.size > 0, all_grow(before, firsts, middle)
+  require may_become(before, firsts, middle), may_become(middle, seconds, after)
+  require every first in firsts {
+    every second in seconds {
+      any both in all { adds_up(first, second, both) }
+    }
+  }
+
+  claim may_become(before, all, after)
+
+  if after != :varies { return }
+  prove middle == :varies or grows(before, firsts[0], middle)
+  prove any first in firsts { not first.clears }
+  prove if are_mixed(firsts) { are_mixed(all) }
+  prove if are_mixed(seconds) { are_mixed(all) }
 }
 
 spec fn is_exact(steps: [Step], channel: Channel, from: View, to: View) -> Bool {
   opaque
   (from.is_used or not to.is_used or ways.uses(steps, channel))
+    and may_become(from.growth, ways.through(steps, channel), to.growth)
     and if not ways.is_tangled(steps, channel)
         and every start in from.open { ways.fits(start, layout.lines(steps)) } {
           are_ends(to.open, ways.through(steps, channel), from.open) and every finding: Finding {
@@ -31,6 +81,7 @@ spec fn is_exact(steps: [Step], channel: Channel, from: View, to: View) -> Bool 
 spec fn step_is_exact(step: Step, channel: Channel, from: View, to: View) -> Bool {
   opaque
   (from.is_used or not to.is_used or ways.step_uses(step, channel))
+    and may_become(from.growth, ways.through_step(step, channel), to.growth)
     and if not ways.step_is_tangled(step, channel)
         and every start in from.open { ways.fits(start, layout.step_lines(step)) } {
           are_ends(to.open, ways.through_step(step, channel), from.open)
@@ -57,12 +108,25 @@ proof fn exact_next_step(
   to: View,
 ) {
   require is_exact(done, channel, from, middle), step_is_exact(step, channel, middle, to)
+  require all_grow(from.growth, ways.through(done, channel), middle.growth)
   claim is_exact(done + [step], channel, from, to)
 
   steps = done + [step]
   firsts = ways.through(done, channel)
   seconds = ways.through_step(step, channel)
   prove steps[..steps.size - 1] == done and steps[done.size] == step
+  prove every first in firsts {
+    every second in seconds { adds_up(first, second, first.then(second)) }
+  }
+
+  growth_in_turn(
+    from.growth,
+    firsts,
+    middle.growth,
+    seconds,
+    to.growth,
+    ways.through(steps, channel),
+  )
   prove ways.uses(steps, channel) == (ways.uses(done, channel) or ways.step_uses(step, channel))
   prove ways.is_tangled(steps, channel)
     == (ways.is_tangled(done, channel) or ways.step_is_tangled(step, channel))
@@ -132,6 +196,15 @@ spec fn are_followed_exactly(branches: [Branch], channel: Channel, line: Int, fr
     and every start in from.open { enters(start, branches, line) }
 }
 
+// Whether one of the ways has this growth, or they really differ.
+spec fn is_growth_of(growth: Growth, all: [Way]) -> Bool {
+  if growth == :varies {
+    are_mixed(all)
+  } else {
+    any way in all { grows(:exactly(0), way, growth) }
+  }
+}
+
 spec fn alternatives_are_exact(
   done: [Branch],
   channel: Channel,
@@ -144,6 +217,7 @@ spec fn alternatives_are_exact(
   all = ways.through_one(done, channel)
   (ends.size == 0 or any branch in done { ways.uses(branch.steps, channel) })
     and (ends.size >= done.size or all.has(Way {}))
+    and (every end in ends { is_growth_of(end.growth, all) })
     and if are_followed_exactly(done, channel, line, from) {
       (every end in ends { are_ends(end.listed, all, from.open) }) and every finding: Finding {
         if is_new(finding, from, to)
@@ -178,6 +252,12 @@ proof fn exact_next_alternative(
   prove all == ways.through_one(done, channel) + latest
   prove change is not none or latest[0] == (Way {})
   prove change is none or ways.uses(branch.steps, channel)
+  prove every end in ends { is_growth_of(end.growth, all) }
+  if change is some(end) {
+    prove grows(:exactly(0), latest[0], end.growth) and is_growth_of(end.growth, latest)
+    prove is_growth_of(end.growth, all)
+  }
+
   if not are_followed_exactly(branches, channel, line, from) { return }
 
   prove are_followed_exactly(done, channel, line, from)
@@ -209,10 +289,17 @@ proof fn exact_choice(
 ) {
   require block.kind != :par, middle == (View { ..from, faults: middle.faults })
   require alternatives_are_exact(block.branches, channel, block.at.line, from, ends, middle)
+  require alternatives_agree(block.branches, channel, block.at.line, from, ends, middle)
   require joins_alternatives(block, ends, middle, to)
   claim step_is_exact(:block(block), channel, from, to)
 
   step = Step.block(block)
+  all = ways.through_step(step, channel)
+  may_idle = block.branches.size == 1 or ends.size < block.branches.size
+  growth = shared_growth(ends, may_idle)
+  prove every end in ends { is_growth_of(end.growth, all) }
+  shared_growth_varies(ends, may_idle, all)
+  prove may_become(from.growth, all, to.growth)
   if ways.step_is_tangled(step, channel)
       or any start in from.open { not ways.fits(start, layout.step_lines(step)) } {
     return
@@ -229,6 +316,58 @@ proof fn exact_choice(
   }
 
   prove are_ends(to.open, ways.through_step(step, channel), from.open)
+  if ends.size == 0 or is_even(to.open, block.at.line, growth) { return }
+
+  prove every start in from.open {
+    every way in all { ways.splits(way, start, block.at.line) }
+  } by {
+    plain_stack.splits_at(:empty, start, block.at.line)
+  }
+
+  prove from.open.size > 0 and from.open.has(from.open[0])
+  if any way in all { way.opened != :empty } {
+    ways.opening_is_uneven(block, channel, from.open[0])
+  }
+
+  uneven_ways(all, from.open, to.open, block.at.line, growth)
+}
+
+proof fn shared_growth_varies(ends: [Change], may_idle: Bool, all: [Way]) {
+  require every end in ends { is_growth_of(end.growth, all) }, not may_idle or all.has(Way {})
+  claim shared_growth(ends, may_idle) != :varies or are_mixed(all)
+
+  if ends.size > 0 { prove is_growth_of(ends[0].growth, all) }
+}
+
+proof fn uneven_ways(all: [Way], starts: [Stack], open: [Stack], line: Int, growth: Growth) {
+  require not is_even(open, line, growth),
+    are_ends(open, all, starts),
+    growth != :varies or are_mixed(all)
+  require every start in starts {
+    every way in all { ways.splits(way, start, line) }
+  }
+
+  require ways.open_differently(all) or every way in all { way.opened == :empty }
+  claim any start in starts { ways.differ(all, start) }
+
+  if ways.open_differently(all) {
+    prove starts.size > 0 and starts.has(starts[0])
+    prove ways.differ(all, starts[0])
+  } else {
+    prove every start in starts {
+      every way in all { not way.end(start).has_top_since(line) }
+    }
+
+    prove every start in starts {
+      every way in all {
+        way.end(start).size() == if way.clears { 0 } else { max(start.size() + net(way), 0) }
+      }
+    }
+
+    prove every start in starts {
+      every way in all { way.end(start) == :empty or ways.differ(all, start) }
+    }
+  }
 }
 
 // ---- Parallel parts
@@ -251,6 +390,21 @@ spec fn is_only_pile(tops: [Stack], all: [Way]) -> Bool {
   }
 }
 
+// Whether the older items, and the parts' own, are only those that the ways leave.
+spec fn are_set_aside(
+  all: [Way],
+  starts: [Stack],
+  line: Int,
+  ends: [Change],
+  older: [Stack],
+  is_steady: Bool,
+) -> Bool {
+  opaque
+  are_leftovers(older, all, starts)
+    and (ends.size != 1 or are_ends(ends[0].listed, all, starts))
+    and (not is_steady or is_only_pile(piles(ends, line), all))
+}
+
 spec fn parts_are_exact(
   done: [Branch],
   channel: Channel,
@@ -261,11 +415,10 @@ spec fn parts_are_exact(
 ) -> Bool {
   opaque
   all = ways.through_parts(done, channel)
-  ends.size <= ways.users(done, channel)
+  may_become(from.growth, all, to.growth)
+    and ends.size <= ways.users(done, channel)
     and if are_followed_exactly(done, channel, line, from) {
-      are_leftovers(to.open, all, from.open)
-        and (ends.size != 1 or are_ends(ends[0].listed, all, from.open))
-        and (not are_steady(done, channel) or is_only_pile(piles(ends, line), all))
+      are_set_aside(all, from.open, line, ends, to.open, are_steady(done, channel))
         and every finding: Finding {
           if is_new(finding, from, to)
               or any part in done { ways.lists(part.steps, channel, finding) } {
@@ -297,6 +450,7 @@ proof fn exact_next_part(
   require ends.size > 0 or do_nothing(ways.through_parts(done, channel))
   require branch_agrees(part.steps, channel, middle, change, followed),
     sets_aside(change, line, followed, to)
+  require all_grow(from.growth, ways.through_parts(done, channel), middle.growth)
   claim parts_are_exact(done + [part], channel, line, from, with_end(ends, change), to)
 
   parts = done + [part]
@@ -306,6 +460,19 @@ proof fn exact_next_part(
   prove ways.through_parts(parts, channel) == ways.each_alongside_each(firsts, seconds)
   prove if change is none { do_nothing(seconds) } else { ways.uses(part.steps, channel) }
   prove with_end(ends, change).size <= ways.users(parts, channel)
+  prove seconds.has(seconds[0]) and may_become(middle.growth, seconds, to.growth)
+  prove every first in firsts {
+    every second in seconds { adds_up(first, second, first.alongside(second)) }
+  }
+
+  growth_in_turn(
+    from.growth,
+    firsts,
+    middle.growth,
+    seconds,
+    to.growth,
+    ways.through_parts(parts, channel),
+  )
   if not are_followed_exactly(parts, channel, line, from) { return }
 
   prove are_followed_exactly(done, channel, line, from)
@@ -317,22 +484,14 @@ proof fn exact_next_part(
     ways.fits_branch(part.steps, channel, start, line)
   }
 
+  was_steady = are_steady(done, channel)
+  prove are_steady(parts, channel) == (was_steady and not ways.open_differently(seconds))
   if change is some(end) {
-    prove are_ends(end.listed, seconds, middle.open)
-    after_used_part(from.open, firsts, middle.open, seconds, end.listed, line, to.open)
-    if are_steady(parts, channel) {
-      prove are_steady(done, channel)
-      prove (ends + [end])[..ends.size] == ends
-      steady_pile(piles(ends, line), firsts, middle.open, seconds, end.listed, line)
-      prove is_only_pile(piles(ends + [end], line), ways.through_parts(parts, channel))
-    }
+    after_used_part(from.open, firsts, line, ends, middle.open, was_steady, seconds, end, to.open)
   } else {
-    after_idle_part(firsts, seconds)
-    prove if are_steady(parts, channel) { are_steady(done, channel) }
+    after_idle_part(from.open, firsts, line, ends, middle.open, was_steady, seconds)
   }
 
-  prove with_end(ends, change).size != 1
-    or are_ends(with_end(ends, change)[0].listed, ways.through_parts(parts, channel), from.open)
   prove every finding: Finding {
     if is_new(finding, middle, to) or ways.lists(part.steps, channel, finding) {
       any start in from.open { ways.parts_find(parts, channel, start, finding) }
@@ -366,16 +525,70 @@ proof fn found_in_part(
   prove (done + [part])[..done.size] == done
 }
 
-proof fn after_idle_part(firsts: [Way], seconds: [Way]) {
-  require seconds.size > 0, do_nothing(seconds)
-  claim every way: Way {
-    ways.each_alongside_each(firsts, seconds).has(way) == firsts.has(way)
-  }
+proof fn after_idle_part(
+  starts: [Stack],
+  firsts: [Way],
+  line: Int,
+  ends: [Change],
+  older: [Stack],
+  is_steady: Bool,
+  seconds: [Way],
+) {
+  require are_set_aside(firsts, starts, line, ends, older, is_steady),
+    seconds.size > 0,
+    do_nothing(seconds)
+  claim are_set_aside(
+    ways.each_alongside_each(firsts, seconds),
+    starts,
+    line,
+    ends,
+    older,
+    is_steady,
+  )
 
+  all = ways.each_alongside_each(firsts, seconds)
   prove every first in firsts { first.alongside(seconds[0]) == first }
+  prove every way in firsts { all.has(way) }
+  prove every way in all { firsts.has(way) }
 }
 
 proof fn after_used_part(
+  starts: [Stack],
+  firsts: [Way],
+  line: Int,
+  ends: [Change],
+  middles: [Stack],
+  was_steady: Bool,
+  seconds: [Way],
+  end: Change,
+  older: [Stack],
+) {
+  require are_set_aside(firsts, starts, line, ends, middles, was_steady),
+    ends.size > 0 or do_nothing(firsts)
+  require are_ends(end.listed, seconds, middles), stacks.is_below(older, end.listed, line)
+  require every middle in middles {
+    every second in seconds { ways.splits(second, middle, line) }
+  }
+
+  all = ways.each_alongside_each(firsts, seconds)
+  claim are_set_aside(
+    all,
+    starts,
+    line,
+    ends + [end],
+    older,
+    was_steady and not ways.open_differently(seconds),
+  )
+
+  leftovers_in_turn(starts, firsts, middles, seconds, end.listed, line, older)
+  prove (ends + [end])[..ends.size] == ends
+  prove piles(ends + [end], line) == restacked(end.listed, line, piles(ends, line))
+  if was_steady and not ways.open_differently(seconds) {
+    steady_pile(piles(ends, line), firsts, middles, seconds, end.listed, line)
+  }
+}
+
+proof fn leftovers_in_turn(
   starts: [Stack],
   firsts: [Way],
   middles: [Stack],

@@ -81,7 +81,9 @@ spec fn View.follows(self, from: View, growth: Growth) -> Bool {
   @is_used and match @growth {
     :exactly(total) => from.growth is :exactly(a) and growth is :exactly(b) and total == a + b
     :cleared => from.growth is :cleared or growth is :cleared
-    :varies => true
+    :varies => from.growth != :cleared
+      and growth != :cleared
+      and (from.growth == :varies or growth == :varies)
   }
 }
 
@@ -345,8 +347,12 @@ spec fn joins_alternatives(block: Block, ends: [Change], from: View, to: View) -
   may_idle = block.branches.size == 1 or ends.size < block.branches.size
   growth = shared_growth(ends, may_idle)
   to.follows(from, growth)
-    and (to.faults == from.faults + [:uneven(block.at)]
-      or (to.faults == from.faults and is_even(to.open, block.at.line, growth)))
+    and to.faults
+      == (if is_even(to.open, block.at.line, growth) {
+        from.faults
+      } else {
+        from.faults + [:uneven(block.at)]
+      })
     and every stack: Stack {
       to.open.has(stack)
         == ((may_idle and from.open.has(stack)) or any end in ends { end.listed.has(stack) })
@@ -392,7 +398,6 @@ proof fn whole_choice(
 
   claim step_agrees(:block(block), channel, from, to)
 
-  exact_choice(block, channel, from, ends, middle, to)
   prove every start in from.open {
     if ways.fits(start, layout.step_lines(:block(block))) {
       enters(start, block.branches, block.at.line)
@@ -416,6 +421,8 @@ proof fn whole_choice(
       }
     }
   }
+
+  exact_choice(block, channel, from, ends, middle, to)
 }
 
 // ---- Parallel parts
@@ -687,4 +694,18 @@ proof fn whole_diagram(
   prove if layout.go_down(layout.lines(steps)) { ways.fits(:empty, layout.lines(steps)) }
   prove every way in ways.through(steps, channel) { way.end(:empty) == way.opened }
   prove change is not none or do_nothing(ways.through(steps, channel))
+
+  if ways.is_tangled(steps, channel) or not layout.go_down(layout.lines(steps)) { return }
+
+  prove every finding: Finding {
+    if ways.lists(steps, channel, finding) or followed.faults.has(finding) {
+      ways.finds(steps, channel, :empty, finding)
+    }
+  }
+
+  if change is some(end) {
+    prove every stack in end.listed {
+      any way in ways.through(steps, channel) { stack == way.opened }
+    }
+  }
 }

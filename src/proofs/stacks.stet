@@ -9,7 +9,8 @@ spec fn stands_for(node: Node, index: Int, sets: [List<Stack>]) -> Bool {
       and (every stack: Stack {
         sets[index].has(stack) == any part in parts { sets[part.index].has(stack) }
       })
-      and every stack in sets[index] { not stack.has_top_since(line + 1) }
+      and (every stack in sets[index] { not stack.has_top_since(line + 1) })
+      and any stack in sets[index] { stack.has_top_since(line) }
   }
 }
 
@@ -52,10 +53,11 @@ proof fn union_stands(graph: Graph, parts: [Stacks], line: Int) {
       graph.owns(part) and graph.nodes[part.index].last_line() <= line
     }
 
-  claim graph.all_listed(parts).size > 0
+  require any part in parts { graph.nodes[part.index].has_items_since(line) }
+  claim any stack in graph.all_listed(parts) { stack.has_top_since(line) }
   claim every stack in graph.all_listed(parts) { not stack.has_top_since(line + 1) }
 
-  prove graph.all_listed(parts).has(graph.listed(parts[0])[0])
+  prove every part in parts { graph.listed(part).has(graph.listed(part)[0]) }
 }
 
 proof fn popped_tops(

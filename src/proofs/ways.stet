@@ -111,3 +111,54 @@ pub proof fn fits_branch(steps: [Step], channel: Channel, start: Stack, line: In
 pub spec fn splits(way: Way, start: Stack, line: Int) -> Bool {
   way.end(start).since(line) == way.opened and way.end(start).before(line) == way.leftover(start)
 }
+
+// What one alternative opens can't be open after another, since it's on that alternative's lines.
+pub proof fn opening_is_uneven(block: Block, channel: Channel, start: Stack) {
+  require block.kind != :par, fits(start, layout.step_lines(:block(block)))
+  require any way in through_step(:block(block), channel) { way.opened != :empty }
+  claim open_differently(through_step(:block(block), channel))
+
+  if block.branches.size == 1 {
+    prove through_step(:block(block), channel).has(Way {})
+    return
+  }
+
+  first = layout.first_line(:block(block))
+  inner = layout.branch_lines(block.kind, block.branches)
+  layout.halves_go_down([first] + inner, [Line { at: block.end, form: :end }])
+  layout.halves_go_down([first], inner)
+
+  earlier = block.branches[..block.branches.size - 1]
+  last = block.branches[block.branches.size - 1]
+  heading = Line { at: last.at, form: :next_branch(block.kind), text: last.label }
+  layout.halves_go_down(
+    layout.branch_lines(block.kind, earlier) + [heading],
+    layout.lines(last.steps),
+  )
+  opened_in_branches(block.kind, earlier, channel)
+  opened_here(last.steps, channel)
+  apart(
+    through_one(earlier, channel),
+    layout.branch_lines(block.kind, earlier),
+    through(last.steps, channel),
+    layout.lines(last.steps),
+  )
+}
+
+proof fn apart(firsts: [Way], upper: [Line], seconds: [Way], lower: [Line]) {
+  require firsts.size > 0, seconds.size > 0, are_from(firsts, upper), are_from(seconds, lower)
+  require every a in upper {
+    every b in lower { a.at.line < b.at.line }
+  }
+
+  require any way in firsts + seconds { way.opened != :empty }
+  claim open_differently(firsts + seconds)
+
+  prove every first in firsts {
+    every second in seconds { first.opened != second.opened or first.opened == :empty }
+  } by {
+    if first.opened is :on(item, _) { prove first.opened.has(item) }
+  }
+
+  prove (firsts + seconds).has(firsts[0]) and (firsts + seconds).has(seconds[0])
+}
