@@ -57,10 +57,22 @@ pub fn parse(text: Str) -> Diagram fails ParseError {
 
   // On every way through the diagram, a reply is paired with the most recent open call that went
   // the other way, or else is flagged. So is a call that's left open, and a block whose ways leave
-  // different calls open. The same goes for activations.
+  // different calls open. Nothing else is paired or flagged, except in a tangled diagram. The same
+  // goes for activations.
   claim if succeeds {
     every channel: pairing.Channel {
       ways.is_reported_rightly(result.steps, result.warnings, channel)
+    }
+  }
+
+  // With that exception, no reply is given a call that's below it, between other participants, or
+  // in another branch of a block that it's in.
+  claim if succeeds {
+    every channel: pairing.Channel, at: Location, call: Location {
+      if ways.lists(result.steps, channel, :pair(at, call))
+          and not ways.is_tangled(result.steps, channel) {
+        ways.is_in_sight(result.steps, channel, at, call)
+      }
     }
   }
 

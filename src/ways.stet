@@ -2,7 +2,7 @@
 // follows one channel along one way at a time, with a plain stack, and shares only the type Channel
 // with the code that pairs them. A loop runs once or not at all.
 
-part proofs/ways
+part proofs/sight, proofs/ways
 
 import ./layout { Line }
 import ./pairing { Channel }
@@ -278,4 +278,24 @@ pub spec fn finding_in(warning: Warning, channel: Channel) -> Finding? {
     :uneven_activations(name) if channel == :activations(name) => Finding.uneven(warning.at)
     else => none
   }
+}
+
+// Whether `item` is a call or an activation that the step at `at` could close: one on its channel,
+// above it, and not in another branch of a block that it's in. This doesn't depend on the ways.
+pub spec fn is_in_sight(steps: [Step], channel: Channel, at: Location, item: Location) -> Bool {
+  last = steps.last() else return false
+  earlier = steps[..steps.size - 1]
+  is_in_sight(earlier, channel, at, item)
+    or (has_act(earlier, channel, :opens, item) and step_has_act(last, channel, :closes, at))
+    or (last is :block(block)
+      and any branch in block.branches { is_in_sight(branch.steps, channel, at, item) })
+}
+
+pub spec fn has_act(steps: [Step], channel: Channel, wanted: Act, at: Location) -> Bool {
+  any step in steps { step_has_act(step, channel, wanted, at) }
+}
+
+pub spec fn step_has_act(step: Step, channel: Channel, wanted: Act, at: Location) -> Bool {
+  :block(block) = step else return act(step, channel) == wanted and step.at() == at
+  any branch in block.branches { has_act(branch.steps, channel, wanted, at) }
 }

@@ -140,7 +140,7 @@ fn pairs_in(steps: [Step]) -> List<(Int, Int)> {
       else => []
     }
 
-    expect closed.map(at => at.line).is_sorted()
+    expect closed.map(at => at.line).is_sorted() and Set.of(closed).size == closed.size
     closed.map(at => (step.at().line, at.line))
   })
 }
@@ -208,6 +208,11 @@ fn expect_agreement(script: Script) {
   expect found.pairs.has_all(model.pairs) and found.uneven.has_all(model.uneven)
   expect found.unmatched.has_all(model.unmatched) and found.left_open.has_all(model.left_open)
   expect (script.text, found.exact_part(script)) == (script.text, model.exact_part(script))
+
+  // Only an uneven block can leave a reply with more than one call.
+  if found.uneven.is_empty() {
+    expect Set.of(found.pairs.map(pair => pair.0)).size == found.pairs.size
+  }
 
   // Following each loop once hides nothing unless a block is reported.
   if found.uneven.is_empty() { expect found == expected(script.items, rounds: 3) }
