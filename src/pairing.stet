@@ -1,7 +1,7 @@
 // Pairs each reply with its call, and each deactivation with its activation, on every way through a
 // diagram at once.
 
-part proofs/exact_pairing, proofs/pairing
+part proofs/every_channel, proofs/exact_pairing, proofs/pairing
 
 import ./layout
 import ./plain_stack { Stack }
@@ -48,11 +48,7 @@ pub fn pair_steps(edit steps: List<Step>) -> List<Warning> {
   for channel, change in changes {
     invariant are_in(changes, pairing.graph)
     invariant every each: Channel {
-      finishes(
-        if _rest.has(each) { none } else { changes.get(each) },
-        followed.view(each).faults,
-        pairing.view(each).faults,
-      )
+      finishes(reached(changes, _rest, each), followed.view(each).faults, pairing.view(each).faults)
     }
 
     pairing.warn_of_left_open(channel, change)
@@ -88,9 +84,7 @@ fn Pairing.follow_branch(edit self, edit steps: List<Step>) -> Changes {
   claim terminates
   claim layout.are_alike(steps, old steps)
   claim @continues(old self) and identical(@changes, old @changes) and are_in(result, @graph)
-  claim every each: Channel {
-    branch_agrees(steps, each, (old self).view(each), result.get(each), @view(each))
-  }
+  claim @has_tried(old self, steps, result)
 
   @outer_changes.push(replace(edit @changes, Map()))
   spec entered = self
@@ -99,20 +93,10 @@ fn Pairing.follow_branch(edit self, edit steps: List<Step>) -> Changes {
     @view(each) == branch_view((old self).view(each).open, none, (old self).view(each).faults)
   }
 
-  prove every each: Channel { agrees(done, each, @view(each), @view(each)) } by {
-    no_steps(each, @view(each))
-  }
-
-  for index, edit step in steps {
-    invariant @continues(entered) and done == steps[..index]
+  for edit step in steps {
     invariant every each: Channel { agrees(done, each, entered.view(each), @view(each)) }
 
-    spec before = self
     @follow_step(edit step)
-    prove every each: Channel { agrees(done + [step], each, entered.view(each), @view(each)) } by {
-      next_step(done, step, each, entered.view(each), before.view(each), @view(each))
-    }
-
     spec done = done + [step]
   }
 
@@ -122,8 +106,7 @@ fn Pairing.follow_branch(edit self, edit steps: List<Step>) -> Changes {
 }
 
 fn Pairing.follow_step(edit self, edit step: Step) {
-  claim layout.is_like(step, old step) and @continues(old self)
-  claim every each: Channel { step_agrees(step, each, (old self).view(each), @view(each)) }
+  claim layout.is_like(step, old step) and @has_followed(old self, step)
 
   match edit step {
     :message(message) => @follow_message(edit message)
@@ -137,16 +120,12 @@ fn Pairing.follow_step(edit self, edit step: Step) {
     :note(_) => {}
   }
 
-  prove every each: Channel { step_agrees(step, each, (old self).view(each), @view(each)) } by {
-    if step is not :block(_) { simple_step(step, each, (old self).view(each), @view(each)) }
-  }
+  proof if step is not :block(_) { after_simple_step(self, old self, step) }
 }
 
 fn Pairing.follow_message(edit self, edit message: Message) {
-  claim layout.is_like(:message(message), :message(old message)) and @continues(old self)
-  claim every each: Channel {
-    acts(:message(message), each, (old self).view(each), @view(each))
-  }
+  claim layout.is_like(:message(message), :message(old message))
+  claim @has_acted(old self, :message(message))
 
   match edit message.kind {
     :call => @open(:calls(Link { caller: message.sender, callee: message.receiver }), message.at)
@@ -158,10 +137,7 @@ fn Pairing.follow_message(edit self, edit message: Message) {
 }
 
 fn Pairing.follow_event(edit self, edit event: Event) {
-  claim layout.is_like(:event(event), :event(old event)) and @continues(old self)
-  claim every each: Channel {
-    acts(:event(event), each, (old self).view(each), @view(each))
-  }
+  claim layout.is_like(:event(event), :event(old event)) and @has_acted(old self, :event(event))
 
   channel = Channel.activations(event.participant)
   match edit event.kind {
@@ -178,98 +154,43 @@ fn Pairing.follow_choice(edit self, edit block: Block) {
   proved require block.kind != :par
   spec start = old self
   spec line = old block.at.line
-  claim layout.is_like_block(block, old block) and @continues(start)
-  claim every each: Channel {
-    step_agrees(:block(block), each, start.view(each), @view(each))
-  }
+  claim layout.is_like_block(block, old block) and @has_followed(start, :block(block))
 
   var outcomes: Outcomes = Map()
   spec var done = List<Branch>()
-  prove every each: Channel {
-    alternatives_agree(done, each, line, @view(each), [], @view(each))
-  } by {
-    no_alternatives(each, line, @view(each))
-  }
-
+  proof before_block(self, line, outcomes)
   for index, edit branch in block.branches {
     invariant @continues(start) and identical(@changes, start.changes)
     invariant are_all_in(outcomes, @graph) and done == block.branches[..index]
-    invariant every each: Channel {
-      alternatives_agree(done, each, line, start.view(each), ends_on(outcomes, each), @view(each))
-    }
+    invariant @is_in_choice(start, done, line, outcomes)
 
     spec (before, earlier) = (self, outcomes)
     changes = @follow_branch(edit branch.steps)
     collect(edit outcomes, changes, proof_only(@graph))
-    prove every each: Channel {
-      alternatives_agree(
-        done + [branch],
-        each,
-        line,
-        start.view(each),
-        ends_on(outcomes, each),
-        @view(each),
-      )
-    } by {
-      next_alternative(
-        done,
-        branch,
-        each,
-        line,
-        start.view(each),
-        ends_on(earlier, each),
-        before.view(each),
-        changes.get(each),
-        @view(each),
-      )
-    }
-
+    proof after_alternative(self, before, start, done, branch, line, earlier, changes, outcomes)
     spec done = done + [branch]
   }
 
   prove done == block.branches
-  spec followed = self
+  spec tried = self
   for channel, ends in outcomes {
-    invariant @continues(followed)
-    invariant every each: Channel {
-      if _rest.has(each) {
-        @view(each) == followed.view(each)
-      } else {
-        joins_alternatives(block, ends_on(outcomes, each), followed.view(each), @view(each))
-      }
-    }
+    invariant @has_joined(tried, block, outcomes, _rest)
 
     @join_alternatives(block, channel, ends)
   }
 
-  prove every each: Channel {
-    step_agrees(:block(block), each, start.view(each), @view(each))
-  } by {
-    whole_choice(
-      block,
-      each,
-      start.view(each),
-      ends_on(outcomes, each),
-      followed.view(each),
-      @view(each),
-    )
-  }
+  proof after_block(self, tried, start, block, outcomes)
 }
 
 fn collect(edit outcomes: Outcomes, changes: Changes, graph: ProofOnly<Graph>) {
   proved require are_all_in(outcomes, graph) and are_in(changes, graph)
-  claim are_all_in(outcomes, graph)
-  claim every each: Channel {
-    ends_on(outcomes, each) == with_end(ends_on(old outcomes, each), changes.get(each))
-  }
+  claim are_all_in(outcomes, graph) and has_collected(outcomes, old outcomes, changes)
 
   for channel, change in changes {
     invariant are_all_in(outcomes, graph)
     invariant every each: Channel {
-      ends_on(outcomes, each) == with_end(
-        ends_on(old outcomes, each),
-        if _rest.has(each) { none } else { changes.get(each) },
-      )
+      ends_on(outcomes, each)
+        == with_end(ends_on(old outcomes, each), reached(changes, _rest, each))
     }
 
     outcomes.get_or_insert(channel, []).push(change)
@@ -310,76 +231,34 @@ fn common_growth(ends: [Change]) -> Growth {
 fn Pairing.follow_parts(edit self, edit block: Block) {
   proved require block.kind == :par
   spec start = old self
-  claim layout.is_like_block(block, old block) and @continues(start)
-  claim every each: Channel {
-    step_agrees(:block(block), each, start.view(each), @view(each))
-  }
+  claim layout.is_like_block(block, old block) and @has_followed(start, :block(block))
 
   line = block.at.line
   var outcomes: Outcomes = Map()
   spec var done = List<Branch>()
-  prove every each: Channel { parts_agree(done, each, line, @view(each), [], @view(each)) } by {
-    no_parts(each, line, @view(each))
-  }
-
+  proof before_block(self, line, outcomes)
   for index, edit part in block.branches {
     invariant @continues(start) and are_all_in(outcomes, @graph) and done == block.branches[..index]
-    invariant every each: Channel {
-      parts_agree(done, each, line, start.view(each), ends_on(outcomes, each), @view(each))
-    }
+    invariant @is_in_par(start, done, line, outcomes)
 
     spec (before, earlier) = (self, outcomes)
     changes = @follow_branch(edit part.steps)
     spec after = self
     collect(edit outcomes, changes, proof_only(@graph))
     @keep_older(changes, line)
-    prove every each: Channel {
-      parts_agree(done + [part], each, line, start.view(each), ends_on(outcomes, each), @view(each))
-    } by {
-      next_part(
-        done,
-        part,
-        each,
-        line,
-        start.view(each),
-        ends_on(earlier, each),
-        before.view(each),
-        changes.get(each),
-        after.view(each),
-        @view(each),
-      )
-    }
-
+    proof after_part(self, after, before, start, done, part, line, earlier, changes, outcomes)
     spec done = done + [part]
   }
 
   prove done == block.branches
-  spec followed = self
+  spec tried = self
   for channel, ends in outcomes {
-    invariant @continues(followed)
-    invariant every each: Channel {
-      if _rest.has(each) {
-        @view(each) == followed.view(each)
-      } else {
-        joins_parts(ends_on(outcomes, each), line, followed.view(each), @view(each))
-      }
-    }
+    invariant @has_joined(tried, block, outcomes, _rest)
 
     @join_parts(channel, ends, line)
   }
 
-  prove every each: Channel {
-    step_agrees(:block(block), each, start.view(each), @view(each))
-  } by {
-    whole_par(
-      block,
-      each,
-      start.view(each),
-      ends_on(outcomes, each),
-      followed.view(each),
-      @view(each),
-    )
-  }
+  proof after_block(self, tried, start, block, outcomes)
 }
 
 // Applies a part's changes, but leaves out the items from `line` or later.
@@ -393,12 +272,7 @@ fn Pairing.keep_older(edit self, changes: Changes, line: Int) {
   for channel, change in changes {
     invariant @continues(old self)
     invariant every each: Channel {
-      sets_aside(
-        if _rest.has(each) { none } else { changes.get(each) },
-        line,
-        (old self).view(each),
-        @view(each),
-      )
+      sets_aside(reached(changes, _rest, each), line, (old self).view(each), @view(each))
     }
 
     @change(channel, @graph.below(change.open, line), change.growth)

@@ -220,8 +220,6 @@ spec fn acts(step: Step, channel: Channel, from: View, to: View) -> Bool {
 }
 
 proof fn simple_step(step: Step, channel: Channel, from: View, to: View) {
-  about acts(step, channel, from, to)
-
   require step is not :block(_), acts(step, channel, from, to)
 
   claim step_agrees(step, channel, from, to)
@@ -296,7 +294,6 @@ spec fn branch_agrees(
 }
 
 proof fn no_alternatives(channel: Channel, line: Int, view: View) {
-  about alternatives_agree([], channel, line, view, [], view)
   claim alternatives_agree([], channel, line, view, [], view)
 }
 
@@ -311,9 +308,6 @@ proof fn next_alternative(
   change: Change?,
   to: View,
 ) {
-  about alternatives_agree(done, channel, line, from, ends, middle),
-    branch_agrees(branch.steps, channel, middle, change, to)
-
   require alternatives_agree(done, channel, line, from, ends, middle)
   require branch_agrees(branch.steps, channel, middle, change, to)
 
@@ -389,9 +383,6 @@ proof fn whole_choice(
   middle: View,
   to: View,
 ) {
-  about alternatives_agree(block.branches, channel, block.at.line, from, ends, middle),
-    step_agrees(:block(block), channel, from, to)
-
   require block.kind != :par
   require alternatives_agree(block.branches, channel, block.at.line, from, ends, middle)
   require joins_alternatives(block, ends, middle, to)
@@ -521,7 +512,6 @@ spec fn sets_aside(change: Change?, line: Int, from: View, to: View) -> Bool {
 }
 
 proof fn no_parts(channel: Channel, line: Int, view: View) {
-  about parts_agree([], channel, line, view, [], view)
   claim parts_agree([], channel, line, view, [], view)
 
   exact_no_parts(channel, line, view)
@@ -539,10 +529,6 @@ proof fn next_part(
   followed: View,
   to: View,
 ) {
-  about parts_agree(done, channel, line, from, ends, middle),
-    branch_agrees(part.steps, channel, middle, change, followed),
-    sets_aside(change, line, followed, to)
-
   require parts_agree(done, channel, line, from, ends, middle)
   require branch_agrees(part.steps, channel, middle, change, followed)
   require sets_aside(change, line, followed, to)
@@ -642,9 +628,6 @@ proof fn whole_par(
   middle: View,
   to: View,
 ) {
-  about parts_agree(block.branches, channel, block.at.line, from, ends, middle),
-    step_agrees(:block(block), channel, from, to)
-
   require block.kind == :par,
     parts_agree(block.branches, channel, block.at.line, from, ends, middle)
   require joins_parts(ends, block.at.line, middle, to)
