@@ -46,6 +46,8 @@ pub data Diagram {
 
 // Fails at a line that has no clear meaning.
 pub fn parse(text: Str) -> Diagram fails ParseError {
+  claim terminates
+
   // A message to or from a participant that may have been destroyed is always flagged.
   claim if succeeds {
     every who: Text, at: Location {
@@ -83,7 +85,10 @@ pub fn parse(text: Str) -> Diagram fails ParseError {
       and result.participants.keys() == meaning.participants(all, all)
   }
 
+  // The tree and the warnings are both in order of their lines.
   claim if succeeds { layout.go_down(layout.lines(result.steps)) }
+
+  claim if succeeds { result.warnings.map(warning => warning.at.line).is_sorted() }
 
   // Numbers follow the blocks. No two messages have the same one, and they rise down the page.
   claim if succeeds {
