@@ -27,8 +27,9 @@ pub fn build(take statements: List<Statement>) -> Outline {
 
   var builder = Builder { roster: Roster.new(statements) }
   for index, statement in take statements {
-    invariant builder.roster.statements == all
     invariant builder.lines() == meaning.lines(all[..index], all)
+
+    // Its participants are those that have been mentioned so far.
     invariant builder.listed() == meaning.participants(all[..index], all)
 
     builder.add(statement)

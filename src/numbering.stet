@@ -37,9 +37,6 @@ fn number_block(edit block: Block, number: Number) {
   block.number = number
   has_branch_level = block.kind is :alt | :par
   for index, edit branch in block.branches {
-    invariant layout.branch_lines(block.kind, block.branches[..index])
-      == layout.branch_lines(block.kind, (old block).branches[..index])
-
     branch.number = if has_branch_level { child(number, index + 1) } else { number }
 
     // allow(deep-input): the builder refuses blocks that are nested deeper than max_nesting.

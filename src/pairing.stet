@@ -46,7 +46,6 @@ pub fn pair_steps(edit steps: List<Step>) -> List<Warning> {
   changes = pairing.follow_branch(edit steps)
   spec followed = pairing
   for channel, change in changes {
-    invariant are_in(changes, pairing.graph)
     invariant every each: Channel {
       finishes(reached(changes, _rest, each), followed.view(each).faults, pairing.view(each).faults)
     }
@@ -162,6 +161,8 @@ fn Pairing.follow_choice(edit self, edit block: Block) {
   for index, edit branch in block.branches {
     invariant @continues(start) and identical(@changes, start.changes)
     invariant are_all_in(outcomes, @graph) and done == block.branches[..index]
+
+    // The outcomes have the end of every way through the alternatives that are done.
     invariant @is_in_choice(start, done, line, outcomes)
 
     spec (before, earlier) = (self, outcomes)
@@ -171,7 +172,6 @@ fn Pairing.follow_choice(edit self, edit block: Block) {
     spec done = done + [branch]
   }
 
-  prove done == block.branches
   spec tried = self
   for channel, ends in outcomes {
     invariant @has_joined(tried, block, outcomes, _rest)
@@ -239,6 +239,8 @@ fn Pairing.follow_parts(edit self, edit block: Block) {
   proof before_block(self, line, outcomes)
   for index, edit part in block.branches {
     invariant @continues(start) and are_all_in(outcomes, @graph) and done == block.branches[..index]
+
+    // The outcomes have what those parts opened, and only the older items are still in view.
     invariant @is_in_par(start, done, line, outcomes)
 
     spec (before, earlier) = (self, outcomes)
@@ -250,7 +252,6 @@ fn Pairing.follow_parts(edit self, edit block: Block) {
     spec done = done + [part]
   }
 
-  prove done == block.branches
   spec tried = self
   for channel, ends in outcomes {
     invariant @has_joined(tried, block, outcomes, _rest)
@@ -297,7 +298,6 @@ fn Pairing.join_parts(edit self, channel: Channel, ends: [Change], line: Int) {
     spec before = @graph.listed(open)
     open = @graph.restack(end.open, line, open)
     proof next_pile(@graph.listed(open), before, ends[..index], end, line, older)
-    prove ends[..index] + [end] == ends[..=index]
   }
 
   @change(channel, open, :exactly(0))

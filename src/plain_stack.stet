@@ -87,9 +87,5 @@ pub proof fn splits_at(top: Stack, base: Stack, line: Int) {
 
   claim top.above(base).since(line) == top and top.above(base).before(line) == base
 
-  if base is :on(item, _) { prove base.has(item) }
-  if top is :on(item, rest) {
-    prove top.has(item)
-    splits_at(rest, base, line)
-  }
+  if top is :on(item, rest) { splits_at(rest, base, line) }
 }

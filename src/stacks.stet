@@ -53,10 +53,6 @@ pub fn Graph.pop(edit self, stacks: Stacks) -> Popped {
   tops = @tops(stacks)
   for index, top in tops {
     invariant below.size == index
-    invariant every i in 0..index { below[i] == @under(tops[i]) }
-    invariant every item: Location {
-      items.has(item) == any i in 0..index { @item_of(tops[i]) == item }
-    }
 
     if @node(top) is :item(item, rest) {
       items.push(item)

@@ -54,8 +54,6 @@ pub fn read_all(text: Str) -> List<Statement> {
 
   var statements = List<Statement>()
   for index, line in lines.lines() {
-    invariant go_down(statements) and every statement in statements { statement.at.line <= index }
-
     var cursor = Cursor.new(index + 1, line)
     if cursor.is_at_end() or cursor.eat("#") { continue }
     at = cursor.location()

@@ -70,7 +70,6 @@ proof fn before_block(now: Pairing, line: Int, outcomes: Outcomes) {
       and parts_agree([], each, line, now.view(each), [], now.view(each))
   } by {
     no_alternatives(each, line, now.view(each))
-    no_parts(each, line, now.view(each))
   }
 }
 

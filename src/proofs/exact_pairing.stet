@@ -58,10 +58,6 @@ proof fn growth_in_turn(
   claim may_become(before, all, after)
 
   if after != :varies { return }
-  prove middle == :varies or grows(before, firsts[0], middle)
-  prove any first in firsts { not first.clears }
-  prove if are_mixed(firsts) { are_mixed(all) }
-  prove if are_mixed(seconds) { are_mixed(all) }
 }
 
 spec fn is_exact(steps: [Step], channel: Channel, from: View, to: View) -> Bool {
@@ -93,12 +89,6 @@ spec fn step_is_exact(step: Step, channel: Channel, from: View, to: View) -> Boo
         }
 }
 
-proof fn exact_no_steps(channel: Channel, view: View) {
-  claim is_exact([], channel, view, view)
-
-  prove every start in view.open { start == (Way {}).end(start) }
-}
-
 proof fn exact_next_step(
   done: [Step],
   step: Step,
@@ -127,7 +117,6 @@ proof fn exact_next_step(
     to.growth,
     ways.through(steps, channel),
   )
-  prove ways.uses(steps, channel) == (ways.uses(done, channel) or ways.step_uses(step, channel))
   prove ways.is_tangled(steps, channel)
     == (ways.is_tangled(done, channel) or ways.step_is_tangled(step, channel))
   if ways.is_tangled(steps, channel)
@@ -142,15 +131,11 @@ proof fn exact_next_step(
     ways.fits_in_turn(done, step, channel, start)
   }
 
-  prove are_ends(middle.open, firsts, from.open)
-  prove every start in middle.open { ways.fits(start, layout.step_lines(step)) }
   ends_in_turn(from.open, firsts, middle.open, seconds, to.open)
   prove every finding: Finding {
     if ways.lists(steps, channel, finding) or is_new(finding, from, to) {
       any start in from.open { ways.finds(steps, channel, start, finding) }
     }
-  } by {
-    cases ways.lists(done, channel, finding) or is_new(finding, from, middle)
   }
 }
 
@@ -180,12 +165,8 @@ proof fn exact_simple_step(step: Step, channel: Channel, from: View, to: View) {
   claim step_is_exact(step, channel, from, to)
 
   way = ways.through_step(step, channel)[0]
-  prove every start in from.open { start.without(1) == start.popped() }
-  prove from.open.size == 0 or from.open.has(from.open[0])
   prove every end in to.open {
     any start in from.open { end == way.end(start) }
-  } by {
-    cases ways.act(step, channel)
   }
 }
 
@@ -248,35 +229,20 @@ proof fn exact_next_alternative(
   branches = done + [branch]
   all = ways.through_one(branches, channel)
   latest = ways.through(branch.steps, channel)
-  prove branches[..branches.size - 1] == done and branches[done.size] == branch
   prove all == ways.through_one(done, channel) + latest
   prove change is not none or latest[0] == (Way {})
-  prove change is none or ways.uses(branch.steps, channel)
   prove every end in ends { is_growth_of(end.growth, all) }
   if change is some(end) {
     prove grows(:exactly(0), latest[0], end.growth) and is_growth_of(end.growth, latest)
-    prove is_growth_of(end.growth, all)
   }
 
   if not are_followed_exactly(branches, channel, line, from) { return }
 
   prove are_followed_exactly(done, channel, line, from)
-  prove every start in from.open { ways.fits(start, layout.lines(branch.steps)) } by {
-    ways.fits_branch(branch.steps, channel, start, line)
-  }
+  prove every start in from.open { ways.fits(start, layout.lines(branch.steps)) }
 
   prove every end in ends { are_ends(end.listed, all, from.open) }
   if change is some(end) { prove are_ends(end.listed, all, from.open) }
-  prove every finding: Finding {
-    if is_new(finding, from, to)
-        or any each in branches { ways.lists(each.steps, channel, finding) } {
-      any start in from.open {
-        any each in branches { ways.finds(each.steps, channel, start, finding) }
-      }
-    }
-  } by {
-    cases is_new(finding, middle, to) or ways.lists(branch.steps, channel, finding)
-  }
 }
 
 proof fn exact_choice(
@@ -297,7 +263,6 @@ proof fn exact_choice(
   all = ways.through_step(step, channel)
   may_idle = block.branches.size == 1 or ends.size < block.branches.size
   growth = shared_growth(ends, may_idle)
-  prove every end in ends { is_growth_of(end.growth, all) }
   shared_growth_varies(ends, may_idle, all)
   prove may_become(from.growth, all, to.growth)
   if ways.step_is_tangled(step, channel)
@@ -324,7 +289,6 @@ proof fn exact_choice(
     plain_stack.splits_at(:empty, start, block.at.line)
   }
 
-  prove from.open.size > 0 and from.open.has(from.open[0])
   if any way in all { way.opened != :empty } {
     ways.opening_is_uneven(block, channel, from.open[0])
   }
@@ -335,8 +299,6 @@ proof fn exact_choice(
 proof fn shared_growth_varies(ends: [Change], may_idle: Bool, all: [Way]) {
   require every end in ends { is_growth_of(end.growth, all) }, not may_idle or all.has(Way {})
   claim shared_growth(ends, may_idle) != :varies or are_mixed(all)
-
-  if ends.size > 0 { prove is_growth_of(ends[0].growth, all) }
 }
 
 proof fn uneven_ways(all: [Way], starts: [Stack], open: [Stack], line: Int, growth: Growth) {
@@ -349,25 +311,6 @@ proof fn uneven_ways(all: [Way], starts: [Stack], open: [Stack], line: Int, grow
 
   require ways.open_differently(all) or every way in all { way.opened == :empty }
   claim any start in starts { ways.differ(all, start) }
-
-  if ways.open_differently(all) {
-    prove starts.size > 0 and starts.has(starts[0])
-    prove ways.differ(all, starts[0])
-  } else {
-    prove every start in starts {
-      every way in all { not way.end(start).has_top_since(line) }
-    }
-
-    prove every start in starts {
-      every way in all {
-        way.end(start).size() == if way.clears { 0 } else { max(start.size() + net(way), 0) }
-      }
-    }
-
-    prove every start in starts {
-      every way in all { way.end(start) == :empty or ways.differ(all, start) }
-    }
-  }
 }
 
 // ---- Parallel parts
@@ -428,12 +371,6 @@ spec fn parts_are_exact(
     }
 }
 
-proof fn exact_no_parts(channel: Channel, line: Int, view: View) {
-  claim parts_are_exact([], channel, line, view, [], view)
-
-  prove every start in view.open { start == (Way {}).leftover(start) }
-}
-
 proof fn exact_next_part(
   done: [Branch],
   part: Branch,
@@ -456,7 +393,6 @@ proof fn exact_next_part(
   parts = done + [part]
   firsts = ways.through_parts(done, channel)
   seconds = ways.through(part.steps, channel)
-  prove parts[..parts.size - 1] == done and parts[done.size] == part
   prove ways.through_parts(parts, channel) == ways.each_alongside_each(firsts, seconds)
   prove if change is none { do_nothing(seconds) } else { ways.uses(part.steps, channel) }
   prove with_end(ends, change).size <= ways.users(parts, channel)
@@ -521,8 +457,6 @@ proof fn found_in_part(
   require are_leftovers(middles, ways.through_parts(done, channel), starts)
   require any middle in middles { ways.finds(part.steps, channel, middle, finding) }
   claim any start in starts { ways.parts_find(done + [part], channel, start, finding) }
-
-  prove (done + [part])[..done.size] == done
 }
 
 proof fn after_idle_part(
@@ -549,7 +483,6 @@ proof fn after_idle_part(
   all = ways.each_alongside_each(firsts, seconds)
   prove every first in firsts { first.alongside(seconds[0]) == first }
   prove every way in firsts { all.has(way) }
-  prove every way in all { firsts.has(way) }
 }
 
 proof fn after_used_part(
@@ -581,8 +514,6 @@ proof fn after_used_part(
   )
 
   leftovers_in_turn(starts, firsts, middles, seconds, end.listed, line, older)
-  prove (ends + [end])[..ends.size] == ends
-  prove piles(ends + [end], line) == restacked(end.listed, line, piles(ends, line))
   if was_steady and not ways.open_differently(seconds) {
     steady_pile(piles(ends, line), firsts, middles, seconds, end.listed, line)
   }
@@ -609,7 +540,6 @@ proof fn leftovers_in_turn(
     are_ends(ends, ways.each_alongside_each(firsts, seconds), starts)
   }
 
-  prove are_leftovers(older, seconds, middles)
   prove every start in starts {
     every first in firsts {
       every second in seconds {
@@ -637,10 +567,6 @@ proof fn steady_pile(
   }
 
   claim is_only_pile(restacked(ends, line, tops), ways.each_alongside_each(firsts, seconds))
-
-  prove every end in ends {
-    every second in seconds { end.since(line) == second.opened }
-  }
 }
 
 proof fn exact_par(
@@ -670,7 +596,6 @@ proof fn exact_par(
   }
 
   prove are_followed_exactly(block.branches, channel, block.at.line, from)
-  prove ends.size < 2 or are_steady(block.branches, channel)
   all = ways.through_parts(block.branches, channel)
   if ends.size == 0 {
     prove every way in all {
@@ -688,10 +613,4 @@ proof fn exact_par(
 proof fn piled_ends(ends: [Stack], tops: [Stack], older: [Stack], all: [Way], starts: [Stack]) {
   require is_piled(ends, tops, older), is_only_pile(tops, all), are_leftovers(older, all, starts)
   claim are_ends(ends, all, starts)
-
-  prove every top in tops {
-    every way in all {
-      every start in starts { way.end(start) == top.above(way.leftover(start)) }
-    }
-  }
 }

@@ -37,9 +37,6 @@ pub proof fn halves_go_down(first: [Line], second: [Line]) {
   claim every a in first {
     every b in second { a.at.line < b.at.line }
   }
-
-  prove every i in 0..first.size { (first + second)[i] == first[i] }
-  prove every i in 0..second.size { (first + second)[first.size + i] == second[i] }
 }
 
 pub proof fn branch_is_inside(kind: BlockKind, branches: [Branch], index: Int) {
@@ -48,13 +45,6 @@ pub proof fn branch_is_inside(kind: BlockKind, branches: [Branch], index: Int) {
   claim if go_down(branch_lines(kind, branches)) { go_down(lines(branches[index].steps)) }
 
   if branches.size > 1 {
-    last = branches[branches.size - 1]
-    earlier = branch_lines(kind, branches[..branches.size - 1])
-    heading = Line { at: last.at, form: :next_branch(kind), text: last.label }
     if index < branches.size - 1 { branch_is_inside(kind, branches[..branches.size - 1], index) }
-    if go_down(branch_lines(kind, branches)) {
-      halves_go_down(earlier + [heading], lines(last.steps))
-      halves_go_down(earlier, [heading])
-    }
   }
 }

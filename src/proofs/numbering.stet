@@ -47,19 +47,6 @@ spec fn start_with(messages: [Message], parts: [Int]) -> Bool {
   }
 }
 
-proof fn join_rises(first: [Message], second: [Message], parent: [Int], count: Int) {
-  require count >= 0, rises(first), are_under(first, parent, 1, count)
-  require rises(second), start_with(second, parent + [count + 1])
-  claim rises(first + second), are_under(first + second, parent, 1, count + 1)
-
-  prove are_under(second, parent, count + 1, count + 1)
-  prove every a in first {
-    every b in second { a.number < b.number }
-  } by {
-    first_difference(a.number, b.number, parent.size)
-  }
-}
-
 pub proof fn numbers_rise(steps: [Step], parent: [Int]) {
   require is_numbered(steps, parent)
   claim rises(layout.messages(steps))
@@ -69,7 +56,6 @@ pub proof fn numbers_rise(steps: [Step], parent: [Int]) {
     earlier = steps[..steps.size - 1]
     numbers_rise(earlier, parent)
     step_rises(last, parent + [counted(earlier) + 1])
-    join_rises(layout.messages(earlier), layout.step_messages(last), parent, counted(earlier))
   }
 }
 
@@ -82,7 +68,6 @@ proof fn step_rises(step: Step, parts: [Int]) {
       branches_rise(block.branches, parts)
     } else {
       numbers_rise(block.branches[0].steps, parts)
-      prove layout.step_messages(step) == layout.messages(block.branches[0].steps)
     }
   }
 }
@@ -96,12 +81,5 @@ proof fn branches_rise(branches: [Branch], parts: [Int]) {
     earlier = branches[..branches.size - 1]
     branches_rise(earlier, parts)
     numbers_rise(last.steps, parts + [branches.size])
-    join_rises(layout.branch_messages(earlier), layout.messages(last.steps), parts, earlier.size)
   }
-}
-
-proof fn first_difference(a: Number, b: Number, at: Int) {
-  require 0 <= at < min(a.parts.size, b.parts.size)
-  require a.parts[..at] == b.parts[..at] and a.parts[at] < b.parts[at]
-  claim a < b
 }

@@ -152,8 +152,6 @@ spec fn step_agrees(step: Step, channel: Channel, from: View, to: View) -> Bool 
 proof fn no_steps(channel: Channel, view: View) {
   about agrees([], channel, view, view)
   claim agrees([], channel, view, view)
-
-  exact_no_steps(channel, view)
 }
 
 proof fn next_step(done: [Step], step: Step, channel: Channel, from: View, middle: View, to: View) {
@@ -225,8 +223,6 @@ proof fn simple_step(step: Step, channel: Channel, from: View, to: View) {
   claim step_agrees(step, channel, from, to)
 
   exact_simple_step(step, channel, from, to)
-  prove every start in from.open { start.without(1) == start.popped() }
-  prove step_agrees(step, channel, from, to) by { cases ways.act(step, channel) }
 }
 
 // ---- Alternatives
@@ -315,11 +311,8 @@ proof fn next_alternative(
 
   exact_next_alternative(done, branch, channel, line, from, ends, middle, change, to)
   branches = done + [branch]
-  prove branches[..branches.size - 1] == done
   prove every start in from.open {
     if start.is_older_than(line) { ways.splits(Way {}, start, line) }
-  } by {
-    plain_stack.splits_at(:empty, start, line)
   }
 
   prove ways.through_one(branches, channel)
@@ -371,8 +364,6 @@ proof fn even_ways(all: [Way], start: Stack, open: [Stack], line: Int, growth: G
   require is_even(open, line, growth), all_grow(:exactly(0), all, growth)
   require every way in all { open.has(way.end(start)) and ways.splits(way, start, line) }
   claim not ways.differ(all, start)
-
-  prove every way in all { way.opened == :empty }
 }
 
 proof fn whole_choice(
@@ -511,12 +502,6 @@ spec fn sets_aside(change: Change?, line: Int, from: View, to: View) -> Bool {
     and stacks.is_below(to.open, end.listed, line)
 }
 
-proof fn no_parts(channel: Channel, line: Int, view: View) {
-  claim parts_agree([], channel, line, view, [], view)
-
-  exact_no_parts(channel, line, view)
-}
-
 proof fn next_part(
   done: [Branch],
   part: Branch,
@@ -576,8 +561,6 @@ proof fn next_part(
         or any each in done { ways.lists(each.steps, channel, finding) } {
       any each in parts { ways.lists(each.steps, channel, finding) }
     }
-  } by {
-    prove parts[done.size] == part
   }
 }
 
@@ -602,10 +585,6 @@ proof fn next_set_aside(
   claim is_set_aside(first.alongside(second), start, line, with_end(ends, change), after)
 
   ways.alongside_leaves(first, second, start)
-  if change is some(end) {
-    prove (ends + [end])[..ends.size] == ends
-    prove piles(ends + [end], line) == restacked(end.listed, line, piles(ends, line))
-  }
 }
 
 spec fn joins_parts(ends: [Change], line: Int, from: View, to: View) -> Bool {
@@ -675,16 +654,9 @@ proof fn whole_diagram(
   claim if layout.go_down(layout.lines(steps)) { ways.is_reported_rightly(steps, found, channel) }
 
   prove if layout.go_down(layout.lines(steps)) { ways.fits(:empty, layout.lines(steps)) }
-  prove every way in ways.through(steps, channel) { way.end(:empty) == way.opened }
   prove change is not none or do_nothing(ways.through(steps, channel))
 
   if ways.is_tangled(steps, channel) or not layout.go_down(layout.lines(steps)) { return }
-
-  prove every finding: Finding {
-    if ways.lists(steps, channel, finding) or followed.faults.has(finding) {
-      ways.finds(steps, channel, :empty, finding)
-    }
-  }
 
   if change is some(end) {
     prove every stack in end.listed {

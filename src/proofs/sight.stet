@@ -16,7 +16,6 @@ pub proof fn pairs_are_in_sight(
 
   claim is_in_sight(steps, channel, at, item)
 
-  prove is_reported(steps, found, channel, :pair(at, item))
   found_in_sight(steps, channel, :empty, at, item)
 }
 

@@ -93,8 +93,6 @@ proof fn popped_tops(
     is_popped(graph.listed(below[i]), graph.listed(tops[i]))
       and set.has(graph.listed(tops[i])[0])
       and every stack in graph.listed(tops[i]) { stack.top() == graph.item_of(tops[i]) }
-  } by {
-    popped_top(graph, tops[i])
   }
 
   prove every i in 0..tops.size {
@@ -102,16 +100,8 @@ proof fn popped_tops(
       any stack in set { end == stack.popped() }
     }
   } by {
-    popped_top(graph, tops[i])
     prove every stack in graph.listed(tops[i]) { set.has(stack) }
   }
-}
-
-proof fn popped_top(graph: Graph, top: Stacks) {
-  require graph.owns(top), not graph.is_union_node(top)
-  claim graph.listed(top).size > 0 and graph.owns(graph.under(top))
-  claim is_popped(graph.listed(graph.under(top)), graph.listed(top))
-  claim every stack in graph.listed(top) { stack.top() == graph.item_of(top) }
 }
 
 // What `reach` returns, if it can pass through just those nodes of `reached` that `passed` has.
@@ -146,8 +136,6 @@ proof fn reached_tops(graph: Graph, start: Stacks, reached: [Stacks], tops: [Sta
   } by {
     up_from_top(graph, start, reached, tops, top, stack)
   }
-
-  prove graph.listed(start).has(graph.listed(start)[0])
 }
 
 proof fn down_to_top(
@@ -165,7 +153,6 @@ proof fn down_to_top(
 
   if graph.nodes[from.index] is :any_of(parts, _)
       and parts.first_where(part => graph.listed(part).has(stack)) is some(part) {
-    prove graph.has_child(from, part)
     down_to_top(graph, start, reached, tops, part, stack)
   }
 }
@@ -234,12 +221,10 @@ proof fn down_to_item(
 
   if graph.nodes[from.index] is :any_of(parts, _)
       and parts.first_where(part => graph.listed(part).has(stack)) is some(part) {
-    prove graph.has_child(from, part)
     down_to_item(graph, start, reached, part, stack, item)
   }
 
   if graph.nodes[from.index] is :item(top, below) and top != item {
-    prove graph.has_child(from, below)
     down_to_item(graph, start, reached, below, stack.popped(), item)
   }
 }
@@ -299,8 +284,6 @@ proof fn reached_below(graph: Graph, start: Stacks, line: Int, reached: [Stacks]
   } by {
     up_from_older(graph, start, line, reached, older, each, end)
   }
-
-  prove graph.listed(start).has(graph.listed(start)[0])
 }
 
 proof fn down_to_older(
@@ -323,12 +306,10 @@ proof fn down_to_older(
   if older.has(from) { return }
   if graph.nodes[from.index] is :any_of(parts, _)
       and parts.first_where(part => graph.listed(part).has(stack)) is some(part) {
-    prove graph.has_child(from, part)
     down_to_older(graph, start, line, reached, older, part, stack)
   }
 
   if graph.nodes[from.index] is :item(_, below) {
-    prove graph.has_child(from, below)
     down_to_older(graph, start, line, reached, older, below, stack.popped())
   }
 }
@@ -359,8 +340,6 @@ proof fn up_from_older(
 proof fn restack_nothing(set: [Stack], line: Int, bases: [Stack]) {
   require set.size > 0, every stack in set { not stack.has_top_since(line) }
   claim is_restacked(bases, set, line, bases)
-
-  prove every base in bases { base == set[0].since(line).above(base) }
 }
 
 proof fn restack_item(
@@ -375,12 +354,6 @@ proof fn restack_item(
   require item.line >= line, is_pushed(after, moved, item), is_pushed(set, below, item)
   require is_restacked(moved, below, line, bases)
   claim is_restacked(after, set, line, bases)
-
-  prove every stack in below {
-    every base in bases {
-      Stack.on(item, stack).since(line).above(base) == :on(item, stack.since(line).above(base))
-    }
-  }
 }
 
 proof fn restack_union(

@@ -69,8 +69,6 @@ pub proof fn fits_in_turn(steps: [Step], last: Step, channel: Channel, start: St
   claim fits(start, layout.lines(steps))
   claim every way in through(steps, channel) { fits(way.end(start), layout.step_lines(last)) }
 
-  prove layout.lines(steps + [last]) == layout.lines(steps) + layout.step_lines(last)
-
   layout.halves_go_down(layout.lines(steps), layout.step_lines(last))
   opened_here(steps, channel)
 }
@@ -86,11 +84,6 @@ pub proof fn fits_block(block: Block, start: Stack) {
   claim start.is_older_than(block.at.line)
   claim every branch in block.branches { is_inside(branch.steps, block.at.line) }
 
-  first = layout.first_line(:block(block))
-  inner = layout.branch_lines(block.kind, block.branches)
-  layout.halves_go_down([first] + inner, [Line { at: block.end, form: :end }])
-  layout.halves_go_down([first], inner)
-  prove layout.step_lines(:block(block))[0] == first
   prove every i in 0..block.branches.size { is_inside(block.branches[i].steps, block.at.line) } by {
     layout.branch_is_inside(block.kind, block.branches, i)
   }
@@ -118,23 +111,10 @@ pub proof fn opening_is_uneven(block: Block, channel: Channel, start: Stack) {
   require any way in through_step(:block(block), channel) { way.opened != :empty }
   claim open_differently(through_step(:block(block), channel))
 
-  if block.branches.size == 1 {
-    prove through_step(:block(block), channel).has(Way {})
-    return
-  }
-
-  first = layout.first_line(:block(block))
-  inner = layout.branch_lines(block.kind, block.branches)
-  layout.halves_go_down([first] + inner, [Line { at: block.end, form: :end }])
-  layout.halves_go_down([first], inner)
+  if block.branches.size == 1 { return }
 
   earlier = block.branches[..block.branches.size - 1]
   last = block.branches[block.branches.size - 1]
-  heading = Line { at: last.at, form: :next_branch(block.kind), text: last.label }
-  layout.halves_go_down(
-    layout.branch_lines(block.kind, earlier) + [heading],
-    layout.lines(last.steps),
-  )
   opened_in_branches(block.kind, earlier, channel)
   opened_here(last.steps, channel)
   apart(
@@ -153,12 +133,4 @@ proof fn apart(firsts: [Way], upper: [Line], seconds: [Way], lower: [Line]) {
 
   require any way in firsts + seconds { way.opened != :empty }
   claim open_differently(firsts + seconds)
-
-  prove every first in firsts {
-    every second in seconds { first.opened != second.opened or first.opened == :empty }
-  } by {
-    if first.opened is :on(item, _) { prove first.opened.has(item) }
-  }
-
-  prove (firsts + seconds).has(firsts[0]) and (firsts + seconds).has(seconds[0])
 }
