@@ -25,4 +25,4 @@
 - `destroy` ends the activations that its branch can see, but leaves calls open. A note may be about a participant that doesn't exist.
 - The parts of a `par` answer earlier calls in written order, so a second reply to the same call is unmatched. The calls that they leave open count as made in written order.
 - A loop is paired as if it ran once or not at all. If a second round could pair differently, the loop is reported as uneven.
-- If two parts of a `par` use the same caller and callee (or activate the same participant), and one holds an uneven block for them, the steps after the `par` may get extra pairs and warnings. None are missed.
+- A `par` is *tangled* for a caller and callee if two of its parts use them, and one part leaves different calls of its own open on different ways. What follows that `par` may then get extra pairs and warnings for those two, as may the blocks around it, and an earlier call may be flagged as unanswered. None are missed. The same goes for parts that activate, deactivate or destroy the same participant.

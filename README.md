@@ -83,15 +83,30 @@ A name is made of letters, digits, `_`, `.` and inner hyphens, or is anything in
 
 For calls and activations, a loop is followed for one round or none. If more rounds could change the answer, the loop itself gets a warning.
 
-A million lines take about half a second. The slow case is a diagram whose replies each have thousands of possible calls, since they're all listed: 3,000 optional calls and then 3,000 replies take as long.
+A million lines take about half a second. The slow case is a diagram with thousands of uneven blocks for the same calls or activations. A reply's possible calls are all listed, so 3,000 optional calls and then 3,000 replies take as long. If optional calls and optional replies alternate, 1,000 of each take over a second, and the time grows with the cube of their number.
 
 ## What's proved, and what's tested
-**Proved,** for every tree that `parse` returns: a message to or from a participant that may have been destroyed is flagged at that message. That covers a `destroy` on any way that leads there, in an earlier round of a loop, or in another parallel part, as src/destruction.stet defines them. No index or sum in the package goes out of range.
+**Proved,** for every diagram that `parse` returns. The claims are at the top of `parse`.
+- **Pairs.** On every way through the diagram, the most recent unanswered call going the other way is among a reply's calls. A reply that has none on some way is flagged, and so is a call that's still open at the end of one.
+- **Uneven blocks.** An `alt`, `opt` or `loop` whose ways leave different calls open is reported.
+- **Nothing more.** Each of those pairs and warnings is true of some way. No reply is given a call that's below it, between other participants, or in another branch of a block that it's in. This doesn't cover a caller and callee that have a tangled `par` (NOTES.md) anywhere in the diagram.
+- **Activations.** Those three hold for activations too.
+- **Destroyed participants.** A message to or from a participant that may have been destroyed is flagged at that message. That covers a `destroy` on any way that leads there, in an earlier round of a loop, or in another parallel part, as src/destruction.stet defines them.
+- **The tree** has exactly the steps and blocks that were read from the lines, in order and nested as written, with each alias replaced by its full name.
+- **Participants** are listed by full name, once each, in order of first mention.
+- **Numbers** follow the blocks as described above. They rise down the page, so no two messages share one. `messages()` has every message, in that order.
+- Warnings are in order of their lines. Parsing always ends, and no index or sum in the package goes out of range.
 
-**Tested** against models that run thousands of small random diagrams in every way:
-- Replies and deactivations get the right pairs, and uneven blocks are reported. NOTES.md has the one case where more may be found than can happen.
-- The other warnings are given when they should be, and no warning is a false alarm, apart from that case.
+The proofs about calls and activations use the ways that src/ways.stet defines. In those, a loop runs once or not at all, and the parts of a `par` answer earlier calls in written order.
 
-That the tree matches the text, the numbers and the order of participants are tested on examples and generated texts.
+**Only tested:**
+- Reading the text: what each line means, its place, and which texts are accepted or refused. The proofs start from the lines as they were read. Random trees are written out in all the spellings, and have to be read back the same.
+- The details of each participant (its place, its alias and whether it's an actor), and `message_at`.
+- Against a model that runs thousands of small random diagrams in every way:
+  - With a tangled `par`, what comes before its end is still exact, and no reply is given a call from another branch.
+  - More rounds of a loop change nothing unless a block is reported, and only then can a reply have several calls.
+  - No pair or warning is given twice, and a reply's calls are in order.
+  - The other warnings about lifetimes are given when they should be, and no warning about lifetimes is a false alarm.
+- Speed. test/cost.sh runs eight diagrams of 400,000 lines or more, and fails if one of them becomes quadratic.
 
-**Checked at run time:** four assumptions about the pairing's own bookkeeping, which panic if they're wrong.
+**Checked at run time:** three assumptions about the pairing's own bookkeeping, which panic if they're wrong.

@@ -59,8 +59,8 @@ pub fn parse(text: Str) -> Diagram fails ParseError {
 
   // On every way through the diagram, a reply is paired with the most recent open call that went
   // the other way, or else is flagged. So is a call that's left open, and a block whose ways leave
-  // different calls open. Nothing else is paired or flagged, except in a tangled diagram. The same
-  // goes for activations.
+  // different calls open. Each such pair and warning can really happen, unless the channel is
+  // tangled. The same goes for activations.
   claim if succeeds {
     every channel: pairing.Channel {
       ways.is_reported_rightly(result.steps, result.warnings, channel)
@@ -87,7 +87,6 @@ pub fn parse(text: Str) -> Diagram fails ParseError {
 
   // The tree and the warnings are both in order of their lines.
   claim if succeeds { layout.go_down(layout.lines(result.steps)) }
-
   claim if succeeds { result.warnings.map(warning => warning.at.line).is_sorted() }
 
   // Numbers follow the blocks. No two messages have the same one, and they rise down the page.
