@@ -1,7 +1,7 @@
 #!/bin/sh
-# Runs the built demo on large diagrams of the shapes that would be quadratic if a shortcut in the
-# package were lost. Each takes about a second of CPU time or less, and would take many minutes if
-# it were quadratic, so the limit can be far from both.
+# Runs the built demo on large diagrams of the shapes whose time would grow faster than their text
+# and their result if a shortcut in the package were lost. Each takes a second or two of CPU time,
+# and would then take minutes, so the limit can be far from both.
 set -eu
 
 work=$(mktemp -d)
@@ -39,8 +39,24 @@ n=200000
 
 { lines 500000 'A -> B'; lines 500000 'B --> A'; } | check "a million lines" 0
 
-# Each reply looks through the unions that the earlier ones left.
+# No reply or deactivation may pay for the uneven blocks above it, apart from the calls it lists.
 { echo 'A -> B'; lines $n 'opt; B --> A; end'; } | check "optional replies" $((2 * n))
+{ echo 'A -> B'; lines $n 'opt; A -> B; end; B --> A'; } | check "answered optional calls" $((2 * n))
+{
+  echo 'activate A'
+  lines 50000 'opt; destroy A; end'
+  echo alt
+  lines 50000 'opt; destroy A; end; deactivate A; else'
+  echo end
+} | check "optional destroys" 300001
+
+# These two list millions of pairs.
+lines 3000 'opt; A -> B; end; opt; B --> A; end' | check "optional calls and replies" 12000
+{
+  echo 'A -> B'
+  lines 1500 'A -> B; opt; B --> A; B --> A; end'
+  lines 1500 'opt; B --> A; end; opt; opt; A -> B; end; end'
+} | check "scattered open calls" 12000
 
 # No block may look at the calls that were open before it.
 lines $n 'opt; A -> B; end' | check "optional calls" $((2 * n))
