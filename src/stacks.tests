@@ -12,7 +12,16 @@ fn split(stack: [Int], since: Int) -> (List<Int>, List<Int>) {
   (copy stack[..older], copy stack[older..])
 }
 
-test "a graph behaves like sets of plain lists" (changes: List<Change>) {
+// A pop walks from a set to its tops. That has to cost no more than listing them does, however many
+// changes led to the set.
+fn expect_short_walk(graph: Graph, stacks: Stacks) {
+  walked = graph.reach(stacks, node => node is not :item(_, _))
+  expect walked.size < 2 * walked.count(each => graph.node(each) is :item(_, _) | :bottom)
+}
+
+test "a graph behaves like sets of plain lists, and its sets stay cheap to pop" (
+  changes: List<Change>,
+) {
   var graph = Graph.new()
   var sets: List<Both> = [Both { stacks: empty, listed: Set.of([List<Int>()]) }]
   for line, change in changes {
@@ -56,6 +65,7 @@ test "a graph behaves like sets of plain lists" (changes: List<Change>) {
 
     expect lines(graph.items(made.stacks)) == Set.of(made.listed.keys().flat_map(stack => stack))
     expect (made.stacks == empty) == made.listed.all(stack => stack.is_empty())
+    expect_short_walk(graph, made.stacks)
     sets.push(made)
   }
 }
