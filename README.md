@@ -83,7 +83,7 @@ A name is made of letters, digits, `_`, `.` and inner hyphens, or is anything in
 
 For calls and activations, a loop is followed for one round or none. If more rounds could change the answer, the loop itself gets a warning.
 
-A million lines take about half a second. The slow case is a diagram with thousands of uneven blocks for the same calls or activations. A reply's possible calls are all listed, so 3,000 optional calls and then 3,000 replies take as long. If optional calls and optional replies alternate, 1,000 of each take over a second, and the time grows with the cube of their number.
+A million lines take under a second. Time and memory grow with the text and the result, and with how deeply blocks are nested. Thousands of uneven blocks for the same calls or activations cost a few times more for each line, and up to ten times inside a `par`. The result can be far larger than the text. A reply's possible calls are all listed, so 3,000 optional calls and then 3,000 replies make 4.5 million pairs, in a second and 100 MB. Each use of an alias also gets its own copy of the full name. So limit the size of any text that you don't trust.
 
 ## What's proved, and what's tested
 **Proved,** for every diagram that `parse` returns. The claims are at the top of `parse`.
@@ -107,6 +107,6 @@ The proofs about calls and activations use the ways that src/ways.stet defines. 
   - More rounds of a loop change nothing unless a block is reported, and only then can a reply have several calls.
   - No pair or warning is given twice, and a reply's calls are in order.
   - The other warnings about lifetimes are given when they should be, and no warning about lifetimes is a false alarm.
-- Speed. test/cost.sh runs eight diagrams of 400,000 lines or more, and fails if one of them becomes quadratic.
+- Speed. test/cost.sh runs twelve large diagrams, and fails if the time for one grows much faster than its text and its result.
 
 **Checked at run time:** three assumptions about the pairing's own bookkeeping, which panic if they're wrong.

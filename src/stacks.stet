@@ -1,5 +1,5 @@
 // Sets of stacks. After n optional calls there are 2^n ways that the open calls could stand, so the
-// stacks aren't listed. They're the paths through a graph, which grows by a node for each change.
+// stacks aren't listed. They're the paths through a graph, which grows a little with each change.
 part proofs/stacks
 
 import ./plain_stack { Stack }
@@ -8,14 +8,38 @@ import ./tree { Location }
 // Stands for a set of stacks that isn't empty. It keeps its meaning as the graph grows.
 pub type Stacks { index: Size }
 
-// A node only refers to nodes before it. A union keeps the last line that's on top of any stack.
-type Node = bottom | item(Location, Stacks) | any_of(List<Stacks>, Int)
+// A node only refers to nodes before it.
+type Node = bottom | item(Location, Stacks) | fork(Fork)
 
-// `sets` lists the stacks that each node stands for.
-pub type Graph { nodes: List<Node>, sets: ProofOnly<List<List<Stack>>> }
+// The union of two sets. A set's *tops* are the items, or the bottom, that its forks lead to, and
+// its forks are a binary trie of their indexes. So one path leads to each top, and sets that are
+// much alike share most of their forks. No claim depends on that shape, but the speed does, and so
+// does listing each top once and in order.
+data Fork {
+  older: Stacks,
+  newer: Stacks,
+  span: Span,
+  // The last line that's on top of any stack.
+  last_line: Int,
+}
+
+// The least and the greatest index of a set's tops.
+data Span { first: Size, last: Size }
+
+// `sets` lists the stacks that each node stands for. `forks` finds a fork by its halves.
+pub type Graph {
+  nodes: List<Node>,
+  forks: Map<(Stacks, Stacks), Stacks> = Map(),
+  sets: ProofOnly<List<List<Stack>>>,
+}
   claim @sets.size == @nodes.size and @nodes.size > 0 and @nodes[0] is :bottom
   claim @sets[0] == [:empty]
   claim every index, node in @nodes { stands_for(node, index, @sets) }
+  claim every halves, stacks in @forks {
+    stacks.index < @nodes.size
+      and @nodes[stacks.index] is :fork(fork)
+      and halves == (fork.older, fork.newer)
+  }
 
 pub data Popped {
   // The top item of each stack, in the order they were pushed.
@@ -66,29 +90,120 @@ pub fn Graph.pop(edit self, stacks: Stacks) -> Popped {
   Popped { items, may_be_empty: tops.has(empty), rest: @union(below) }
 }
 
+// Merges all the tries at once, so that a fork that several of them share is only visited once.
 pub fn Graph.union(edit self, sets: [Stacks]) -> Stacks {
   proved require sets.size > 0 and every set in sets { @owns(set) }
+  decreases weight(sets)
+  claim terminates
   claim @extends(old self) and @owns(result)
   claim (old self).is_union(@listed(result), sets)
   claim result == empty or any stack in @listed(result) { stack != :empty }
 
-  distinct = Set.of(sets).into_list()
-  prove every set: Stacks { distinct.has(set) == sets.has(set) }
+  if sets is [only] { return only }
+  distinct = without_repeats(sets)
   if distinct is [only] { return only }
 
-  var last_line = Int.min_value()
-  for index, set in distinct {
-    invariant every done in distinct[..index] { @node(done).last_line() <= last_line }
-    invariant last_line == Int.min_value()
-      or any done in distinct[..index] { @node(done).has_items_since(last_line) }
-
-    last_line = max(last_line, @node(set).last_line())
+  span = @joint_span(distinct)
+  (older_sets, newer_sets) = @split(distinct, span.middle())
+  spec start = self
+  prove every stack: Stack {
+    (any set in sets { @listed(set).has(stack) }) == any set in distinct { @listed(set).has(stack) }
   }
 
-  prove distinct[0] != distinct[1]
-  spec all = @all_listed(distinct)
-  proof union_stands(self, distinct, last_line)
-  @add(:any_of(distinct, last_line), proof_only(all))
+  // allow(deep-input): a trie has at most one level for each bit of an index.
+  older = @union(older_sets)
+  prove start.is_union(@listed(older), older_sets)
+  prove every set in newer_sets { @owns(set) and @listed(set) == start.listed(set) }
+  newer = @union(newer_sets)
+  prove start.is_union(@listed(newer), newer_sets)
+  proof not_only_empty(start, newer_sets, @listed(newer))
+  @fork(older, newer, span)
+}
+
+fn without_repeats(sets: [Stacks]) -> List<Stacks> {
+  claim every set: Stacks { result.has(set) == sets.has(set) }
+  claim weight(result) <= weight(sets) and (result.size < 2 or result[0] != result[1])
+
+  var distinct = copy sets
+  distinct.sort_by_int(set => set.index)
+  spec sorted = distinct
+  distinct.dedup()
+  proof deduped_sets(sorted)
+  distinct
+}
+
+fn Graph.joint_span(self, sets: [Stacks]) -> Span {
+  proved require sets.size > 0 and every set in sets { @owns(set) }
+  claim every set in sets {
+    result.first <= @span(set).first and @span(set).last <= result.last
+  }
+
+  claim any set in sets { @span(set).first == result.first }
+  claim any set in sets { @span(set).last == result.last }
+
+  var joint = @span(sets[0])
+  for set in sets {
+    span = @span(set)
+    joint = Span { first: min(joint.first, span.first), last: max(joint.last, span.last) }
+  }
+
+  joint
+}
+
+// Returns sets for the tops whose indexes are below `middle`, and sets for the rest.
+fn Graph.split(self, sets: [Stacks], middle: Int) -> (List<Stacks>, List<Stacks>) {
+  proved require middle > 0 and every set in sets { @owns(set) }
+  claim @is_split(sets, middle, result.0, result.1)
+
+  var older = List<Stacks>(), newer = List<Stacks>()
+  for index, set in sets {
+    invariant @is_split(sets[..index], middle, older, newer)
+
+    if @node(set) is :fork(fork) and fork.span.first < middle <= fork.span.last {
+      older.push(fork.older)
+      newer.push(fork.newer)
+    } else if @span(set).last < middle {
+      older.push(set)
+    } else {
+      newer.push(set)
+    }
+  }
+
+  (older, newer)
+}
+
+// Only adds a node if there's none with these halves, so that equal sets of tops share their forks.
+fn Graph.fork(edit self, older: Stacks, newer: Stacks, span: Span) -> Stacks {
+  proved require @owns(older) and @owns(newer) and newer != empty and span.first < span.last
+  claim @extends(old self) and @owns(result)
+  claim every stack: Stack {
+    @listed(result).has(stack) == (@listed(older).has(stack) or @listed(newer).has(stack))
+  }
+
+  if @forks.get((older, newer)) is some(known) { return known }
+
+  last_line = max(@node(older).last_line(), @node(newer).last_line())
+  spec both = @listed(older) + @listed(newer)
+  made = @add(:fork(Fork { older, newer, span, last_line }), proof_only(both))
+  @forks[(older, newer)] = made
+  made
+}
+
+fn Graph.span(self, stacks: Stacks) -> Span {
+  proved require @owns(stacks)
+
+  :fork(fork) = @node(stacks) else return Span { first: stacks.index, last: stacks.index }
+  fork.span
+}
+
+// Returns the index at which the highest bit that differs within the span becomes 1. Only a fork
+// with this same middle can have tops on both sides of it.
+fn Span.middle(self) -> Int {
+  proved require @first < @last
+  claim @first < result <= @last
+
+  lower_bits = (@first ^ @last).bit_width() - 1
+  (@last >> lower_bits) << lower_bits
 }
 
 // Returns every item that's in one of the stacks.
@@ -185,9 +300,9 @@ fn Graph.restack_node(
       )
       pushed
     }
-    :any_of(sets, _) => {
-      targets = sets.map(set => moved_to(moved, set))
-      spec parts = sets
+    :fork(fork) => {
+      targets = [moved_to(moved, fork.older), moved_to(moved, fork.newer)]
+      spec parts = [fork.older, fork.newer]
       joined = @union(targets)
       proof restack_union(
         start,
@@ -213,25 +328,32 @@ fn Node.last_line(self) -> Int {
   match self {
     :bottom => Int.min_value()
     :item(item, _) => item.line
-    :any_of(_, line) => line
+    :fork(fork) => fork.last_line
   }
 }
 
-// Returns the node at the top of each stack, which is an item or the bottom.
-fn Graph.tops(edit self, stacks: Stacks) -> List<Stacks> {
+// Returns the node at the top of each stack, which is an item or the bottom, oldest first.
+fn Graph.tops(self, stacks: Stacks) -> List<Stacks> {
   proved require @owns(stacks)
-  claim @sets == old @sets and @are_tops(result, @listed(stacks))
+  claim @are_tops(result, @listed(stacks))
 
-  if @node(stacks) is not :any_of(_, _) { return [stacks] }
-
-  var tops = @reach(stacks, node => node is :any_of(_, _))
-  spec reached = tops
-  tops.retain(each => @node(each) is not :any_of(_, _))
-  proof reached_tops(self, stacks, reached, tops)
-
-  // This keeps a long chain of unions from being walked again by each later one.
-  @nodes[stacks.index] = :any_of(tops, @node(stacks).last_line())
+  var tops = List<Stacks>()
+  @add_tops(stacks, edit tops)
+  proof all_tops(self, stacks)
   tops
+}
+
+fn Graph.add_tops(self, stacks: Stacks, edit tops: List<Stacks>) {
+  proved require @owns(stacks)
+  decreases stacks.index
+  claim terminates
+  claim tops == old tops + @tops_of(stacks)
+
+  :fork(fork) = @node(stacks) else return tops.push(stacks)
+
+  // allow(deep-input): a trie has at most one level for each bit of an index.
+  @add_tops(fork.older, edit tops)
+  @add_tops(fork.newer, edit tops)
 }
 
 // Returns the nodes that are found from `start` by going through those that `can_pass`, oldest
@@ -276,7 +398,7 @@ fn Graph.reach(self, start: Stacks, can_pass: fn(Node) -> Bool) -> List<Stacks> 
     match @node(stacks) {
       :bottom => {}
       :item(_, below) => found.add(below)
-      :any_of(sets, _) => found.extend(sets)
+      :fork(fork) => found.extend([fork.older, fork.newer])
     }
   }
 

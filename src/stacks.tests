@@ -66,6 +66,8 @@ test "a graph behaves like sets of plain lists, and its sets stay cheap to pop" 
     expect lines(graph.items(made.stacks)) == Set.of(made.listed.keys().flat_map(stack => stack))
     expect (made.stacks == empty) == made.listed.all(stack => stack.is_empty())
     expect_short_walk(graph, made.stacks)
+    tops = graph.tops(made.stacks).map(top => top.index)
+    expect tops == Set.of(tops).keys().sorted()
     sets.push(made)
   }
 }

@@ -5,12 +5,15 @@ spec fn stands_for(node: Node, index: Int, sets: [List<Stack>]) -> Bool {
   0 <= index < sets.size and sets[index].size > 0 and match node {
     :bottom => index == 0 and is_only_empty(sets[index])
     :item(item, below) => below.index < index and is_pushed(sets[index], sets[below.index], item)
-    :any_of(parts, line) => (every part in parts { part.index < index })
+    :fork(fork) => fork.older.index < index
+      and 0 < fork.newer.index < index
+      and fork.span.first < fork.span.last
       and (every stack: Stack {
-        sets[index].has(stack) == any part in parts { sets[part.index].has(stack) }
+        sets[index].has(stack)
+          == (sets[fork.older.index].has(stack) or sets[fork.newer.index].has(stack))
       })
-      and (every stack in sets[index] { not stack.has_top_since(line + 1) })
-      and any stack in sets[index] { stack.has_top_since(line) }
+      and (every stack in sets[index] { not stack.has_top_since(fork.last_line + 1) })
+      and any stack in sets[index] { stack.has_top_since(fork.last_line) }
   }
 }
 
@@ -18,12 +21,8 @@ spec fn Graph.has_child(self, parent: Stacks, child: Stacks) -> Bool {
   @owns(parent) and match @nodes[parent.index] {
     :bottom => false
     :item(_, below) => child == below
-    :any_of(parts, _) => parts.has(child)
+    :fork(fork) => child == fork.older or child == fork.newer
   }
-}
-
-spec fn Graph.is_union_node(self, stacks: Stacks) -> Bool {
-  @owns(stacks) and @nodes[stacks.index] is :any_of(_, _)
 }
 
 spec fn Graph.item_of(self, stacks: Stacks) -> Location? {
@@ -37,27 +36,71 @@ spec fn Graph.under(self, stacks: Stacks) -> Stacks {
 spec fn Graph.are_tops(self, tops: [Stacks], set: [Stack]) -> Bool {
   tops.size > 0
     and @is_union(set, tops)
-    and every top in tops { @owns(top) and not @is_union_node(top) }
+    and every top in tops { @owns(top) and @nodes[top.index] is not :fork(_) }
 }
 
-spec fn Graph.all_listed(self, sets: [Stacks]) -> [Stack] {
-  claim @is_union(result, sets)
+spec fn Graph.tops_of(self, stacks: Stacks) -> [Stacks] {
+  decreases stacks.index
 
-  last = sets.last() else return []
-  @all_listed(sets[..sets.size - 1]) + @listed(last)
+  if @owns(stacks) and @nodes[stacks.index] is :fork(fork) {
+    @tops_of(fork.older) + @tops_of(fork.newer)
+  } else {
+    [stacks]
+  }
 }
 
-proof fn union_stands(graph: Graph, parts: [Stacks], line: Int) {
-  require parts.size > 0,
-    every part in parts {
-      graph.owns(part) and graph.nodes[part.index].last_line() <= line
-    }
+proof fn all_tops(graph: Graph, stacks: Stacks) {
+  require graph.owns(stacks)
+  decreases stacks.index
+  claim graph.are_tops(graph.tops_of(stacks), graph.listed(stacks))
 
-  require any part in parts { graph.nodes[part.index].has_items_since(line) }
-  claim any stack in graph.all_listed(parts) { stack.has_top_since(line) }
-  claim every stack in graph.all_listed(parts) { not stack.has_top_since(line + 1) }
+  if graph.nodes[stacks.index] is :fork(fork) {
+    all_tops(graph, fork.older)
+    all_tops(graph, fork.newer)
+  }
+}
 
-  prove every part in parts { graph.listed(part).has(graph.listed(part)[0]) }
+// This falls at each level of a union.
+spec fn weight(sets: [Stacks]) -> Int { sets.sum(set => set.index + 1) }
+
+proof fn deduped_sets(sets: [Stacks]) {
+  claim every set: Stacks { sets.deduped().has(set) == sets.has(set) }
+  claim weight(sets.deduped()) <= weight(sets)
+  claim sets.deduped().size < 2 or sets.deduped()[0] != sets.deduped()[1]
+
+  if sets.size > 0 { deduped_sets(sets[..sets.size - 1]) }
+}
+
+// The two sides have the stacks of `sets` between them. Each side that has tops gets a set, and
+// that leaves the other with less than the whole weight.
+spec fn Graph.is_split(
+  self,
+  sets: [Stacks],
+  middle: Int,
+  older: [Stacks],
+  newer: [Stacks],
+) -> Bool {
+  (every set in older { @owns(set) })
+    and (every set in newer { @owns(set) and set != empty })
+    and (every stack: Stack {
+      (any set in sets { @listed(set).has(stack) })
+        == ((any set in older { @listed(set).has(stack) })
+          or any set in newer { @listed(set).has(stack) })
+    })
+    and (every set in sets {
+      @owns(set)
+        and (@span(set).first >= middle or older.size > 0)
+        and (@span(set).last < middle or newer.size > 0)
+    })
+    and weight(older) + newer.size <= weight(sets)
+    and weight(newer) + older.size <= weight(sets)
+}
+
+proof fn not_only_empty(graph: Graph, sets: [Stacks], union: [Stack]) {
+  require sets.size > 0, graph.owns(sets[0]), sets[0] != empty, graph.is_union(union, sets)
+  claim any stack in union { stack != :empty }
+
+  prove graph.listed(sets[0]).has(graph.listed(sets[0])[0])
 }
 
 proof fn popped_tops(
@@ -120,62 +163,6 @@ spec fn Graph.is_reach(self, start: Stacks, reached: [Stacks], ends: [Stacks]) -
     }
 }
 
-proof fn reached_tops(graph: Graph, start: Stacks, reached: [Stacks], tops: [Stacks]) {
-  require graph.is_reach(start, reached, tops), graph.is_union_node(start)
-  require every each in reached { tops.has(each) != graph.is_union_node(each) }
-  claim graph.are_tops(tops, graph.listed(start)), every top in tops { top.index < start.index }
-
-  prove every stack in graph.listed(start) {
-    any top in tops { graph.listed(top).has(stack) }
-  } by {
-    down_to_top(graph, start, reached, tops, start, stack)
-  }
-
-  prove every top in tops {
-    every stack in graph.listed(top) { graph.listed(start).has(stack) }
-  } by {
-    up_from_top(graph, start, reached, tops, top, stack)
-  }
-}
-
-proof fn down_to_top(
-  graph: Graph,
-  start: Stacks,
-  reached: [Stacks],
-  tops: [Stacks],
-  from: Stacks,
-  stack: Stack,
-) {
-  require graph.is_reach(start, reached, tops), reached.has(from), graph.listed(from).has(stack)
-  require every each in reached { tops.has(each) != graph.is_union_node(each) }
-  decreases from.index
-  claim any top in tops { graph.listed(top).has(stack) }
-
-  if graph.nodes[from.index] is :any_of(parts, _)
-      and parts.first_where(part => graph.listed(part).has(stack)) is some(part) {
-    down_to_top(graph, start, reached, tops, part, stack)
-  }
-}
-
-proof fn up_from_top(
-  graph: Graph,
-  start: Stacks,
-  reached: [Stacks],
-  tops: [Stacks],
-  from: Stacks,
-  stack: Stack,
-) {
-  require graph.is_reach(start, reached, tops), reached.has(from), graph.listed(from).has(stack)
-  require every each in reached { tops.has(each) != graph.is_union_node(each) }
-  decreases start.index - from.index
-  claim graph.listed(start).has(stack)
-
-  if reached.first_where(each => not tops.has(each) and graph.has_child(each, from))
-      is some(parent) {
-    up_from_top(graph, start, reached, tops, parent, stack)
-  }
-}
-
 proof fn reached_items(graph: Graph, start: Stacks, reached: [Stacks]) {
   require graph.is_reach(start, reached, [])
   claim every item: Location {
@@ -219,8 +206,8 @@ proof fn down_to_item(
   decreases from.index
   claim any each in reached { graph.item_of(each) == item }
 
-  if graph.nodes[from.index] is :any_of(parts, _)
-      and parts.first_where(part => graph.listed(part).has(stack)) is some(part) {
+  if graph.nodes[from.index] is :fork(fork) {
+    part = if graph.listed(fork.older).has(stack) { fork.older } else { fork.newer }
     down_to_item(graph, start, reached, part, stack, item)
   }
 
@@ -304,8 +291,8 @@ proof fn down_to_older(
   claim any each in older { graph.listed(each).has(stack.before(line)) }
 
   if older.has(from) { return }
-  if graph.nodes[from.index] is :any_of(parts, _)
-      and parts.first_where(part => graph.listed(part).has(stack)) is some(part) {
+  if graph.nodes[from.index] is :fork(fork) {
+    part = if graph.listed(fork.older).has(stack) { fork.older } else { fork.newer }
     down_to_older(graph, start, line, reached, older, part, stack)
   }
 
