@@ -157,7 +157,6 @@ fn Pairing.follow_choice(edit self, edit block: Block) {
 
   var outcomes: Outcomes = Map()
   spec var done = List<Branch>()
-  proof before_block(self, line, outcomes)
   for index, edit branch in block.branches {
     invariant @continues(start) and identical(@changes, start.changes)
     invariant are_all_in(outcomes, @graph) and done == block.branches[..index]

@@ -75,9 +75,7 @@ pub fn Graph.pop(edit self, stacks: Stacks) -> Popped {
 
   var items = List<Location>(), below = List<Stacks>()
   tops = @tops(stacks)
-  for index, top in tops {
-    invariant below.size == index
-
+  for top in tops {
     if @node(top) is :item(item, rest) {
       items.push(item)
       below.push(rest)
@@ -279,10 +277,7 @@ fn Graph.restack_node(
   claim @extends(start) and @owns(result)
   claim is_restacked(@listed(result), start.listed(stacks), line, start.listed(base))
 
-  if not @has_items_since(stacks, line) {
-    proof restack_nothing(@listed(stacks), line, @listed(base))
-    return base
-  }
+  if not @has_items_since(stacks, line) { return base }
 
   match @node(stacks) {
     :bottom => base

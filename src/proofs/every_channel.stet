@@ -68,8 +68,6 @@ proof fn before_block(now: Pairing, line: Int, outcomes: Outcomes) {
   prove every each: Channel {
     alternatives_agree([], each, line, now.view(each), [], now.view(each))
       and parts_agree([], each, line, now.view(each), [], now.view(each))
-  } by {
-    no_alternatives(each, line, now.view(each))
   }
 }
 

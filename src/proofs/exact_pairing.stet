@@ -132,11 +132,6 @@ proof fn exact_next_step(
   }
 
   ends_in_turn(from.open, firsts, middle.open, seconds, to.open)
-  prove every finding: Finding {
-    if ways.lists(steps, channel, finding) or is_new(finding, from, to) {
-      any start in from.open { ways.finds(steps, channel, start, finding) }
-    }
-  }
 }
 
 proof fn ends_in_turn(
@@ -230,7 +225,6 @@ proof fn exact_next_alternative(
   all = ways.through_one(branches, channel)
   latest = ways.through(branch.steps, channel)
   prove all == ways.through_one(done, channel) + latest
-  prove change is not none or latest[0] == (Way {})
   prove every end in ends { is_growth_of(end.growth, all) }
   if change is some(end) {
     prove grows(:exactly(0), latest[0], end.growth) and is_growth_of(end.growth, latest)

@@ -289,10 +289,6 @@ spec fn branch_agrees(
     )
 }
 
-proof fn no_alternatives(channel: Channel, line: Int, view: View) {
-  claim alternatives_agree([], channel, line, view, [], view)
-}
-
 proof fn next_alternative(
   done: [Branch],
   branch: Branch,
@@ -654,7 +650,6 @@ proof fn whole_diagram(
   claim if layout.go_down(layout.lines(steps)) { ways.is_reported_rightly(steps, found, channel) }
 
   prove if layout.go_down(layout.lines(steps)) { ways.fits(:empty, layout.lines(steps)) }
-  prove change is not none or do_nothing(ways.through(steps, channel))
 
   if ways.is_tangled(steps, channel) or not layout.go_down(layout.lines(steps)) { return }
 

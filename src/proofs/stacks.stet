@@ -324,11 +324,6 @@ proof fn up_from_older(
   }
 }
 
-proof fn restack_nothing(set: [Stack], line: Int, bases: [Stack]) {
-  require set.size > 0, every stack in set { not stack.has_top_since(line) }
-  claim is_restacked(bases, set, line, bases)
-}
-
 proof fn restack_item(
   after: [Stack],
   moved: [Stack],
