@@ -103,7 +103,7 @@ The proofs about calls and activations use the ways that src/ways.stet defines. 
 - Reading the text: what each line means, its place, and which texts are accepted or refused. The proofs start from the lines as they were read. Random trees are written out in all the spellings, and have to be read back the same.
 - The details of each participant (its place, its alias and whether it's an actor), and `message_at`.
 - Against a model that runs thousands of small random diagrams in every way:
-  - With a tangled `par`, what comes before its end is still exact, and no reply is given a call from another branch.
+  - With a tangled `par`, what comes before its end is still exact, and no reply is given a call that's below it, between other participants, or in another branch.
   - More rounds of a loop change nothing unless a block is reported, and only then can a reply have several calls.
   - No pair or warning is given twice, and a reply's calls are in order.
   - The other warnings about lifetimes are given when they should be, and no warning about lifetimes is a false alarm.

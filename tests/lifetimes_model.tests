@@ -59,7 +59,8 @@ fn faults_in_any_run(script: Script) -> Set<(Int, Text, Life)> {
       var lives = state.lives
       if move is some(action) {
         for index, name in cast {
-          if name != action.first and (name != action.second or action.act != :signal) { continue }
+          is_receiver = name == action.second and action.act is :call | :reply | :signal
+          if name != action.first and not is_receiver { continue }
           if (lives[index] == :alive) == (action.act == :create) {
             faults.add((action.line, name, lives[index]))
           }
@@ -87,9 +88,13 @@ fn reported(text: Str) -> List<(Int, Text, Life)> {
 
 test "the warnings about lifetimes are the faults of the runs, once each" {
   set_time_limit(120s)
+  acts: List<scripts.Act> = each(
+    [:signal, :signal, :create, :create, :destroy, :activate],
+    [:call, :reply, :create, :create, :destroy, :deactivate],
+  )
+
   for seed in 0..3000 {
-    script =
-      scripts.draw(seed, 1 + seed % 10, [:signal, :signal, :create, :create, :destroy, :activate])
+    script = scripts.draw(seed, 1 + seed % 10, acts)
     found = reported(script.text)
     expect (script.text, Set.of(found)) == (script.text, faults_in_any_run(script))
     expect Set.of(found).size == found.size

@@ -145,6 +145,17 @@ fn pairs_in(steps: [Step]) -> List<(Int, Int)> {
   })
 }
 
+// Even after a tangled par, a line can only close what its own topic opened above it, and not in
+// another branch.
+fn could_close(script: Script, line: Int, opened_at: Int) -> Bool {
+  closer = script.actions.first_where(action => action.line == line) else return false
+  opener = script.actions.first_where(action => action.line == opened_at) else return false
+  opener.act is :call | :activate
+    and topic_of(opener) == topic_of(closer)
+    and opened_at < line
+    and not are_rivals(script.items, line, opened_at)
+}
+
 // Whether the two lines are in different branches of one block.
 fn are_rivals(items: [Item], a: Int, b: Int) -> Bool {
   items.any(
@@ -204,7 +215,7 @@ fn Findings.exact_part(self, script: Script) -> Findings {
 fn expect_agreement(script: Script) {
   found = reported(script.text)
   model = expected(script.items, rounds: 1)
-  expect not found.pairs.any(pair => are_rivals(script.items, pair.0, pair.1))
+  expect found.pairs.all(pair => could_close(script, pair.0, pair.1))
   expect found.pairs.has_all(model.pairs) and found.uneven.has_all(model.uneven)
   expect found.unmatched.has_all(model.unmatched) and found.left_open.has_all(model.left_open)
   expect (script.text, found.exact_part(script)) == (script.text, model.exact_part(script))
