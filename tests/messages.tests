@@ -17,7 +17,7 @@ expect only_message(each("A-->B", "B<--A")) is Message { sender: "A", kind: :rep
 expect only_message(each("A ->> B", "B <<- A")) is Message { sender: "A", kind: :signal, .. }
 
 test "a name is a word in any script, or anything in quotes" {
-  name = each("auth-service", "db.main_2", "Küche", "सेवा", "客户")
+  name = each("auth-service", "db.main_2", "Küche", "सेवा", "客户", "خادم٢")
   expect only_message("{name}-->{name}").sender == name
   expect only_message(`"Web: a -> b" -> " B ": x`)
     is Message { sender: "Web: a -> b", receiver: "B", .. }

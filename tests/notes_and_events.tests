@@ -17,6 +17,7 @@ test "a note may span several participants, and introduces those that are new" {
 expect sequence.parse("Note left of A: x").steps is [:note(Note { placement: :left, .. })]
 expect sequence.parse("note right A").steps is [:note(Note { placement: :right, .. })]
 expect refusal("note under A: x") == "1:6: expected over, left of or right of"
+expect refusal("note over A B: x") == "1:13: expected a colon before the text"
 expect refusal("note over A, : x") == "1:14: expected a participant's name"
 
 test "events name their participant in full" {

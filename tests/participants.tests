@@ -35,6 +35,11 @@ test "a name can't stand for two participants" {
   expect refusal("participant A as X\n{second}").starts_with("2:1: ")
 }
 
+test "a second declaration can't add an alias or change it, since one of the two would be lost" {
+  first = each("participant A", "participant A as X")
+  expect refusal("{first}\nparticipant A as Y") == "2:1: A is already declared differently"
+}
+
 expect refusal("participant A\nparticipant B as A") == "2:1: A is already declared differently"
 expect refusal("participant A as X\nparticipant A as X") == "accepted"
 expect refusal("participant A as A") == "accepted"
