@@ -81,7 +81,7 @@ A name is made of letters, digits, `_`, `.` and inner hyphens, or is anything in
 - the same three, for activations
 - a message or an event for a participant that has been destroyed or not yet created, and a `create` of one that exists
 
-For calls and activations, a loop is followed for one round or none. If more rounds could change the answer, the loop itself gets a warning.
+For calls and activations, a loop is followed for one round or none. If more rounds could change the answer, the loop itself gets a warning. An uneven block inside a `par` can lead to extra pairs and warnings, if another part has the same caller and callee or activates the same participant (a *tangled* `par`, in NOTES.md).
 
 A million lines take under a second. Time and memory grow with the text and the result, and with how deeply blocks are nested. Thousands of uneven blocks for the same calls or activations cost a few times more for each line, and up to ten times inside a `par`. The result can be far larger than the text. A reply's possible calls are all listed, so 3,000 optional calls and then 3,000 replies make 4.5 million pairs, in a second and 100 MB. Each use of an alias also gets its own copy of the full name. So limit the size of any text that you don't trust.
 
@@ -91,11 +91,11 @@ A million lines take under a second. Time and memory grow with the text and the 
 - **Uneven blocks.** An `alt`, `opt` or `loop` whose ways leave different calls open is reported.
 - **Nothing more.** Each of those pairs and warnings is true of some way. No reply is given a call that's below it, between other participants, or in another branch of a block that it's in. This doesn't cover a caller and callee that have a tangled `par` (NOTES.md) anywhere in the diagram.
 - **Activations.** Those three hold for activations too.
-- **Destroyed participants.** A message to or from a participant that may have been destroyed is flagged at that message. That covers a `destroy` on any way that leads there, in an earlier round of a loop, or in another parallel part, as src/destruction.stet defines them.
+- **Destroyed participants.** A message to or from a participant that may have been destroyed is flagged at that message. That covers a `destroy` on any way that leads there, in an earlier round of a loop, or in another parallel part, as src/destruction.stet defines them. It doesn't cover one in another alternative of the same `alt`, or one that a later `create` has undone.
 - **The tree** has exactly the steps and blocks that were read from the lines, in order and nested as written, with each alias replaced by its full name.
 - **Participants** are listed by full name, once each, in order of first mention.
 - **Numbers** follow the blocks as described above. They rise down the page, so no two messages share one. `messages()` has every message, in that order.
-- Warnings are in order of their lines. Parsing always ends, and no index or sum in the package goes out of range.
+- Warnings are in order of their lines. Parsing always ends, and no index or sum in the package goes out of range, apart from one count that's checked at run time.
 
 The proofs about calls and activations use the ways that src/ways.stet defines. In those, a loop runs once or not at all, and the parts of a `par` answer earlier calls in written order.
 
