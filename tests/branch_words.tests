@@ -1,0 +1,32 @@
+// A line that starts with else or and begins a branch, or is refused. It's never a message.
+import ./helpers { answered, refusal, sketch, warnings }
+
+const ambiguous =
+  "this could be a message or a new branch: put the name in quotes, or start the label with a word"
+
+fn cache_lookup(fourth: Str) -> Text {
+  "Client -> Cache: get\nalt hit\nCache --> Client: value\n{fourth}\nCache --> Client: miss\nend"
+}
+
+test "a label that starts with an arrow is refused, since the line could be a message" {
+  fourth = each("else -> fallback", "else -> fall back to cache", "ELSE<-1")
+  expect refusal(cache_lookup(fourth)) == "4:1: {ambiguous}"
+}
+
+test "an arrow may come later in a label" {
+  text = cache_lookup("else miss -> fallback")
+  expect sketch(text).steps is [_, :block(block)] and block.branches.size == 2
+  expect answered(text) == ["get", "get"] and warnings(text) == []
+}
+
+expect refusal("par\nA ->> B\nand ->> audit\nend") == "3:1: {ambiguous}"
+expect refusal("And --> B: x") == "1:1: {ambiguous}"
+expect refusal("end\nelse -> x") == "2:1: {ambiguous}"
+
+test "the two words are still names in quotes, or later in a line" {
+  diagram = sketch(`"else" ->> and: x; End ->> Loop: y; else-1 ->> and: z`)
+  expect diagram.messages().map(message => "{message.number} {message.kind}")
+    == ["1 signal", "2 signal", "3 signal"]
+  expect diagram.participants.keys() == ["else", "and", "End", "Loop", "else-1"]
+  expect diagram.warnings == []
+}
