@@ -1,4 +1,6 @@
 // A line that starts with else or and begins a branch, or is refused. It's never a message.
+import sequence
+import unicode
 import ./helpers { answered, refusal, sketch, warnings }
 
 const ambiguous =
@@ -29,4 +31,45 @@ test "the two words are still names in quotes, or later in a line" {
     == ["1 signal", "2 signal", "3 signal"]
   expect diagram.participants.keys() == ["else", "and", "End", "Loop", "else-1"]
   expect diagram.warnings == []
+}
+
+const arrows: List<Text> = ["->", "-->", "->>", "<-", "<--", "<<-"]
+
+const scraps: List<Text> =
+  arrows + [" ", "\t", "\u{a0}", "-", "<", ">", ":", "\"", "B", "1", "else"]
+
+test "whatever follows the word, its branch is kept or the line is refused at it" (
+  picks: List<u8>,
+) {
+  (start, word) = each(("alt", "else"), ("alt", "eLSe"), ("par", "and"), ("par", "AND"))
+  rest =
+    each(" ", "\u{a0}", "->", "<") + picks.map(pick => scraps[Int(pick) % scraps.size]).join("")
+  text = "{start}\nA ->> B\n  {word}{rest}\nA ->> B\nend"
+  label = unicode.trim(rest)
+  if arrows.any(arrow => label.starts_with(arrow)) {
+    expect refusal(text) == "3:3: {ambiguous}"
+  } else {
+    diagram = sequence.parse(text)
+    expect diagram.participants.keys() == ["A", "B"]
+    expect diagram.steps is [:block(block)]
+      and block.branches.map(branch => branch.label) == ["", label]
+  }
+}
+
+test "any other keyword is a name before any arrow" {
+  name = each(
+    "alt",
+    "opt",
+    "loop",
+    "par",
+    "end",
+    "note",
+    "participant",
+    "actor",
+    "activate",
+    "deactivate",
+    "create",
+    "destroy",
+  )
+  expect sketch("{name} {each(arrows)} else").participants.keys() == [name, "else"]
 }
