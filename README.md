@@ -61,6 +61,8 @@ Each line is one statement. Indentation and blank lines don't matter, and a line
 
 A name is made of letters, digits, `_`, `.` and inner hyphens, or is anything in double quotes. Blocks can be nested 100 deep.
 
+A line that starts with `else` or `and` and then an arrow, such as `else -> fallback`, is refused, since it could be a message or a new branch. Put the name in quotes, or start the label with a word.
+
 ## The result
 `parse(text)` returns a `Diagram`. If a line has no clear meaning, it fails with a `ParseError`, which has a place and a `mistake`, and prints as a sentence.
 

@@ -19,6 +19,7 @@ pub type Mistake =
   | end_outside_block
   | unclosed_block(BlockKind)
   | nested_too_deep
+  | message_or_branch
 
 pub ParseError is Shown {
   fn text(self) -> Text {
@@ -35,6 +36,8 @@ pub ParseError is Shown {
       :end_outside_block => "there's no block to end"
       :unclosed_block(kind) => "this {kind.name} has no end"
       :nested_too_deep => "blocks can't be nested more than {max_nesting} deep"
+      :message_or_branch => "this could be a message or a new branch: "
+        + "put the name in quotes, or start the label with a word"
     }
 
     "{@at}: {explanation}"

@@ -67,8 +67,12 @@ fn read_content(start: Cursor, at: Location) -> Content {
   var cursor = start
   keyword = cursor.keyword()
 
-  // No word is reserved, so one that an arrow follows is a participant's name.
-  if eat_arrow(edit cursor) is not none { return read_message(start, at) }
+  // A word that an arrow follows is a participant's name. But an else or an and could have a label
+  // that starts with one, and a message in its place would join two branches with no error.
+  if eat_arrow(edit cursor) is not none {
+    if keyword is "else" | "and" { fail start.error(:message_or_branch) }
+    return read_message(start, at)
+  }
 
   if BlockKind.from_name(keyword) is some(kind) { return :block_start(kind, cursor.text()) }
 
