@@ -1,0 +1,36 @@
+// Each use of an alias gets a copy of the full name, so a name's length is limited.
+import ./helpers { only_message, refusal, sketch }
+
+const too_long = "a name or an alias can't have more than 200 characters"
+
+test "a name may have 200 characters, without its quotes or the spaces inside them" {
+  name = "é".repeat(200)
+  expect only_message("A ->> " + each(name, "\"  {name}  \"")).receiver == name
+}
+
+test "a longer one is refused where it starts" {
+  name = "é".repeat(201)
+  expect refusal("A ->> " + each(name, "\"{name}\"", "\"  {name}  \"")) == "1:7: {too_long}"
+}
+
+expect refusal("participant X as " + "x".repeat(201)) == "1:18: {too_long}"
+
+test "an alias can't turn a small text into a huge result" {
+  text = "participant {"x".repeat(40_000)} as A\n" + "A -> A\n".repeat(each(1, 5000))
+  expect refusal(text) == "1:13: {too_long}"
+}
+
+test "a long name is a line that can't be read, so it comes before a clash or bad nesting" {
+  text = "end\nparticipant A\nactor A\ncreate {"x".repeat(201)}"
+  expect refusal(text + each("", "\nA ->")) == "4:8: {too_long}"
+}
+
+test "labels and texts have no limit" {
+  long = "x".repeat(5000)
+  [:block(block)] = sketch("opt {long}; A ->> B: {long}; note over A: {long}; end").steps
+    else panic("expected a block")
+  expect block.branches[0].label == long
+  expect block.branches[0].steps is [:message(message), :note(note)]
+    and message.text == long
+    and note.text == long
+}
