@@ -85,6 +85,13 @@ pub fn parse(text: Str) -> Diagram fails ParseError {
       and result.participants.keys() == meaning.participants(all, all)
   }
 
+  // A line can't bring more than 200 characters into the tree for each name that it has.
+  claim if succeeds {
+    every line in layout.lines(result.steps) {
+      every name in line.names { name.char_count() <= 200 }
+    }
+  }
+
   // The tree and the warnings are both in order of their lines.
   claim if succeeds { layout.go_down(layout.lines(result.steps)) }
   claim if succeeds { result.warnings.map(warning => warning.at.line).is_sorted() }

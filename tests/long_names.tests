@@ -34,3 +34,27 @@ test "labels and texts have no limit" {
     and message.text == long
     and note.text == long
 }
+
+// The @ is where the name goes.
+const lines_with_names: List<Text> = [
+  "@ -> B",
+  "A <<- @: x",
+  "participant @",
+  "actor @ as B",
+  "participant A as @",
+  "note over @",
+  "note left of A, @: x",
+  "activate @",
+  "deactivate @",
+  "create @",
+  "destroy @",
+]
+
+test "the limit is the same for any name in any line, and counts as columns do" {
+  line = each(lines_with_names)
+  quote = each("", "\"")
+  letter = each("x", "客", "𝒜", "\u{301}")
+  expect refusal(line.replace("@", quote + letter.repeat(200) + quote)) == "accepted"
+  expect refusal(line.replace("@", quote + letter.repeat(201) + quote))
+    == "1:{line.cut('@').0.size + 1}: {too_long}"
+}
