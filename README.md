@@ -59,7 +59,7 @@ Each line is one statement. Indentation and blank lines don't matter, and a line
 | `loop label` … `end` | Steps that run any number of times, or not at all. |
 | `par label` … `and label` … `end` | Parts that all run, mixed in any order. |
 
-A name is made of letters, digits, `_`, `.` and inner hyphens, or is anything in double quotes. Blocks can be nested 100 deep.
+A name is made of letters, digits, `_`, `.` and inner hyphens, or is anything in double quotes. It has at most 200 characters, not counting its quotes or the spaces just inside them, and so has an alias. Labels and texts have no limit. Blocks can be nested 100 deep.
 
 A line that starts with `else` or `and` and then an arrow, such as `else -> fallback`, is refused, since it could be a message or a new branch. Put the name in quotes, or start the label with a word.
 

@@ -101,7 +101,9 @@ pub fn parse(text: Str) -> Diagram fails ParseError {
     numbering.is_numbered(result.steps, []) and numbering.rises(layout.messages(result.steps))
   }
 
-  var outline = builder.build(statements.read_all(text))
+  lines = statements.read_all(text)
+  proof meaning.names_stay_short(lines, lines)
+  var outline = builder.build(lines)
   numbering.number_steps(edit outline.steps, Number {})
   spec unpaired = outline.steps
   var found = pairing.pair_steps(edit outline.steps)

@@ -1,6 +1,6 @@
 // Reads the words, names and symbols of one line, and skips the spaces between them.
 import unicode
-import ./errors { Mistake, ParseError }
+import ./errors { Mistake, ParseError, max_name_length }
 import ./tree { Location }
 
 // `rest` is the end of `line` that hasn't been read, and never starts with a space.
@@ -51,6 +51,7 @@ pub fn Cursor.expect_end(self) {
 // Reads a participant's name, which is a word or anything in double quotes.
 pub fn Cursor.name(edit self) -> Text {
   claim @rest.size <= old @rest.size
+  claim if succeeds { result.char_count() <= max_name_length }
 
   (name, after) = if @rest.strip_prefix("\"") is some(quoted) {
     (inside, after_quote) = quoted.cut('"')
@@ -60,6 +61,7 @@ pub fn Cursor.name(edit self) -> Text {
   }
 
   if name.is_empty() { fail @error(:expected_name) }
+  if name.char_count() > max_name_length { fail @error(:name_too_long) }
   @rest = without_leading_spaces(after)
   name
 }

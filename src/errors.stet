@@ -4,6 +4,9 @@ import ./tree { BlockKind, Location }
 // Code that walks the tree, here and in callers, uses stack for each level of blocks.
 pub const max_nesting = 100
 
+// In characters. Each use of an alias gets its own copy of the full name.
+pub const max_name_length = 200
+
 pub data ParseError { at: Location, mistake: Mistake }
 
 pub type Mistake =
@@ -20,6 +23,7 @@ pub type Mistake =
   | unclosed_block(BlockKind)
   | nested_too_deep
   | message_or_branch
+  | name_too_long
 
 pub ParseError is Shown {
   fn text(self) -> Text {
@@ -38,6 +42,7 @@ pub ParseError is Shown {
       :nested_too_deep => "blocks can't be nested more than {max_nesting} deep"
       :message_or_branch => "this could be a message or a new branch: "
         + "put the name in quotes, or start the label with a word"
+      :name_too_long => "a name or an alias can't have more than {max_name_length} characters"
     }
 
     "{@at}: {explanation}"

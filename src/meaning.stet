@@ -1,7 +1,7 @@
 // Says, for the claims, what a text's statements amount to. It shares nothing with the builder or
 // the roster.
 import ./layout { Line }
-import ./statements { Statement, go_down }
+import ./statements { Statement, go_down, is_short }
 import ./tree { Participant }
 
 // The lines that the tree has to have for `statements`, which are the start of `all`.
@@ -79,4 +79,25 @@ pub proof fn lines_go_down(statements: [Statement], all: [Statement]) {
   }
 
   if statements.size > 0 { lines_go_down(statements[..statements.size - 1], all) }
+}
+
+pub proof fn names_stay_short(statements: [Statement], all: [Statement]) {
+  require every statement in statements { statement.content.has_short_names() }
+  require every statement in all { statement.content.has_short_names() }
+  claim every line in lines(statements, all) {
+    every name in line.names { is_short(name) }
+  }
+
+  last = statements.last() else return
+  names_stay_short(statements[..statements.size - 1], all)
+  prove every name in names_in(last) { is_short(full_name(name, all)) } by {
+    full_name_is_short(name, all)
+  }
+}
+
+proof fn full_name_is_short(name: Text, all: [Statement]) {
+  require is_short(name), every statement in all { statement.content.has_short_names() }
+  claim is_short(full_name(name, all))
+
+  if all.size > 0 { full_name_is_short(name, all[..all.size - 1]) }
 }

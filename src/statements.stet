@@ -1,5 +1,6 @@
 // Reads each line of a text as one statement, without regard to the lines around it.
 import ./cursor { Cursor }
+import ./errors { max_name_length }
 import ./tree {
   BlockKind, Event, EventKind, Location, Message, MessageKind, Note, Participant, Placement, Step,
 }
@@ -32,6 +33,19 @@ pub type Content =
   | next_part(Text)
   | block_end
 
+pub spec fn Content.has_short_names(self) -> Bool {
+  match self {
+    :declaration(participant) => is_short(participant.name)
+    :step(:message(message)) | :leftward(message) =>
+      is_short(message.sender) and is_short(message.receiver)
+    :step(:note(note)) => every name in note.participants { is_short(name) }
+    :step(:event(event)) => is_short(event.participant)
+    else => true
+  }
+}
+
+pub spec fn is_short(name: Text) -> Bool { name.char_count() <= max_name_length }
+
 // An arrow comes before any shorter one that it starts with.
 table Arrow    | symbol: Str | kind: MessageKind | points_left: Bool {
   signal_right | "->>"       | :signal           | false
@@ -44,7 +58,9 @@ table Arrow    | symbol: Str | kind: MessageKind | points_left: Bool {
 
 pub fn read_all(text: Str) -> List<Statement> {
   claim if succeeds {
-    every statement in result { statement.is_one_line() }
+    every statement in result {
+      statement.is_one_line() and statement.content.has_short_names()
+    }
   }
 
   claim if succeeds { go_down(result) }
@@ -54,6 +70,10 @@ pub fn read_all(text: Str) -> List<Statement> {
 
   var statements = List<Statement>()
   for index, line in lines.lines() {
+    invariant go_down(statements) and every statement in statements {
+      statement.at.line <= index and statement.is_one_line() and statement.content.has_short_names()
+    }
+
     var cursor = Cursor.new(index + 1, line)
     if cursor.is_at_end() or cursor.eat("#") { continue }
     at = cursor.location()
@@ -64,6 +84,10 @@ pub fn read_all(text: Str) -> List<Statement> {
 }
 
 fn read_content(start: Cursor, at: Location) -> Content {
+  claim if succeeds {
+    result.has_short_names() and (Statement { at, content: result }).is_one_line()
+  }
+
   var cursor = start
   keyword = cursor.keyword()
 
@@ -103,6 +127,9 @@ fn read_participant(take cursor: Cursor, at: Location, is_actor: Bool) -> Partic
 
 fn read_note(take cursor: Cursor, at: Location) -> Note {
   claim terminates
+  claim if succeeds {
+    every name in result.participants { is_short(name) }
+  }
 
   misplaced = cursor.error(:expected_placement)
   placement = Placement.from_name(cursor.keyword()) else fail misplaced
