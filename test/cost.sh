@@ -35,6 +35,17 @@ check() {
   fi
 }
 
+# Expects the diagram on standard input to be refused in time, with an error that has this text.
+refuse() {
+  cat > "$work/in.seq"
+  status=0
+  (ulimit -t 20; "$work/demo" "$work/in.seq" > /dev/null 2> "$work/error") || status=$?
+  if [ "$status" -ne 1 ] || ! grep -qF "$2" "$work/error"; then
+    echo "$1: wasn't refused with \"$2\" within 20 s of CPU time" >&2
+    exit 1
+  fi
+}
+
 n=200000
 
 { lines 500000 'A -> B'; lines 500000 'B --> A'; } | check "a million lines" 0
@@ -67,3 +78,9 @@ lines $n 'opt; A -> B; end' | check "optional calls" $((2 * n))
 lines $n 'create P@; opt; A -> P@; P@ --> A; end; destroy P@' | check "many participants" 0
 { echo alt; lines $n 'A -> P@; P@ --> A; else'; echo end; } | check "many alternatives" 0
 { echo par; lines $n 'A -> B; and'; echo end; } | check "many parts" $n
+
+# The 12,000 replies would list 72 million places, so the work has to stop at the one that's refused.
+{ lines 12000 'opt; A -> B; end'; lines 12000 'B --> A'; } |
+  refuse "too many places" '36865:1: replies and deactivations'
+{ lines $n 'opt; A -> B; end'; lines $n 'B --> A'; } |
+  refuse "far too many places" '600051:1: replies and deactivations'

@@ -1,0 +1,39 @@
+// A reply lists a call for each way that leads to it, so the places that a text lists are limited.
+import sequence
+import ./helpers { refusal }
+
+const too_many = "replies and deactivations can't list more than 10,000,000 places in all, beyond the first of each"
+
+fn alternatives(line: Str, count: Int) -> Text {
+  "alt\n" + List.filled(count, "{line}\n").join("else\n") + "end\n"
+}
+
+// Each reply lists 1,000 places beyond its first.
+fn with_replies(count: Int) -> Text {
+  alternatives("A -> B", 1001) + alternatives("B --> A", count)
+}
+
+test "a text may list 10,000,000 extra places" {
+  set_time_limit(120s)
+  diagram = sequence.parse(with_replies(10_000))
+  [_, :block(replies)] = diagram.steps else panic("expected two blocks")
+  expect replies.end.line == 22_004 and replies.branches.size == 10_000
+  for branch in replies.branches {
+    expect branch.steps is [:message(reply)] and reply.kind is :reply(calls) and calls.size == 1001
+  }
+
+  expect diagram.warnings.map(warning => "{warning}")
+    == ["1:1: the ways through this block leave different calls from A to B open"]
+}
+
+test "the reply that lists more is refused" {
+  set_time_limit(120s)
+  expect refusal(with_replies(10_001)) == "22005:1: {too_many}"
+}
+
+test "deactivations add to the same sum, and any other mistake comes first" {
+  set_time_limit(120s)
+  text = with_replies(10_000) + "alt\nactivate C\nelse\nactivate C\nend\ndeactivate C\n"
+  expect refusal(text) == "22010:1: {too_many}"
+  expect refusal(text + "end") == "22011:1: there's no block to end"
+}
