@@ -92,6 +92,9 @@ pub fn parse(text: Str) -> Diagram fails ParseError {
     }
   }
 
+  // Nor can the pairs make the tree grow with the square of the text.
+  claim if succeeds { ways.extra_places(result.steps) <= 10_000_000 }
+
   // The tree and the warnings are both in order of their lines.
   claim if succeeds { layout.go_down(layout.lines(result.steps)) }
   claim if succeeds { result.warnings.map(warning => warning.at.line).is_sorted() }

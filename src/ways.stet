@@ -264,6 +264,22 @@ pub spec fn paired_with(step: Step) -> [Location] {
   }
 }
 
+// How many places the replies and deactivations list, beyond the first of each.
+pub spec fn extra_places(steps: [Step]) -> Int {
+  last = steps.last() else return 0
+  extra_places(steps[..steps.size - 1]) + step_extra_places(last)
+}
+
+pub spec fn step_extra_places(step: Step) -> Int {
+  :block(block) = step else return max(paired_with(step).size - 1, 0)
+  branch_extra_places(block.branches)
+}
+
+pub spec fn branch_extra_places(branches: [Branch]) -> Int {
+  last = branches.last() else return 0
+  branch_extra_places(branches[..branches.size - 1]) + extra_places(last.steps)
+}
+
 pub spec fn is_warned(found: [Warning], channel: Channel, finding: Finding) -> Bool {
   any warning in found { finding_in(warning, channel) == finding }
 }
