@@ -7,7 +7,6 @@
 - **What do hierarchical numbers follow?** Taken as the nesting of blocks, and not of calls, which can differ from one way to the next.
 - **May a tangled `par` (defined below) give pairs and warnings that can't happen?** Taken as yes, since a block inside it is always rightly reported as uneven, and evening that out removes them. In `A -> B; par; opt; B --> A; A -> B; end; and; A -> B; B --> A; end; B --> A`, with a line for each `;`, the first call is flagged as unanswered and the last reply as unmatched, though neither can be. An exact answer would have to track how many earlier calls each way through each part answers, which means a new pairing and new proofs.
 - **Should a reply in a loop list the calls of earlier rounds?** Taken as no. In `A -> B; loop; B --> A; A -> B; end; B --> A`, the reply in the loop lists only the first call, and the loop is reported as uneven. The alternative is to list both, and perhaps not to warn.
-- **Should the result's size be limited?** Taken as no, since the spec gives no limit. It can grow with the square of the text: 40 KB that uses an alias for one very long name takes 400 MB, so a hostile text of a megabyte could use up the memory. The alternative is an option that limits the length of a name and the number of a reply's calls.
 
 ## Rules that must always hold
 1. A reply pairs with the most recent unanswered call going the other way on its own branch, and never with a call in another alternative or parallel part of a block that it's in.
@@ -18,12 +17,13 @@
 6. No two messages have the same number, and numbers rise down the page.
 7. Each participant is listed once, in order of first mention, by whichever of its names I use.
 8. An unquoted `else` or `and` that starts a line is never taken for a participant.
+9. The memory that parsing takes never grows with the square of the text, beyond what the limits on names and on places allow.
 
 ## Other rules
 - Keywords may be in any case, and aren't reserved: a word that an arrow follows is a name, apart from an `else` or an `and` that starts a line. Names are compared exactly, so `db` and `DB` are two participants. Spaces just inside a name's quotes are dropped, and a blank name is refused.
 - A declaration holds for the whole text, even above it. Repeating one is harmless, but giving a name or an alias two meanings is refused, and so is declaring a participant again with a different alias, or without the one it had.
 - A line may end in LF, CR LF or CR, and a byte order mark is ignored. A `#` after the start of a line is ordinary text.
-- A refused text gets one error. A line that can't be read comes first, then a clash of names, then a mistake in nesting.
+- A refused text gets one error. A line that can't be read comes first, then a clash of names, then a mistake in nesting, then too many places. An `else` or `and` before an arrow, and a name that's too long, are lines that can't be read. The long name is refused where it starts, at its opening quote if it has one.
 - A call to oneself needs a reply like any other. `A ->> A` doesn't.
 - A participant exists from the start, unless it has a `create` above any `destroy` of it.
 - `destroy` ends the activations that its branch can see, but leaves calls open. A note may be about a participant that doesn't exist.

@@ -77,6 +77,8 @@ A line that starts with `else` or `and` and then an arrow, such as `else -> fall
 
 **Replies.** A reply pairs with the most recent unanswered call going the other way on its own branch, and `:reply(calls)` has that call's place. In a diagram with no warnings there's exactly one. Otherwise there may be none, or one for each way that leads to the reply. A deactivation is paired with its activation in the same way.
 
+For each reply and each deactivation, the places that it lists beyond its first are counted. They may add up to 10,000,000 in one text. Going down the page, the one that takes the sum past that is refused, and nothing below it is paired.
+
 **Warnings** are given for what goes wrong on any way through the diagram:
 - a reply with no open call, or a call that's never answered
 - an `alt`, `opt` or `loop` whose ways leave different calls open

@@ -44,7 +44,8 @@ pub data Diagram {
   warnings: List<Warning>,
 }
 
-// Fails at a line that has no clear meaning.
+// Fails at a line that has no clear meaning, or that goes past one of the limits in
+// src/errors.stet.
 pub fn parse(text: Str) -> Diagram fails ParseError {
   claim terminates
 
@@ -109,7 +110,7 @@ pub fn parse(text: Str) -> Diagram fails ParseError {
   var outline = builder.build(lines)
   numbering.number_steps(edit outline.steps, Number {})
   spec unpaired = outline.steps
-  var found = pairing.pair_steps(edit outline.steps)
+  var found = pairing.pair_steps(edit outline.steps, errors.max_extra_places)
   proof {
     layout.alike_lines(outline.steps, unpaired)
     numbering.alike_is_numbered(outline.steps, unpaired, [])

@@ -1,4 +1,4 @@
-// The mistakes that leave a text with no clear meaning, so that it has no tree.
+// The mistakes that leave a text with no tree: it has no clear meaning, or it goes past a limit.
 import ./tree { BlockKind, Location }
 
 // Code that walks the tree, here and in callers, uses stack for each level of blocks.
@@ -6,6 +6,10 @@ pub const max_nesting = 100
 
 // In characters. Each use of an alias gets its own copy of the full name.
 pub const max_name_length = 200
+
+// For all of a text's replies and deactivations, beyond the first place that each lists. With no
+// limit, n optional calls and then n replies would list half of n squared.
+pub const max_extra_places = 10_000_000
 
 pub data ParseError { at: Location, mistake: Mistake }
 
@@ -24,6 +28,7 @@ pub type Mistake =
   | nested_too_deep
   | message_or_branch
   | name_too_long
+  | too_many_places
 
 pub ParseError is Shown {
   fn text(self) -> Text {
@@ -43,6 +48,8 @@ pub ParseError is Shown {
       :message_or_branch => "this could be a message or a new branch: "
         + "put the name in quotes, or start the label with a word"
       :name_too_long => "a name or an alias can't have more than {max_name_length} characters"
+      :too_many_places => "replies and deactivations can't list more than "
+        + "{max_extra_places.with_commas()} places in all, beyond the first of each"
     }
 
     "{@at}: {explanation}"

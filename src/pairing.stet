@@ -3,6 +3,7 @@
 
 part proofs/every_channel, proofs/exact_pairing, proofs/pairing
 
+import ./errors { ParseError }
 import ./layout
 import ./plain_stack { Stack }
 import ./stacks { Graph, Stacks }
@@ -32,17 +33,23 @@ type Pairing {
   changes: Changes = Map(),
   outer_changes: List<Changes> = [],
   warnings: List<Warning> = [],
+  // How many more places the replies and deactivations may list, beyond the first of each.
+  spare_places: Size,
 }
   claim are_in(@changes, @graph) and every changes in @outer_changes { are_in(changes, @graph) }
 
 // Fills in what each reply and deactivation closes, and returns warnings in no particular order.
-pub fn pair_steps(edit steps: List<Step>) -> List<Warning> {
-  claim layout.are_alike(steps, old steps)
-  claim if layout.go_down(layout.lines(steps)) {
+// It goes down the page, and fails as soon as they list more than `spare_places` extra places.
+pub fn pair_steps(edit steps: List<Step>, spare_places: Size) -> List<Warning> {
+  claim if succeeds {
+    layout.are_alike(steps, old steps) and ways.extra_places(steps) <= spare_places
+  }
+
+  claim if succeeds and layout.go_down(layout.lines(steps)) {
     every channel: Channel { ways.is_reported_rightly(steps, result, channel) }
   }
 
-  var pairing = Pairing {}
+  var pairing = Pairing { spare_places }
   changes = pairing.follow_branch(edit steps)
   spec followed = pairing
   for channel, change in changes {
@@ -81,9 +88,13 @@ fn Pairing.warn_of_left_open(edit self, channel: Channel, change: Change) {
 // Returns the branch's changes without applying them.
 fn Pairing.follow_branch(edit self, edit steps: List<Step>) -> Changes {
   claim terminates
-  claim layout.are_alike(steps, old steps)
-  claim @continues(old self) and identical(@changes, old @changes) and are_in(result, @graph)
-  claim @has_tried(old self, steps, result)
+  claim if succeeds { layout.are_alike(steps, old steps) }
+  claim if succeeds {
+    @continues(old self) and identical(@changes, old @changes) and are_in(result, @graph)
+  }
+
+  claim if succeeds { @has_tried(old self, steps, result) }
+  claim if succeeds { @has_spent(old self, ways.extra_places(steps)) }
 
   @outer_changes.push(replace(edit @changes, Map()))
   spec entered = self
@@ -94,6 +105,7 @@ fn Pairing.follow_branch(edit self, edit steps: List<Step>) -> Changes {
 
   for edit step in steps {
     invariant every each: Channel { agrees(done, each, entered.view(each), @view(each)) }
+    invariant @has_spent(entered, ways.extra_places(done))
 
     @follow_step(edit step)
     spec done = done + [step]
@@ -105,7 +117,11 @@ fn Pairing.follow_branch(edit self, edit steps: List<Step>) -> Changes {
 }
 
 fn Pairing.follow_step(edit self, edit step: Step) {
-  claim layout.is_like(step, old step) and @has_followed(old self, step)
+  claim if succeeds {
+    layout.is_like(step, old step) and @has_followed(old self, step)
+  }
+
+  claim if succeeds { @has_spent(old self, ways.step_extra_places(step)) }
 
   match edit step {
     :message(message) => @follow_message(edit message)
@@ -123,8 +139,11 @@ fn Pairing.follow_step(edit self, edit step: Step) {
 }
 
 fn Pairing.follow_message(edit self, edit message: Message) {
-  claim layout.is_like(:message(message), :message(old message))
-  claim @has_acted(old self, :message(message))
+  claim if succeeds { layout.is_like(:message(message), :message(old message)) }
+  claim if succeeds { @has_acted(old self, :message(message)) }
+  claim if succeeds {
+    @has_spent(old self, ways.step_extra_places(:message(message)))
+  }
 
   match edit message.kind {
     :call => @open(:calls(Link { caller: message.sender, callee: message.receiver }), message.at)
@@ -136,7 +155,9 @@ fn Pairing.follow_message(edit self, edit message: Message) {
 }
 
 fn Pairing.follow_event(edit self, edit event: Event) {
-  claim layout.is_like(:event(event), :event(old event)) and @has_acted(old self, :event(event))
+  claim if succeeds { layout.is_like(:event(event), :event(old event)) }
+  claim if succeeds { @has_acted(old self, :event(event)) }
+  claim if succeeds { @has_spent(old self, ways.step_extra_places(:event(event))) }
 
   channel = Channel.activations(event.participant)
   match edit event.kind {
@@ -153,13 +174,18 @@ fn Pairing.follow_choice(edit self, edit block: Block) {
   proved require block.kind != :par
   spec start = old self
   spec line = old block.at.line
-  claim layout.is_like_block(block, old block) and @has_followed(start, :block(block))
+  claim if succeeds {
+    layout.is_like_block(block, old block) and @has_followed(start, :block(block))
+  }
+
+  claim if succeeds { @has_spent(start, ways.branch_extra_places(block.branches)) }
 
   var outcomes: Outcomes = Map()
   spec var done = List<Branch>()
   for index, edit branch in block.branches {
     invariant @continues(start) and identical(@changes, start.changes)
     invariant are_all_in(outcomes, @graph) and done == block.branches[..index]
+    invariant @has_spent(start, ways.branch_extra_places(done))
 
     // The outcomes have the end of every way through the alternatives that are done.
     invariant @is_in_choice(start, done, line, outcomes)
@@ -230,7 +256,11 @@ fn common_growth(ends: [Change]) -> Growth {
 fn Pairing.follow_parts(edit self, edit block: Block) {
   proved require block.kind == :par
   spec start = old self
-  claim layout.is_like_block(block, old block) and @has_followed(start, :block(block))
+  claim if succeeds {
+    layout.is_like_block(block, old block) and @has_followed(start, :block(block))
+  }
+
+  claim if succeeds { @has_spent(start, ways.branch_extra_places(block.branches)) }
 
   line = block.at.line
   var outcomes: Outcomes = Map()
@@ -238,6 +268,7 @@ fn Pairing.follow_parts(edit self, edit block: Block) {
   proof before_block(self, line, outcomes)
   for index, edit part in block.branches {
     invariant @continues(start) and are_all_in(outcomes, @graph) and done == block.branches[..index]
+    invariant @has_spent(start, ways.branch_extra_places(done))
 
     // The outcomes have what those parts opened, and only the older items are still in view.
     invariant @is_in_par(start, done, line, outcomes)
@@ -310,10 +341,17 @@ fn Pairing.open(edit self, channel: Channel, at: Location) {
 
 // Returns the places of whatever was opened last, on each way here.
 fn Pairing.close(edit self, channel: Channel, at: Location) -> List<Location> {
-  claim @only_changed(channel, old self)
-    and closes(at, result, (old self).view(channel), @view(channel))
+  claim if succeeds {
+    @only_changed(channel, old self)
+      and closes(at, result, (old self).view(channel), @view(channel))
+  }
+
+  claim if succeeds { @has_spent(old self, max(result.size - 1, 0)) }
 
   popped = @graph.pop(@open_on(channel))
+  extra = max(popped.items.size - 1, 0)
+  if extra > @spare_places { fail ParseError { at, mistake: :too_many_places } }
+  @spare_places -= extra
   @change(channel, popped.rest, :exactly(-1))
   if popped.may_be_empty { @warn(at, :nothing_open, channel) }
   popped.items

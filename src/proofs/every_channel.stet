@@ -17,6 +17,10 @@ spec fn Pairing.has_tried(self, start: Pairing, steps: [Step], changes: Changes)
   }
 }
 
+spec fn Pairing.has_spent(self, start: Pairing, places: Int) -> Bool {
+  @spare_places == start.spare_places - places
+}
+
 // The change to a channel, if a loop over the changes has got to it.
 spec fn reached(changes: Changes, rest: SpecMap<Channel, Change>, channel: Channel) -> Change? {
   if rest.has(channel) { none } else { changes.get(channel) }
