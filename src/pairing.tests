@@ -44,3 +44,36 @@ test "the first line that takes the sum past a limit is refused, and a limit cha
 
   expect refusals > 300
 }
+
+// Returns the size of the graph that pairs a text, and the extra places that the text lists.
+fn nodes_and_places(text: Str) -> (Int, Int) {
+  var steps = builder.build(statements.read_all(text)).steps
+  var pairing = Pairing { spare_places: 1_000_000 }
+  _ = pairing.follow_branch(edit steps)
+  (stacks.node_count(pairing.graph), 1_000_000 - pairing.spare_places)
+}
+
+// Each of these pars has to put what's open inside it on top of another call.
+fn inside_pars(text: Str, depth: Int) -> Text {
+  "par\nA -> B\nand\n".repeat(depth) + text + "\nend".repeat(depth)
+}
+
+// Leaves an irregular set of calls on top. Each of 216 ways then answers a different number of them
+// and makes a new one, so that 216 large sets stay in use.
+fn shifted_sets() -> Text {
+  var start = "A -> B\n".repeat(400), choices = "A -> B\n"
+  for count in [97, 47, 23, 11, 5] { start.add("opt\n" + "B --> A\n".repeat(count) + "end\n") }
+  for count in [1, 6, 36] {
+    choice = "alt\n{choices}else\n" + "B --> A\n".repeat(count)
+    choices = choice.repeat(5) + choices + "end\n".repeat(5)
+  }
+
+  start + choices
+}
+
+test "nested pars don't multiply the memory that the places take" {
+  set_time_limit(120s)
+  (once, _) = nodes_and_places(inside_pars(shifted_sets(), 1))
+  (nested, _) = nodes_and_places(inside_pars(shifted_sets(), each(80..=85)))
+  expect nested < 5 * once
+}
