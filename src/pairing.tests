@@ -77,3 +77,35 @@ test "nested pars don't multiply the memory that the places take" {
   (nested, _) = nodes_and_places(inside_pars(shifted_sets(), each(80..=85)))
   expect nested < 5 * once
 }
+
+// Returns one of the scripts 100 times over, in turn or as the branches of a block.
+fn repeated(seed: Int, acts: [scripts.Act]) -> Text {
+  copies = List.filled(100, scripts.draw(seed, 1 + seed % 5, acts).text)
+  match seed % 4 {
+    0 => "alt\n{copies.join("\nelse\n")}\nend"
+    1 => "par\n{copies.join("\nand\n")}\nend"
+    else => copies.join("\n")
+  }
+}
+
+// A change to a set adds a path to a trie, so the factor is a few times the depth of one.
+test "however a text repeats and nests, its graph only grows with its lines and its places" {
+  set_time_limit(120s)
+  acts: List<scripts.Act> =
+    each([:call, :call, :reply], [:activate, :activate, :deactivate, :destroy])
+  for seed in 0..100 {
+    var text = repeated(seed, acts) + "\n" + repeated(seed + 101, acts)
+    rival = scripts.draw(seed + 200, 2, acts).text
+    for level in 0..90 {
+      text = match (seed + level) % 8 {
+        0 => "alt\n{rival}\nelse\n{text}\nend"
+        1 => "loop\n{text}\n{rival}\nend"
+        2 | 3 => "par\n{text}\nand\n{rival}\nend"
+        else => "par\n{rival}\nand\n{text}\nend"
+      }
+    }
+
+    (nodes, places) = nodes_and_places(text)
+    expect nodes < 30 * (text.lines().size + places)
+  }
+}
