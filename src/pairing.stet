@@ -6,7 +6,7 @@ part proofs/every_channel, proofs/exact_pairing, proofs/pairing
 import ./errors { ParseError }
 import ./layout
 import ./plain_stack { Stack }
-import ./stacks { Graph, Stacks }
+import ./stacks { Graph, Mark, Stacks }
 import ./tree { Block, Branch, Event, Location, Message, Step }
 import ./warnings { Concern, Link, Warning }
 import ./ways { Finding, Way }
@@ -274,7 +274,7 @@ fn Pairing.follow_parts(edit self, edit block: Block) {
     invariant @is_in_par(start, done, line, outcomes)
 
     spec (before, earlier) = (self, outcomes)
-    changes = @follow_branch(edit part.steps)
+    changes = @follow_part(edit part.steps)
     spec after = self
     collect(edit outcomes, changes, proof_only(@graph))
     @keep_older(changes, line)
@@ -290,6 +290,50 @@ fn Pairing.follow_parts(edit self, edit block: Block) {
   }
 
   proof after_block(self, tried, start, block, outcomes)
+}
+
+// Each par that's nested in the part may copy all the sets inside it. Those grow with the places
+// that are listed, so the old copies have to be freed, or they'd take 100 times what the limit
+// allows.
+fn Pairing.follow_part(edit self, edit steps: List<Step>) -> Changes {
+  spec start = old self
+  claim if succeeds { layout.are_alike(steps, old steps) }
+  claim if succeeds {
+    @continues(start) and identical(@changes, start.changes) and are_in(result, @graph)
+  }
+
+  claim if succeeds { @has_tried(start, steps, result) }
+  claim if succeeds { @has_spent(start, ways.extra_places(steps)) }
+
+  mark = @graph.mark()
+  changes = @follow_branch(edit steps)
+  if not @graph.is_worth_compacting(mark) { return changes }
+  compacted(edit @graph, mark, proof_only(start.graph), changes)
+}
+
+fn compacted(edit graph: Graph, mark: Mark, marked: ProofOnly<Graph>, changes: Changes) -> Changes {
+  proved require mark == marked.mark() and graph.extends(marked) and are_in(changes, graph)
+  claim graph.extends(marked) and are_in(result, graph)
+  claim every each: Channel { are_equivalent(result.get(each), changes.get(each)) }
+
+  sets = graph.compact(mark, marked, changes.values().map(change => change.open))
+  var kept: Changes = Map()
+  for index, open in sets {
+    invariant are_in(kept, graph)
+    invariant every i in 0..index {
+      are_equivalent(kept.get(changes.key_at(i)), changes.value_at(i))
+    }
+
+    invariant every channel, _ in kept { changes.has(channel) }
+
+    kept[changes.key_at(index)] = Change {
+      open,
+      growth: changes.value_at(index).growth,
+      listed: proof_only(graph.listed(open)),
+    }
+  }
+
+  kept
 }
 
 // Applies a part's changes, but leaves out the items from `line` or later.

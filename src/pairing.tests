@@ -88,7 +88,7 @@ fn repeated(seed: Int, acts: [scripts.Act]) -> Text {
   }
 }
 
-// A change to a set adds a path to a trie, so the factor is a few times the depth of one.
+// A change to a set adds a path to a trie, so a line may take several nodes.
 test "however a text repeats and nests, its graph only grows with its lines and its places" {
   set_time_limit(120s)
   acts: List<scripts.Act> =
@@ -106,6 +106,6 @@ test "however a text repeats and nests, its graph only grows with its lines and 
     }
 
     (nodes, places) = nodes_and_places(text)
-    expect nodes < 30 * (text.lines().size + places)
+    expect nodes < 10 * (text.lines().size + places)
   }
 }

@@ -5,7 +5,8 @@ part proofs/stacks
 import ./plain_stack { Stack }
 import ./tree { Location }
 
-// Stands for a set of stacks that isn't empty. It keeps its meaning as the graph grows.
+// Stands for a set of stacks that isn't empty. It keeps its meaning as the graph grows, until a
+// `compact` goes back to a mark from before it was made.
 pub type Stacks { index: Size }
 
 // A node only refers to nodes before it.
@@ -30,8 +31,11 @@ data Span { first: Size, last: Size }
 pub type Graph {
   nodes: List<Node>,
   forks: Map<(Stacks, Stacks), Stacks> = Map(),
+  // How many of the nodes `restack` made.
+  copies: Size = 0,
   sets: ProofOnly<List<List<Stack>>>,
 }
+  claim @copies <= @nodes.size
   claim @sets.size == @nodes.size and @nodes.size > 0 and @nodes[0] is :bottom
   claim @sets[0] == [:empty]
   claim every index, node in @nodes { stands_for(node, index, @sets) }
@@ -40,6 +44,9 @@ pub type Graph {
       and @nodes[stacks.index] is :fork(fork)
       and halves == (fork.older, fork.newer)
   }
+
+// How far a graph had grown at some point.
+pub type Mark { size: Size, copies: Size }
 
 pub data Popped {
   // The top item of each stack, in the order they were pushed.
@@ -211,7 +218,7 @@ pub fn Graph.items(self, stacks: Stacks) -> List<Location> {
     result.has(item) == any stack in @listed(stacks) { stack.has(item) }
   }
 
-  reached = @reach(stacks, _ => true)
+  reached = @reach(stacks, (_, _) => true)
   proof reached_items(self, stacks, reached)
   reached.filter_map(each => if @node(each) is :item(item, _) { item } else { none })
 }
@@ -231,7 +238,7 @@ pub fn Graph.below(edit self, stacks: Stacks, line: Int) -> Stacks {
   claim @extends(old self) and @owns(result)
   claim is_below(@listed(result), (old self).listed(stacks), line)
 
-  reached = @reach(stacks, node => node.has_items_since(line))
+  reached = @reach(stacks, (_, node) => node.has_items_since(line))
   older = reached.filter(each => not @node(each).has_items_since(line))
   proof reached_below(self, stacks, line, reached, older)
   @union(older)
@@ -246,9 +253,10 @@ pub fn Graph.restack(edit self, stacks: Stacks, line: Int, base: Stacks) -> Stac
 
   // The oldest nodes come first, so a node's children are moved before it is.
   var moved = Map<Stacks, Stacks>()
-  reached = @reach(stacks, node => node.has_items_since(line))
+  size_before = @nodes.size
+  reached = @reach(stacks, (_, node) => node.has_items_since(line))
   for each in reached {
-    invariant @extends(start)
+    invariant @extends(start) and @copies == start.copies and @nodes.size >= size_before
     invariant every from, to in moved {
       start.owns(from)
         and @owns(to)
@@ -258,6 +266,7 @@ pub fn Graph.restack(edit self, stacks: Stacks, line: Int, base: Stacks) -> Stac
     moved[each] = @restack_node(each, line, base, moved)
   }
 
+  @copies += @nodes.size - size_before
   moved_to(moved, stacks)
 }
 
@@ -313,6 +322,123 @@ fn Graph.restack_node(
   }
 }
 
+pub fn Graph.mark(self) -> Mark { Mark { size: @nodes.size, copies: @copies } }
+
+// Compacting costs about as much as copying every node since the mark. So it waits until there are
+// three copies for each other node, which bounds both its share of the time and the memory wasted.
+pub fn Graph.is_worth_compacting(self, mark: Mark) -> Bool {
+  4 * (@copies - mark.copies) > 3 * (@nodes.size - mark.size)
+}
+
+// Takes the graph back to a mark, and makes `sets` again. Returns what now stands for each of them.
+// Any other set that was made since the mark is lost.
+pub fn Graph.compact(
+  edit self,
+  mark: Mark,
+  marked: ProofOnly<Graph>,
+  sets: [Stacks],
+) -> List<Stacks> {
+  proved require mark == marked.mark() and @extends(marked) and every set in sets { @owns(set) }
+  spec start = old self
+  claim @extends(marked) and result.size == sets.size
+  claim every i, set in sets {
+    @owns(result[i]) and are_same(@listed(result[i]), start.listed(set))
+  }
+
+  needed = @needed_since(mark, sets)
+  nodes = needed.map(each => @node(each))
+  @go_back(mark, marked)
+
+  // The oldest nodes come first, so the items stay in order.
+  var moved = Map<Stacks, Stacks>()
+  for index, each in needed {
+    invariant @extends(marked)
+    invariant every from, to in moved {
+      start.owns(from) and @owns(to) and are_same(@listed(to), start.listed(from))
+    }
+
+    moved[each] = if each.index < mark.size {
+      each
+    } else {
+      @remake(nodes[index], moved, proof_only(start), proof_only(each))
+    }
+  }
+
+  sets.map(set => moved_to(moved, set))
+}
+
+// Returns the sets, and all that those since the mark refer to, oldest first.
+fn Graph.needed_since(self, mark: Mark, sets: [Stacks]) -> List<Stacks> {
+  proved require every set in sets { @owns(set) }
+  claim every each in result { @owns(each) }
+
+  var needed = List<Stacks>()
+  for set in sets {
+    needed.append(@reach(set, (each, _) => each.index >= mark.size))
+  }
+
+  without_repeats(needed)
+}
+
+fn Graph.go_back(edit self, mark: Mark, marked: ProofOnly<Graph>) {
+  proved require mark == marked.mark() and @extends(marked)
+  claim @extends(marked)
+
+  prove @owns(Stacks { index: mark.size - 1 }) and marked.owns(Stacks { index: mark.size - 1 })
+  for index in mark.size..@nodes.size {
+    invariant every halves, stacks in @forks {
+      (stacks.index < mark.size or index <= stacks.index) and (old @forks).get(halves) == stacks
+    }
+
+    if @nodes[index] is :fork(fork) { @forks.swap_remove((fork.older, fork.newer)) }
+  }
+
+  @nodes.truncate(mark.size)
+  @copies = mark.copies
+  @sets = proof_only(@sets[..mark.size])
+}
+
+// `node` was `stacks` in the earlier graph, and `moved` has what now stands for its children.
+fn Graph.remake(
+  edit self,
+  node: Node,
+  moved: Map<Stacks, Stacks>,
+  earlier: ProofOnly<Graph>,
+  stacks: ProofOnly<Stacks>,
+) -> Stacks {
+  proved require earlier.owns(stacks) and node == earlier.nodes[stacks.index]
+  proved require every from, to in moved {
+    earlier.owns(from) and @owns(to) and are_same(@listed(to), earlier.listed(from))
+  }
+
+  claim @extends(old self) and @owns(result) and are_same(@listed(result), earlier.listed(stacks))
+
+  match node {
+    :bottom => empty
+    :item(item, below) => {
+      rest = moved_to(moved, below)
+      pushed = @push(rest, item)
+      proof same_pushed(
+        @listed(pushed),
+        (old self).listed(rest),
+        earlier.listed(stacks),
+        earlier.listed(below),
+        item,
+      )
+      pushed
+    }
+    :fork(fork) => {
+      halves = [moved_to(moved, fork.older), moved_to(moved, fork.newer)]
+      prove every stack: Stack {
+        earlier.listed(stacks).has(stack)
+          == (@listed(halves[0]).has(stack) or @listed(halves[1]).has(stack))
+      }
+
+      @union(halves)
+    }
+  }
+}
+
 fn moved_to(moved: Map<Stacks, Stacks>, stacks: Stacks) -> Stacks {
   moved.get(stacks) else panic("a node only refers to nodes before it")
 }
@@ -353,18 +479,19 @@ fn Graph.add_tops(self, stacks: Stacks, edit tops: List<Stacks>) {
 
 // Returns the nodes that are found from `start` by going through those that `can_pass`, oldest
 // first.
-fn Graph.reach(self, start: Stacks, can_pass: fn(Node) -> Bool) -> List<Stacks> {
+fn Graph.reach(self, start: Stacks, can_pass: fn(Stacks, Node) -> Bool) -> List<Stacks> {
   proved require @owns(start)
   claim result.has(start) and every each in result { each.index <= start.index }
   claim every parent in result {
     every child: Stacks {
-      if @has_child(parent, child) and can_pass(@nodes[parent.index]) { result.has(child) }
+      if @has_child(parent, child) and can_pass(parent, @nodes[parent.index]) { result.has(child) }
     }
   }
 
   claim every child in result {
-    child == start
-      or any parent in result { @has_child(parent, child) and can_pass(@nodes[parent.index]) }
+    child == start or any parent in result {
+      @has_child(parent, child) and can_pass(parent, @nodes[parent.index])
+    }
   }
 
   var found = Set.of([start])
@@ -376,20 +503,22 @@ fn Graph.reach(self, start: Stacks, can_pass: fn(Node) -> Bool) -> List<Stacks> 
       and every each in found { each.index <= start.index }
     invariant every i in 0..next {
       every child: Stacks {
-        if @has_child(found.key_at(i), child) and can_pass(@nodes[found.key_at(i).index]) {
+        if @has_child(found.key_at(i), child)
+            and can_pass(found.key_at(i), @nodes[found.key_at(i).index]) {
           found.has(child)
         }
       }
     }
 
     invariant every child in found {
-      child == start
-        or any parent in found { @has_child(parent, child) and can_pass(@nodes[parent.index]) }
+      child == start or any parent in found {
+        @has_child(parent, child) and can_pass(parent, @nodes[parent.index])
+      }
     }
 
     if next >= found.size { break }
     stacks = found.key_at(next)
-    if not can_pass(@node(stacks)) { continue }
+    if not can_pass(stacks, @node(stacks)) { continue }
     match @node(stacks) {
       :bottom => {}
       :item(_, below) => found.add(below)
@@ -401,7 +530,7 @@ fn Graph.reach(self, start: Stacks, can_pass: fn(Node) -> Bool) -> List<Stacks> 
   proof pigeonhole_in_range(found.keys(), each => each.index, 0, @nodes.size)
   prove every parent in found {
     every child: Stacks {
-      if @has_child(parent, child) and can_pass(@nodes[parent.index]) { found.has(child) }
+      if @has_child(parent, child) and can_pass(parent, @nodes[parent.index]) { found.has(child) }
     }
   }
 
@@ -446,6 +575,10 @@ pub spec fn Graph.is_union(self, after: [Stack], sets: [Stacks]) -> Bool {
   every stack: Stack {
     after.has(stack) == any set in sets { @listed(set).has(stack) }
   }
+}
+
+pub spec fn are_same(set: [Stack], other: [Stack]) -> Bool {
+  every stack: Stack { set.has(stack) == other.has(stack) }
 }
 
 pub spec fn is_only_empty(set: [Stack]) -> Bool {

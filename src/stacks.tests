@@ -15,7 +15,7 @@ fn split(stack: [Int], since: Int) -> (List<Int>, List<Int>) {
 // A pop walks from a set to its tops. That has to cost no more than listing them does, however many
 // changes led to the set.
 fn expect_short_walk(graph: Graph, stacks: Stacks) {
-  walked = graph.reach(stacks, node => node is not :item(_, _))
+  walked = graph.reach(stacks, (_, node) => node is not :item(_, _))
   expect walked.size < 2 * walked.count(each => graph.node(each) is :item(_, _) | :bottom)
 }
 
@@ -90,4 +90,47 @@ test "a line tells new items from old ones" {
   after = graph.push(before, Location { line: 2, column: 1 })
   (with_new, without_new) = (graph.union([empty, after]), graph.union([empty, before]))
   expect graph.has_items_since(with_new, 2) and not graph.has_items_since(without_new, 2)
+}
+
+// Returns the items of each pop in turn, until the stacks are all empty.
+fn pops(take graph: Graph, stacks: Stacks) -> List<(List<Location>, Bool)> {
+  var found = List<(List<Location>, Bool)>(), rest = stacks
+  while rest != empty {
+    popped = graph.pop(rest)
+    found.push((popped.items, popped.may_be_empty))
+    rest = popped.rest
+  }
+
+  found
+}
+
+// Each pair of numbers picks two sets, to make a new one from.
+fn grow(edit graph: Graph, edit sets: List<Stacks>, picks: [(u8, u8)]) {
+  for (first, second) in picks {
+    (a, b) = (sets[Int(first) % sets.size], sets[Int(second) % sets.size])
+    pushed = graph.push(a, Location { line: sets.size, column: 1 })
+    sets.push(graph.union([pushed, b]))
+  }
+}
+
+test "compacting keeps the older sets and the chosen ones, and their items stay in order" (
+  before: List<(u8, u8)>,
+  after: List<(u8, u8)>,
+  picks: List<u8>,
+) {
+  var graph = Graph.new(), sets: List<Stacks> = [empty]
+  grow(edit graph, edit sets, before)
+  (marked, older) = (copy graph, copy sets)
+  grow(edit graph, edit sets, after)
+  (whole, chosen) = (copy graph, picks.map(pick => sets[Int(pick) % sets.size]))
+
+  kept = graph.compact(marked.mark(), proof_only(marked), chosen)
+  expect kept.size == chosen.size
+  for index, set in older + kept {
+    expect pops(graph, set) == pops(whole, (older + chosen)[index])
+    expect_short_walk(graph, set)
+  }
+
+  _ = graph.compact(marked.mark(), proof_only(marked), older)
+  expect graph.nodes == marked.nodes and graph.forks == marked.forks
 }

@@ -87,3 +87,10 @@ test "an uneven block in the only part that uses a caller and callee causes no f
   expect warnings(text)
     == ["3:1: the ways through this block leave different calls from A to B open"]
 }
+
+test "calls keep their order through pars that are nested deeply enough to be compacted" {
+  var text = "alt; A -> B: x; else; A -> B: y; end; "
+  for level in 0..30 { text = "par; A -> B: {level}; and; {text}end; " }
+  expect answered("A -> B: first; {text}" + "B --> A; ".repeat(32))
+    == ["x or y"] + List.filled_by(30, level => "{level}") + ["first"]
+}

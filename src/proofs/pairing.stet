@@ -289,6 +289,11 @@ spec fn branch_agrees(
     )
 }
 
+spec fn are_equivalent(change: Change?, other: Change?) -> Bool {
+  some(made) = change else return other is none
+  other is some(twin) and made.growth == twin.growth and stacks.are_same(made.listed, twin.listed)
+}
+
 proof fn next_alternative(
   done: [Branch],
   branch: Branch,

@@ -364,3 +364,8 @@ proof fn restack_union(
     prove every stack in graph.listed(parts[i]) { set.has(stack) }
   }
 }
+
+proof fn same_pushed(after: [Stack], moved: [Stack], set: [Stack], below: [Stack], item: Location) {
+  require is_pushed(after, moved, item), is_pushed(set, below, item), are_same(moved, below)
+  claim are_same(after, set)
+}
