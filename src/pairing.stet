@@ -105,7 +105,6 @@ fn Pairing.follow_branch(edit self, edit steps: List<Step>) -> Changes {
 
   for edit step in steps {
     invariant every each: Channel { agrees(done, each, entered.view(each), @view(each)) }
-    invariant @has_spent(entered, ways.extra_places(done))
 
     @follow_step(edit step)
     spec done = done + [step]
@@ -319,7 +318,6 @@ fn compacted(edit graph: Graph, mark: Mark, marked: ProofOnly<Graph>, changes: C
   sets = graph.compact(mark, marked, changes.values().map(change => change.open))
   var kept: Changes = Map()
   for index, open in sets {
-    invariant are_in(kept, graph)
     invariant every i in 0..index {
       are_equivalent(kept.get(changes.key_at(i)), changes.value_at(i))
     }

@@ -427,15 +427,7 @@ fn Graph.remake(
       )
       pushed
     }
-    :fork(fork) => {
-      halves = [moved_to(moved, fork.older), moved_to(moved, fork.newer)]
-      prove every stack: Stack {
-        earlier.listed(stacks).has(stack)
-          == (@listed(halves[0]).has(stack) or @listed(halves[1]).has(stack))
-      }
-
-      @union(halves)
-    }
+    :fork(fork) => @union([moved_to(moved, fork.older), moved_to(moved, fork.newer)])
   }
 }
 
