@@ -1,12 +1,7 @@
 # Notes
 
 ## Open questions about the spec
-- **Is an earlier alternative of the same `alt` an "earlier branch"?** Taken as no. Only one alternative runs, so a `destroy` in the first doesn't flag a message in the second. It flags messages after the block. An earlier round of a loop, and any other part of a `par`, do count.
-- **Can a destroyed participant be created again?** Taken as yes, since a loop often creates and destroys a worker. A message to it isn't flagged if it has been created again on every way there.
-- **What does a reply pair with after alternatives that left different calls open?** Taken as the most recent open call of each way there, so a reply has a list of calls.
-- **What do hierarchical numbers follow?** Taken as the nesting of blocks, and not of calls, which can differ from one way to the next.
-- **May a tangled `par` (defined below) give pairs and warnings that can't happen?** Taken as yes, since a block inside it is always rightly reported as uneven, and evening that out removes them. In `A -> B; par; opt; B --> A; A -> B; end; and; A -> B; B --> A; end; B --> A`, with a line for each `;`, the first call is flagged as unanswered and the last reply as unmatched, though neither can be. An exact answer would have to track how many earlier calls each way through each part answers, which means a new pairing and new proofs.
-- **Should a reply in a loop list the calls of earlier rounds?** Taken as no. In `A -> B; loop; B --> A; A -> B; end; B --> A`, the reply in the loop lists only the first call, and the loop is reported as uneven. The alternative is to list both, and perhaps not to warn.
+- **Are the two limits enough for a caller that checks its readers' text?** Within them, a hostile 100 KB can still take 1.6 GB, or 35 seconds (README.md has both texts). Taken as yes, since any other text has to keep its answer, and the memory is that answer: a warning, with both full names, for each caller and callee at each of 100 nested blocks. The alternative is a limit on the number of warnings, and one on the work of pairing.
 
 ## Rules that must always hold
 1. A reply pairs with the most recent unanswered call going the other way on its own branch, and never with a call in another alternative or parallel part of a block that it's in.
@@ -24,9 +19,13 @@
 - A declaration holds for the whole text, even above it. Repeating one is harmless, but giving a name or an alias two meanings is refused, and so is declaring a participant again with a different alias, or without the one it had.
 - A line may end in LF, CR LF or CR, and a byte order mark is ignored. A `#` after the start of a line is ordinary text.
 - A refused text gets one error. A line that can't be read comes first, then a clash of names, then a mistake in nesting, then too many places. An `else` or `and` before an arrow, and a name that's too long, are lines that can't be read. The long name is refused where it starts, at its opening quote if it has one.
+- Numbers follow the nesting of blocks, and not of calls, which can differ from one way to the next.
+- A reply lists one call for each way that leads to it: the most recent that's open on that way.
 - A call to oneself needs a reply like any other. `A ->> A` doesn't.
 - A participant exists from the start, unless it has a `create` above any `destroy` of it.
+- A destroyed participant may be created again. A message to it isn't flagged if it has been created again on every way there.
+- A `destroy` doesn't flag a message in another alternative of the same `alt`, unless an earlier round of a loop leads there. It does flag those after the block, and in any other part of a `par`.
 - `destroy` ends the activations that its branch can see, but leaves calls open. A note may be about a participant that doesn't exist.
 - The parts of a `par` answer earlier calls in written order, so a second reply to the same call is unmatched. The calls that they leave open count as made in written order.
-- A loop is paired as if it ran once or not at all. If a second round could pair differently, the loop is reported as uneven.
+- A loop is paired as if it ran once or not at all, so a reply in it doesn't list the calls of earlier rounds. If a second round could pair differently, the loop is reported as uneven.
 - A `par` is *tangled* for a caller and callee if two of its parts use them, and one part leaves different calls of its own open on different ways. What follows that `par` may then get extra pairs and warnings for those two, as may the blocks around it, and an earlier call may be flagged as unanswered. None are missed. The same goes for parts that activate, deactivate or destroy the same participant.
