@@ -1,7 +1,7 @@
 # Notes
 
 ## Open questions about the spec
-- **Are the two limits enough for a caller that checks its readers' text?** Within them, a hostile 100 KB can still take 1.6 GB, or 35 seconds (README.md has both texts). Taken as yes, since any other text has to keep its answer, and the memory is that answer: a warning, with both full names, for each caller and callee at each of 100 nested blocks. The alternative is a limit on the number of warnings, and one on the work of pairing.
+- **Are the two limits enough for a caller that checks its readers' text?** Within them, a hostile 100 KB can still take 1.6 GB, or 35 seconds (README.md describes both texts). Taken as yes, since any other text has to keep its answer, and the memory is that answer: a warning, with both full names, for each caller and callee at each of 100 nested blocks. The alternative is a limit on the number of warnings, and one on the work of pairing.
 
 ## Rules that must always hold
 1. A reply pairs with the most recent unanswered call going the other way on its own branch, and never with a call in another alternative or parallel part of a block that it's in.

@@ -59,12 +59,12 @@ Each line is one statement. Indentation and blank lines don't matter, and a line
 | `loop label` … `end` | Steps that run any number of times, or not at all. |
 | `par label` … `and label` … `end` | Parts that all run, mixed in any order. |
 
-A name is made of letters, digits, `_`, `.` and inner hyphens, or is anything in double quotes. It has at most 200 characters, not counting its quotes or the spaces just inside them, and so has an alias. Labels and texts have no limit. Blocks can be nested 100 deep.
+A name is made of letters, digits, `_`, `.` and inner hyphens, or is anything in double quotes.
 
 A line that starts with `else` or `and` and then an arrow, such as `else -> fallback`, is refused, since it could be a message or a new branch. Put the name in quotes, or start the label with a word.
 
 ## The result
-`parse(text)` returns a `Diagram`. If a line has no clear meaning, it fails with a `ParseError`, which has a place and a `mistake`, and prints as a sentence.
+`parse(text)` returns a `Diagram`. If a line has no clear meaning, or goes past a limit, it fails with a `ParseError`, which has a place and a `mistake`, and prints as a sentence.
 
 | Part of a Diagram | What it is |
 |-|-|
@@ -77,8 +77,6 @@ A line that starts with `else` or `and` and then an arrow, such as `else -> fall
 
 **Replies.** A reply pairs with the most recent unanswered call going the other way on its own branch, and `:reply(calls)` has that call's place. In a diagram with no warnings there's exactly one. Otherwise there may be none, or one for each way that leads to the reply. A deactivation is paired with its activation in the same way.
 
-For each reply and each deactivation, the places that it lists beyond its first are counted. They may add up to 10,000,000 in one text. Going down the page, the one that takes the sum past that is refused, and nothing below it is paired.
-
 **Warnings** are given for what goes wrong on any way through the diagram:
 - a reply with no open call, or a call that's never answered
 - an `alt`, `opt` or `loop` whose ways leave different calls open
@@ -87,7 +85,20 @@ For each reply and each deactivation, the places that it lists beyond its first 
 
 For calls and activations, a loop is followed for one round or none. If more rounds could change the answer, the loop itself gets a warning. An uneven block inside a `par` can lead to extra pairs and warnings, if another part has the same caller and callee or activates the same participant (a *tangled* `par`, in NOTES.md).
 
-A million lines take under a second. Time and memory grow with the text and the result, and with how deeply blocks are nested. Thousands of uneven blocks for the same calls or activations cost a few times more for each line, and up to ten times inside a `par`. The result can be far larger than the text. A reply's possible calls are all listed, so 3,000 optional calls and then 3,000 replies make 4.5 million pairs, in a second and 100 MB. Each use of an alias also gets its own copy of the full name. So limit the size of any text that you don't trust.
+## Limits, time and memory
+A text is refused if it goes past one of these:
+- **A name or an alias has at most 200 characters,** counted as columns are, without its quotes or the spaces just inside them. Labels and the texts of messages and notes have no limit.
+- **Replies and deactivations list at most 10,000,000 extra places.** For each, count the places that it lists beyond its first. Going down the page, the one that takes the sum past the limit is refused, and nothing below it is paired.
+- **Blocks can be nested 100 deep.**
+
+A million ordinary lines take under a second, and an ordinary 100 KB takes a few milliseconds. A hostile text can take far more, so limit the size of any that you don't trust. **The most that we could make 100 KB take is about 35 seconds, or 1.6 GB.** These are the worst texts that a search found, in a native build, and not proved bounds:
+
+| Text | At 100 KB | At 10 KB |
+|-|-|-|
+| The most memory. Inside 100 nested `opt`s, each line is a call to or from a different participant, and its other end is an alias for 200 four-byte characters. Every block warns of every call. | 1.6 GB, 3 s | 140 MB |
+| The most time. Thousands of calls, optional runs of replies, and then hundreds of alternatives that each answer a different number of calls, all inside 70 nested `par`s that have the same caller and callee. | 35 s, 450 MB | 0.2 s |
+
+Memory grows in proportion to the text, times how deeply its blocks are nested, and with the places that are listed, up to their limit. Time can grow faster than the text. 12,000 optional calls and then 12,000 replies (276 KB) are refused in 2 s and 240 MB.
 
 ## What's proved, and what's tested
 **Proved,** for every diagram that `parse` returns. The claims are at the top of `parse`.
@@ -99,18 +110,21 @@ A million lines take under a second. Time and memory grow with the text and the 
 - **The tree** has exactly the steps and blocks that were read from the lines, in order and nested as written, with each alias replaced by its full name.
 - **Participants** are listed by full name, once each, in order of first mention.
 - **Numbers** follow the blocks as described above. They rise down the page, so no two messages share one. `messages()` has every message, in that order.
+- **Limits.** No message, note or event has a name of more than 200 characters, and the replies and deactivations list at most 10,000,000 extra places.
 - Warnings are in order of their lines. Parsing always ends, and no index or sum in the package goes out of range, apart from one count that's checked at run time.
 
 The proofs about calls and activations use the ways that src/ways.stet defines. In those, a loop runs once or not at all, and the parts of a `par` answer earlier calls in written order.
 
 **Only tested:**
-- Reading the text: what each line means, its place, and which texts are accepted or refused. The proofs start from the lines as they were read. Random trees are written out in all the spellings, and have to be read back the same.
+- Reading the text: what each line means, its place, and which texts are accepted or refused. The proofs start from the lines as they were read. Random trees are written out in all the spellings, and have to be read back the same. A line that starts with `else` or `and` has to keep its branch or be refused, whatever follows the word.
+- That a text within the limits is accepted, which line is refused otherwise, and the limit on an alias or on a name that's only declared.
 - The details of each participant (its place, its alias and whether it's an actor), and `message_at`.
 - Against a model that runs thousands of small random diagrams in every way:
   - With a tangled `par`, what comes before its end is still exact, and no reply is given a call that's below it, between other participants, or in another branch.
   - More rounds of a loop change nothing unless a block is reported, and only then can a reply have several calls.
   - No pair or warning is given twice, and a reply's calls are in order.
   - The other warnings about lifetimes are given when they should be, and no warning about lifetimes is a false alarm.
-- Speed. test/cost.sh runs twelve large diagrams, and fails if the time for one grows much faster than its text and its result.
+- Speed. test/cost.sh runs fourteen large diagrams, and fails if the time for one grows much faster than its text and its result, or if a refusal takes as long as the whole text would.
+- Memory. On random diagrams that repeat and nest, what the pairing keeps has to stay in proportion to the lines and the places. The figures above were measured by hand.
 
 **Checked at run time:** three assumptions about the pairing's own bookkeeping, which panic if they're wrong.

@@ -86,14 +86,14 @@ pub fn parse(text: Str) -> Diagram fails ParseError {
       and result.participants.keys() == meaning.participants(all, all)
   }
 
-  // A line can't bring more than 200 characters into the tree for each name that it has.
+  // No step has a name of more than 200 characters, even where a short alias was written.
   claim if succeeds {
     every line in layout.lines(result.steps) {
       every name in line.names { name.char_count() <= 200 }
     }
   }
 
-  // Nor can the pairs make the tree grow with the square of the text.
+  // However many ways there are, the replies and deactivations only list so many places.
   claim if succeeds { ways.extra_places(result.steps) <= 10_000_000 }
 
   // The tree and the warnings are both in order of their lines.
