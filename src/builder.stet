@@ -65,6 +65,7 @@ fn Builder.add(edit self, take statement: Statement) {
     }
     :block_start(kind, label) => {
       if @open_blocks.size >= max_nesting { fail ParseError { at, mistake: :nested_too_deep } }
+      if @would_leave_par(kind) { fail ParseError { at, mistake: :leaves_par } }
       @open_blocks.push(OpenBlock { at, kind, current: Branch { at, label, steps: [] } })
     }
     :next_alternative(label) => if not @start_branch(:alt, at, label) {
@@ -74,6 +75,15 @@ fn Builder.add(edit self, take statement: Statement) {
       fail ParseError { at, mistake: :and_outside_par }
     }
     :block_end => @end_block(at)
+  }
+}
+
+// A break leaves the blocks around it as far as the innermost loop, and a stop leaves them all.
+fn Builder.would_leave_par(self, kind: BlockKind) -> Bool {
+  match kind {
+    :break => @open_blocks.last_where(block => block.kind is :loop | :par)?.kind == :par
+    :stop => @open_blocks.any(block => block.kind == :par)
+    :alt | :opt | :loop | :par => false
   }
 }
 

@@ -29,6 +29,7 @@ pub type Mistake =
   | message_or_branch
   | name_too_long
   | too_many_places
+  | leaves_par
 
 pub ParseError is Shown {
   fn text(self) -> Text {
@@ -50,6 +51,7 @@ pub ParseError is Shown {
       :name_too_long => "a name or an alias can't have more than {max_name_length} characters"
       :too_many_places => "replies and deactivations can't list more than "
         + "{max_extra_places.with_commas()} places in all, beyond the first of each"
+      :leaves_par => "a break or a stop can't leave a par, whose other parts would be half done"
     }
 
     "{@at}: {explanation}"

@@ -62,7 +62,9 @@ pub data Block {
   end: Location,
 } where branches.size == 1 or (branches.size > 1 and kind is :alt | :par)
 
-pub type BlockKind = alt | opt | loop | par
+// A way that gets to the end of a break leaves the innermost loop around it. After a stop, or a
+// break that's in no loop, the conversation is over.
+pub type BlockKind = alt | opt | loop | par | break | stop
 
 // An alt without an else is the same as an opt, and a loop may have no rounds.
 pub fn Block.may_be_skipped(self) -> Bool { @kind != :par and @branches.size < 2 }

@@ -62,6 +62,8 @@ test "any other keyword is a name before any arrow" {
     "opt",
     "loop",
     "par",
+    "break",
+    "stop",
     "end",
     "note",
     "participant",

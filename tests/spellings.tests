@@ -16,6 +16,7 @@ const cast: List<(Text, Text)> = [
   ("Küche", "客户"),
   ("x: y -> z, #1", "of"),
   ("Note", "over there"),
+  ("Stop", "break"),
 ]
 
 const texts: List<Text> = ["", "hi", "a: b", "x -> y # 1", `say "no`, "end", "grüß  dich"]
@@ -36,6 +37,8 @@ type Writer {
   lines: List<Text> = [],
   // The same diagram, line for line, with full names, arrows that point right and nothing else.
   plain_lines: List<Text> = [],
+  // The kinds of block that may begin here.
+  kinds: List<BlockKind> = [:alt, :opt, :loop, :par, :break, :stop],
 }
 
 data Sample { text: Text, plain_text: Text, steps: List<Step>, participants: List<Participant> }
@@ -145,7 +148,10 @@ fn Writer.event(edit self) -> Event {
 }
 
 fn Writer.block(edit self, size: Int, number: Number) -> Block {
-  kind = BlockKind.all[@rng.below(4)]
+  outer_kinds = copy @kinds
+  kind = outer_kinds[@rng.below(outer_kinds.size)]
+  if kind == :par { @kinds.retain(each => each is not :break | :stop) }
+  if kind == :loop { @kinds.push_unique(:break) }
   count = if kind is :alt | :par { 1 + @rng.below(3) } else { 1 }
   var branches = List<Branch>()
   for position in 1..=count {
@@ -157,6 +163,7 @@ fn Writer.block(edit self, size: Int, number: Number) -> Block {
     branches.push(Branch { at, number: Number { parts }, label, steps })
   }
 
+  @kinds = outer_kinds
   end = @write([@keyword("end")], plain: "end")
   Block { at: branches[0].at, number, kind, branches, end }
 }

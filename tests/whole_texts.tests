@@ -56,6 +56,8 @@ const pieces: List<Text> = [
   "\nelse",
   "\nloop",
   "\npar",
+  "\nbreak",
+  "\nstop ",
   "\nand",
   "\nend",
   "\nnote over ",
