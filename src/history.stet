@@ -15,6 +15,16 @@ pub data History {
   uses: List<Use> = [],
   // Each participant's past at the end of the stretch. One that isn't listed is untouched.
   endings: Map<Text, Past> = Map(),
+  // The ways that leave the stretch by a break, if it has any. `endings` is for those that don't.
+  breaks: Breaks? = none,
+}
+
+pub data Breaks {
+  // Each participant's past when such a way leaves. One that isn't listed is untouched.
+  endings: Map<Text, Past>,
+  // The participants whose past at the end of the stretch may be news to these. A later break only
+  // has to look at them, so its cost doesn't grow with the number of participants.
+  changed: Set<Text>,
 }
 
 const untouched = Past { untouched: true }
@@ -61,6 +71,18 @@ pub fn History.of(at: Location, participant: Str, role: Role) -> History {
 
 pub fn History.ending(self, participant: Str) -> Past { @endings.get(participant) else untouched }
 
+fn Breaks.ending(self, participant: Str) -> Past { @endings.get(participant) else untouched }
+
+fn either_endings(first: Map<Text, Past>, second: Map<Text, Past>) -> Map<Text, Past> {
+  var endings = Map<Text, Past>()
+  for name, past in first { endings[name] = past.either(second.get(name) else untouched) }
+  for name, past in second {
+    endings[name] = (first.get(name) else untouched).either(past)
+  }
+
+  endings
+}
+
 // This stretch runs, and then the later one does.
 pub fn History.then(take self, later: History) -> History {
   claim result.includes(old self) and result.includes(later)
@@ -76,6 +98,11 @@ pub fn History.then(take self, later: History) -> History {
 
   uses = later.uses.map(use => Use { ..use, past: @ending(use.participant).then(use.past) })
   @uses.append(uses)
+  if later.breaks is some(breaks) { @breaks = breaks_in_turn(@breaks.take(), @endings, breaks) }
+  if edit @breaks is some(breaks) {
+    for name, _ in later.endings { breaks.changed.add(name) }
+  }
+
   for name, past in later.endings {
     invariant every who: Text {
       @ending(who)
@@ -92,6 +119,20 @@ pub fn History.then(take self, later: History) -> History {
   self
 }
 
+// A way leaves by one of the `earlier` breaks, or gets to `endings` and then leaves by a later one.
+fn breaks_in_turn(take earlier: Breaks?, endings: Map<Text, Past>, later: Breaks) -> Breaks {
+  is_first = earlier is none
+  var breaks = earlier else Breaks { endings: Map(), changed: Set.of(endings.keys()) }
+  var names = replace(edit breaks.changed, Set.of(later.endings.keys()))
+  names.add_all(breaks.changed)
+  for name in names {
+    past = (endings.get(name) else untouched).then(later.ending(name))
+    breaks.endings[name] = if is_first { past } else { breaks.ending(name).either(past) }
+  }
+
+  breaks
+}
+
 // Just one of the two stretches runs.
 pub fn History.either(self, other: History) -> History {
   claim result.includes(self) and result.includes(other)
@@ -103,10 +144,28 @@ pub fn History.either(self, other: History) -> History {
     if @meets(who, at, before) or other.meets(who, at, before) { result.meets(who, at, before) }
   }
 
-  var endings = Map<Text, Past>()
-  for name, past in @endings { endings[name] = past.either(other.ending(name)) }
-  for name, past in other.endings { endings[name] = @ending(name).either(past) }
-  History { uses: @uses + other.uses, endings }
+  var history = History {
+    uses: @uses + other.uses,
+    endings: either_endings(@endings, other.endings),
+  }
+
+  if @breaks is some(breaks) { history.add_breaks(breaks.endings) }
+  if other.breaks is some(breaks) { history.add_breaks(breaks.endings) }
+  history
+}
+
+fn History.add_breaks(edit self, endings: Map<Text, Past>) {
+  all = if @breaks is some(breaks) { either_endings(breaks.endings, endings) } else { copy endings }
+  @breaks = Breaks { endings: all, changed: Set.of(all.keys() + @endings.keys()) }
+}
+
+// The stretch is a break or a stop, so only the way that skips it goes on. The ways that get to its
+// end leave by a break, or are over.
+pub fn History.left(take self, is_break: Bool) -> History {
+  var history = History { uses: @uses }
+  if @breaks is some(breaks) { history.add_breaks(breaks.endings) }
+  if is_break { history.add_breaks(@endings) }
+  history
 }
 
 // Both stretches run, with their steps mixed in any order.
@@ -178,8 +237,8 @@ fn raced_by(uses: [Use], rivals: [Use]) -> List<Use> {
   })
 }
 
-// The stretch runs once or more. Only the last round that touched a participant matters, so a
-// second round can start in every state that a later one can.
+// The stretch runs once or more, until a round ends or breaks. Only the last round that touched a
+// participant matters, so a second round can start in every state that a later one can.
 pub fn History.repeated(self) -> History {
   claim result.includes(self)
   claim every who: Text, before: Bool { result.ends(who, before) == @ends(who, before) }
@@ -191,7 +250,8 @@ pub fn History.repeated(self) -> History {
     Use { ..use, past: use.past.either(@ending(use.participant).then(use.past)) }
   })
 
-  History { uses, endings: @endings }
+  some(breaks) = @breaks else return History { uses, endings: @endings }
+  History { uses, endings: either_endings(@endings, breaks.endings) }
 }
 
 // What a history says about the questions in destruction.stet, which have the same names.

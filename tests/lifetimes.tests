@@ -46,3 +46,29 @@ test "a parallel part may destroy a participant at any time, even if it then cre
 
   expect warnings("par; A ->> B; destroy B; and; A ->> C; end") == []
 }
+
+test "a destroy in a break flags what follows the loop, and one in a stop flags nothing" {
+  text = "create W; loop; C ->> W; break ok; destroy W; end; W ->> C; end; C ->> W"
+  expect warnings(text) == ["9:1: W may have been destroyed"]
+  expect warnings(text.replace("break", "stop")) == []
+  expect warnings("break; destroy B; end; A ->> B") == []
+}
+
+test "a create that a way skips doesn't count on that way" {
+  expect warnings("loop; destroy B; break; end; create B; end; A ->> B")
+    == ["7:1: B may have been destroyed"]
+}
+
+test "an outer loop leads back to a loop that was left" {
+  expect warnings("loop; loop; A ->> B; break; destroy B; end; end; end")
+    == ["3:1: B may have been destroyed", "5:1: B may have been destroyed"]
+}
+
+test "a destroy in a break still flags another parallel part" {
+  expect warnings("par; loop; break; destroy B; end; end; and; A ->> B; end")
+    == ["8:1: B may have been destroyed"]
+}
+
+test "a create in a stop still means that the participant doesn't exist from the start" {
+  expect warnings("stop; create B; end; A ->> B") == ["4:1: B may not have been created yet"]
+}

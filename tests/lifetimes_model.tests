@@ -25,6 +25,13 @@ fn moves(todo: [Item]) -> List<(Action?, List<Item>)> {
       if group.branches.size == 1 { found.push((none, rest)) }
     }
     :loop => found = [(none, rest), (none, group.branches[0] + todo)]
+
+    // With no branches left, it stands for its own end.
+    :break | :stop if group.branches.is_empty() => found = [(none, left_after(group, rest))]
+    :break | :stop => {
+      end = List.filled(1, Item.group(Group { ..group, branches: [] }))
+      found = [(none, rest), (none, group.branches[0] + end + rest)]
+    }
     :par => {
       for index, part in group.branches {
         for (action, left) in moves(part) {
@@ -39,6 +46,16 @@ fn moves(todo: [Item]) -> List<(Action?, List<Item>)> {
   }
 
   found
+}
+
+// A loop stays in what's left to do while its rounds run.
+fn left_after(exit: Group, rest: [Item]) -> List<Item> {
+  if exit.shape == :stop { return [] }
+  around = rest.find_where(item => {
+    item is :group(group) and group.shape == :loop and group.line < exit.line < group.end
+  })
+
+  if around is some(index) { copy rest[index + 1..] } else { [] }
 }
 
 fn first_life(script: Script, name: Str) -> Life {
@@ -86,6 +103,12 @@ fn reported(text: Str) -> List<(Int, Text, Life)> {
   })
 }
 
+fn expect_agreement(script: Script) {
+  found = reported(script.text)
+  expect (script.text, Set.of(found)) == (script.text, faults_in_any_run(script))
+  expect Set.of(found).size == found.size
+}
+
 test "the warnings about lifetimes are the faults of the runs, once each" {
   set_time_limit(120s)
   acts: List<scripts.Act> = each(
@@ -93,10 +116,14 @@ test "the warnings about lifetimes are the faults of the runs, once each" {
     [:call, :reply, :create, :create, :destroy, :deactivate],
   )
 
+  for seed in 0..3000 { expect_agreement(scripts.draw(seed, 1 + seed % 10, acts)) }
+}
+
+test "the same holds when ways leave early" {
+  set_time_limit(120s)
+  acts: List<scripts.Act> = [:create, :destroy, :signal]
   for seed in 0..3000 {
-    script = scripts.draw(seed, 1 + seed % 10, acts)
-    found = reported(script.text)
-    expect (script.text, Set.of(found)) == (script.text, faults_in_any_run(script))
-    expect Set.of(found).size == found.size
+    expect_agreement(scripts.draw(seed, 1 + seed % 12, acts, scripts.with_exits))
+    expect_agreement(scripts.draw_around(:loop, seed, 3 + seed % 10, acts, scripts.with_exits))
   }
 }

@@ -241,6 +241,6 @@ test "the same holds around a par" {
   set_time_limit(120s)
   acts: List<scripts.Act> = each([:call, :reply], [:activate, :activate, :deactivate, :destroy])
   for seed in 0..2000 {
-    expect_agreement(scripts.draw_around_par(seed, 3 + seed % 6, acts))
+    expect_agreement(scripts.draw_around(:par, seed, 3 + seed % 6, acts, scripts.without_exits))
   }
 }

@@ -2,7 +2,7 @@
 import random
 
 pub type Act = call | reply | signal | activate | deactivate | create | destroy
-pub type Shape = alt | opt | loop | par
+pub type Shape = alt | opt | loop | par | break | stop
 
 // An event only uses `first`, and a message goes from `first` to `second`.
 pub data Action { line: Int, act: Act, first: Text, second: Text }
@@ -11,21 +11,32 @@ pub type Item = action(Action) | group(Group)
 
 pub data Script { items: List<Item>, text: Text, actions: List<Action> }
 
-type Writer { rng: random.Rng, acts: List<Act>, lines: List<Text> = [], actions: List<Action> = [] }
+pub const without_exits: List<Shape> = [:alt, :opt, :loop, :par]
+pub const with_exits: List<Shape> = [:alt, :opt, :loop, :loop, :par, :break, :break, :stop]
 
-// Draws a script with about `size` actions and blocks. Its actions are picked from `acts`.
-pub fn draw(seed: Int, size: Int, acts: [Act]) -> Script {
-  var writer = Writer { rng: random.new(seed), acts }
+type Writer {
+  rng: random.Rng,
+  acts: List<Act>,
+  shapes: List<Shape>,
+  // The blocks that are being written, outermost first.
+  around: List<Shape> = [],
+  lines: List<Text> = [],
+  actions: List<Action> = [],
+}
+
+// Draws a script with about `size` actions and blocks, which are picked from `acts` and `shapes`.
+pub fn draw(seed: Int, size: Int, acts: [Act], shapes: [Shape] = without_exits) -> Script {
+  var writer = Writer { rng: random.new(seed), acts, shapes }
   items = writer.items(size)
   Script { items, text: writer.lines.join("\n"), actions: writer.actions }
 }
 
-// Draws a par with about `size` actions and blocks in it, between some actions of the first kind in
-// `acts` and some of any kind.
-pub fn draw_around_par(seed: Int, size: Int, acts: [Act]) -> Script {
-  var writer = Writer { rng: random.new(seed), acts }, items = List<Item>()
+// Draws a block with about `size` actions and blocks in it, between some actions of the first kind
+// in `acts` and some of any kind.
+pub fn draw_around(shape: Shape, seed: Int, size: Int, acts: [Act], shapes: [Shape]) -> Script {
+  var writer = Writer { rng: random.new(seed), acts, shapes }, items = List<Item>()
   for _ in 0..2 { items.push(:action(writer.action(acts[..1]))) }
-  items.push(:group(writer.group(:par, size)))
+  items.push(:group(writer.group(shape, size)))
   for _ in 0..3 { items.push(:action(writer.action(acts))) }
   Script { items, text: writer.lines.join("\n"), actions: writer.actions }
 }
@@ -49,7 +60,8 @@ fn Writer.items(edit self, size: Int) -> List<Item> {
   while left > 0 {
     if @rng.below(3) == 0 {
       inner = @rng.below(left)
-      items.push(:group(@group(Shape.all[@rng.below(4)], inner)))
+      shapes = @shapes.filter(shape => @allows(shape))
+      items.push(:group(@group(shapes[@rng.below(shapes.size)], inner)))
       left -= inner
     } else {
       items.push(:action(@action(copy @acts)))
@@ -61,7 +73,14 @@ fn Writer.items(edit self, size: Int) -> List<Item> {
   items
 }
 
+// A block that would leave a par is refused.
+fn Writer.allows(self, shape: Shape) -> Bool {
+  par = @around.find_last_where(each => each == :par) else return true
+  shape != :stop and (shape != :break or @around[par..].has(:loop))
+}
+
 fn Writer.group(edit self, shape: Shape, size: Int) -> Group {
+  @around.push(shape)
   @lines.push(shape.name)
   var group = Group { line: @lines.size, end: 0, shape, branches: [] }, left = size
   if shape is :alt | :par {
@@ -76,6 +95,7 @@ fn Writer.group(edit self, shape: Shape, size: Int) -> Group {
   group.branches.push(@items(left))
   @lines.push("end")
   group.end = @lines.size
+  _ = @around.pop()
   group
 }
 
