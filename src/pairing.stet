@@ -1,7 +1,7 @@
 // Pairs each reply with its call, and each deactivation with its activation, on every way through a
 // diagram at once.
 
-part proofs/every_channel, proofs/exact_pairing, proofs/pairing
+part exits, proofs/every_channel, proofs/exact_pairing, proofs/pairing
 
 import ./errors { ParseError }
 import ./layout
@@ -32,6 +32,9 @@ type Pairing {
   // branch only holds what it changed, so its cost doesn't grow with the number of participants.
   changes: Changes = Map(),
   outer_changes: List<Changes> = [],
+  // Those of the innermost loop. Outside any loop, they end the conversation.
+  breaks: Exits = Exits { depth: 0 },
+  stops: Exits = Exits { depth: 0 },
   warnings: List<Warning> = [],
   // How many more places the replies and deactivations may list, beyond the first of each.
   spare_places: Size,
@@ -52,13 +55,7 @@ pub fn pair_steps(edit steps: List<Step>, spare_places: Size) -> List<Warning> {
   var pairing = Pairing { spare_places }
   changes = pairing.follow_branch(edit steps)
   spec followed = pairing
-  for channel, change in changes {
-    invariant every each: Channel {
-      finishes(reached(changes, _rest, each), followed.view(each).faults, pairing.view(each).faults)
-    }
-
-    pairing.warn_of_left_open(channel, change)
-  }
+  for channel, ends in pairing.last_ends(changes) { pairing.warn_of_left_open(channel, ends) }
 
   prove every each: Channel {
     if layout.go_down(layout.lines(steps)) {
@@ -71,12 +68,21 @@ pub fn pair_steps(edit steps: List<Step>, spare_places: Size) -> List<Warning> {
   pairing.warnings
 }
 
-fn Pairing.warn_of_left_open(edit self, channel: Channel, change: Change) {
-  proved require change.is_in(@graph)
-  spec before = (old self).view(channel).faults
-  claim @only_changed(channel, old self) and finishes(change, before, @view(channel).faults)
+// Returns what's open when the conversation ends, whether that's early or after `changes`.
+fn Pairing.last_ends(self, changes: Changes) -> Outcomes {
+  var outcomes = @stops.ends
+  for channel, ends in @breaks.ends { outcomes.get_or_insert(channel, []).extend(ends) }
+  collect(edit outcomes, changes, proof_only(@graph))
+  outcomes
+}
 
-  items = @graph.items(change.open)
+fn Pairing.warn_of_left_open(edit self, channel: Channel, ends: [Change]) {
+  proved require ends.size > 0 and every end in ends { end.is_in(@graph) }
+  spec before = (old self).view(channel).faults
+  claim @only_changed(channel, old self)
+
+  open = @graph.union(ends.map(end => end.open))
+  items = @graph.items(open)
   for index, at in items {
     invariant @only_changed(channel, old self)
       and warns_of(items[..index], before, @view(channel).faults)
@@ -96,13 +102,26 @@ fn Pairing.follow_branch(edit self, edit steps: List<Step>) -> Changes {
   claim if succeeds { @has_tried(old self, steps, result) }
   claim if succeeds { @has_spent(old self, ways.extra_places(steps)) }
 
-  @outer_changes.push(replace(edit @changes, Map()))
-  spec entered = self
-  spec var done = List<Step>()
-  prove every each: Channel {
-    @view(each) == branch_view((old self).view(each).open, none, (old self).view(each).faults)
+  @enter_branch()
+  @follow_steps(edit steps)
+  @leave_branch()
+}
+
+fn Pairing.enter_branch(edit self) { @outer_changes.push(replace(edit @changes, Map())) }
+
+fn Pairing.leave_branch(edit self) -> Changes {
+  for channel, _ in @changes {
+    @breaks.mark_stale(channel)
+    @stops.mark_stale(channel)
   }
 
+  outer = @outer_changes.pop() else panic("each branch pops what it pushed")
+  replace(edit @changes, outer)
+}
+
+fn Pairing.follow_steps(edit self, edit steps: List<Step>) {
+  spec entered = self
+  spec var done = List<Step>()
   for edit step in steps {
     invariant every each: Channel { agrees(done, each, entered.view(each), @view(each)) }
 
@@ -111,8 +130,6 @@ fn Pairing.follow_branch(edit self, edit steps: List<Step>) -> Changes {
   }
 
   prove done == steps
-  outer = @outer_changes.pop() else panic("each branch pops what it pushed")
-  replace(edit @changes, outer)
 }
 
 fn Pairing.follow_step(edit self, edit step: Step) {
@@ -124,11 +141,12 @@ fn Pairing.follow_step(edit self, edit step: Step) {
 
   match edit step {
     :message(message) => @follow_message(edit message)
-    :block(block) => if block.kind == :par {
+    :block(block) => match block.kind {
       // allow(deep-input): the builder refuses blocks that are nested deeper than max_nesting.
-      @follow_parts(edit block)
-    } else {
-      @follow_choice(edit block)
+      :alt | :opt => @follow_choice(edit block)
+      :loop => @follow_loop(edit block)
+      :par => @follow_parts(edit block)
+      :break | :stop => @follow_exit(edit block)
     }
     :event(event) => @follow_event(edit event)
     :note(_) => {}
@@ -167,10 +185,27 @@ fn Pairing.follow_event(edit self, edit event: Event) {
   }
 }
 
-// A loop is followed as if it were an opt. If one round leaves things as it found them then so does
-// any number of rounds, and otherwise the loop is reported.
+// Only the way that skips the block goes on, so its changes are never applied.
+fn Pairing.follow_exit(edit self, edit block: Block) {
+  @enter_branch()
+  @follow_steps(edit block.branches[0].steps)
+  edit exits = if block.kind == :break { @breaks } else { @stops }
+  exits.add(@outer_changes, @changes)
+  _ = @leave_branch()
+}
+
+// A loop is followed as if it were an opt, with more ways to its end. If one round leaves things as
+// it found them then so does any number of rounds, and otherwise the loop is reported.
+fn Pairing.follow_loop(edit self, edit block: Block) {
+  outer_breaks = replace(edit @breaks, Exits { depth: @outer_changes.size + 1 })
+  changes = @follow_branch(edit block.branches[0].steps)
+  var outcomes = replace(edit @breaks, outer_breaks).ends
+  collect(edit outcomes, changes, proof_only(@graph))
+  for channel, ends in outcomes { @join_alternatives(block, channel, ends) }
+}
+
 fn Pairing.follow_choice(edit self, edit block: Block) {
-  proved require block.kind != :par
+  proved require block.kind is :alt | :opt
   spec start = old self
   spec line = old block.at.line
   claim if succeeds {
@@ -407,6 +442,8 @@ fn Pairing.change(edit self, channel: Channel, open: Stacks, growth: Growth) {
 
   so_far = @changes.get(channel)?.growth else :exactly(0)
   @changes[channel] = @change_to(open, total_growth(so_far, growth))
+  @breaks.mark_stale(channel)
+  @stops.mark_stale(channel)
 }
 
 fn Pairing.change_to(self, open: Stacks, growth: Growth) -> Change {

@@ -26,9 +26,10 @@ fn paired(text: Str, limit: Size) -> List<Step> {
 test "the first line that takes the sum past a limit is refused, and a limit changes nothing else" {
   set_time_limit(120s)
   acts: List<scripts.Act> = [:call, :call, :reply, :activate, :activate, :deactivate]
+  shapes = each(scripts.without_exits, scripts.with_exits)
   var refusals = 0
   for seed in 0..300 {
-    text = scripts.draw(seed, 40, acts).text
+    text = scripts.draw(seed, 40, acts, shapes).text
     steps = paired(text, 1_000_000)
     var sum = 0
     for (at, count) in listings(steps) {

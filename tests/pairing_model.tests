@@ -8,28 +8,33 @@ type Parts = List<(Int, Int)>
 
 type Happening = action(Action, Parts) | choice_starts(Int) | choice_ends(Int, Int, Parts)
 
-// A loop runs no times, or `rounds` times in the same way.
-fn ways(items: [Item], parts: Parts, rounds: Int) -> List<List<Happening>> {
-  var found: List<List<Happening>> = [[]]
+// `exit` is the block by whose end the way has left, unless it still goes on.
+data Way { happenings: List<Happening> = [], exit: Group? = none }
+
+fn way_of(happening: Happening) -> Way { Way { happenings: [happening] } }
+
+fn ways(items: [Item], parts: Parts, rounds: Int) -> List<Way> {
+  var found: List<Way> = [Way {}]
   for item in items {
     match item {
-      :action(action) => for edit way in found { way.push(:action(action, parts)) }
+      :action(action) => found = each_then_each(found, [way_of(:action(action, parts))])
       :group(group) if group.shape == :par => for index, part in group.branches {
         found = each_then_each(found, ways(part, parts + [(group.line, index)], rounds))
       }
+      :group(group) if group.shape is :break | :stop => {
+        entered = each_then_each(ways(group.branches[0], parts, rounds), [Way { exit: group }])
+        found = each_then_each(found, entered + [Way {}])
+      }
       :group(group) => {
-        var branches = group.branches, choices = List<List<Happening>>()
+        var branches = group.branches, choices = List<Way>()
         if branches.size == 1 { branches.push([]) }
         for index, branch in branches {
-          for way in ways(branch, parts, rounds) {
-            var whole =
-              List.filled(if group.shape == :loop { rounds } else { 1 }, way).flat_map(once => once)
-            whole.push(:choice_ends(group.line, index, parts))
-            choices.push(whole)
-          }
+          once = ways(branch, parts, rounds)
+          whole = if group.shape == :loop { looped(once, rounds) } else { once }
+          choices.append(each_then_each(whole, [way_of(:choice_ends(group.line, index, parts))]))
         }
 
-        for edit way in found { way.push(:choice_starts(group.line)) }
+        found = each_then_each(found, [way_of(:choice_starts(group.line))])
         found = each_then_each(found, choices)
       }
     }
@@ -38,8 +43,27 @@ fn ways(items: [Item], parts: Parts, rounds: Int) -> List<List<Happening>> {
   found
 }
 
-fn each_then_each(firsts: [List<Happening>], seconds: [List<Happening>]) -> List<List<Happening>> {
-  firsts.flat_map(first => seconds.map(second => first + second))
+// A loop that's entered runs `rounds` times in the same way, but its last round may leave early.
+fn looped(once: [Way], rounds: Int) -> List<Way> {
+  early = once.filter(way => way.exit is not none)
+  var found = List<Way>()
+  for way in once.filter(each => each.exit is none) {
+    start = Way { happenings: List.filled(rounds - 1, way).flat_map(each => each.happenings) }
+    found.append(each_then_each([start], if rounds > 1 { early + [way] } else { [way] }))
+  }
+
+  (found + early).map(way => if way.exit?.shape == :break {
+    Way { ..way, exit: none }
+  } else {
+    way
+  })
+}
+
+fn each_then_each(firsts: [Way], seconds: [Way]) -> List<Way> {
+  firsts.flat_map(first => {
+    if first.exit is not none { return List.filled(1, first) }
+    seconds.map(second => Way { ..second, happenings: first.happenings + second.happenings })
+  })
 }
 
 // A topic is "AB" for the calls from A to B, or "A" for the activations of A.
@@ -67,7 +91,7 @@ fn expected(items: [Item], rounds: Int) -> Findings {
   var left_by = Map<(Int, Text, List<Opened>), Set<(Int, List<Opened>)>>()
   for way in ways(items, [], rounds) {
     var open = List<Opened>(), at_start = Map<Int, List<Opened>>()
-    for happening in way {
+    for happening in way.happenings {
       match happening {
         :action(action, parts) => found.follow(action, parts, edit open)
         :choice_starts(line) => at_start[line] = open
@@ -178,7 +202,7 @@ fn is_tangled(group: Group, topic: Str) -> Bool {
   users =
     group.branches.count(part => scripts.actions_in(part).any(each => topic_of(each) == topic))
   group.shape == :par and users >= 2 and group.branches.any(part => {
-    Set.of(ways(part, [], rounds: 1).map(way => left_open_by(way, topic))).size > 1
+    Set.of(ways(part, [], rounds: 1).map(way => left_open_by(way.happenings, topic))).size > 1
   })
 }
 
@@ -242,5 +266,23 @@ test "the same holds around a par" {
   acts: List<scripts.Act> = each([:call, :reply], [:activate, :activate, :deactivate, :destroy])
   for seed in 0..2000 {
     expect_agreement(scripts.draw_around(:par, seed, 3 + seed % 6, acts, scripts.without_exits))
+  }
+}
+
+test "the same holds when ways leave early" {
+  set_time_limit(120s)
+  acts: List<scripts.Act> =
+    each([:call, :reply], [:call, :reply, :activate, :activate, :deactivate, :destroy])
+  for seed in 0..3000 {
+    expect_agreement(scripts.draw(seed, 1 + seed % 12, acts, scripts.with_exits))
+  }
+}
+
+test "and when they leave a loop, in a par or not, that has calls open before it" {
+  set_time_limit(120s)
+  shape = each(scripts.Shape.loop, scripts.Shape.par)
+  acts: List<scripts.Act> = each([:call, :reply], [:activate, :activate, :deactivate, :destroy])
+  for seed in 0..1500 {
+    expect_agreement(scripts.draw_around(shape, seed, 3 + seed % 7, acts, scripts.with_exits))
   }
 }

@@ -15,7 +15,8 @@ test "every line is in the tree, numbers rise, and participants are in order" (
   seed: Int,
   size: u8,
 ) {
-  script = scripts.draw(seed, size, scripts.Act.all)
+  script =
+    scripts.draw(seed, size, scripts.Act.all, each(scripts.without_exits, scripts.with_exits))
   diagram = sequence.parse(script.text)
   expect lines_in(diagram.steps) == List.filled_by(script.text.lines().size, index => index + 1)
   expect diagram.warnings.map(warning => warning.at.line).is_sorted()
