@@ -12,19 +12,32 @@ type Exits {
   // so its cost doesn't grow with the number of participants. There are none to track until
   // there has been an exit.
   stale: Set<Channel>? = none,
+  // The channels that had been used, and may have had something open, at the last exit.
+  busy: Set<Channel> = Set(),
+  // The blocks at whose ends some channel was busy.
+  culprits: List<Location> = [],
 }
 
 fn Exits.mark_stale(edit self, channel: Channel) {
   if edit @stale is some(stale) { stale.add(channel) }
 }
 
-// Adds the ways that have made these changes, which are given as the pairing holds them.
-fn Exits.add(edit self, outer: [Changes], inner: Changes) {
+// Adds the ways that leave by the block at `at`, given the pairing's changes at its end.
+fn Exits.add(edit self, at: Location, outer: [Changes], inner: Changes) {
   stale = replace(edit @stale, Set()) else used_since(@depth, outer, inner)
   for channel in stale {
-    if change_since(@depth, outer, inner, channel) is some(change) {
-      @ends.get_or_insert(channel, []).push(change)
-    }
+    @update(channel, change_since(@depth, outer, inner, channel))
+  }
+
+  if not @busy.is_empty() { @culprits.push(at) }
+}
+
+fn Exits.update(edit self, channel: Channel, change: Change?) {
+  if change is some(end) { @ends.get_or_insert(channel, []).push(end) }
+  if change is some(end) and end.open != stacks.empty {
+    @busy.add(channel)
+  } else {
+    @busy.swap_remove(channel)
   }
 }
 

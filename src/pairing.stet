@@ -57,6 +57,7 @@ pub fn pair_steps(edit steps: List<Step>, spare_places: Size) -> List<Warning> {
   spec followed = pairing
   for channel, ends in pairing.last_ends(changes) { pairing.warn_of_left_open(channel, ends) }
 
+  pairing.warn_of_culprits()
   prove every each: Channel {
     if layout.go_down(layout.lines(steps)) {
       ways.is_reported_rightly(steps, pairing.warnings, each)
@@ -88,6 +89,12 @@ fn Pairing.warn_of_left_open(edit self, channel: Channel, ends: [Change]) {
       and warns_of(items[..index], before, @view(channel).faults)
 
     @warn(at, :left_open, channel)
+  }
+}
+
+fn Pairing.warn_of_culprits(edit self) {
+  for at in @breaks.culprits + @stops.culprits {
+    @warnings.push(Warning { at, concern: :open_at_exit })
   }
 }
 
@@ -190,7 +197,7 @@ fn Pairing.follow_exit(edit self, edit block: Block) {
   @enter_branch()
   @follow_steps(edit block.branches[0].steps)
   edit exits = if block.kind == :break { @breaks } else { @stops }
-  exits.add(@outer_changes, @changes)
+  exits.add(block.at, @outer_changes, @changes)
   _ = @leave_branch()
 }
 

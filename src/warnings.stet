@@ -21,6 +21,8 @@ pub type Concern =
   | not_created(Text)
   // At a create.
   | already_exists(Text)
+  // At a stop, or a break that's in no loop. Some call or activation may be open at its end.
+  | open_at_exit
 
 // The direction of a call. Its reply goes the other way.
 pub data Link { caller: Text, callee: Text }
@@ -42,6 +44,7 @@ pub Warning is Shown {
       :destroyed(name) => "{name} may have been destroyed"
       :not_created(name) => "{name} may not have been created yet"
       :already_exists(name) => "{name} may already exist"
+      :open_at_exit => "this block may end the conversation with a call or an activation still open"
     }
 
     "{@at}: {explanation}"

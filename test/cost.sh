@@ -79,6 +79,21 @@ lines $n 'create P@; opt; A -> P@; P@ --> A; end; destroy P@' | check "many part
 { echo alt; lines $n 'A -> P@; P@ --> A; else'; echo end; } | check "many alternatives" 0
 { echo par; lines $n 'A -> B; and'; echo end; } | check "many parts" $n
 
+# No break or stop may pay for the participants or the calls that the one before it has seen.
+request='Client -> Server: get; activate Server; break no token; Server --> Client: 401'
+request="$request; deactivate Server; end; Server --> Client: 200; deactivate Server"
+lines 100000 "$request" | check "requests that are turned away" 0
+for count in 5000 $n; do
+  { lines $count 'A -> P@'; lines $count 'stop; end'; lines $count 'P@ --> A'; } |
+    check "$count stops over many callees" $((2 * count))
+done
+{ echo loop; lines $n 'A -> P@'; lines $n 'break; end'; lines $n 'P@ --> A'; echo end; } |
+  check "breaks over many callees" $((2 * n))
+{ echo loop; lines $n 'destroy P@; opt; break; end; end; create P@'; echo end; } |
+  check "breaks over many lifetimes" 0
+{ lines $n 'A -> P@'; lines $n 'loop; break; end; end'; } | check "loops over many callees" $n
+lines $n 'opt; A -> B; end; stop; end' | check "stops over optional calls" $((3 * n))
+
 # The 12,000 replies would list 72 million places, so the work has to stop at the one that's refused.
 { lines 12000 'opt; A -> B; end'; lines 12000 'B --> A'; } |
   refuse "too many places" '36865:1: replies and deactivations'

@@ -2,6 +2,8 @@
 import sequence { Step }
 import ./helpers { sketch, warnings }
 
+const ends_open = "this block may end the conversation with a call or an activation still open"
+
 // Returns each reply's or deactivation's line, with the lines that it closes.
 fn pairs_in(steps: [Step]) -> List<Text> {
   steps.flat_map(step => {
@@ -30,10 +32,11 @@ test "a request that's turned away is answered once on each way" {
   expect pairs(text) == ["4 closes 1", "5 closes 2", "7 closes 1", "8 closes 2"]
 }
 
-test "what's open when the conversation ends early is reported" {
+test "what's open when the conversation ends early is reported, and so is its exit" {
   expect warnings(request("{each("break", "STOP")} no token")) == [
     "1:1: this call from Client to Server may never be answered",
     "2:1: this activation of Server may never end",
+    "3:1: {ends_open}",
   ]
 }
 
@@ -74,11 +77,17 @@ test "a way leaves by the first end that it gets to" {
 
 test "an alt only compares the ways that get to its own end" {
   text = "A -> B; alt; stop; B --> A; end; else; stop; end; end; B --> A"
-  expect warnings(text) == ["1:1: this call from A to B may never be answered"]
+  expect warnings(text) == ["1:1: this call from A to B may never be answered", "7:1: {ends_open}"]
   expect numbers(text) == ["1", "2.1.1.1", "3"] and pairs(text) == ["4 closes 1", "10 closes 1"]
 }
 
 test "a call is reported once, however many ways leave it open" {
   expect warnings("A -> B; stop; end; break; end; loop; stop; end; end")
     == ["1:1: this call from A to B may never be answered"]
+      + [2, 4, 7].map(line => "{line}:1: {ends_open}")
+}
+
+test "an exit is only at fault for the ways that get to its own end" {
+  expect warnings("stop; activate A; break; end; deactivate A; end; stop; end")
+    == ["2:1: this activation of A may never end", "3:1: {ends_open}"]
 }

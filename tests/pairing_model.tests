@@ -82,6 +82,8 @@ data Findings {
   unmatched: Set<(Int, Text)> = Set(),
   left_open: Set<(Int, Text)> = Set(),
   uneven: Set<(Int, Text)> = Set(),
+  // The blocks that end the conversation with something open.
+  exits: Set<Int> = Set(),
 }
 
 fn expected(items: [Item], rounds: Int) -> Findings {
@@ -103,6 +105,7 @@ fn expected(items: [Item], rounds: Int) -> Findings {
     }
 
     for each in open { found.left_open.add((each.line, each.topic)) }
+    if way.exit is some(exit) and not open.is_empty() { found.exits.add(exit.line) }
   }
 
   for (line, topic, _), ends in left_by {
@@ -146,6 +149,7 @@ fn reported(text: Str) -> Findings {
       :not_active(name) => found.unmatched.add((line, name))
       :left_active(name) => found.left_open.add((line, name))
       :uneven_activations(name) => found.uneven.add((line, name))
+      :open_at_exit => found.exits.add(line)
       :destroyed(_) | :not_created(_) | :already_exists(_) => true
     }
 
@@ -217,6 +221,7 @@ fn left_open_by(way: [Happening], topic: Str) -> List<Opened> {
 
 // Returns the findings that have to be exact, which are all but those that a tangled par of their
 // own topic comes before. A block is judged at its end, and a call that's left open at the text's.
+// An exit has every topic.
 fn Findings.exact_part(self, script: Script) -> Findings {
   groups = scripts.groups_in(script.items)
   var exact_until = Map.of(topics, topic => (topic, Int.max_value()))
@@ -233,6 +238,7 @@ fn Findings.exact_part(self, script: Script) -> Findings {
     unmatched: @unmatched.filter(((line, topic)) => line < exact_until[topic]),
     left_open: @left_open.filter(((_, topic)) => exact_until[topic] == Int.max_value()),
     uneven: @uneven.filter(((line, topic)) => end_of[line] < exact_until[topic]),
+    exits: @exits.filter(line => exact_until.all((_, until) => end_of[line] < until)),
   }
 }
 
@@ -242,6 +248,7 @@ fn expect_agreement(script: Script) {
   expect found.pairs.all(pair => could_close(script, pair.0, pair.1))
   expect found.pairs.has_all(model.pairs) and found.uneven.has_all(model.uneven)
   expect found.unmatched.has_all(model.unmatched) and found.left_open.has_all(model.left_open)
+  expect found.exits.has_all(model.exits)
   expect (script.text, found.exact_part(script)) == (script.text, model.exact_part(script))
 
   // Only an uneven block can leave a reply with more than one call.
