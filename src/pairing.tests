@@ -46,11 +46,16 @@ test "the first line that takes the sum past a limit is refused, and a limit cha
   expect refusals > 300
 }
 
-// Returns the size of the graph that pairs a text, and the extra places that the text lists.
-fn nodes_and_places(text: Str) -> (Int, Int) {
+fn followed(text: Str) -> Pairing {
   var steps = builder.build(statements.read_all(text)).steps
   var pairing = Pairing { spare_places: 1_000_000 }
   _ = pairing.follow_branch(edit steps)
+  pairing
+}
+
+// Returns the size of the graph that pairs a text, and the extra places that the text lists.
+fn nodes_and_places(text: Str) -> (Int, Int) {
+  pairing = followed(text)
   (stacks.node_count(pairing.graph), 1_000_000 - pairing.spare_places)
 }
 
@@ -108,5 +113,25 @@ test "however a text repeats and nests, its graph only grows with its lines and 
 
     (nodes, places) = nodes_and_places(text)
     expect nodes < 10 * (text.lines().size + places)
+  }
+}
+
+test "however many callees and exits a text has, what they keep only grows with its lines" {
+  set_time_limit(120s)
+  around: scripts.Shape = each(:opt, :loop, :par)
+  shapes: List<scripts.Shape> = [:alt, :opt, :loop, :break, :stop]
+  for seed in 0..100 {
+    script = scripts.draw(seed, 2 + seed % 7, [:call, :call, :reply], shapes).text
+    copies = List.filled_by(100, n => script.replace("B", "B{n % (1 + seed)}")).join("\n")
+    text = match around {
+      :opt | :loop => "{around.name}\n{copies}\nend"
+      else => "par\nA -> B0\nand\nloop\n{copies.replace("stop", "break")}\nend\nend"
+    }
+
+    pairing = followed(text)
+    kept = (pairing.breaks.ends.values() + pairing.stops.ends.values()).sum(ends => ends.size)
+    places = 1_000_000 - pairing.spare_places
+    expect kept < 2 * text.lines().size
+    expect stacks.node_count(pairing.graph) < 10 * (text.lines().size + places)
   }
 }
