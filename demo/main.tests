@@ -47,3 +47,26 @@ test "the checkout is outlined, and its mistakes are found" {
 }
 
 expect run_on("loop") == (1, "")
+
+const retry: [u8] = embed "retry.seq"
+
+test "a break and a stop are outlined, and the exit that's at fault is found" {
+  outline = """
+    Participants: Client, Server, Worker
+    1 Client calls Server: get
+    2 stop [no token]
+      2.1 Server answers 1: 401
+    3 loop [three tries]
+      3.1 Server calls Worker: fetch
+      3.2 break [ok]
+        3.2.1 Worker answers 3.1: page
+      3.3 Worker answers 3.1: busy
+      3.4 stop [shutting down]
+    4 Server answers 1: done
+    warning at 2:1: this call from Client to Server may never be answered
+    warning at 12:3: this block may end the conversation with a call or an activation still open
+
+    """
+
+  expect run_on(retry) == (0, outline)
+}
