@@ -13,7 +13,7 @@ pub spec fn meets(steps: [Step], who: Text, at: Location, before: Bool) -> Bool 
 
 pub spec fn step_meets(step: Step, who: Text, at: Location, before: Bool) -> Bool {
   :block(block) = step else return before and step_involves(step, who, at)
-  by_earlier_round = block.kind == :loop and step_ends(step, who, before)
+  by_earlier_round = block.kind == :loop and ends(block.branches[0].steps, who, before)
   (any branch in block.branches { meets(branch.steps, who, at, before or by_earlier_round) })
     or (block.kind == :par and races(block.branches, who, at))
 }
@@ -27,7 +27,7 @@ pub spec fn races(parts: [Branch], who: Text, at: Location) -> Bool {
   }
 }
 
-// Whether `who` may be destroyed when the steps end.
+// Whether `who` may be destroyed when the steps end, on a way that hasn't left early.
 pub spec fn ends(steps: [Step], who: Text, before: Bool) -> Bool {
   if steps.size == 0 { return before }
   step_ends(steps[steps.size - 1], who, ends(steps[..steps.size - 1], who, before))
@@ -43,10 +43,31 @@ pub spec fn step_ends(step: Step, who: Text, before: Bool) -> Bool {
       ends(part.steps, who, false)
     }) or (before and every part in block.branches { ends(part.steps, who, true) })
 
-    // A block with a single branch may be skipped.
-    :block(block) => (before and block.branches.size < 2)
-      or any branch in block.branches { ends(branch.steps, who, before) }
+    // Only the way that skips it goes on.
+    :block(block) if block.kind is :break | :stop => before
+
+    // A block with a single branch may be skipped. A break in a later round adds nothing, since the
+    // loop could have ended after the round before it.
+    :block(block) => (before and block.branches.size < 2) or any branch in block.branches {
+      ends(branch.steps, who, before) or (block.kind == :loop and breaks(branch.steps, who, before))
+    }
     else => before
+  }
+}
+
+// Whether `who` may be destroyed when a way leaves the steps by a break.
+pub spec fn breaks(steps: [Step], who: Text, before: Bool) -> Bool {
+  if steps.size == 0 { return false }
+  earlier = steps[..steps.size - 1]
+  breaks(earlier, who, before)
+    or step_breaks(steps[steps.size - 1], who, ends(earlier, who, before))
+}
+
+// A break gets no further than its loop, and one that would leave a par is refused.
+pub spec fn step_breaks(step: Step, who: Text, before: Bool) -> Bool {
+  :block(block) = step else return false
+  block.kind is not :loop | :par and any branch in block.branches {
+    breaks(branch.steps, who, before) or (block.kind == :break and ends(branch.steps, who, before))
   }
 }
 

@@ -10,16 +10,17 @@ pub type Role = takes_part | created | destroyed
 // One step's use of one participant, and what may have happened to it by then.
 pub data Use { at: Location, participant: Text, role: Role, past: Past }
 
-pub data History {
+pub type History {
   // In the order they were written.
-  uses: List<Use> = [],
+  pub readonly uses: List<Use> = [],
   // Each participant's past at the end of the stretch. One that isn't listed is untouched.
   endings: Map<Text, Past> = Map(),
   // The ways that leave the stretch by a break, if it has any. `endings` is for those that don't.
-  breaks: Breaks? = none,
+  broken: Breaks? = none,
 }
+  claim if @broken is some(breaks) { breaks.is_current(@endings) }
 
-pub data Breaks {
+data Breaks {
   // Each participant's past when such a way leaves. One that isn't listed is untouched.
   endings: Map<Text, Past>,
   // The participants whose past at the end of the stretch may be news to these. A later break only
@@ -46,6 +47,9 @@ fn Past.alongside(self, other: Past) -> Past {
   Past { ..@either(other), untouched: @untouched and other.untouched }
 }
 
+// The history of no steps.
+pub fn History.new() -> History { History {} }
+
 // The history of a single use.
 pub fn History.of(at: Location, participant: Str, role: Role) -> History {
   claim every who: Text, before: Bool {
@@ -69,16 +73,20 @@ pub fn History.of(at: Location, participant: Str, role: Role) -> History {
   history
 }
 
-pub fn History.ending(self, participant: Str) -> Past { @endings.get(participant) else untouched }
+pub fn History.ending(self, participant: Str) -> Past { past_in(@endings, participant) }
 
-fn Breaks.ending(self, participant: Str) -> Past { @endings.get(participant) else untouched }
+fn past_in(endings: Map<Text, Past>, participant: Str) -> Past {
+  endings.get(participant) else untouched
+}
 
 fn either_endings(first: Map<Text, Past>, second: Map<Text, Past>) -> Map<Text, Past> {
-  var endings = Map<Text, Past>()
-  for name, past in first { endings[name] = past.either(second.get(name) else untouched) }
-  for name, past in second {
-    endings[name] = (first.get(name) else untouched).either(past)
+  claim every who: Text {
+    past_in(result, who) == past_in(first, who).either(past_in(second, who))
   }
+
+  var endings = Map<Text, Past>()
+  for name, past in first { endings[name] = past.either(past_in(second, name)) }
+  for name, past in second { endings[name] = past_in(first, name).either(past) }
 
   endings
 }
@@ -96,13 +104,16 @@ pub fn History.then(take self, later: History) -> History {
     }
   }
 
-  uses = later.uses.map(use => Use { ..use, past: @ending(use.participant).then(use.past) })
-  @uses.append(uses)
-  if later.breaks is some(breaks) { @breaks = breaks_in_turn(@breaks.take(), @endings, breaks) }
-  if edit @breaks is some(breaks) {
-    for name, _ in later.endings { breaks.changed.add(name) }
+  claim every who: Text, before: Bool {
+    if (old self).breaks(who, before) or later.breaks(who, (old self).ends(who, before)) {
+      result.breaks(who, before)
+    }
   }
 
+  uses = later.uses.map(use => Use { ..use, past: @ending(use.participant).then(use.past) })
+  @uses.append(uses)
+  if later.broken is some(breaks) { @broken = breaks_in_turn(@broken.take(), @endings, breaks) }
+  spec joined = self
   for name, past in later.endings {
     invariant every who: Text {
       @ending(who)
@@ -113,6 +124,9 @@ pub fn History.then(take self, later: History) -> History {
         }
     }
 
+    invariant every who: Text, before: Bool { @breaks(who, before) == joined.breaks(who, before) }
+
+    if edit @broken is some(breaks) { breaks.changed.add(name) }
     @endings[name] = @ending(name).then(past)
   }
 
@@ -121,13 +135,33 @@ pub fn History.then(take self, later: History) -> History {
 
 // A way leaves by one of the `earlier` breaks, or gets to `endings` and then leaves by a later one.
 fn breaks_in_turn(take earlier: Breaks?, endings: Map<Text, Past>, later: Breaks) -> Breaks {
+  proved require if earlier is some(breaks) { breaks.is_current(endings) }
+  claim result.is_current(endings)
+  claim every who: Text {
+    past_in(result.endings, who).includes(past_in(endings, who).then(past_in(later.endings, who)))
+      and if old earlier is some(breaks) {
+        past_in(result.endings, who).includes(past_in(breaks.endings, who))
+      }
+  }
+
   is_first = earlier is none
   var breaks = earlier else Breaks { endings: Map(), changed: Set.of(endings.keys()) }
   var names = replace(edit breaks.changed, Set.of(later.endings.keys()))
   names.add_all(breaks.changed)
+  spec start = breaks
   for name in names {
-    past = (endings.get(name) else untouched).then(later.ending(name))
-    breaks.endings[name] = if is_first { past } else { breaks.ending(name).either(past) }
+    invariant identical(breaks.changed, start.changed) and every who: Text {
+      now = past_in(breaks.endings, who)
+      if names.has(who) and not _rest.has(who) {
+        now.includes(past_in(endings, who).then(past_in(later.endings, who)))
+          and (is_first or now.includes(past_in(start.endings, who)))
+      } else {
+        now == past_in(start.endings, who)
+      }
+    }
+
+    past = past_in(endings, name).then(past_in(later.endings, name))
+    breaks.endings[name] = if is_first { past } else { past_in(breaks.endings, name).either(past) }
   }
 
   breaks
@@ -144,31 +178,52 @@ pub fn History.either(self, other: History) -> History {
     if @meets(who, at, before) or other.meets(who, at, before) { result.meets(who, at, before) }
   }
 
+  claim every who: Text, before: Bool {
+    if @breaks(who, before) or other.breaks(who, before) { result.breaks(who, before) }
+  }
+
   var history = History {
     uses: @uses + other.uses,
     endings: either_endings(@endings, other.endings),
   }
 
-  if @breaks is some(breaks) { history.add_breaks(breaks.endings) }
-  if other.breaks is some(breaks) { history.add_breaks(breaks.endings) }
+  if @broken is some(breaks) { history.add_breaks(breaks.endings) }
+  if other.broken is some(breaks) { history.add_breaks(breaks.endings) }
   history
 }
 
 fn History.add_breaks(edit self, endings: Map<Text, Past>) {
-  all = if @breaks is some(breaks) { either_endings(breaks.endings, endings) } else { copy endings }
-  @breaks = Breaks { endings: all, changed: Set.of(all.keys() + @endings.keys()) }
+  claim @uses == old @uses and identical(@endings, old @endings)
+  claim every who: Text, before: Bool {
+    @breaks(who, before)
+      == ((old self).breaks(who, before) or past_in(endings, who).leaves_destroyed(before))
+  }
+
+  all = if @broken is some(breaks) { either_endings(breaks.endings, endings) } else { copy endings }
+  @broken = Breaks { endings: all, changed: Set.of(all.keys() + @endings.keys()) }
 }
 
 // The stretch is a break or a stop, so only the way that skips it goes on. The ways that get to its
 // end leave by a break, or are over.
 pub fn History.left(take self, is_break: Bool) -> History {
+  claim result.includes(old self)
+  claim every who: Text, before: Bool {
+    result.ends(who, before) == before
+      and result.breaks(who, before)
+        == ((old self).breaks(who, before) or (is_break and (old self).ends(who, before)))
+  }
+
+  claim every who: Text, at: Location, before: Bool {
+    result.meets(who, at, before) == (old self).meets(who, at, before)
+  }
+
   var history = History { uses: @uses }
-  if @breaks is some(breaks) { history.add_breaks(breaks.endings) }
+  if @broken is some(breaks) { history.add_breaks(breaks.endings) }
   if is_break { history.add_breaks(@endings) }
   history
 }
 
-// Both stretches run, with their steps mixed in any order.
+// Both stretches run, with their steps mixed in any order. No way breaks out of either.
 pub fn History.alongside(take self, other: History) -> History {
   claim result.includes(old self) and result.includes(other)
   claim every who: Text, before: Bool {
@@ -188,8 +243,9 @@ pub fn History.alongside(take self, other: History) -> History {
   }
 
   uses = raced_by(@uses, other.uses) + raced_by(other.uses, @uses)
+  @broken = none
   for name, past in other.endings {
-    invariant every who: Text {
+    invariant @broken is none and every who: Text {
       @ending(who)
         == if _rest.has(who) {
           (old self).ending(who)
@@ -241,7 +297,10 @@ fn raced_by(uses: [Use], rivals: [Use]) -> List<Use> {
 // participant matters, so a second round can start in every state that a later one can.
 pub fn History.repeated(self) -> History {
   claim result.includes(self)
-  claim every who: Text, before: Bool { result.ends(who, before) == @ends(who, before) }
+  claim every who: Text, before: Bool {
+    result.ends(who, before) == (@ends(who, before) or @breaks(who, before))
+  }
+
   claim every who: Text, at: Location, before: Bool {
     if @meets(who, at, before or @ends(who, before)) { result.meets(who, at, before) }
   }
@@ -250,7 +309,7 @@ pub fn History.repeated(self) -> History {
     Use { ..use, past: use.past.either(@ending(use.participant).then(use.past)) }
   })
 
-  some(breaks) = @breaks else return History { uses, endings: @endings }
+  some(breaks) = @broken else return History { uses, endings: @endings }
   History { uses, endings: either_endings(@endings, breaks.endings) }
 }
 
@@ -258,6 +317,10 @@ pub fn History.repeated(self) -> History {
 
 pub spec fn History.ends(self, who: Text, before: Bool) -> Bool {
   @ending(who).leaves_destroyed(before)
+}
+
+pub spec fn History.breaks(self, who: Text, before: Bool) -> Bool {
+  @broken is some(breaks) and past_in(breaks.endings, who).leaves_destroyed(before)
 }
 
 pub spec fn History.meets(self, who: Text, at: Location, before: Bool) -> Bool {
@@ -286,3 +349,12 @@ spec fn Use.is_of(self, who: Text, at: Location) -> Bool {
 }
 
 spec fn Past.leaves_destroyed(self, before: Bool) -> Bool { @destroyed or (before and @untouched) }
+
+spec fn Past.includes(self, other: Past) -> Bool { @either(other) == self }
+
+// Whether a break that came next would add nothing for the participants that haven't changed.
+spec fn Breaks.is_current(self, endings: Map<Text, Past>) -> Bool {
+  every who: Text {
+    @changed.has(who) or past_in(@endings, who).includes(past_in(endings, who))
+  }
+}

@@ -57,7 +57,7 @@ fn find_latecomers(uses: [Use]) -> Set<Text> {
 fn steps_history(steps: [Step]) -> History {
   claim covers(result, steps)
 
-  var history = History {}
+  var history = History.new()
   for index, step in steps {
     invariant covers(history, steps[..index])
 
@@ -78,7 +78,7 @@ fn step_history(step: Step) -> History {
     }
     :event(event) => History.of(event.at, event.participant, role_in(event.kind))
     :block(block) => block_history(block)
-    :note(_) => History {}
+    :note(_) => History.new()
   }
 }
 
@@ -88,7 +88,7 @@ fn block_history(block: Block) -> History {
   once = branches_history(block.branches, is_parallel: block.kind == :par)
   if block.kind is :break | :stop { return once.left(is_break: block.kind == :break) }
   entered = if block.kind == :loop { once.repeated() } else { once }
-  if block.may_be_skipped() { entered.either(History {}) } else { entered }
+  if block.may_be_skipped() { entered.either(History.new()) } else { entered }
 }
 
 // Joining two histories takes time for both, so the branches are joined by halves.
@@ -100,7 +100,7 @@ fn branches_history(branches: [Branch], is_parallel: Bool) -> History {
     every branch in branches { covers(result, branch.steps) }
   }
 
-  if branches.is_empty() { return History {} }
+  if branches.is_empty() { return History.new() }
   if branches is [only] { return steps_history(only.steps) }
 
   half = branches.size / 2
@@ -123,7 +123,8 @@ spec fn is_about_lifetime(warning: Warning) -> Bool {
 
 spec fn covers(history: History, steps: [Step]) -> Bool {
   covers_uses(history, steps) and every who: Text, before: Bool {
-    if destruction.ends(steps, who, before) { history.ends(who, before) }
+    (if destruction.ends(steps, who, before) { history.ends(who, before) })
+      and if destruction.breaks(steps, who, before) { history.breaks(who, before) }
   }
 }
 
@@ -143,6 +144,9 @@ spec fn covers_step(history: History, step: Step) -> Bool {
   (every who: Text, before: Bool {
     if destruction.step_ends(step, who, before) { history.ends(who, before) }
   })
+    and (every who: Text, before: Bool {
+      if destruction.step_breaks(step, who, before) { history.breaks(who, before) }
+    })
     and (every who: Text, at: Location, before: Bool {
       if destruction.step_meets(step, who, at, before) { history.meets(who, at, before) }
     })
