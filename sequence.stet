@@ -68,8 +68,14 @@ pub fn parse(text: Str) -> Diagram fails ParseError {
     }
   }
 
-  // With that exception, no reply is given a call that's below it, between other participants, or
-  // in another branch of a block that it's in.
+  // A block that ends the conversation is flagged if some way that leaves by its end has a call or
+  // an activation open. No other is, unless some channel is tangled.
+  claim if succeeds {
+    ways.are_exits_reported_rightly(result.steps, result.warnings)
+  }
+
+  // Unless its channel is tangled, no reply is given a call that's below it, between other
+  // participants, or in another branch of a block that it's in.
   claim if succeeds {
     every channel: pairing.Channel, at: Location, call: Location {
       if ways.lists(result.steps, channel, :pair(at, call))

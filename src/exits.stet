@@ -5,34 +5,115 @@ part of pairing
 // The ways that have left by one kind of block, since a round of a loop or the conversation began.
 type Exits {
   // How many of the pairing's branches were already being followed then.
-  depth: Size,
+  depth: Size = 0,
   // What those ways changed since then. A channel that none of them used isn't listed.
   ends: Outcomes = Map(),
   // The channels that may have changed since the last exit. The next one only has to look at these,
-  // so its cost doesn't grow with the number of participants. There are none to track until
-  // there has been an exit.
+  // so its cost doesn't grow with the number of participants. There are none to track until there
+  // has been an exit.
   stale: Set<Channel>? = none,
   // The channels that had been used, and may have had something open, at the last exit.
   busy: Set<Channel> = Set(),
-  // The blocks at whose ends some channel was busy.
-  culprits: List<Location> = [],
+  culprits: List<Culprit> = [],
 }
+
+// A block at whose end some channels were busy.
+data Culprit { at: Location, busy: ProofOnly<List<Channel>> }
 
 fn Exits.mark_stale(edit self, channel: Channel) {
   if edit @stale is some(stale) { stale.add(channel) }
 }
 
-// Adds the ways that leave by the block at `at`, given the pairing's changes at its end.
-fn Exits.add(edit self, at: Location, outer: [Changes], inner: Changes) {
-  stale = replace(edit @stale, Set()) else used_since(@depth, outer, inner)
-  for channel in stale {
-    @update(channel, change_since(@depth, outer, inner, channel))
+fn Exits.mark_all_stale(edit self, changes: Changes) {
+  claim identical(self, Exits { ..old self, stale: @stale })
+    and (@stale is none) == (old @stale is none)
+  claim if @stale is some(now) and old @stale is some(before) {
+    every each: Channel { now.has(each) == (before.has(each) or changes.has(each)) }
   }
 
-  if not @busy.is_empty() { @culprits.push(at) }
+  edit stale = @stale else return
+  for channel, _ in changes { stale.add(channel) }
 }
 
-fn Exits.update(edit self, channel: Channel, change: Change?) {
+// Adds the ways that leave by the block at `at`, given the pairing's changes at its end.
+fn Exits.add(edit self, at: Location, outer: [Changes], inner: Changes, graph: ProofOnly<Graph>) {
+  spec start = old self
+  proved require are_in(inner, graph) and every changes in outer { are_in(changes, graph) }
+  proved require @is_in(graph) and @is_current(outer, inner)
+  claim @depth == start.depth and @is_in(graph) and @is_current(outer, inner)
+  claim every each: Channel {
+    records(at, point(start.depth, outer, inner, each), start.trail(each), @trail(each))
+  }
+
+  stale = replace(edit @stale, Set()) else used_since(@depth, outer, inner)
+  prove every each: Channel {
+    stale.has(each)
+      or has_seen(
+        ends_on(start.ends, each),
+        start.busy.has(each),
+        point(start.depth, outer, inner, each),
+      )
+  }
+
+  for channel in stale {
+    invariant @depth == start.depth and @culprits == start.culprits and @stale is not none
+    invariant are_all_in(@ends, graph)
+    invariant every each: Channel {
+      if stale.has(each) and not _rest.has(each) {
+        updates(
+          ends_on(start.ends, each),
+          ends_on(@ends, each),
+          @busy.has(each),
+          point(start.depth, outer, inner, each),
+        )
+      } else {
+        ends_on(@ends, each) == ends_on(start.ends, each)
+          and @busy.has(each) == start.busy.has(each)
+      }
+    }
+
+    change = change_since(@depth, outer, inner, channel, graph)
+    @update(channel, change, graph)
+    proof updated(
+      ends_on(start.ends, channel),
+      change,
+      @busy.has(channel),
+      point(start.depth, outer, inner, channel),
+    )
+  }
+
+  prove every each: Channel {
+    updates(
+      ends_on(start.ends, each),
+      ends_on(@ends, each),
+      @busy.has(each),
+      point(start.depth, outer, inner, each),
+    )
+  }
+
+  if not @busy.is_empty() {
+    @culprits.push(Culprit { at, busy: proof_only(@busy.keys()) })
+  }
+
+  prove every each: Channel, place: Location {
+    blamed_for(@culprits, each).has(place)
+      == (blamed_for(start.culprits, each).has(place) or (place == at and @busy.has(each)))
+  }
+}
+
+fn Exits.update(edit self, channel: Channel, change: Change?, graph: ProofOnly<Graph>) {
+  spec start = old self
+  proved require are_all_in(@ends, graph) and if change is some(end) { end.is_in(graph) }
+  claim @depth == start.depth and @culprits == start.culprits and identical(@stale, start.stale)
+  claim are_all_in(@ends, graph)
+  claim ends_on(@ends, channel) == with_end(ends_on(start.ends, channel), change)
+  claim @busy.has(channel) == (change is some(end) and has_items(end.listed))
+  claim every other: Channel {
+    other == channel
+      or (ends_on(@ends, other) == ends_on(start.ends, other)
+        and @busy.has(other) == start.busy.has(other))
+  }
+
   if change is some(end) { @ends.get_or_insert(channel, []).push(end) }
   if change is some(end) and end.open != stacks.empty {
     @busy.add(channel)
@@ -42,16 +123,49 @@ fn Exits.update(edit self, channel: Channel, change: Change?) {
 }
 
 fn used_since(depth: Size, outer: [Changes], inner: Changes) -> Set<Channel> {
+  claim every each: Channel {
+    result.has(each) or point(depth, outer, inner, each).drift == (Drift {})
+  }
+
   var used = Set.of(inner.keys())
-  for index in depth..outer.size { used.extend(outer[index].keys()) }
+  for index in depth..outer.size {
+    invariant every each: Channel {
+      used.has(each)
+        or (not inner.has(each)
+          and drift_in(outer[..min(index, outer.size)], depth, each) == (Drift {}))
+    }
+
+    used.extend(outer[index].keys())
+  }
+
   used
 }
 
 // Returns what the branches from `depth` inward have done to the channel between them.
-fn change_since(depth: Size, outer: [Changes], inner: Changes, channel: Channel) -> Change? {
+fn change_since(
+  depth: Size,
+  outer: [Changes],
+  inner: Changes,
+  channel: Channel,
+  graph: ProofOnly<Graph>,
+) -> Change? {
+  proved require are_in(inner, graph) and every changes in outer { are_in(changes, graph) }
+  claim sums_up(result, point(depth, outer, inner, channel))
+  claim if result is some(change) { change.is_in(graph) }
+
   if outer.size < depth { return none }
   var total: Change? = none
-  for changes in outer[depth..] { total = in_turn(total, changes.get(channel)) }
+  for index in depth..outer.size {
+    invariant sums_up(total, Point {
+      open: open_in(outer[..index], channel),
+      drift: drift_in(outer[..index], depth, channel),
+    })
+
+    invariant if total is some(change) { change.is_in(graph) }
+
+    total = in_turn(total, outer[index].get(channel))
+  }
+
   in_turn(total, inner.get(channel))
 }
 

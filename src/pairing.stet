@@ -1,15 +1,15 @@
 // Pairs each reply with its call, and each deactivation with its activation, on every way through a
 // diagram at once.
 
-part exits, proofs/every_channel, proofs/exact_pairing, proofs/pairing
+part exits, proofs/every_channel, proofs/exact_pairing, proofs/exits, proofs/pairing
 
 import ./errors { ParseError }
 import ./layout
 import ./plain_stack { Stack }
 import ./stacks { Graph, Mark, Stacks }
-import ./tree { Block, Branch, Event, Location, Message, Step }
+import ./tree { Block, BlockKind, Branch, Event, Location, Message, Step }
 import ./warnings { Concern, Link, Warning }
-import ./ways { Finding, Way }
+import ./ways { Exit, Finding, Leaving, Way }
 
 // Each channel has a stack of its own, of what's open on it.
 pub type Channel = calls(Link) | activations(Text)
@@ -33,13 +33,16 @@ type Pairing {
   changes: Changes = Map(),
   outer_changes: List<Changes> = [],
   // Those of the innermost loop. Outside any loop, they end the conversation.
-  breaks: Exits = Exits { depth: 0 },
-  stops: Exits = Exits { depth: 0 },
+  breaks: Exits = Exits {},
+  stops: Exits = Exits {},
   warnings: List<Warning> = [],
   // How many more places the replies and deactivations may list, beyond the first of each.
   spare_places: Size,
 }
   claim are_in(@changes, @graph) and every changes in @outer_changes { are_in(changes, @graph) }
+  claim @breaks.is_in(@graph) and @breaks.is_current(@outer_changes, @changes)
+  claim @stops.is_in(@graph) and @stops.is_current(@outer_changes, @changes)
+  claim every warning in @warnings { warning.concern != :open_at_exit }
 
 // Fills in what each reply and deactivation closes, and returns warnings in no particular order.
 // It goes down the page, and fails as soon as they list more than `spare_places` extra places.
@@ -52,27 +55,62 @@ pub fn pair_steps(edit steps: List<Step>, spare_places: Size) -> List<Warning> {
     every channel: Channel { ways.is_reported_rightly(steps, result, channel) }
   }
 
-  var pairing = Pairing { spare_places }
-  changes = pairing.follow_branch(edit steps)
-  spec followed = pairing
-  for channel, ends in pairing.last_ends(changes) { pairing.warn_of_left_open(channel, ends) }
-
-  pairing.warn_of_culprits()
-  prove every each: Channel {
-    if layout.go_down(layout.lines(steps)) {
-      ways.is_reported_rightly(steps, pairing.warnings, each)
-    }
-  } by {
-    whole_diagram(steps, each, changes.get(each), followed.view(each), pairing.warnings)
+  claim if succeeds and layout.go_down(layout.lines(steps)) {
+    ways.are_exits_reported_rightly(steps, result)
   }
 
-  pairing.warnings
+  var pairing = Pairing { spare_places }
+  spec start = pairing
+  changes = pairing.follow_branch(edit steps)
+  spec followed = pairing
+  prove every by: Leaving, each: Channel {
+    start.point(by, each) == (Point { open: [:empty], drift: Drift {} })
+      and start.trail(by, each) == (Trail {})
+  }
+
+  prove followed.has_ended(steps)
+  outcomes = pairing.last_ends(changes)
+  for channel, ends in outcomes {
+    invariant pairing.continues(followed) and pairing.keeps_exits(followed)
+    invariant every each: Channel {
+      if _rest.has(each) {
+        pairing.view(each).faults == followed.view(each).faults
+      } else {
+        finishes(ends_on(outcomes, each), followed.view(each).faults, pairing.view(each).faults)
+      }
+    }
+
+    pairing.warn_of_left_open(channel, ends)
+  }
+
+  spec finished = pairing
+  at_exits = pairing.exit_warnings()
+  var found = pairing.warnings
+  found.append(at_exits)
+  proof if layout.go_down(layout.lines(steps)) {
+    after_diagram(finished, followed, start, steps, changes, outcomes, found)
+  }
+
+  found
 }
 
 // Returns what's open when the conversation ends, whether that's early or after `changes`.
 fn Pairing.last_ends(self, changes: Changes) -> Outcomes {
+  proved require are_in(changes, @graph)
+  claim are_all_in(result, @graph) and @has_last_ends(changes, result)
+
   var outcomes = @stops.ends
-  for channel, ends in @breaks.ends { outcomes.get_or_insert(channel, []).extend(ends) }
+  for channel, ends in @breaks.ends {
+    invariant are_all_in(outcomes, @graph)
+    invariant every each: Channel {
+      ends_on(outcomes, each)
+        == ends_on(@stops.ends, each)
+          + if _rest.has(each) { [] } else { ends_on(@breaks.ends, each) }
+    }
+
+    outcomes.get_or_insert(channel, []).extend(ends)
+  }
+
   collect(edit outcomes, changes, proof_only(@graph))
   outcomes
 }
@@ -80,10 +118,15 @@ fn Pairing.last_ends(self, changes: Changes) -> Outcomes {
 fn Pairing.warn_of_left_open(edit self, channel: Channel, ends: [Change]) {
   proved require ends.size > 0 and every end in ends { end.is_in(@graph) }
   spec before = (old self).view(channel).faults
-  claim @only_changed(channel, old self)
+  claim @only_changed(channel, old self) and finishes(ends, before, @view(channel).faults)
 
   open = @graph.union(ends.map(end => end.open))
+  prove every stack: Stack {
+    @graph.listed(open).has(stack) == any end in ends { end.listed.has(stack) }
+  }
+
   items = @graph.items(open)
+  prove every at: Location { items.has(at) == hold(stacks_in(ends), at) }
   for index, at in items {
     invariant @only_changed(channel, old self)
       and warns_of(items[..index], before, @view(channel).faults)
@@ -92,21 +135,30 @@ fn Pairing.warn_of_left_open(edit self, channel: Channel, ends: [Change]) {
   }
 }
 
-fn Pairing.warn_of_culprits(edit self) {
-  for at in @breaks.culprits + @stops.culprits {
-    @warnings.push(Warning { at, concern: :open_at_exit })
+fn Pairing.exit_warnings(self) -> List<Warning> {
+  claim every warning: Warning {
+    result.has(warning) == (warning.concern == :open_at_exit and @blames(warning.at))
   }
+
+  (@breaks.culprits + @stops.culprits).map(culprit => Warning {
+    at: culprit.at,
+    concern: :open_at_exit,
+  })
 }
 
 // Returns the branch's changes without applying them.
 fn Pairing.follow_branch(edit self, edit steps: List<Step>) -> Changes {
+  proved require @can_exit(1)
   claim terminates
   claim if succeeds { layout.are_alike(steps, old steps) }
   claim if succeeds {
     @continues(old self) and identical(@changes, old @changes) and are_in(result, @graph)
   }
 
-  claim if succeeds { @has_tried(old self, steps, result) }
+  claim if succeeds {
+    @has_tried(old self, steps, result) and @has_tracked(old self, steps)
+  }
+
   claim if succeeds { @has_spent(old self, ways.extra_places(steps)) }
 
   @enter_branch()
@@ -114,25 +166,60 @@ fn Pairing.follow_branch(edit self, edit steps: List<Step>) -> Changes {
   @leave_branch()
 }
 
-fn Pairing.enter_branch(edit self) { @outer_changes.push(replace(edit @changes, Map())) }
+fn Pairing.enter_branch(edit self) {
+  spec start = old self
+  claim identical(self, Pairing {
+    ..start,
+    changes: @changes,
+    outer_changes: start.outer_changes + [start.changes],
+  })
+
+  claim @has_entered(start)
+
+  @outer_changes.push(replace(edit @changes, Map()))
+  prove @outer_changes[..@outer_changes.size - 1] == (old self).outer_changes
+}
 
 fn Pairing.leave_branch(edit self) -> Changes {
-  for channel, _ in @changes {
-    @breaks.mark_stale(channel)
-    @stops.mark_stale(channel)
+  spec start = old self
+  claim identical(@outer_changes + [@changes], start.outer_changes)
+    and identical(result, start.changes)
+  claim identical(@graph, start.graph) and @warnings == start.warnings and @has_spent(start, 0)
+  claim @keeps_exits(start)
+    and @breaks.depth == start.breaks.depth
+    and @stops.depth == start.stops.depth
+
+  @breaks.mark_all_stale(@changes)
+  @stops.mark_all_stale(@changes)
+  outer = @outer_changes.pop() else panic("each branch pops what it pushed")
+  prove every depth: Size, each: Channel {
+    start.changes.has(each)
+      or point(depth, @outer_changes, outer, each)
+        == point(depth, start.outer_changes, start.changes, each)
   }
 
-  outer = @outer_changes.pop() else panic("each branch pops what it pushed")
   replace(edit @changes, outer)
 }
 
 fn Pairing.follow_steps(edit self, edit steps: List<Step>) {
-  spec entered = self
-  spec var done = List<Step>()
-  for edit step in steps {
-    invariant every each: Channel { agrees(done, each, entered.view(each), @view(each)) }
+  spec start = old self
+  proved require @can_exit(0)
+  claim if succeeds { layout.are_alike(steps, old steps) and @continues(start) }
+  claim if succeeds { @has_run(start, steps) and @has_tracked(start, steps) }
+  claim if succeeds { @has_spent(start, ways.extra_places(steps)) }
 
+  spec var done = List<Step>()
+  proof before_exits(self, 0)
+  for index, edit step in steps {
+    invariant @continues(start)
+      and done == steps[..index]
+      and @has_spent(start, ways.extra_places(done))
+    invariant every each: Channel { agrees(done, each, start.view(each), @view(each)) }
+    invariant @has_tracked(start, done)
+
+    spec before = self
     @follow_step(edit step)
+    proof after_step_exits(self, before, start, done, step)
     spec done = done + [step]
   }
 
@@ -140,10 +227,12 @@ fn Pairing.follow_steps(edit self, edit steps: List<Step>) {
 }
 
 fn Pairing.follow_step(edit self, edit step: Step) {
+  proved require @can_exit(0)
   claim if succeeds {
     layout.is_like(step, old step) and @has_followed(old self, step)
   }
 
+  claim if succeeds { @has_tracked_step(old self, step) }
   claim if succeeds { @has_spent(old self, ways.step_extra_places(step)) }
 
   match edit step {
@@ -159,7 +248,10 @@ fn Pairing.follow_step(edit self, edit step: Step) {
     :note(_) => {}
   }
 
-  proof if step is not :block(_) { after_simple_step(self, old self, step) }
+  proof if step is not :block(_) {
+    after_simple_step(self, old self, step)
+    after_no_exits(self, old self, step)
+  }
 }
 
 fn Pairing.follow_message(edit self, edit message: Message) {
@@ -194,35 +286,108 @@ fn Pairing.follow_event(edit self, edit event: Event) {
 
 // Only the way that skips the block goes on, so its changes are never applied.
 fn Pairing.follow_exit(edit self, edit block: Block) {
+  proved require block.kind is :break | :stop and @can_exit(0)
+  spec start = old self
+  claim if succeeds {
+    layout.is_like_block(block, old block) and @has_followed(start, :block(block))
+  }
+
+  claim if succeeds { @has_tracked_step(start, :block(block)) }
+  claim if succeeds { @has_spent(start, ways.branch_extra_places(block.branches)) }
+
   @enter_branch()
+  spec entered = self
   @follow_steps(edit block.branches[0].steps)
-  edit exits = if block.kind == :break { @breaks } else { @stops }
-  exits.add(block.at, @outer_changes, @changes)
+  spec last = self
+  @add_exit(block.kind, block.at)
+  proof after_own_exits(self, last, entered, block)
   _ = @leave_branch()
+  proof after_exit(self, start, block, last.changes)
+}
+
+fn Pairing.add_exit(edit self, kind: BlockKind, at: Location) {
+  proved require kind is :break | :stop
+  claim identical(self, Pairing { ..old self, breaks: @breaks, stops: @stops })
+  claim @continues(old self) and @has_left(old self, kind, at)
+
+  if kind == :break {
+    @breaks.add(at, @outer_changes, @changes, proof_only(@graph))
+  } else {
+    @stops.add(at, @outer_changes, @changes, proof_only(@graph))
+  }
 }
 
 // A loop is followed as if it were an opt, with more ways to its end. If one round leaves things as
 // it found them then so does any number of rounds, and otherwise the loop is reported.
 fn Pairing.follow_loop(edit self, edit block: Block) {
-  outer_breaks = replace(edit @breaks, Exits { depth: @outer_changes.size + 1 })
-  changes = @follow_branch(edit block.branches[0].steps)
-  var outcomes = replace(edit @breaks, outer_breaks).ends
+  proved require block.kind == :loop and @can_exit(0)
+  spec start = old self
+  claim if succeeds {
+    layout.is_like_block(block, old block) and @has_followed(start, :block(block))
+  }
+
+  claim if succeeds { @has_tracked_step(start, :block(block)) }
+  claim if succeeds { @has_spent(start, ways.branch_extra_places(block.branches)) }
+
+  (changes, breaks) = @follow_round(edit block.branches[0].steps)
+  spec broken = breaks
+  var outcomes = breaks.ends
   collect(edit outcomes, changes, proof_only(@graph))
-  for channel, ends in outcomes { @join_alternatives(block, channel, ends) }
+  spec tried = self
+  @join_choice(block, outcomes)
+  proof {
+    after_round(tried, start, block, changes, broken, outcomes)
+    after_block(self, tried, start, block, outcomes)
+    after_loop_exits(self, start, block)
+  }
+}
+
+// Returns the changes of the ways that get to the round's end, and the ways that break.
+fn Pairing.follow_round(edit self, edit steps: List<Step>) -> (Changes, Exits) {
+  proved require @can_exit(0)
+  spec start = old self
+  claim if succeeds { layout.are_alike(steps, old steps) }
+  claim if succeeds {
+    @continues(start)
+      and identical(@changes, start.changes)
+      and are_in(result.0, @graph)
+      and result.1.is_in(@graph)
+  }
+
+  claim if succeeds {
+    @has_tried(start, steps, result.0) and has_broken(steps, start, result.1)
+  }
+
+  claim if succeeds { @has_only_stopped(start, steps) }
+  claim if succeeds { @has_spent(start, ways.extra_places(steps)) }
+
+  outer_breaks = replace(edit @breaks, Exits { depth: @outer_changes.size + 1 })
+  spec entered = self
+  prove every each: Channel {
+    @point(:by_break, each) == (Point { open: start.view(each).open, drift: Drift {} })
+      and @trail(:by_break, each) == (Trail {})
+      and @point(:by_stop, each) == start.point(:by_stop, each)
+      and @trail(:by_stop, each) == start.trail(:by_stop, each)
+  }
+
+  changes = @follow_branch(edit steps)
+  (changes, replace(edit @breaks, outer_breaks))
 }
 
 fn Pairing.follow_choice(edit self, edit block: Block) {
-  proved require block.kind is :alt | :opt
+  proved require block.kind is :alt | :opt and @can_exit(0)
   spec start = old self
   spec line = old block.at.line
   claim if succeeds {
     layout.is_like_block(block, old block) and @has_followed(start, :block(block))
   }
 
+  claim if succeeds { @has_tracked_step(start, :block(block)) }
   claim if succeeds { @has_spent(start, ways.branch_extra_places(block.branches)) }
 
   var outcomes: Outcomes = Map()
   spec var done = List<Branch>()
+  proof before_exits(self, line)
   for index, edit branch in block.branches {
     invariant @continues(start) and identical(@changes, start.changes)
     invariant are_all_in(outcomes, @graph) and done == block.branches[..index]
@@ -230,22 +395,37 @@ fn Pairing.follow_choice(edit self, edit block: Block) {
 
     // The outcomes have the end of every way through the alternatives that are done.
     invariant @is_in_choice(start, done, line, outcomes)
+    invariant @has_tracked_branches(start, done, line)
 
     spec (before, earlier) = (self, outcomes)
     changes = @follow_branch(edit branch.steps)
     collect(edit outcomes, changes, proof_only(@graph))
     proof after_alternative(self, before, start, done, branch, line, earlier, changes, outcomes)
+    proof after_branch_exits(self, before, start, done, branch, line)
     spec done = done + [branch]
   }
 
   spec tried = self
+  @join_choice(block, outcomes)
+  proof {
+    after_alternatives(tried, start, block, outcomes)
+    after_block(self, tried, start, block, outcomes)
+    after_choice_exits(self, tried, start, block)
+  }
+}
+
+fn Pairing.join_choice(edit self, block: Block, outcomes: Outcomes) {
+  proved require block.kind != :par and are_all_in(outcomes, @graph)
+  claim @continues(old self) and @keeps_exits(old self) and @has_spent(old self, 0)
+  claim every each: Channel {
+    joins(block, ends_on(outcomes, each), (old self).view(each), @view(each))
+  }
+
   for channel, ends in outcomes {
-    invariant @has_joined(tried, block, outcomes, _rest)
+    invariant @has_joined(old self, block, outcomes, _rest)
 
     @join_alternatives(block, channel, ends)
   }
-
-  proof after_block(self, tried, start, block, outcomes)
 }
 
 fn collect(edit outcomes: Outcomes, changes: Changes, graph: ProofOnly<Graph>) {
@@ -301,6 +481,7 @@ fn Pairing.follow_parts(edit self, edit block: Block) {
     layout.is_like_block(block, old block) and @has_followed(start, :block(block))
   }
 
+  claim if succeeds { @has_tracked_step(start, :block(block)) }
   claim if succeeds { @has_spent(start, ways.branch_extra_places(block.branches)) }
 
   line = block.at.line
@@ -309,6 +490,7 @@ fn Pairing.follow_parts(edit self, edit block: Block) {
   proof before_block(self, line, outcomes)
   for index, edit part in block.branches {
     invariant @continues(start) and are_all_in(outcomes, @graph) and done == block.branches[..index]
+    invariant @keeps_exits(start)
     invariant @has_spent(start, ways.branch_extra_places(done))
 
     // The outcomes have what those parts opened, and only the older items are still in view.
@@ -331,6 +513,7 @@ fn Pairing.follow_parts(edit self, edit block: Block) {
   }
 
   proof after_block(self, tried, start, block, outcomes)
+  proof after_no_exits(self, start, :block(block))
 }
 
 // Each par that's nested in the part may copy all the sets inside it. Those grow with the places
@@ -343,11 +526,15 @@ fn Pairing.follow_part(edit self, edit steps: List<Step>) -> Changes {
     @continues(start) and identical(@changes, start.changes) and are_in(result, @graph)
   }
 
-  claim if succeeds { @has_tried(start, steps, result) }
+  claim if succeeds { @has_tried(start, steps, result) and @keeps_exits(start) }
   claim if succeeds { @has_spent(start, ways.extra_places(steps)) }
 
+  // No way leaves a part early. With these set aside, only its changes can need its nodes.
+  (breaks, stops) = (replace(edit @breaks, Exits {}), replace(edit @stops, Exits {}))
   mark = @graph.mark()
   changes = @follow_branch(edit steps)
+  @breaks = breaks
+  @stops = stops
   if not @graph.is_worth_compacting(mark) { return changes }
   compacted(edit @graph, mark, proof_only(start.graph), changes)
 }
@@ -379,13 +566,13 @@ fn compacted(edit graph: Graph, mark: Mark, marked: ProofOnly<Graph>, changes: C
 // Applies a part's changes, but leaves out the items from `line` or later.
 fn Pairing.keep_older(edit self, changes: Changes, line: Int) {
   proved require are_in(changes, @graph)
-  claim @continues(old self)
+  claim @continues(old self) and @keeps_exits(old self)
   claim every each: Channel {
     sets_aside(changes.get(each), line, (old self).view(each), @view(each))
   }
 
   for channel, change in changes {
-    invariant @continues(old self)
+    invariant @continues(old self) and @keeps_exits(old self)
     invariant every each: Channel {
       sets_aside(reached(changes, _rest, each), line, (old self).view(each), @view(each))
     }

@@ -1,6 +1,6 @@
 // Says, for the claims, what happens to calls and activations on the ways through a tree. It
 // follows one channel along one way at a time, with a plain stack, and shares only the type Channel
-// with the code that pairs them. A loop runs once or not at all.
+// with the code that pairs them. A loop runs once or not at all, and that round may end early.
 
 part proofs/sight, proofs/ways
 
@@ -60,7 +60,7 @@ pub spec fn Way.alongside(self, other: Way) -> Way {
   }
 }
 
-// Every way through the steps.
+// Every way through the steps, which gets to their end without leaving early.
 pub spec fn through(steps: [Step], channel: Channel) -> [Way] {
   claim result.size > 0
 
@@ -73,6 +73,12 @@ pub spec fn through_step(step: Step, channel: Channel) -> [Way] {
 
   match step {
     :block(block) if block.kind == :par => through_parts(block.branches, channel)
+
+    // Only the way that skips it goes on.
+    :block(block) if block.kind is :break | :stop => [Way {}]
+    :block(block) if block.kind == :loop => through_one(block.branches, channel)
+      + branch_exits(block.branches, channel, :by_break).map(exit => exit.way)
+      + [Way {}]
 
     // A block with a single branch may be skipped.
     :block(block) if block.branches.size == 1 => through_one(block.branches, channel) + [Way {}]
@@ -135,6 +141,83 @@ pub spec fn each_alongside_each(firsts: [Way], seconds: [Way]) -> [Way] {
     + seconds.map(second => last.alongside(second))
 }
 
+// A way that leaves some steps early, by the end of the block at `at`.
+pub spec data Exit { at: Location, way: Way }
+
+pub spec type Leaving = by_break | by_stop
+
+pub spec fn Leaving.kind(self) -> BlockKind {
+  if self == :by_break { :break } else { :stop }
+}
+
+// A break gets no further than its loop. A block that would leave a par is refused.
+pub spec fn Leaving.is_held_by(self, kind: BlockKind) -> Bool {
+  kind == :par or (kind == :loop and self == :by_break)
+}
+
+// Every way that leaves the steps by a break, or by a stop.
+pub spec fn exits(steps: [Step], channel: Channel, by: Leaving) -> [Exit] {
+  last = steps.last() else return []
+  earlier = steps[..steps.size - 1]
+  exits(earlier, channel, by)
+    + each_then_exit(through(earlier, channel), step_exits(last, channel, by))
+}
+
+pub spec fn step_exits(step: Step, channel: Channel, by: Leaving) -> [Exit] {
+  :block(block) = step else return []
+  if by.is_held_by(block.kind) { return [] }
+  inner = branch_exits(block.branches, channel, by)
+  if block.kind != by.kind() { return inner }
+  inner + each_then_exit(through_one(block.branches, channel), [Exit { at: block.at, way: Way {} }])
+}
+
+pub spec fn branch_exits(branches: [Branch], channel: Channel, by: Leaving) -> [Exit] {
+  last = branches.last() else return []
+  branch_exits(branches[..branches.size - 1], channel, by) + exits(last.steps, channel, by)
+}
+
+pub spec fn Way.then_exit(self, later: Exit) -> Exit {
+  Exit { at: later.at, way: @then(later.way) }
+}
+
+pub spec fn each_then_exit(firsts: [Way], seconds: [Exit]) -> [Exit] {
+  opaque
+
+  claim every first in firsts {
+    every second in seconds { result.has(first.then_exit(second)) }
+  }
+
+  claim every exit in result {
+    any first in firsts {
+      any second in seconds { exit == first.then_exit(second) }
+    }
+  }
+
+  last = firsts.last() else return []
+  each_then_exit(firsts[..firsts.size - 1], seconds) + seconds.map(second => last.then_exit(second))
+}
+
+// Every way that ends a whole diagram early: by a stop, or by a break that's in no loop.
+pub spec fn early_ends(steps: [Step], channel: Channel) -> [Exit] {
+  exits(steps, channel, :by_stop) + exits(steps, channel, :by_break)
+}
+
+// Whether some way ends a whole diagram by the block at `at`, and leaves something open.
+pub spec fn ends_open(steps: [Step], channel: Channel, at: Location) -> Bool {
+  any exit in early_ends(steps, channel) { exit.at == at and exit.way.opened != :empty }
+}
+
+// Whether a parsed diagram warns of each such block, and of no other unless it's tangled.
+pub spec fn are_exits_reported_rightly(steps: [Step], found: [Warning]) -> Bool {
+  every at: Location {
+    if found.has(Warning { at, concern: :open_at_exit }) {
+      any channel: Channel { ends_open(steps, channel, at) or is_tangled(steps, channel) }
+    } else {
+      every channel: Channel { not ends_open(steps, channel, at) }
+    }
+  }
+}
+
 pub spec type Finding =
   // A reply and its call, or a deactivation and its activation.
   | pair(Location, Location)
@@ -145,7 +228,12 @@ pub spec type Finding =
 // Whether some way through a whole diagram leads to the finding.
 pub spec fn can_happen(steps: [Step], channel: Channel, finding: Finding) -> Bool {
   finds(steps, channel, :empty, finding)
-    or (finding is :left_open(at) and any way in through(steps, channel) { way.opened.has(at) })
+    or (finding is :left_open(at) and may_stay_open(steps, channel, at))
+}
+
+pub spec fn may_stay_open(steps: [Step], channel: Channel, item: Location) -> Bool {
+  (any way in through(steps, channel) { way.opened.has(item) })
+    or any exit in early_ends(steps, channel) { exit.way.opened.has(item) }
 }
 
 // `start` is what's open when the steps begin.

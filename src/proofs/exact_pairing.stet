@@ -195,15 +195,21 @@ spec fn alternatives_are_exact(
     and (ends.size >= done.size or all.has(Way {}))
     and (every end in ends { is_growth_of(end.growth, all) })
     and if are_followed_exactly(done, channel, line, from) {
-      (every end in ends { are_ends(end.listed, all, from.open) }) and every finding: Finding {
-        if is_new(finding, from, to)
-            or any branch in done { ways.lists(branch.steps, channel, finding) } {
-          any start in from.open {
-            any branch in done { ways.finds(branch.steps, channel, start, finding) }
-          }
-        }
+      (every end in ends { are_ends(end.listed, all, from.open) })
+        and can_be_found(done, channel, from, to)
+    }
+}
+
+// Whether all that was reported in the branches happens from one of the starts.
+spec fn can_be_found(branches: [Branch], channel: Channel, from: View, to: View) -> Bool {
+  every finding: Finding {
+    if is_new(finding, from, to)
+        or any branch in branches { ways.lists(branch.steps, channel, finding) } {
+      any start in from.open {
+        any branch in branches { ways.finds(branch.steps, channel, start, finding) }
       }
     }
+  }
 }
 
 proof fn exact_next_alternative(
@@ -247,9 +253,7 @@ proof fn exact_choice(
   middle: View,
   to: View,
 ) {
-  require block.kind != :par, middle == (View { ..from, faults: middle.faults })
-  require alternatives_are_exact(block.branches, channel, block.at.line, from, ends, middle)
-  require alternatives_agree(block.branches, channel, block.at.line, from, ends, middle)
+  require block.kind != :par, ends_agree(block, channel, from, ends, middle)
   require joins_alternatives(block, ends, middle, to)
   claim step_is_exact(:block(block), channel, from, to)
 
@@ -257,18 +261,13 @@ proof fn exact_choice(
   all = ways.through_step(step, channel)
   may_idle = block.branches.size == 1 or ends.size < block.branches.size
   growth = shared_growth(ends, may_idle)
-  shared_growth_varies(ends, may_idle, all)
   prove may_become(from.growth, all, to.growth)
   if ways.step_is_tangled(step, channel)
       or any start in from.open { not ways.fits(start, layout.step_lines(step)) } {
     return
   }
 
-  prove every start in from.open { enters(start, block.branches, block.at.line) } by {
-    ways.fits_block(block, start)
-  }
-
-  prove are_followed_exactly(block.branches, channel, block.at.line, from)
+  prove can_be_found(block.branches, channel, from, middle)
   prove every start in from.open { start == (Way {}).end(start) }
   prove every end in ends {
     are_ends(end.listed, ways.through_step(step, channel), from.open)
@@ -280,7 +279,7 @@ proof fn exact_choice(
   prove every start in from.open {
     every way in all { ways.splits(way, start, block.at.line) }
   } by {
-    plain_stack.splits_at(:empty, start, block.at.line)
+    ways.block_splits(block, channel, start)
   }
 
   if any way in all { way.opened != :empty } {

@@ -68,11 +68,23 @@ spec fn with_end(ends: [Change], change: Change?) -> [Change] {
 
 // Whether this is a later state of the same branch.
 spec fn Pairing.continues(self, earlier: Pairing) -> Bool {
-  @graph.extends(earlier.graph) and identical(@outer_changes, earlier.outer_changes)
+  @graph.extends(earlier.graph)
+    and identical(@outer_changes, earlier.outer_changes)
+    and @breaks.depth == earlier.breaks.depth
+    and @stops.depth == earlier.stops.depth
+}
+
+// Whether no exit has been added since.
+spec fn Pairing.keeps_exits(self, earlier: Pairing) -> Bool {
+  identical(@breaks.ends, earlier.breaks.ends)
+    and @breaks.culprits == earlier.breaks.culprits
+    and identical(@stops.ends, earlier.stops.ends)
+    and @stops.culprits == earlier.stops.culprits
 }
 
 spec fn Pairing.only_changed(self, channel: Channel, earlier: Pairing) -> Bool {
   @continues(earlier)
+    and @keeps_exits(earlier)
     and every other: Channel { other == channel or @view(other) == earlier.view(other) }
 }
 
@@ -257,17 +269,8 @@ spec fn alternatives_agree(
     and every start in from.open {
       if enters(start, done, line) {
         (every way in all { ways.splits(way, start, line) })
-          and (every way in all {
-            (ends.size < done.size and way == (Way {}))
-              or any end in ends { end.listed.has(way.end(start)) }
-          })
-          and every branch in done {
-            every finding: Finding {
-              if ways.finds(branch.steps, channel, start, finding) {
-                ways.lists(branch.steps, channel, finding) or faults.has(finding)
-              }
-            }
-          }
+          and reach_ends(all, start, ends, ends.size < done.size)
+          and are_found(done, channel, start, faults)
       }
     }
 }
@@ -367,6 +370,81 @@ proof fn even_ways(all: [Way], start: Stack, open: [Stack], line: Int, growth: G
   claim not ways.differ(all, start)
 }
 
+spec fn reach_ends(all: [Way], start: Stack, ends: [Change], may_idle: Bool) -> Bool {
+  every way in all {
+    (may_idle and way == (Way {})) or any end in ends { end.listed.has(way.end(start)) }
+  }
+}
+
+spec fn are_found(branches: [Branch], channel: Channel, start: Stack, faults: [Finding]) -> Bool {
+  every branch in branches {
+    every finding: Finding {
+      if ways.finds(branch.steps, channel, start, finding) {
+        ways.lists(branch.steps, channel, finding) or faults.has(finding)
+      }
+    }
+  }
+}
+
+// Whether `ends` are right for all the ways that get to the end of an alt, an opt or a loop.
+spec fn ends_agree(block: Block, channel: Channel, from: View, ends: [Change], to: View) -> Bool {
+  opaque
+  step = Step.block(block)
+  all = ways.through_step(step, channel)
+  may_idle = block.branches.size == 1 or ends.size < block.branches.size
+  growth = shared_growth(ends, may_idle)
+  to == (View { ..from, faults: to.faults })
+    and keeps(to.faults, from.faults)
+    and (if ends.size == 0 { do_nothing(all) } else { ways.step_uses(step, channel) })
+    and (not may_idle or all.has(Way {}))
+    and all_grow(:exactly(0), all, growth)
+    and (growth != :varies or are_mixed(all))
+    and (every start in from.open {
+      if ways.fits(start, layout.step_lines(step)) {
+        reach_ends(all, start, ends, may_idle)
+          and are_found(block.branches, channel, start, to.faults)
+      }
+    })
+    and if not ways.step_is_tangled(step, channel)
+        and every start in from.open { ways.fits(start, layout.step_lines(step)) } {
+          (every end in ends { are_ends(end.listed, all, from.open) })
+            and can_be_found(block.branches, channel, from, to)
+        }
+}
+
+proof fn alternative_ends(block: Block, channel: Channel, from: View, ends: [Change], to: View) {
+  require block.kind is :alt | :opt
+  require alternatives_agree(block.branches, channel, block.at.line, from, ends, to)
+  claim ends_agree(block, channel, from, ends, to)
+
+  step = Step.block(block)
+  all = ways.through_step(step, channel)
+  may_idle = block.branches.size == 1 or ends.size < block.branches.size
+  prove alternatives_are_exact(block.branches, channel, block.at.line, from, ends, to)
+  prove every start in from.open {
+    if ways.fits(start, layout.step_lines(step)) { enters(start, block.branches, block.at.line) }
+  } by {
+    ways.fits_block(block, start)
+  }
+
+  shared_growth_varies(ends, may_idle, all)
+  prove all_grow(:exactly(0), all, shared_growth(ends, may_idle))
+  prove every start in from.open {
+    if ways.fits(start, layout.step_lines(step)) {
+      reach_ends(all, start, ends, may_idle)
+        and are_found(block.branches, channel, start, to.faults)
+    }
+  }
+
+  if ways.step_is_tangled(step, channel)
+      or any start in from.open { not ways.fits(start, layout.step_lines(step)) } {
+    return
+  }
+
+  prove are_followed_exactly(block.branches, channel, block.at.line, from)
+  prove every end in ends { are_ends(end.listed, all, from.open) }
+}
+
 proof fn whole_choice(
   block: Block,
   channel: Channel,
@@ -375,30 +453,27 @@ proof fn whole_choice(
   middle: View,
   to: View,
 ) {
-  require block.kind != :par
-  require alternatives_agree(block.branches, channel, block.at.line, from, ends, middle)
+  require block.kind != :par, ends_agree(block, channel, from, ends, middle)
   require joins_alternatives(block, ends, middle, to)
 
   claim step_agrees(:block(block), channel, from, to)
 
+  step = Step.block(block)
+  all = ways.through_step(step, channel)
+  growth = shared_growth(ends, block.branches.size == 1 or ends.size < block.branches.size)
   prove every start in from.open {
-    if ways.fits(start, layout.step_lines(:block(block))) {
-      enters(start, block.branches, block.at.line)
+    if ways.fits(start, layout.step_lines(step)) {
+      every way in all { to.open.has(way.end(start)) }
     }
-  } by {
-    ways.fits_block(block, start)
   }
 
   if ends.size > 0 {
-    all = ways.through_step(:block(block), channel)
-    growth = shared_growth(ends, block.branches.size == 1 or ends.size < block.branches.size)
-    prove all_grow(:exactly(0), all, growth)
     prove every start in from.open {
-      if enters(start, block.branches, block.at.line) and ways.differ(all, start) {
+      if ways.fits(start, layout.step_lines(step)) and ways.differ(all, start) {
         to.faults.has(:uneven(block.at))
       }
     } by {
-      plain_stack.splits_at(:empty, start, block.at.line)
+      ways.block_splits(block, channel, start)
       if is_even(to.open, block.at.line, growth) {
         even_ways(all, start, to.open, block.at.line, growth)
       }
@@ -633,14 +708,42 @@ spec fn warns_of(items: [Location], from: [Finding], to: [Finding]) -> Bool {
   }
 }
 
-spec fn finishes(change: Change?, from: [Finding], to: [Finding]) -> Bool {
+spec fn finishes(ends: [Change], from: [Finding], to: [Finding]) -> Bool {
   every finding: Finding {
     to.has(finding)
-      == (from.has(finding)
-        or (finding is :left_open(at)
-          and change is some(end)
-          and any stack in end.listed { stack.has(at) }))
+      == (from.has(finding) or (finding is :left_open(at) and hold(stacks_in(ends), at)))
   }
+}
+
+spec fn hold(open: [Stack], item: Location) -> Bool {
+  any stack in open { stack.has(item) }
+}
+
+// Whether the trail is right for the ways that leave a whole diagram.
+spec fn ends_early(steps: [Step], channel: Channel, by: Leaving, trail: Trail) -> Bool {
+  exits_agree(steps, channel, by, Point { open: [:empty], drift: Drift {} }, Trail {}, trail)
+}
+
+proof fn whole_trail(steps: [Step], channel: Channel, by: Leaving, trail: Trail) {
+  require ends_early(steps, channel, by, trail), layout.go_down(layout.lines(steps))
+
+  all = ways.exits(steps, channel, by)
+  claim every exit in all {
+    exit.way.opened == :empty or (trail.open.has(exit.way.opened) and trail.blamed.has(exit.at))
+  }
+
+  claim ways.is_tangled(steps, channel) or every stack in trail.open {
+    any exit in all { stack == exit.way.opened }
+  }
+
+  claim ways.is_tangled(steps, channel) or every at in trail.blamed {
+    any exit in all { exit.at == at and exit.way.opened != :empty }
+  }
+
+  prove ways.fits(:empty, layout.lines(steps))
+  prove every exit in all { exit.way.end(:empty) == exit.way.opened }
+  prove is_covered(all, Drift {}, :empty, trail)
+  prove ways.is_tangled(steps, channel) or only_adds(all, [:empty], Trail {}, trail)
 }
 
 proof fn whole_diagram(
@@ -648,19 +751,51 @@ proof fn whole_diagram(
   channel: Channel,
   change: Change?,
   followed: View,
+  stops: Trail,
+  breaks: Trail,
+  ends: [Change],
   found: [Warning],
 ) {
   require branch_agrees(steps, channel, branch_view([:empty], none, []), change, followed)
-  require finishes(change, followed.faults, faults_in(found, channel))
-  claim if layout.go_down(layout.lines(steps)) { ways.is_reported_rightly(steps, found, channel) }
+  require ends_early(steps, channel, :by_stop, stops), ends_early(steps, channel, :by_break, breaks)
+  require every stack: Stack {
+    stacks_in(ends).has(stack)
+      == (stops.open.has(stack)
+        or breaks.open.has(stack)
+        or (change is some(end) and end.listed.has(stack)))
+  }
 
-  prove if layout.go_down(layout.lines(steps)) { ways.fits(:empty, layout.lines(steps)) }
+  require finishes(ends, followed.faults, faults_in(found, channel)),
+    layout.go_down(layout.lines(steps))
+  claim ways.is_reported_rightly(steps, found, channel)
 
-  if ways.is_tangled(steps, channel) or not layout.go_down(layout.lines(steps)) { return }
+  prove ways.fits(:empty, layout.lines(steps))
 
+  whole_trail(steps, channel, :by_stop, stops)
+  whole_trail(steps, channel, :by_break, breaks)
+  prove every way in ways.through(steps, channel) {
+    way.opened == :empty or stacks_in(ends).has(way.opened)
+  }
+
+  prove every at: Location {
+    if ways.may_stay_open(steps, channel, at) { hold(stacks_in(ends), at) }
+  }
+
+  if ways.is_tangled(steps, channel) { return }
+
+  prove is_exact(
+    steps,
+    channel,
+    branch_view([:empty], none, []),
+    branch_view([:empty], change, followed.faults),
+  )
   if change is some(end) {
     prove every stack in end.listed {
       any way in ways.through(steps, channel) { stack == way.opened }
     }
+  }
+
+  prove every at: Location {
+    if hold(stacks_in(ends), at) { ways.may_stay_open(steps, channel, at) }
   }
 }

@@ -23,8 +23,15 @@ spec fn leave_open(all: [Way], item: Location) -> Bool {
   any way in all { way.opened.has(item) }
 }
 
+spec fn exit_with(all: [Exit], item: Location) -> Bool {
+  any exit in all { exit.way.opened.has(item) }
+}
+
 proof fn was_opened(steps: [Step], channel: Channel, item: Location) {
-  claim if leave_open(through(steps, channel), item) { has_act(steps, channel, :opens, item) }
+  claim if leave_open(through(steps, channel), item)
+      or exit_with(exits(steps, channel, :by_break), item) {
+    has_act(steps, channel, :opens, item)
+  }
 
   if steps.last() is some(last) {
     was_opened(steps[..steps.size - 1], channel, item)
@@ -33,7 +40,8 @@ proof fn was_opened(steps: [Step], channel: Channel, item: Location) {
 }
 
 proof fn was_opened_in_step(step: Step, channel: Channel, item: Location) {
-  claim if leave_open(through_step(step, channel), item) {
+  claim if leave_open(through_step(step, channel), item)
+      or exit_with(step_exits(step, channel, :by_break), item) {
     step_has_act(step, channel, :opens, item)
   }
 
@@ -42,7 +50,8 @@ proof fn was_opened_in_step(step: Step, channel: Channel, item: Location) {
 
 proof fn was_opened_in_branches(branches: [Branch], channel: Channel, item: Location) {
   claim if leave_open(through_one(branches, channel), item)
-      or leave_open(through_parts(branches, channel), item) {
+      or leave_open(through_parts(branches, channel), item)
+      or exit_with(branch_exits(branches, channel, :by_break), item) {
     any branch in branches { has_act(branch.steps, channel, :opens, item) }
   }
 

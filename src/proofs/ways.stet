@@ -33,8 +33,13 @@ spec fn are_from(ways: [Way], page: [Line]) -> Bool {
   every way in ways { is_from(way.opened, page) }
 }
 
+spec fn leave_from(all: [Exit], page: [Line]) -> Bool {
+  every exit in all { is_from(exit.way.opened, page) }
+}
+
 proof fn opened_here(steps: [Step], channel: Channel) {
   claim are_from(through(steps, channel), layout.lines(steps))
+  claim leave_from(exits(steps, channel, :by_break), layout.lines(steps))
 
   if steps.last() is some(last) {
     opened_here(steps[..steps.size - 1], channel)
@@ -44,6 +49,7 @@ proof fn opened_here(steps: [Step], channel: Channel) {
 
 proof fn opened_in_step(step: Step, channel: Channel) {
   claim are_from(through_step(step, channel), layout.step_lines(step))
+  claim leave_from(step_exits(step, channel, :by_break), layout.step_lines(step))
 
   if step is :block(block) { opened_in_branches(block.kind, block.branches, channel) }
 }
@@ -51,6 +57,7 @@ proof fn opened_in_step(step: Step, channel: Channel) {
 proof fn opened_in_branches(kind: BlockKind, branches: [Branch], channel: Channel) {
   claim are_from(through_one(branches, channel), layout.branch_lines(kind, branches))
   claim are_from(through_parts(branches, channel), layout.branch_lines(kind, branches))
+  claim leave_from(branch_exits(branches, channel, :by_break), layout.branch_lines(kind, branches))
 
   if branches.last() is some(last) {
     opened_in_branches(kind, branches[..branches.size - 1], channel)
@@ -99,6 +106,60 @@ pub proof fn fits_branch(steps: [Step], channel: Channel, start: Stack, line: In
   prove every way in through(steps, channel) { splits(way, start, line) } by {
     plain_stack.splits_at(way.opened, way.leftover(start), line)
   }
+}
+
+pub proof fn block_splits(block: Block, channel: Channel, start: Stack) {
+  require fits(start, layout.step_lines(:block(block)))
+  claim every way in through_step(:block(block), channel) { splits(way, start, block.at.line) }
+
+  opened_in_step(:block(block), channel)
+  page = layout.step_lines(:block(block))
+  prove page[0].at == block.at and every line in page { line.at.line >= block.at.line }
+  prove every way in through_step(:block(block), channel) { splits(way, start, block.at.line) } by {
+    plain_stack.splits_at(way.opened, way.leftover(start), block.at.line)
+  }
+}
+
+// A loop, a break or a stop, in terms of its steps.
+pub proof fn only_branch(block: Block, channel: Channel) {
+  require block.kind is not :alt | :par
+
+  (step, steps) = (Step.block(block), block.branches[0].steps)
+  claim through_one(block.branches, channel) == through(steps, channel)
+  claim every by: Leaving {
+    branch_exits(block.branches, channel, by) == exits(steps, channel, by)
+  }
+
+  claim step_uses(step, channel) == uses(steps, channel)
+  claim step_is_tangled(step, channel) == is_tangled(steps, channel)
+  claim every start: Stack {
+    if fits(start, layout.step_lines(step)) { fits(start, layout.lines(steps)) }
+  } by {
+    fits_block(block, start)
+    fits_branch(steps, channel, start, block.at.line)
+  }
+}
+
+pub spec fn are_through_loop(all: [Way], rounds: [Way], breaks: [Exit]) -> Bool {
+  all.has(Way {})
+    and (every way in rounds { all.has(way) })
+    and (every exit in breaks { all.has(exit.way) })
+    and every way in all {
+      way == (Way {}) or rounds.has(way) or any exit in breaks { exit.way == way }
+    }
+}
+
+pub proof fn through_loop(block: Block, channel: Channel) {
+  require block.kind == :loop
+
+  steps = block.branches[0].steps
+  claim are_through_loop(
+    through_step(:block(block), channel),
+    through(steps, channel),
+    exits(steps, channel, :by_break),
+  )
+
+  only_branch(block, channel)
 }
 
 pub spec fn splits(way: Way, start: Stack, line: Int) -> Bool {
