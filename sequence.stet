@@ -92,6 +92,9 @@ pub fn parse(text: Str) -> Diagram fails ParseError {
       and result.participants.keys() == meaning.participants(all, all)
   }
 
+  // No way leaves a par with its other parts half done.
+  claim if succeeds { not layout.has_exit_from_par(layout.lines(result.steps)) }
+
   // No step has a name of more than 200 characters, even where a short alias was written.
   claim if succeeds {
     every line in layout.lines(result.steps) {

@@ -23,11 +23,13 @@ pub fn build(take statements: List<Statement>) -> Outline {
   spec all = old statements
   claim if succeeds { layout.lines(result.steps) == meaning.lines(all, all) }
   claim if succeeds { layout.go_down(layout.lines(result.steps)) }
+  claim if succeeds { not layout.has_exit_from_par(layout.lines(result.steps)) }
   claim if succeeds { result.participants.keys() == meaning.participants(all, all) }
 
   var builder = Builder { roster: Roster.new(statements) }
   for index, statement in take statements {
     invariant builder.lines() == meaning.lines(all[..index], all)
+    invariant builder.is_well_nested()
 
     // Its participants are those that have been mentioned so far.
     invariant builder.listed() == meaning.participants(all[..index], all)
@@ -55,6 +57,8 @@ fn Builder.add(edit self, take statement: Statement) {
     @listed() == meaning.mentioning((old self).listed(), meaning.names_in(old statement), all)
   }
 
+  claim if succeeds and (old self).is_well_nested() { @is_well_nested() }
+
   at = statement.at
   match take statement.content {
     :declaration(participant) => _ = @roster.mention(participant.name, at)
@@ -80,6 +84,8 @@ fn Builder.add(edit self, take statement: Statement) {
 
 // A break leaves the blocks around it as far as the innermost loop, and a stop leaves them all.
 fn Builder.would_leave_par(self, kind: BlockKind) -> Bool {
+  claim result == layout.leaves_par(kind, @kinds())
+
   match kind {
     :break => @open_blocks.last_where(block => block.kind is :loop | :par)?.kind == :par
     :stop => @open_blocks.any(block => block.kind == :par)
@@ -156,6 +162,12 @@ fn Builder.place(edit self, take step: Step) {
 // What a builder holds so far, for the claims.
 
 spec fn Builder.listed(self) -> [Text] { @roster.mentioned.keys() }
+
+spec fn Builder.kinds(self) -> [BlockKind] { @open_blocks.map(block => block.kind) }
+
+spec fn Builder.is_well_nested(self) -> Bool {
+  layout.open_kinds(@lines()) == @kinds() and not layout.has_exit_from_par(@lines())
+}
 
 spec fn Builder.lines(self) -> [Line] { layout.lines(@steps) + open_lines(@open_blocks) }
 

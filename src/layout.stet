@@ -79,6 +79,31 @@ pub spec fn go_down(page: [Line]) -> Bool {
   }
 }
 
+// The kinds of the blocks that have begun on these lines and haven't ended, outermost first.
+pub spec fn open_kinds(page: [Line]) -> [BlockKind] {
+  last = page.last() else return []
+  earlier = open_kinds(page[..page.size - 1])
+  match last.form {
+    :start(kind) => earlier + [kind]
+    :end if earlier.size > 0 => earlier[..earlier.size - 1]
+    else => earlier
+  }
+}
+
+// Whether a stop has a par around it, or a break has one with no loop in between.
+pub spec fn has_exit_from_par(page: [Line]) -> Bool {
+  last = page.last() else return false
+  earlier = page[..page.size - 1]
+  has_exit_from_par(earlier)
+    or (last.form is :start(kind) and leaves_par(kind, open_kinds(earlier)))
+}
+
+pub spec fn leaves_par(kind: BlockKind, around: [BlockKind]) -> Bool {
+  any i in 0..around.size {
+    around[i] == :par and (kind == :stop or (kind == :break and not around[i..].has(:loop)))
+  }
+}
+
 // Every message, from every branch, in written order.
 pub spec fn messages(steps: [Step]) -> [Message] {
   last = steps.last() else return []
