@@ -1,5 +1,5 @@
 // Rules that hold for any text.
-import sequence { Step }
+import sequence { Message, Step, Warning }
 import ./scripts
 
 // Returns the lines that a tree accounts for, in the tree's order.
@@ -88,4 +88,37 @@ test "a long diagram with many participants and branches is checked" {
   expect diagram.participants.size == 5001
   expect diagram.warnings.map(warning => warning.concern)
     == [:not_created("W77"), :destroyed("W77")]
+}
+
+// Returns what's said of the steps outside the lines from `first` to `last`, apart from what's left
+// open at the end.
+fn said_outside(lines: [Text], first: Int, last: Int) -> (List<Warning>, List<Message>) {
+  diagram = sequence.parse(lines.join("\n"))
+  (
+    diagram.warnings.filter(warning => {
+      not first <= warning.at.line <= last
+        and warning.concern is not :unanswered_call(_) | :left_active(_)
+    }),
+    diagram.messages().filter(message => not first <= message.at.line <= last),
+  )
+}
+
+test "what's in a stop has no effect on any step outside it" {
+  set_time_limit(120s)
+  acts: List<scripts.Act> = [:call, :call, :reply, :activate, :deactivate, :destroy]
+  var count = 0
+  for seed in 0..1000 {
+    script = scripts.draw(seed, 30, acts, scripts.with_exits)
+    for stop in scripts.groups_in(script.items) {
+      has_break = scripts.groups_in(stop.branches[0]).any(group => group.shape == :break)
+      if stop.shape != :stop or has_break { continue }
+      lines = script.text.lines().map(line => "{line}")
+      emptied: List<Text> =
+        List.filled_by(lines.size, i => if stop.line <= i < stop.end - 1 { "" } else { lines[i] })
+      expect said_outside(lines, stop.line, stop.end) == said_outside(emptied, stop.line, stop.end)
+      count += 1
+    }
+  }
+
+  expect count > 500
 }
