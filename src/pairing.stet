@@ -177,7 +177,6 @@ fn Pairing.enter_branch(edit self) {
   claim @has_entered(start)
 
   @outer_changes.push(replace(edit @changes, Map()))
-  prove @outer_changes[..@outer_changes.size - 1] == (old self).outer_changes
 }
 
 fn Pairing.leave_branch(edit self) -> Changes {
@@ -192,12 +191,6 @@ fn Pairing.leave_branch(edit self) -> Changes {
   @breaks.mark_all_stale(@changes)
   @stops.mark_all_stale(@changes)
   outer = @outer_changes.pop() else panic("each branch pops what it pushed")
-  prove every depth: Size, each: Channel {
-    start.changes.has(each)
-      or point(depth, @outer_changes, outer, each)
-        == point(depth, start.outer_changes, start.changes, each)
-  }
-
   replace(edit @changes, outer)
 }
 
@@ -209,12 +202,14 @@ fn Pairing.follow_steps(edit self, edit steps: List<Step>) {
   claim if succeeds { @has_spent(start, ways.extra_places(steps)) }
 
   spec var done = List<Step>()
-  proof before_exits(self, 0)
+  proof before_exits(self)
   for index, edit step in steps {
     invariant @continues(start)
       and done == steps[..index]
       and @has_spent(start, ways.extra_places(done))
     invariant every each: Channel { agrees(done, each, start.view(each), @view(each)) }
+
+    // The exits have gained just the ways that leave those steps early.
     invariant @has_tracked(start, done)
 
     spec before = self
@@ -387,15 +382,17 @@ fn Pairing.follow_choice(edit self, edit block: Block) {
 
   var outcomes: Outcomes = Map()
   spec var done = List<Branch>()
-  proof before_exits(self, line)
   for index, edit branch in block.branches {
-    invariant @continues(start) and identical(@changes, start.changes)
     invariant are_all_in(outcomes, @graph) and done == block.branches[..index]
-    invariant @has_spent(start, ways.branch_extra_places(done))
+
+    // Each alternative starts from the same point, and adds its own exits and places.
+    invariant @continues(start)
+      and identical(@changes, start.changes)
+      and @has_tracked_branches(start, done, line)
+      and @has_spent(start, ways.branch_extra_places(done))
 
     // The outcomes have the end of every way through the alternatives that are done.
     invariant @is_in_choice(start, done, line, outcomes)
-    invariant @has_tracked_branches(start, done, line)
 
     spec (before, earlier) = (self, outcomes)
     changes = @follow_branch(edit branch.steps)
@@ -490,7 +487,6 @@ fn Pairing.follow_parts(edit self, edit block: Block) {
   proof before_block(self, line, outcomes)
   for index, edit part in block.branches {
     invariant @continues(start) and are_all_in(outcomes, @graph) and done == block.branches[..index]
-    invariant @keeps_exits(start)
     invariant @has_spent(start, ways.branch_extra_places(done))
 
     // The outcomes have what those parts opened, and only the older items are still in view.

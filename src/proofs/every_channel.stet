@@ -308,24 +308,7 @@ spec fn Pairing.has_entered(self, outer: Pairing) -> Bool {
     }
 }
 
-proof fn before_exits(now: Pairing, line: Int) {
-  claim now.has_tracked(now, []), now.has_tracked_branches(now, [], line)
-
-  prove every by: Leaving, each: Channel {
-    exits_agree([], each, by, now.point(by, each), now.trail(by, each), now.trail(by, each))
-      and branch_exits_agree(
-        [],
-        each,
-        by,
-        line,
-        now.point(by, each),
-        now.trail(by, each),
-        now.trail(by, each),
-      )
-  } by {
-    no_exits_yet(each, by, line, now.point(by, each), now.trail(by, each))
-  }
-}
+proof fn before_exits(now: Pairing) { claim now.has_tracked(now, []) }
 
 proof fn after_no_exits(now: Pairing, start: Pairing, step: Step) {
   require now.keeps_exits(start), if step is :block(block) { block.kind == :par }
@@ -338,8 +321,6 @@ proof fn after_no_exits(now: Pairing, start: Pairing, step: Step) {
       start.trail(by, each),
       now.trail(by, each),
     )
-  } by {
-    no_exits(step, each, by, start.point(by, each), start.trail(by, each))
   }
 }
 
@@ -361,9 +342,7 @@ proof fn after_step_exits(now: Pairing, before: Pairing, start: Pairing, done: [
       now.trail(by, each),
     )
   } by {
-    point_of_view(start, by, each)
     point_of_view(before, by, each)
-    prove before.base(by, each) == start.base(by, each)
     next_step_exits(
       done,
       step,
@@ -439,7 +418,7 @@ proof fn after_choice_exits(now: Pairing, tried: Pairing, start: Pairing, block:
   }
 }
 
-// Whether the round's ways are in `changes`, or else in the Exits that the loop had to itself.
+// Whether the Exits that a loop had to itself has the ways that break out of its steps.
 spec fn has_broken(steps: [Step], start: Pairing, breaks: Exits) -> Bool {
   every each: Channel {
     exits_agree(
@@ -505,9 +484,7 @@ proof fn after_loop_exits(now: Pairing, start: Pairing, block: Block) {
       now.trail(by, each),
     )
   } by {
-    if by == :by_break {
-      no_exits(:block(block), each, by, start.point(by, each), start.trail(by, each))
-    } else {
+    if by == :by_stop {
       only_branch_exits(
         block,
         each,
@@ -545,9 +522,7 @@ proof fn after_own_exits(now: Pairing, last: Pairing, start: Pairing, block: Blo
       now.trail(by, each),
     )
   } by {
-    point_of_view(start, by, each)
     point_of_view(last, by, each)
-    prove last.base(by, each) == start.base(by, each)
     if by.kind() == block.kind {
       own_exits(
         block,

@@ -261,13 +261,11 @@ proof fn exact_choice(
   all = ways.through_step(step, channel)
   may_idle = block.branches.size == 1 or ends.size < block.branches.size
   growth = shared_growth(ends, may_idle)
-  prove may_become(from.growth, all, to.growth)
   if ways.step_is_tangled(step, channel)
       or any start in from.open { not ways.fits(start, layout.step_lines(step)) } {
     return
   }
 
-  prove can_be_found(block.branches, channel, from, middle)
   prove every start in from.open { start == (Way {}).end(start) }
   prove every end in ends {
     are_ends(end.listed, ways.through_step(step, channel), from.open)

@@ -263,16 +263,6 @@ spec fn branch_exits_agree(
         }
 }
 
-proof fn no_exits_yet(channel: Channel, by: Leaving, line: Int, from: Point, trail: Trail) {
-  claim exits_agree([], channel, by, from, trail, trail)
-  claim branch_exits_agree([], channel, by, line, from, trail, trail)
-}
-
-proof fn no_exits(step: Step, channel: Channel, by: Leaving, from: Point, trail: Trail) {
-  require ways.step_exits(step, channel, by).size == 0
-  claim step_exits_agree(step, channel, by, from, trail, trail)
-}
-
 // ---- Steps in turn
 
 proof fn drift_in_turn(base: Drift, from: View, firsts: [Way], middle: View, second: Way) {
@@ -280,9 +270,6 @@ proof fn drift_in_turn(base: Drift, from: View, firsts: [Way], middle: View, sec
   require may_become(from.growth, firsts, middle.growth)
   claim middle.point(base).drift.is_undone_by(second)
     == every first in firsts { from.point(base).drift.is_undone_by(first.then(second)) }
-
-  prove every first in firsts { adds_up(first, second, first.then(second)) }
-  prove grows(from.growth, firsts[0], middle.growth)
 }
 
 proof fn tracked_in_turn(
@@ -363,16 +350,6 @@ proof fn added_in_turn(
   } by {
     ways.then_runs_both(first, second.way, start)
   }
-
-  prove every middle in middles {
-    every second in seconds {
-      any start in starts {
-        any exit in ways.each_then_exit(firsts, seconds) {
-          exit.at == second.at and exit.way.end(start) == second.way.end(middle)
-        }
-      }
-    }
-  }
 }
 
 proof fn both_added(
@@ -423,9 +400,6 @@ proof fn next_step_exits(
   seconds = ways.step_exits(step, channel, by)
   later = ways.each_then_exit(firsts, seconds)
   (drift, reached) = (from.point(base).drift, middle.point(base).drift)
-  prove steps[..steps.size - 1] == done and steps[done.size] == step
-  prove ways.exits(steps, channel, by) == earlier + later
-  prove ways.uses(steps, channel) == (ways.uses(done, channel) or ways.step_uses(step, channel))
   tracked_in_turn(
     done,
     channel,
@@ -462,9 +436,6 @@ proof fn next_step_exits(
     ways.fits_in_turn(done, step, channel, start)
   }
 
-  prove is_exact(done, channel, from, middle)
-  prove are_ends(middle.open, firsts, from.open)
-  prove every start in middle.open { ways.fits(start, layout.step_lines(step)) }
   added_in_turn(from.open, firsts, middle.open, seconds, between, after)
   both_added(earlier, later, from.open, before, between, after)
 }
@@ -489,8 +460,6 @@ proof fn next_branch_exits(
   branches = done + [branch]
   earlier = ways.branch_exits(done, channel, by)
   later = ways.exits(branch.steps, channel, by)
-  prove branches[..branches.size - 1] == done and branches[done.size] == branch
-  prove ways.branch_exits(branches, channel, by) == earlier + later
   prove is_tracked(
     earlier + later,
     from.drift,
@@ -502,8 +471,6 @@ proof fn next_branch_exits(
     if enters(start, branches, line) {
       enters(start, done, line) and ways.fits(start, layout.lines(branch.steps))
     }
-  } by {
-    ways.fits_branch(branch.steps, channel, start, line)
   }
 
   prove every start in from.open {
@@ -531,8 +498,6 @@ proof fn passed_exits(
   require branch_exits_agree(block.branches, channel, by, block.at.line, from, before, after)
   claim step_exits_agree(:block(block), channel, by, from, before, after)
 
-  prove ways.step_exits(:block(block), channel, by)
-    == ways.branch_exits(block.branches, channel, by)
   prove every start in from.open {
     if ways.fits(start, layout.step_lines(:block(block))) {
       enters(start, block.branches, block.at.line)
@@ -554,9 +519,6 @@ proof fn only_branch_exits(
   require exits_agree(block.branches[0].steps, channel, by, from, before, after)
   claim step_exits_agree(:block(block), channel, by, from, before, after)
 
-  no_exits_yet(channel, by, block.at.line, from, before)
-  next_branch_exits([], block.branches[0], channel, by, block.at.line, from, before, before, after)
-  prove block.branches == [block.branches[0]]
   passed_exits(block, channel, by, from, before, after)
 }
 
@@ -566,8 +528,6 @@ proof fn recorded(at: Location, here: Point, before: Trail, after: Trail) {
   all = [Exit { at, way: Way {} }]
   claim is_tracked(all, here.drift, false, before, after), only_adds(all, here.open, before, after)
   claim every start in here.open { is_covered(all, here.drift, start, after) }
-
-  prove every start in here.open { all[0].way.end(start) == start }
 }
 
 // `from` and `last` are the views at the start and the end of the block's branch.
@@ -594,7 +554,6 @@ proof fn own_exits(
   later = ways.each_then_exit(firsts, seconds)
   (drift, reached) = (from.point(base).drift, last.point(base).drift)
   ways.only_branch(block, channel)
-  prove ways.step_exits(step, channel, by) == earlier + later
   recorded(block.at, last.point(base), between, after)
   tracked_in_turn(steps, channel, earlier, seconds, false, base, from, last, before, between, after)
   prove every start in from.open {
@@ -604,7 +563,6 @@ proof fn own_exits(
   } by {
     prove every first in firsts { last.open.has(first.end(start)) }
     covered_in_turn(firsts, seconds, drift, reached, start, after)
-    both_covered(earlier, later, drift, start, between, after)
   }
 
   if ways.step_is_tangled(step, channel)
@@ -613,7 +571,6 @@ proof fn own_exits(
   }
 
   prove is_exact(steps, channel, from, last)
-  prove are_ends(last.open, firsts, from.open)
   added_in_turn(from.open, firsts, last.open, seconds, between, after)
   both_added(earlier, later, from.open, before, between, after)
 }
@@ -627,11 +584,7 @@ proof fn whole_exit(block: Block, channel: Channel, from: View, change: Change?,
 
   (step, steps) = (Step.block(block), block.branches[0].steps)
   ways.only_branch(block, channel)
-  prove ways.through_step(step, channel) == [Way {}]
   prove every start in from.open { (Way {}).end(start) == start }
-  prove every start in from.open, finding: Finding {
-    ways.step_finds(step, channel, start, finding) == ways.finds(steps, channel, start, finding)
-  }
 
   prove is_exact(
     steps,
@@ -640,7 +593,6 @@ proof fn whole_exit(block: Block, channel: Channel, from: View, change: Change?,
     branch_view(from.open, change, to.faults),
   )
   prove are_ends(to.open, ways.through_step(step, channel), from.open)
-  prove step_is_exact(step, channel, from, to)
 }
 
 // `breaks` are the ends that the loop's Exits has.
@@ -718,8 +670,4 @@ proof fn round_growth(all: [Way], rounds: [Way], exits: [Exit], change: Change?,
 
   growth = shared_growth(with_end(breaks, change), true)
   claim all_grow(:exactly(0), all, growth), growth != :varies or are_mixed(all)
-
-  prove growth
-    == if are_shifted(breaks) or own != :exactly(0) { Growth.varies } else { Growth.exactly(0) }
-  prove grows(:exactly(0), rounds[0], own) and all.has(rounds[0]) and all.has(Way {})
 }

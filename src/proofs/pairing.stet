@@ -315,9 +315,6 @@ proof fn next_alternative(
 
   exact_next_alternative(done, branch, channel, line, from, ends, middle, change, to)
   branches = done + [branch]
-  prove every start in from.open {
-    if start.is_older_than(line) { ways.splits(Way {}, start, line) }
-  }
 
   prove ways.through_one(branches, channel)
     == ways.through_one(done, channel) + ways.through(branch.steps, channel)
@@ -361,13 +358,6 @@ spec fn is_even(open: [Stack], line: Int, growth: Growth) -> Bool {
   every stack in open {
     not stack.has_top_since(line) and (growth != :varies or stack == :empty)
   }
-}
-
-// If no way leaves an item of its own, then equal growth means that they close as many older ones.
-proof fn even_ways(all: [Way], start: Stack, open: [Stack], line: Int, growth: Growth) {
-  require is_even(open, line, growth), all_grow(:exactly(0), all, growth)
-  require every way in all { open.has(way.end(start)) and ways.splits(way, start, line) }
-  claim not ways.differ(all, start)
 }
 
 spec fn reach_ends(all: [Way], start: Stack, ends: [Change], may_idle: Bool) -> Bool {
@@ -440,9 +430,6 @@ proof fn alternative_ends(block: Block, channel: Channel, from: View, ends: [Cha
       or any start in from.open { not ways.fits(start, layout.step_lines(step)) } {
     return
   }
-
-  prove are_followed_exactly(block.branches, channel, block.at.line, from)
-  prove every end in ends { are_ends(end.listed, all, from.open) }
 }
 
 proof fn whole_choice(
@@ -460,7 +447,6 @@ proof fn whole_choice(
 
   step = Step.block(block)
   all = ways.through_step(step, channel)
-  growth = shared_growth(ends, block.branches.size == 1 or ends.size < block.branches.size)
   prove every start in from.open {
     if ways.fits(start, layout.step_lines(step)) {
       every way in all { to.open.has(way.end(start)) }
@@ -474,9 +460,6 @@ proof fn whole_choice(
       }
     } by {
       ways.block_splits(block, channel, start)
-      if is_even(to.open, block.at.line, growth) {
-        even_ways(all, start, to.open, block.at.line, growth)
-      }
     }
   }
 
@@ -739,11 +722,6 @@ proof fn whole_trail(steps: [Step], channel: Channel, by: Leaving, trail: Trail)
   claim ways.is_tangled(steps, channel) or every at in trail.blamed {
     any exit in all { exit.at == at and exit.way.opened != :empty }
   }
-
-  prove ways.fits(:empty, layout.lines(steps))
-  prove every exit in all { exit.way.end(:empty) == exit.way.opened }
-  prove is_covered(all, Drift {}, :empty, trail)
-  prove ways.is_tangled(steps, channel) or only_adds(all, [:empty], Trail {}, trail)
 }
 
 proof fn whole_diagram(

@@ -113,8 +113,6 @@ pub proof fn block_splits(block: Block, channel: Channel, start: Stack) {
   claim every way in through_step(:block(block), channel) { splits(way, start, block.at.line) }
 
   opened_in_step(:block(block), channel)
-  page = layout.step_lines(:block(block))
-  prove page[0].at == block.at and every line in page { line.at.line >= block.at.line }
   prove every way in through_step(:block(block), channel) { splits(way, start, block.at.line) } by {
     plain_stack.splits_at(way.opened, way.leftover(start), block.at.line)
   }
@@ -134,9 +132,6 @@ pub proof fn only_branch(block: Block, channel: Channel) {
   claim step_is_tangled(step, channel) == is_tangled(steps, channel)
   claim every start: Stack {
     if fits(start, layout.step_lines(step)) { fits(start, layout.lines(steps)) }
-  } by {
-    fits_block(block, start)
-    fits_branch(steps, channel, start, block.at.line)
   }
 }
 
@@ -158,8 +153,6 @@ pub proof fn through_loop(block: Block, channel: Channel) {
     through(steps, channel),
     exits(steps, channel, :by_break),
   )
-
-  only_branch(block, channel)
 }
 
 pub spec fn splits(way: Way, start: Stack, line: Int) -> Bool {
