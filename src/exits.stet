@@ -46,29 +46,15 @@ fn Exits.add(edit self, at: Location, outer: [Changes], inner: Changes, graph: P
   }
 
   stale = replace(edit @stale, Set()) else used_since(@depth, outer, inner)
-  prove every each: Channel {
-    stale.has(each)
-      or has_seen(
-        ends_on(start.ends, each),
-        start.busy.has(each),
-        point(start.depth, outer, inner, each),
-      )
-  }
-
+  prove every each: Channel { stale.has(each) or start.is_current_on(each, outer, inner) }
   for channel in stale {
     invariant @depth == start.depth and @culprits == start.culprits and @stale is not none
     invariant are_all_in(@ends, graph)
     invariant every each: Channel {
       if stale.has(each) and not _rest.has(each) {
-        updates(
-          ends_on(start.ends, each),
-          ends_on(@ends, each),
-          @busy.has(each),
-          point(start.depth, outer, inner, each),
-        )
+        @has_updated(each, start, outer, inner)
       } else {
-        ends_on(@ends, each) == ends_on(start.ends, each)
-          and @busy.has(each) == start.busy.has(each)
+        @is_same_on(each, start)
       }
     }
 
@@ -82,15 +68,7 @@ fn Exits.add(edit self, at: Location, outer: [Changes], inner: Changes, graph: P
     )
   }
 
-  prove every each: Channel {
-    updates(
-      ends_on(start.ends, each),
-      ends_on(@ends, each),
-      @busy.has(each),
-      point(start.depth, outer, inner, each),
-    )
-  }
-
+  prove every each: Channel { @has_updated(each, start, outer, inner) }
   if not @busy.is_empty() {
     @culprits.push(Culprit { at, busy: proof_only(@busy.keys()) })
   }
@@ -108,11 +86,7 @@ fn Exits.update(edit self, channel: Channel, change: Change?, graph: ProofOnly<G
   claim are_all_in(@ends, graph)
   claim ends_on(@ends, channel) == with_end(ends_on(start.ends, channel), change)
   claim @busy.has(channel) == (change is some(end) and has_items(end.listed))
-  claim every other: Channel {
-    other == channel
-      or (ends_on(@ends, other) == ends_on(start.ends, other)
-        and @busy.has(other) == start.busy.has(other))
-  }
+  claim every other: Channel { other == channel or @is_same_on(other, start) }
 
   if change is some(end) { @ends.get_or_insert(channel, []).push(end) }
   if change is some(end) and end.open != stacks.empty {

@@ -32,7 +32,8 @@ type Pairing {
   // branch only holds what it changed, so its cost doesn't grow with the number of participants.
   changes: Changes = Map(),
   outer_changes: List<Changes> = [],
-  // Those of the innermost loop. Outside any loop, they end the conversation.
+  // The breaks are those of the innermost loop. Outside any loop, they end the conversation, as the
+  // stops do, and only then are their culprits warned of.
   breaks: Exits = Exits {},
   stops: Exits = Exits {},
   warnings: List<Warning> = [],

@@ -96,10 +96,27 @@ spec fn Exits.is_in(self, graph: Graph) -> Bool {
 
 spec fn Exits.is_current(self, outer: [Changes], inner: Changes) -> Bool {
   some(stale) = @stale else return @busy.is_empty()
-  every each: Channel {
-    stale.has(each)
-      or has_seen(ends_on(@ends, each), @busy.has(each), point(@depth, outer, inner, each))
-  }
+  every each: Channel { stale.has(each) or @is_current_on(each, outer, inner) }
+}
+
+spec fn Exits.is_current_on(self, channel: Channel, outer: [Changes], inner: Changes) -> Bool {
+  has_seen(ends_on(@ends, channel), @busy.has(channel), point(@depth, outer, inner, channel))
+}
+
+spec fn Exits.is_same_on(self, channel: Channel, earlier: Exits) -> Bool {
+  ends_on(@ends, channel) == ends_on(earlier.ends, channel)
+    and @busy.has(channel) == earlier.busy.has(channel)
+}
+
+spec fn Exits.has_updated(
+  self,
+  channel: Channel,
+  earlier: Exits,
+  outer: [Changes],
+  inner: Changes,
+) -> Bool {
+  here = point(earlier.depth, outer, inner, channel)
+  updates(ends_on(earlier.ends, channel), ends_on(@ends, channel), @busy.has(channel), here)
 }
 
 spec fn has_items(open: [Stack]) -> Bool {
