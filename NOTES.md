@@ -34,4 +34,4 @@ None.
 - A loop is paired as if it ran once or not at all, and that round may end early. So a reply in it doesn't list the calls of earlier rounds. If a second round could pair differently, the loop is reported as uneven.
 - An `alt` or an `opt` is uneven only if the ways that get to its own `end` differ. A loop also compares the ways that leave it by a `break`. A `break` or a `stop` is never uneven itself.
 - What's open when the conversation ends early is warned of as it would be at the bottom of the text, and only once. The block that ends it gets one warning too, if anything is open on a way that leaves by its own `end`.
-- A `par` is *tangled* for a caller and callee if two of its parts use them, and one part leaves different calls of its own open on different ways. What follows that `par` may then get extra pairs and warnings for those two, as may the blocks around it, an earlier call may be flagged as unanswered, and a later block that ends the conversation may be flagged as leaving something open. None are missed. The same goes for parts that activate, deactivate or destroy the same participant.
+- A `par` is *tangled* for a caller and callee if two of its parts use them, and one part leaves different calls of its own open on different ways. What follows that `par` may then get extra pairs and warnings for those two, as may the blocks around it, an earlier call may be flagged as unanswered, and a `break` or a `stop` that ends the conversation after it may be flagged as leaving something open. None are missed. The same goes for parts that activate, deactivate or destroy the same participant.

@@ -37,7 +37,7 @@ fn main() {
 7:1: Server may have been destroyed
 ```
 
-demo/main.stet walks the whole tree. To try it on a file:
+demo/main.stet walks the whole tree. To try it on a file, such as demo/checkout.seq or demo/retry.seq:
 
     stet build demo/main.stet -o tmp/demo && tmp/demo demo/checkout.seq
 
@@ -58,10 +58,39 @@ Each line is one statement. Indentation and blank lines don't matter, and a line
 | `opt label` … `end` | Steps that may be skipped. |
 | `loop label` … `end` | Steps that run any number of times, or not at all. |
 | `par label` … `and label` … `end` | Parts that all run, mixed in any order. |
+| `break label` … `end` | Steps that may be skipped, or else run and leave the innermost loop. |
+| `stop label` … `end` | Steps that may be skipped, or else run and end the conversation. |
 
 A name is made of letters, digits, `_`, `.` and inner hyphens, or is anything in double quotes.
 
 A line that starts with `else` or `and` and then an arrow, such as `else -> fallback`, is refused, since it could be a message or a new branch. Put the name in quotes, or start the label with a word.
+
+### Leaving early
+A way that enters a `break` or a `stop`, and gets to its `end`, doesn't go on to the next line. After a `break`, it goes on below the `end` of the innermost loop, through any other blocks in between. After a `stop`, or a `break` that's in no loop, the conversation is over. If they're nested, a way leaves by the first such `end` that it gets to.
+
+```text
+Client -> Server: get
+stop no token
+  Server --> Client: 401
+end
+loop three tries
+  Server -> Worker: fetch
+  break ok
+    Worker --> Server: page
+  end
+  Worker --> Server: busy
+end
+Server --> Client: done
+```
+
+That has no warnings, since each call is answered once on every way. Without its third line, it has two:
+
+```text
+1:1: this call from Client to Server may never be answered
+2:1: this block may end the conversation with a call or an activation still open
+```
+
+Leaving a `par` would leave its other parts half done. So a `stop` inside one is refused, and so is a `break` unless its loop is inside the `par` too.
 
 ## The result
 `parse(text)` returns a `Diagram`. If a line has no clear meaning, or goes past a limit, it fails with a `ParseError`, which has a place and a `mistake`, and prints as a sentence.
@@ -79,11 +108,12 @@ A line that starts with `else` or `and` and then an arrow, such as `else -> fall
 
 **Warnings** are given for what goes wrong on any way through the diagram:
 - a reply with no open call, or a call that's never answered
-- an `alt`, `opt` or `loop` whose ways leave different calls open
+- an `alt`, `opt` or `loop` whose ways leave different calls open. Only the ways that get to its own `end` count, and for a loop, those that leave it by a `break`
 - the same three, for activations
+- a `stop`, or a `break` that's in no loop, that may end the conversation with a call or an activation open. What's open also gets its own warning, once
 - a message or an event for a participant that has been destroyed or not yet created, and a `create` of one that exists
 
-For calls and activations, a loop is followed for one round or none. If more rounds could change the answer, the loop itself gets a warning. An uneven block inside a `par` can lead to extra pairs and warnings, if another part has the same caller and callee or activates the same participant (a *tangled* `par`, in NOTES.md).
+For calls and activations, a loop is followed for one round or none, and that round may end early. If more rounds could change the answer, the loop itself gets a warning. An uneven block inside a `par` can lead to extra pairs and warnings, if another part has the same caller and callee or activates the same participant (a *tangled* `par`, in NOTES.md).
 
 ## Limits, time and memory
 A text is refused if it goes past one of these:
@@ -91,40 +121,43 @@ A text is refused if it goes past one of these:
 - **Replies and deactivations list at most 10,000,000 extra places.** For each, count the places that it lists beyond its first. Going down the page, the one that takes the sum past the limit is refused, and nothing below it is paired.
 - **Blocks can be nested 100 deep.**
 
-A million ordinary lines take under a second, and an ordinary 100 KB takes a few milliseconds. A hostile text can take far more, so limit the size of any that you don't trust. **The most that we could make 100 KB take is about 35 seconds, or 1.6 GB.** These are the worst texts that a search found, in a native build, and not proved bounds:
+A million ordinary lines take under a second, and an ordinary 100 KB takes a few milliseconds. A hostile text can take far more, so limit the size of any that you don't trust. **The most that we could make 100 KB take is about two and a half minutes, or 1.7 GB.** These are the worst texts that a search found, in a native build, and not proved bounds:
 
 | Text | At 100 KB | At 10 KB |
 |-|-|-|
-| The most memory. Inside 100 nested `opt`s, each line is a call to or from a different participant, and its other end is an alias for 200 four-byte characters. Every block warns of every call. | 1.6 GB, 3 s | 140 MB |
-| The most time. Thousands of calls, optional runs of replies, and then hundreds of alternatives that each answer a different number of calls, all inside 70 nested `par`s that have the same caller and callee. | 35 s, 450 MB | 0.2 s |
+| The most memory. Inside 100 nested `opt`s, each line is a call to or from a different participant, and its other end is an alias for 200 four-byte characters. Every block warns of every call, and has a `break` and a `stop` after it. | 1.7 GB, 9 s | 140 MB |
+| The most time. Thousands of calls, optional runs of replies, and then a loop with some 1,900 `break`s that each come after one more reply and make a call, all inside 98 nested `par`s that have the same caller and callee. | 150 s, 1.1 GB | 0.6 s |
 
-Memory grows in proportion to the text, times how deeply its blocks are nested, and with the places that are listed, up to their limit. Time can grow faster than the text. 12,000 optional calls and then 12,000 replies (276 KB) are refused in 2 s and 240 MB.
+Memory grows in proportion to the text, times how deeply its blocks are nested, and with the places that are listed, up to their limit. Time can grow faster than the text. 12,000 optional calls and then 12,000 replies (276 KB) are refused in 2 s and 240 MB. 5,000 `stop`s that each leave 5,000 calls open (160 KB) take 0.02 s and 13 MB.
 
 ## What's proved, and what's tested
 **Proved,** for every diagram that `parse` returns. The claims are at the top of `parse`.
-- **Pairs.** On every way through the diagram, the most recent unanswered call going the other way is among a reply's calls. A reply that has none on some way is flagged, and so is a call that's still open at the end of one.
+- **Pairs.** On every way through the diagram, the most recent unanswered call going the other way is among a reply's calls. A reply that has none on some way is flagged, and so is a call that's still open at the end of one, even if it ends early.
 - **Uneven blocks.** An `alt`, `opt` or `loop` whose ways leave different calls open is reported.
 - **Nothing more.** Each of those pairs and warnings is true of some way. No reply is given a call that's below it, between other participants, or in another branch of a block that it's in. This doesn't cover a caller and callee that have a tangled `par` (NOTES.md) anywhere in the diagram.
 - **Activations.** Those three hold for activations too.
-- **Destroyed participants.** A message to or from a participant that may have been destroyed is flagged at that message. That covers a `destroy` on any way that leads there, in an earlier round of a loop, or in another parallel part, as src/destruction.stet defines them. It doesn't cover one in another alternative of the same `alt`, or one that a later `create` has undone.
+- **Exits at fault.** A block that ends the conversation is flagged if a call or an activation is open on some way that leaves by its `end`. Nothing else gets that warning, unless the diagram has a tangled `par`.
+- **No `break` or `stop`** in the tree would leave a `par`.
+- **Destroyed participants.** A message to or from a participant that may have been destroyed is flagged at that message. That covers a `destroy` on any way that leads there, even by a `break`, in an earlier round of a loop, or in another parallel part, as src/destruction.stet defines them. It doesn't cover one in another alternative of the same `alt`, one whose ways all leave early and skip the message, or one that a later `create` has undone.
 - **The tree** has exactly the steps and blocks that were read from the lines, in order and nested as written, with each alias replaced by its full name.
 - **Participants** are listed by full name, once each, in order of first mention.
 - **Numbers** follow the blocks as described above. They rise down the page, so no two messages share one. `messages()` has every message, in that order.
 - **Limits.** No message, note or event has a name of more than 200 characters, and the replies and deactivations list at most 10,000,000 extra places.
 - Warnings are in order of their lines. Parsing always ends, and no index or sum in the package goes out of range, apart from one count that's checked at run time.
 
-The proofs about calls and activations use the ways that src/ways.stet defines. In those, a loop runs once or not at all, and the parts of a `par` answer earlier calls in written order.
+The proofs about calls and activations use the ways that src/ways.stet defines. In those, a loop runs once or not at all, a way that leaves early skips the steps that it passes, and the parts of a `par` answer earlier calls in written order.
 
 **Only tested:**
 - Reading the text: what each line means, its place, and which texts are accepted or refused. The proofs start from the lines as they were read. Random trees are written out in all the spellings, and have to be read back the same. A line that starts with `else` or `and` has to keep its branch or be refused, whatever follows the word.
+- That a `break` or a `stop` is only refused where it would leave a `par`, and at its word.
 - That a text within the limits is accepted, which line is refused otherwise, and the limit on an alias or on a name that's only declared.
 - The details of each participant (its place, its alias and whether it's an actor), and `message_at`.
-- Against a model that runs thousands of small random diagrams in every way:
+- Against a model that runs thousands of small random diagrams in every way, with and without `break` and `stop`:
   - With a tangled `par`, what comes before its end is still exact, and no reply is given a call that's below it, between other participants, or in another branch.
   - More rounds of a loop change nothing unless a block is reported, and only then can a reply have several calls.
   - No pair or warning is given twice, and a reply's calls are in order.
   - The other warnings about lifetimes are given when they should be, and no warning about lifetimes is a false alarm.
-- Speed. test/cost.sh runs fourteen large diagrams, and fails if the time for one grows much faster than its text and its result, or if a refusal takes as long as the whole text would.
+- Speed. test/cost.sh runs twenty-one large diagrams, and fails if the time for one grows much faster than its text and its result, or if a refusal takes as long as the whole text would.
 - Memory. On random diagrams that repeat and nest, what the pairing keeps has to stay in proportion to the lines and the places. The figures above were measured by hand.
 
 **Checked at run time:** three assumptions about the pairing's own bookkeeping, which panic if they're wrong.
