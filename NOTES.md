@@ -1,7 +1,7 @@
 # Notes
 
 ## Open questions about the spec
-None.
+1. **Should an `autonumber` be able to go back?** Its ticket says that the next message or block takes the value, whatever it is. But `A ->> B`, `A ->> B`, `autonumber 2`, `A ->> B` would then have two messages numbered 2, against rule 6. For now the rule wins, and that text is refused at its `autonumber`. So a section that grows into the next one's numbers is refused, and no number that you cite is changed or shared. A block's number counts too, even if the block has no message in it. To let numbers go back or repeat, change rule 6.
 
 ## Rules that must always hold
 1. A reply pairs with the most recent unanswered call going the other way on its own branch, and never with a call in another alternative or parallel part of a block that it's in.
@@ -14,15 +14,18 @@ None.
 8. An unquoted `else` or `and` that starts a line is never taken for a participant.
 9. The memory that parsing takes never grows with the square of the text, beyond what the limits on names and on places allow.
 10. A way that leaves early, by a `break` or a `stop`, has no effect on the steps that it skips. Nothing that it leaves open or destroyed is forgotten where it goes on or ends.
+11. In a text that's accepted, an `autonumber` changes only numbers. The participants, pairs and warnings are what they'd be with a comment in its place.
 
 ## Other rules
 - Keywords may be in any case, and aren't reserved: a word that an arrow follows is a name, apart from an `else` or an `and` that starts a line. Names are compared exactly, so `db` and `DB` are two participants. Spaces just inside a name's quotes are dropped, and a blank name is refused.
 - A declaration holds for the whole text, even above it. Repeating one is harmless, but giving a name or an alias two meanings is refused, and so is declaring a participant again with a different alias, or without the one it had.
 - A line may end in LF, CR LF or CR, and a byte order mark is ignored. A `#` after the start of a line is ordinary text.
-- A refused text gets one error. A line that can't be read comes first, then a clash of names, then a mistake in nesting, then too many places. An `else` or `and` before an arrow, and a name that's too long, are lines that can't be read. The long name is refused where it starts, at its opening quote if it has one.
+- A refused text gets one error. A line that can't be read comes first, then a clash of names, then a mistake in nesting, then an `autonumber` that goes back, then too many places. An `else` or `and` before an arrow, a name that's too long, and an `autonumber` with a missing or bad value are lines that can't be read. The long name is refused where it starts, at its opening quote if it has one.
 - A `break` or a `stop` that would leave a `par` is a mistake in nesting, and is refused at its word. If it's also nested too deep, that's the mistake that's given.
 - The limits on names and on places are enough. There's no limit on warnings, or on the work of pairing.
 - Numbers follow the nesting of blocks, and not of calls, which can differ from one way to the next.
+- An `autonumber` *goes back* if the message or block that takes its value would have no higher a number than the one before it on that branch. The first that does is refused, at its word. One whose value nothing takes never goes back.
+- An `autonumber`'s value is a word, and ends where a name would. So `5x` and `2.1` are bad values, which are refused where they start, and `1,000` is the value 1 with something after it, which is refused at the comma.
 - A reply lists one call for each way that leads to it: the most recent that's open on that way.
 - A call to oneself needs a reply like any other. `A ->> A` doesn't.
 - A participant exists from the start, unless it has a `create` above any `destroy` of it.
