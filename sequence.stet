@@ -27,6 +27,8 @@ pub type Note = tree.Note
 pub type Placement = tree.Placement
 pub type Event = tree.Event
 pub type EventKind = tree.EventKind
+pub type Autonumber = tree.Autonumber
+pub type AutonumberValue = tree.AutonumberValue
 pub type Block = tree.Block
 pub type BlockKind = tree.BlockKind
 pub type Branch = tree.Branch
@@ -160,7 +162,7 @@ fn messages_in(steps: [Step]) -> List<Message> {
     match step {
       :message(message) => messages.push(message)
       :block(block) => for branch in block.branches { messages.append(messages_in(branch.steps)) }
-      :note(_) | :event(_) => {}
+      :note(_) | :event(_) | :autonumber(_) => {}
     }
   }
 

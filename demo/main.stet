@@ -34,6 +34,7 @@ fn print_steps(diagram: Diagram, steps: [Step], indent: Str) {
         Console.print("{indent}{branch.number} {block.kind.name} [{branch.label}]")
         print_steps(diagram, branch.steps, "{indent}  ")
       }
+      :autonumber(_) => {}
     }
   }
 }

@@ -141,7 +141,7 @@ fn Builder.add_step(edit self, take step: Step) {
       name = @roster.mention(name, note.at)
     }
     :event(event) => event.participant = @roster.mention(event.participant, event.at)
-    :block(_) => {}
+    :block(_) | :autonumber(_) => {}
   }
 
   proof meaning.named_in_full(layout.first_line(step), line, all)

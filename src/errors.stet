@@ -1,5 +1,5 @@
 // The mistakes that leave a text with no tree: it has no clear meaning, or it goes past a limit.
-import ./tree { BlockKind, Location }
+import ./tree { BlockKind, Location, max_autonumber }
 
 // Code that walks the tree, here and in callers, uses stack for each level of blocks.
 pub const max_nesting = 100
@@ -30,6 +30,7 @@ pub type Mistake =
   | name_too_long
   | too_many_places
   | leaves_par
+  | expected_number
 
 pub ParseError is Shown {
   fn text(self) -> Text {
@@ -52,6 +53,7 @@ pub ParseError is Shown {
       :too_many_places => "replies and deactivations can't list more than "
         + "{max_extra_places.with_commas()} places in all, beyond the first of each"
       :leaves_par => "a break or a stop can't leave a par, whose other parts would be half done"
+      :expected_number => "expected a whole number from 1 to {max_autonumber.with_commas()}"
     }
 
     "{@at}: {explanation}"

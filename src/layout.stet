@@ -15,6 +15,7 @@ pub spec type Form =
   | deactivate
   | create
   | destroy
+  | autonumber(Int)
   | start(BlockKind)
   | next_branch(BlockKind)
   | end
@@ -69,6 +70,7 @@ pub spec fn first_line(step: Step) -> Line {
       Line { at: event.at, form, names: [event.participant] }
     }
     :block(block) => Line { at: block.at, form: :start(block.kind), text: block.branches[0].label }
+    :autonumber(autonumber) => Line { at: autonumber.at, form: :autonumber(autonumber.value) }
   }
 }
 
@@ -114,7 +116,7 @@ pub spec fn step_messages(step: Step) -> [Message] {
   match step {
     :message(message) => [message]
     :block(block) => branch_messages(block.branches)
-    :note(_) | :event(_) => []
+    :note(_) | :event(_) | :autonumber(_) => []
   }
 }
 

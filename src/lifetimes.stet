@@ -78,7 +78,7 @@ fn step_history(step: Step) -> History {
     }
     :event(event) => History.of(event.at, event.participant, role_in(event.kind))
     :block(block) => block_history(block)
-    :note(_) => History.new()
+    :note(_) | :autonumber(_) => History.new()
   }
 }
 

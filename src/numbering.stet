@@ -25,7 +25,7 @@ pub fn number_steps(edit steps: List<Step>, parent: Number) {
         count += 1
         number_block(edit block, child(parent, count))
       }
-      :note(_) | :event(_) => {}
+      :note(_) | :event(_) | :autonumber(_) => {}
     }
   }
 }
@@ -60,7 +60,7 @@ spec fn has_number(step: Step, parts: [Int]) -> Bool {
       branch.number.parts == (if block.kind is :alt | :par { parts + [i + 1] } else { parts })
         and is_numbered(branch.steps, branch.number.parts)
     }
-    :note(_) | :event(_) => true
+    :note(_) | :event(_) | :autonumber(_) => true
   }
 }
 

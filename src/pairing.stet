@@ -241,7 +241,7 @@ fn Pairing.follow_step(edit self, edit step: Step) {
       :break | :stop => @follow_exit(edit block)
     }
     :event(event) => @follow_event(edit event)
-    :note(_) => {}
+    :note(_) | :autonumber(_) => {}
   }
 
   proof if step is not :block(_) {

@@ -2,7 +2,8 @@
 import ./cursor { Cursor }
 import ./errors { max_name_length }
 import ./tree {
-  BlockKind, Event, EventKind, Location, Message, MessageKind, Note, Participant, Placement, Step,
+  Autonumber, AutonumberValue, BlockKind, Event, EventKind, Location, Message, MessageKind, Note,
+  Participant, Placement, Step,
 }
 
 pub data Statement { at: Location, content: Content }
@@ -108,6 +109,7 @@ fn read_content(start: Cursor, at: Location) -> Content {
     "deactivate" => read_event(cursor, at, :deactivate([]))
     "create" => read_event(cursor, at, :create)
     "destroy" => read_event(cursor, at, :destroy)
+    "autonumber" => :step(:autonumber(read_autonumber(cursor, at)))
     "else" => :next_alternative(cursor.text())
     "and" => :next_part(cursor.text())
     "end" => {
@@ -144,6 +146,14 @@ fn read_event(take cursor: Cursor, at: Location, take kind: EventKind) -> Conten
   participant = cursor.name()
   cursor.expect_end()
   :step(:event(Event { at, participant, kind }))
+}
+
+fn read_autonumber(take cursor: Cursor, at: Location) -> Autonumber {
+  bad_value = cursor.error(:expected_number)
+  number = cursor.keyword().parse_digits(10) else fail bad_value
+  value = AutonumberValue.of(number) else fail bad_value
+  cursor.expect_end()
+  Autonumber { at, value }
 }
 
 fn read_message(take cursor: Cursor, at: Location) -> Content {

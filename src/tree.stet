@@ -19,7 +19,7 @@ pub Number is Shown {
 // `at` is its declaration, or its first mention if it has none.
 pub data Participant { at: Location, name: Text, alias: Text? = none, is_actor: Bool = false }
 
-pub type Step = message(Message) | note(Note) | event(Event) | block(Block)
+pub type Step = message(Message) | note(Note) | event(Event) | block(Block) | autonumber(Autonumber)
 
 pub fn Step.at(self) -> Location {
   match self {
@@ -27,6 +27,7 @@ pub fn Step.at(self) -> Location {
     :note(note) => note.at
     :event(event) => event.at
     :block(block) => block.at
+    :autonumber(autonumber) => autonumber.at
   }
 }
 
@@ -52,6 +53,13 @@ pub data Event { at: Location, participant: Text, kind: EventKind }
 
 // A deactivation has the places of the activations that it ends, as a reply has its calls'.
 pub type EventKind = activate | deactivate(List<Location>) | create | destroy
+
+// The next message or block on its branch takes `value` as the last part of its number.
+pub data Autonumber { at: Location, value: AutonumberValue }
+
+pub const max_autonumber = 1_000_000
+
+pub type AutonumberValue = Int where 1 <= it <= max_autonumber
 
 // A block has at least one branch, and only an alt or a par has more.
 pub data Block {

@@ -6,7 +6,7 @@ fn shape(steps: [Step]) -> Text {
   steps
     .map(step => match step {
       :message(message) => message.text
-      :note(_) | :event(_) => "."
+      :note(_) | :event(_) | :autonumber(_) => "."
       :block(block) => {
         branches = block.branches.map(branch => "{branch.label}: {shape(branch.steps)}")
         "{block.kind.name}({branches.join(" | ")})"

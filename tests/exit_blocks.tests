@@ -1,10 +1,8 @@
 // How a break and a stop are read, numbered and nested.
 import sequence { BlockKind }
-import ./helpers { refusal, sketch }
+import ./helpers { sketch, verdict }
 
 const leaves_par = "a break or a stop can't leave a par, whose other parts would be half done"
-
-fn verdict(text: Str) -> Text { refusal(text.replace("; ", "\n")) }
 
 test "each has one branch and a label, and is numbered like an opt" {
   (word, kind) = each(("break", BlockKind.break), ("STOP", BlockKind.stop))

@@ -15,6 +15,8 @@ pub fn refusal(text: Str) -> Text {
 // Parses a text whose lines are separated by semicolons, to keep a test's sketch on one line.
 pub fn sketch(text: Str) -> Diagram { sequence.parse(text.replace("; ", "\n")) }
 
+pub fn verdict(text: Str) -> Text { refusal(text.replace("; ", "\n")) }
+
 pub fn warnings(text: Str) -> List<Text> { sketch(text).warnings.map(warning => "{warning}") }
 
 // Returns, for each reply, the texts of the calls that it answers.

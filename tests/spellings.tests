@@ -227,7 +227,7 @@ fn take_pairs(edit steps: List<Step>) -> List<List<Int>> {
       :block(block) => for edit branch in block.branches {
         pairs.append(take_pairs(edit branch.steps))
       }
-      :note(_) => {}
+      :note(_) | :autonumber(_) => {}
     }
   }
 

@@ -66,6 +66,9 @@ const pieces: List<Text> = [
   " as ",
   "\ndestroy ",
   "\ndeactivate ",
+  "\nautonumber ",
+  "0",
+  "1",
   "\u{feff}",
 ]
 
