@@ -31,6 +31,8 @@ pub type Mistake =
   | too_many_places
   | leaves_par
   | expected_number
+  // Has the last part of the number that an autonumber would have to be above.
+  | number_goes_back(Int)
 
 pub ParseError is Shown {
   fn text(self) -> Text {
@@ -54,6 +56,8 @@ pub ParseError is Shown {
         + "{max_extra_places.with_commas()} places in all, beyond the first of each"
       :leaves_par => "a break or a stop can't leave a par, whose other parts would be half done"
       :expected_number => "expected a whole number from 1 to {max_autonumber.with_commas()}"
+      :number_goes_back(reached) =>
+        "numbers have to rise, and this branch has already reached {reached}"
     }
 
     "{@at}: {explanation}"

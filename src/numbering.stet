@@ -2,32 +2,42 @@
 // renumber anything outside it.
 part proofs/numbering
 
+import ./errors { ParseError }
 import ./layout
-import ./tree { Block, Branch, Message, Number, Step }
+import ./tree { Autonumber, Block, Branch, Message, Number, Step }
 
-// Messages and blocks take the numbers 1, 2 and so on under `parent`.
+// Messages and blocks take the numbers 1, 2 and so on under `parent`, or count on from an
+// autonumber. It fails at the first autonumber that goes back.
 pub fn number_steps(edit steps: List<Step>, parent: Number) {
   claim terminates
   claim is_numbered(steps, parent.parts)
   claim layout.lines(steps) == layout.lines(old steps)
 
-  var count = 0
+  var count = 0, waiting: Autonumber? = none
   for index, edit step in steps {
     invariant count == counted(steps[..index]) and is_numbered(steps[..index], parent.parts)
     invariant layout.lines(steps[..index]) == layout.lines((old steps)[..index])
 
     match edit step {
       :message(message) => {
-        count += 1
+        count = next_count(count, waiting.take())
         message.number = child(parent, count)
       }
       :block(block) => {
-        count += 1
+        count = next_count(count, waiting.take())
         number_block(edit block, child(parent, count))
       }
-      :note(_) | :event(_) | :autonumber(_) => {}
+      :autonumber(autonumber) => waiting = autonumber
+      :note(_) | :event(_) => {}
     }
   }
+}
+
+// Documents cite messages by number, so one may never be given twice, or be lower than one above.
+fn next_count(count: Int, waiting: Autonumber?) -> Int {
+  some(Autonumber { at, value }) = waiting else return count + 1
+  if value <= count { fail ParseError { at, mistake: :number_goes_back(count) } }
+  value
 }
 
 fn number_block(edit block: Block, number: Number) {

@@ -36,4 +36,6 @@ test "deactivations add to the same sum, and any other mistake comes first" {
   text = with_replies(10_000) + "alt\nactivate C\nelse\nactivate C\nend\ndeactivate C\n"
   expect refusal(text) == "22010:1: {too_many}"
   expect refusal(text + "end") == "22011:1: there's no block to end"
+  expect refusal(text + "autonumber 3\nA ->> B")
+    == "22011:1: numbers have to rise, and this branch has already reached 3"
 }
