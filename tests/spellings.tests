@@ -2,8 +2,8 @@
 // read the same tree back. Only the package's types are used to write it.
 import random
 import sequence {
-  Block, BlockKind, Branch, Event, EventKind, Location, Message, MessageKind, Note, Number,
-  Participant, Placement, Step,
+  Autonumber, Block, BlockKind, Branch, Event, EventKind, Location, Message, MessageKind, Note,
+  Number, Participant, Placement, Step,
 }
 
 // A participant's full name, and the alias that a declaration may give it.
@@ -17,6 +17,7 @@ const cast: List<(Text, Text)> = [
   ("x: y -> z, #1", "of"),
   ("Note", "over there"),
   ("Stop", "break"),
+  ("autonumber", "20"),
 ]
 
 const texts: List<Text> = ["", "hi", "a: b", "x -> y # 1", `say "no`, "end", "grüß  dich"]
@@ -70,11 +71,11 @@ fn draw(seed: Int, size: Int) -> Sample {
 }
 
 fn Writer.steps(edit self, size: Int, parent: [Int]) -> List<Step> {
-  var steps = List<Step>(), left = size
+  var steps = List<Step>(), left = size, reached = 0, next = 1
   while left > 0 {
     left -= 1
-    number = Number { parts: parent + [steps.count(step => step is :message(_) | :block(_)) + 1] }
-    match @rng.below(10) {
+    number = Number { parts: parent + [next] }
+    match @rng.below(11) {
       0 => _ = @write([@pick(["", "#", "# A -> B", "#end"])], plain: "")
       1 => if @rng.choice(@declared.keys()) is some(name) { @declare(name) }
       2 => steps.push(:note(@note()))
@@ -83,8 +84,18 @@ fn Writer.steps(edit self, size: Int, parent: [Int]) -> List<Step> {
         inner = @rng.below(left + 1)
         steps.push(:block(@block(inner, number)))
         left -= inner
+        reached = next
+        next += 1
       }
-      else => steps.push(:message(@message(number)))
+      7 => {
+        next = reached + 1 + @rng.below(20)
+        steps.push(:autonumber(@autonumber(next)))
+      }
+      else => {
+        steps.push(:message(@message(number)))
+        reached = next
+        next += 1
+      }
     }
   }
 
@@ -145,6 +156,11 @@ fn Writer.event(edit self) -> Event {
   at = @write([@keyword(word), @spell(participant)], plain: "{word} \"{participant}\"")
   @mention([participant], at)
   Event { at, participant, kind }
+}
+
+fn Writer.autonumber(edit self, value: Int) -> Autonumber {
+  at = @write([@keyword("autonumber"), value.zero_pad(@rng.below(5))], plain: "")
+  Autonumber { at, value }
 }
 
 fn Writer.block(edit self, size: Int, number: Number) -> Block {
