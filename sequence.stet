@@ -46,8 +46,8 @@ pub data Diagram {
   warnings: List<Warning>,
 }
 
-// Fails at a line that has no clear meaning, or that goes past one of the limits in
-// src/errors.stet.
+// Fails at a line that has no clear meaning, that would make the numbers go back, or that goes past
+// one of the limits in src/errors.stet.
 pub fn parse(text: Str) -> Diagram fails ParseError {
   claim terminates
 
@@ -111,10 +111,14 @@ pub fn parse(text: Str) -> Diagram fails ParseError {
   claim if succeeds { layout.go_down(layout.lines(result.steps)) }
   claim if succeeds { result.warnings.map(warning => warning.at.line).is_sorted() }
 
-  // Numbers follow the blocks. No two messages have the same one, and they rise down the page.
+  // Numbers follow the blocks and the autonumbers. No two messages have the same one, and they rise
+  // down the page.
   claim if succeeds {
     numbering.is_numbered(result.steps, []) and numbering.rises(layout.messages(result.steps))
   }
+
+  // Whatever the autonumbers say, the numbers on each branch rise, and that includes the blocks'.
+  claim if succeeds { not numbering.goes_back(result.steps) }
 
   lines = statements.read_all(text)
   proof meaning.names_stay_short(lines, lines)

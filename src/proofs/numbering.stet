@@ -3,28 +3,36 @@ part of numbering
 // Pairing leaves the numbers as they were.
 pub proof fn alike_is_numbered(steps: [Step], others: [Step], parent: [Int]) {
   require layout.are_alike(steps, others), is_numbered(others, parent)
-  claim is_numbered(steps, parent)
+  require not goes_back(others)
+  claim is_numbered(steps, parent), not goes_back(steps)
 
-  prove every i in 0..steps.size { has_number(steps[i], parent + [counted(steps[..i]) + 1]) } by {
+  prove every i in 0..steps.size {
+    has_number(steps[i], parent + [next_part(steps[..i])])
+      and not goes_back_inside(steps[i])
+      and next_part(steps[..i]) == next_part(others[..i])
+      and reached(steps[..i]) == reached(others[..i])
+  } by {
     alike_count(steps, others, i)
-    like_has_number(steps[i], others[i], parent + [counted(steps[..i]) + 1])
+    like_has_number(steps[i], others[i], parent + [next_part(steps[..i])])
   }
 }
 
 proof fn alike_count(steps: [Step], others: [Step], size: Int) {
   require layout.are_alike(steps, others), 0 <= size <= steps.size
-  claim counted(steps[..size]) == counted(others[..size])
+  claim next_part(steps[..size]) == next_part(others[..size])
+  claim reached(steps[..size]) == reached(others[..size])
 
   if size > 0 { alike_count(steps, others, size - 1) }
 }
 
 proof fn like_has_number(step: Step, other: Step, parts: [Int]) {
-  require layout.is_like(step, other), has_number(other, parts)
-  claim has_number(step, parts)
+  require layout.is_like(step, other), has_number(other, parts), not goes_back_inside(other)
+  claim has_number(step, parts), not goes_back_inside(step)
 
   if step is :block(a) and other is :block(b) {
     prove every i in 0..a.branches.size {
       is_numbered(a.branches[i].steps, a.branches[i].number.parts)
+        and not goes_back(a.branches[i].steps)
     } by {
       alike_is_numbered(a.branches[i].steps, b.branches[i].steps, a.branches[i].number.parts)
     }
@@ -48,19 +56,19 @@ spec fn start_with(messages: [Message], parts: [Int]) -> Bool {
 }
 
 pub proof fn numbers_rise(steps: [Step], parent: [Int]) {
-  require is_numbered(steps, parent)
+  require is_numbered(steps, parent), not goes_back(steps)
   claim rises(layout.messages(steps))
-  claim are_under(layout.messages(steps), parent, 1, counted(steps))
+  claim are_under(layout.messages(steps), parent, 1, reached(steps)), reached(steps) >= 0
 
   if steps.last() is some(last) {
     earlier = steps[..steps.size - 1]
     numbers_rise(earlier, parent)
-    step_rises(last, parent + [counted(earlier) + 1])
+    step_rises(last, parent + [next_part(earlier)])
   }
 }
 
 proof fn step_rises(step: Step, parts: [Int]) {
-  require has_number(step, parts)
+  require has_number(step, parts), not goes_back_inside(step)
   claim rises(layout.step_messages(step)), start_with(layout.step_messages(step), parts)
 
   if step is :block(block) {
@@ -74,6 +82,7 @@ proof fn step_rises(step: Step, parts: [Int]) {
 
 proof fn branches_rise(branches: [Branch], parts: [Int]) {
   require every i, branch in branches { is_numbered(branch.steps, parts + [i + 1]) }
+  require every branch in branches { not goes_back(branch.steps) }
   claim rises(layout.branch_messages(branches))
   claim are_under(layout.branch_messages(branches), parts, 1, branches.size)
 
