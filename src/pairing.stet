@@ -203,7 +203,6 @@ fn Pairing.follow_steps(edit self, edit steps: List<Step>) {
   claim if succeeds { @has_spent(start, ways.extra_places(steps)) }
 
   spec var done = List<Step>()
-  proof before_exits(self)
   for index, edit step in steps {
     invariant @continues(start)
       and done == steps[..index]

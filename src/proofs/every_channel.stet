@@ -308,8 +308,6 @@ spec fn Pairing.has_entered(self, outer: Pairing) -> Bool {
     }
 }
 
-proof fn before_exits(now: Pairing) { claim now.has_tracked(now, []) }
-
 proof fn after_no_exits(now: Pairing, start: Pairing, step: Step) {
   require now.keeps_exits(start), if step is :block(block) { block.kind == :par }
   claim every by: Leaving, each: Channel {

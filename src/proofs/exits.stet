@@ -484,11 +484,6 @@ proof fn next_branch_exits(
     before,
     after,
   )
-  prove every start in from.open {
-    if enters(start, branches, line) {
-      enters(start, done, line) and ways.fits(start, layout.lines(branch.steps))
-    }
-  }
 
   prove every start in from.open {
     if enters(start, branches, line) { is_covered(earlier + later, from.drift, start, after) }

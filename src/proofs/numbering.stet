@@ -12,17 +12,8 @@ pub proof fn alike_is_numbered(steps: [Step], others: [Step], parent: [Int]) {
       and next_part(steps[..i]) == next_part(others[..i])
       and reached(steps[..i]) == reached(others[..i])
   } by {
-    alike_count(steps, others, i)
     like_has_number(steps[i], others[i], parent + [next_part(steps[..i])])
   }
-}
-
-proof fn alike_count(steps: [Step], others: [Step], size: Int) {
-  require layout.are_alike(steps, others), 0 <= size <= steps.size
-  claim next_part(steps[..size]) == next_part(others[..size])
-  claim reached(steps[..size]) == reached(others[..size])
-
-  if size > 0 { alike_count(steps, others, size - 1) }
 }
 
 proof fn like_has_number(step: Step, other: Step, parts: [Int]) {
