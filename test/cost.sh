@@ -94,6 +94,11 @@ done
 { lines $n 'A -> P@'; lines $n 'loop; break; end; end'; } | check "loops over many callees" $n
 lines $n 'opt; A -> B; end; stop; end' | check "stops over optional calls" $((3 * n))
 
+# No message may look back for its autonumber, or at the numbers above it.
+lines 100000 'autonumber 1; autonumber 1@; A ->> B' | check "many autonumbers" 0
+{ echo 'autonumber 1000000'; lines $n 'note over A'; lines $n 'A ->> B'; } |
+  check "a distant autonumber" 0
+
 # The 12,000 replies would list 72 million places, so the work has to stop at the one that's refused.
 { lines 12000 'opt; A -> B; end'; lines 12000 'B --> A'; } |
   refuse "too many places" '36865:1: replies and deactivations'
