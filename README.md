@@ -60,6 +60,7 @@ Each line is one statement. Indentation and blank lines don't matter, and a line
 | `par label` … `and label` … `end` | Parts that all run, mixed in any order. |
 | `break label` … `end` | Steps that may be skipped, or else run and leave the innermost loop. |
 | `stop label` … `end` | Steps that may be skipped, or else run and end the conversation. |
+| `autonumber 20` | The next message or block on this branch takes 20, and the others count on from there. |
 
 A name is made of letters, digits, `_`, `.` and inner hyphens, or is anything in double quotes.
 
@@ -92,17 +93,38 @@ That has no warnings, since each call is answered once on every way. Without its
 
 Leaving a `par` would leave its other parts half done. So a `stop` inside one is refused, and so is a `break` unless its loop is inside the `par` too.
 
+### Choosing the numbers
+An `autonumber` has a value from 1 to 1,000,000, and counting may go on past that. Inside a block, it sets only the last part of the number, until the end of its branch.
+
+```text
+autonumber 20
+Client -> Server: this is 20
+opt
+  autonumber 5
+  Server ->> Log: this is 21.5
+end
+Server --> Client: this is 22
+```
+
+If several come with no message or block between them, the last one counts, and one with none after it on its branch changes nothing. Each is a step in the tree, with its place and its value, and takes no number itself.
+
+Numbers can skip ahead, but they can't go back or repeat. If that text went on with `autonumber 22` and another message, it would be refused:
+
+```text
+8:1: numbers have to rise, and this branch has already reached 22
+```
+
 ## The result
-`parse(text)` returns a `Diagram`. If a line has no clear meaning, or goes past a limit, it fails with a `ParseError`, which has a place and a `mistake`, and prints as a sentence.
+`parse(text)` returns a `Diagram`. If a line has no clear meaning, would make the numbers go back, or goes past a limit, it fails with a `ParseError`, which has a place and a `mistake`, and prints as a sentence.
 
 | Part of a Diagram | What it is |
 |-|-|
 | `participants` | A Map by full name, in order of first mention. The tree always uses full names. |
-| `steps` | The tree: messages, notes, events, and blocks whose branches have steps of their own. src/tree.stet has the types. |
+| `steps` | The tree: messages, notes, events, autonumbers, and blocks whose branches have steps of their own. src/tree.stet has the types. |
 | `warnings` | In order of their lines. Each has a place and a `concern`, which src/warnings.stet lists. |
 | `messages()`, `message_at(place)` | Every message in written order, and the one at a place. |
 
-**Numbers.** Messages and blocks count from 1 within their branch. The third in block 2 is 2.3. An `alt` or a `par` adds a level for the branch, so the third in its first branch is 2.1.3.
+**Numbers.** Messages and blocks count from 1 within their branch, or on from an `autonumber`. The third in block 2 is 2.3. An `alt` or a `par` adds a level for the branch, so the third in its first branch is 2.1.3.
 
 **Replies.** A reply pairs with the most recent unanswered call going the other way on its own branch, and `:reply(calls)` has that call's place. In a diagram with no warnings there's exactly one. Otherwise there may be none, or one for each way that leads to the reply. A deactivation is paired with its activation in the same way.
 
@@ -141,7 +163,7 @@ Memory grows in proportion to the text, times how deeply its blocks are nested, 
 - **Destroyed participants.** A message to or from a participant that may have been destroyed is flagged at that message. That covers a `destroy` on any way that leads there, even by a `break`, in an earlier round of a loop, or in another parallel part, as src/destruction.stet defines them. It doesn't cover one in another alternative of the same `alt`, one whose ways all leave early and skip the message, or one that a later `create` has undone.
 - **The tree** has exactly the steps and blocks that were read from the lines, in order and nested as written, with each alias replaced by its full name.
 - **Participants** are listed by full name, once each, in order of first mention.
-- **Numbers** follow the blocks as described above. They rise down the page, so no two messages share one. `messages()` has every message, in that order.
+- **Numbers** follow the blocks and the `autonumber`s as described above. They rise down the page, so no two messages share one, and nor do a message and a block on the same branch. `messages()` has every message, in that order. The numbering refuses a tree only if its numbers would go back or repeat (that claim is on `number_steps`).
 - **Limits.** No message, note or event has a name of more than 200 characters, and the replies and deactivations list at most 10,000,000 extra places.
 - Warnings are in order of their lines. Parsing always ends, and no index or sum in the package goes out of range, apart from one count that's checked at run time.
 
@@ -150,6 +172,7 @@ The proofs about calls and activations use the ways that src/ways.stet defines. 
 **Only tested:**
 - Reading the text: what each line means, its place, and which texts are accepted or refused. The proofs start from the lines as they were read. Random trees are written out in all the spellings, and have to be read back the same. A line that starts with `else` or `and` has to keep its branch or be refused, whatever follows the word.
 - That a `break` or a `stop` is only refused where it would leave a `par`, and at its word.
+- That an `autonumber` that goes back is refused at its own line, and that an accepted one gives the same participants, pairs and warnings as a comment would. Thousands of random diagrams are checked for both.
 - That a text within the limits is accepted, which line is refused otherwise, and the limit on an alias or on a name that's only declared.
 - The details of each participant (its place, its alias and whether it's an actor), and `message_at`.
 - Against a model that runs thousands of small random diagrams in every way, with and without `break` and `stop`:
@@ -157,7 +180,7 @@ The proofs about calls and activations use the ways that src/ways.stet defines. 
   - More rounds of a loop change nothing unless a block is reported, and only then can a reply have several calls.
   - No pair or warning is given twice, and a reply's calls are in order.
   - The other warnings about lifetimes are given when they should be, and no warning about lifetimes is a false alarm.
-- Speed. test/cost.sh runs twenty-one large diagrams, and fails if the time for one grows much faster than its text and its result, or if a refusal takes as long as the whole text would.
+- Speed. test/cost.sh runs twenty-three large diagrams, and fails if the time for one grows much faster than its text and its result, or if a refusal takes as long as the whole text would.
 - Memory. On random diagrams that repeat and nest, what the pairing keeps has to stay in proportion to the lines and the places. The figures above were measured by hand.
 
 **Checked at run time:** three assumptions about the pairing's own bookkeeping, which panic if they're wrong.
