@@ -153,34 +153,42 @@ A million ordinary lines take under a second, and an ordinary 100 KB takes a few
 Memory grows in proportion to the text, times how deeply its blocks are nested, and with the places that are listed, up to their limit. Time can grow faster than the text. 12,000 optional calls and then 12,000 replies (276 KB) are refused in 2 s and 240 MB. 5,000 `stop`s that each leave 5,000 calls open (160 KB) take 0.02 s and 13 MB.
 
 ## What's proved, and what's tested
-**Proved,** for every diagram that `parse` returns. The claims are at the top of `parse`.
-- **Pairs.** On every way through the diagram, the most recent unanswered call going the other way is among a reply's calls. A reply that has none on some way is flagged, and so is a call that's still open at the end of one, even if it ends early.
-- **Uneven blocks.** An `alt`, `opt` or `loop` whose ways leave different calls open is reported.
-- **Nothing more.** Each of those pairs and warnings is true of some way. No reply is given a call that's below it, between other participants, or in another branch of a block that it's in. This doesn't cover a caller and callee that have a tangled `par` (NOTES.md) anywhere in the diagram.
-- **Activations.** Those three hold for activations too.
-- **Exits at fault.** A block that ends the conversation is flagged if a call or an activation is open on some way that leaves by its `end`. Nothing else gets that warning, unless the diagram has a tangled `par`.
-- **No `break` or `stop`** in the tree would leave a `par`.
-- **Destroyed participants.** A message to or from a participant that may have been destroyed is flagged at that message. That covers a `destroy` on any way that leads there, even by a `break`, in an earlier round of a loop, or in another parallel part, as src/destruction.stet defines them. It doesn't cover one in another alternative of the same `alt`, one whose ways all leave early and skip the message, or one that a later `create` has undone.
-- **The tree** has exactly the steps and blocks that were read from the lines, in order and nested as written, with each alias replaced by its full name.
-- **Participants** are listed by full name, once each, in order of first mention.
-- **Numbers** follow the blocks and the `autonumber`s as described above. They rise down the page, so no two messages share one, and nor do a message and a block on the same branch. `messages()` has every message, in that order. The numbering refuses a tree only if its numbers would go back or repeat (that claim is on `number_steps`).
-- **Limits.** No message, note or event has a name of more than 200 characters, and the replies and deactivations list at most 10,000,000 extra places.
-- Warnings are in order of their lines. Parsing always ends, and no index or sum in the package goes out of range, apart from one count that's checked at run time.
+**Proved,** for every diagram that `parse` returns. Most of the claims are at the top of `parse`. They start from the lines as they were read: reading a line, and accepting every text that should be accepted, are only tested.
 
-The proofs about calls and activations use the ways that src/ways.stet defines. In those, a loop runs once or not at all, a way that leaves early skips the steps that it passes, and the parts of a `par` answer earlier calls in written order.
+About calls and activations:
+- **Pairs.** On every way through the diagram, a reply lists the most recent unanswered call going the other way, or is flagged if there's none. A call that's still open at the end of a way is flagged, even if that way ends early.
+- **Uneven blocks.** An `alt`, `opt` or `loop` is reported if the ways that get to its `end` leave different calls open. For a loop, those that leave it by a `break` count too.
+- **Activations** are paired and flagged by the same rules.
+- **Ending early.** A `stop`, or a `break` that's in no loop, is flagged if it may end the conversation with a call or an activation open.
+- **Nothing false.** Each of those pairs and warnings is true of some way. No reply is given a call that's below it, between other participants, or in another branch of a block that it's in.
+
+Those proofs have three gaps (src/ways.stet defines the ways):
+- They follow a loop for one round or none. That a loop is reported if more rounds would change the answer is only tested.
+- They don't mix the parts of a `par`. The parts answer earlier calls in written order, and never each other's.
+- "Nothing false" isn't proved for a caller and callee, or a participant's activations, that a *tangled* `par` (above) uses anywhere in the diagram. In a diagram with such a `par`, it isn't proved for any warning about ending early. Nothing is missed in either case.
+
+About the rest:
+- **Destroyed participants.** A message is flagged if its sender or receiver may have been destroyed, and not created again, on a way that leads there. That includes a `destroy` in a `break`, in any earlier round of a loop, or in another part of a `par`. One in another alternative of the same `alt` only counts if a loop leads from it to the message. src/destruction.stet has the exact rule.
+- **The tree** has exactly the steps and blocks that were read, in order and nested as written, with each alias replaced by its full name. No `break` or `stop` in it would leave a `par`.
+- **Participants** are listed by full name, once each, in order of first mention.
+- **Numbers** follow the blocks and the `autonumber`s as described above. They rise down the page, so no two messages share one, and nor do a message and a block on the same branch. A text is only refused for its numbers if they would go back or repeat.
+- **Order.** `messages()` has every message, in written order. Warnings are in order of their lines.
+- **Two of the limits.** No message, note or event has a name of more than 200 characters, and the replies and deactivations list at most 10,000,000 extra places.
+
+On any text, parsing ends, and no index or sum goes out of range, apart from the checks at run time below. How much time, memory and stack it takes isn't proved.
 
 **Only tested:**
-- Reading the text: what each line means, its place, and which texts are accepted or refused. The proofs start from the lines as they were read. Random trees are written out in all the spellings, and have to be read back the same. A line that starts with `else` or `and` has to keep its branch or be refused, whatever follows the word.
+- Reading the text: what each line means, its place, and which texts are accepted or refused. Random trees are written out in all the spellings, and have to be read back the same. A line that starts with `else` or `and` has to keep its branch or be refused, whatever follows the word.
 - That a `break` or a `stop` is only refused where it would leave a `par`, and at its word.
 - That an `autonumber` that goes back is refused at its own line, and that an accepted one gives the same participants, pairs and warnings as a comment would. Thousands of random diagrams are checked for both.
-- That a text within the limits is accepted, which line is refused otherwise, and the limit on an alias or on a name that's only declared.
+- That a text within the limits is accepted, which line is refused otherwise, the limit on nesting, and the limit on an alias or on a name that's only declared.
 - The details of each participant (its place, its alias and whether it's an actor), and `message_at`.
 - Against a model that runs thousands of small random diagrams in every way, with and without `break` and `stop`:
   - With a tangled `par`, what comes before its end is still exact, and no reply is given a call that's below it, between other participants, or in another branch.
   - More rounds of a loop change nothing unless a block is reported, and only then can a reply have several calls.
   - No pair or warning is given twice, and a reply's calls are in order.
-  - The other warnings about lifetimes are given when they should be, and no warning about lifetimes is a false alarm.
+  - Using a participant that isn't created yet, an event for a destroyed one, and creating one that exists are all flagged. None of the warnings about creating and destroying is a false alarm.
 - Speed. test/cost.sh runs twenty-three large diagrams, and fails if the time for one grows much faster than its text and its result, or if a refusal takes as long as the whole text would.
 - Memory. On random diagrams that repeat and nest, what the pairing keeps has to stay in proportion to the lines and the places. The figures above were measured by hand.
 
-**Checked at run time:** three assumptions about the pairing's own bookkeeping, which panic if they're wrong.
+**Checked at run time:** three assumptions about the pairing's own bookkeeping, one of which is that a count doesn't overflow. They panic if they're wrong.
