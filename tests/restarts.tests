@@ -1,0 +1,41 @@
+// A call dies with the participant that made it or took it, so a create mustn't find one open.
+import ./helpers { answered, warnings }
+
+fn still_open(line: Int, name: Str) -> Text {
+  "{line}:1: a call to or from {name} may still be open when it's created"
+}
+
+fn job(restarted: Str) -> Text {
+  "Client -> Worker: job; destroy {restarted}; create {restarted}; Worker --> Client: done"
+}
+
+test "restarting either end of an open call is flagged, and the reply still answers the call" {
+  name = each("Worker", "Client")
+  expect warnings(job(name)) == [still_open(3, name)] and answered(job(name)) == ["job"]
+}
+
+expect warnings(job("Log")) == []
+expect warnings("loop; create W; C -> W; W --> C; destroy W; end") == []
+
+test "a create gets one warning, however many calls are open" {
+  expect warnings("A -> B; B -> C; opt; destroy B; create B; end; C --> B; B --> A")
+    == [still_open(5, "B")]
+}
+
+test "only the ways that lead to a create count" {
+  expect warnings(
+    "A -> B; alt; B --> A; destroy B; create B; else; destroy B; create B; B --> A; end"
+  ) == [still_open(8, "B")]
+
+  expect warnings("A -> B; stop; B --> A; destroy B; create B; end; B --> A") == []
+}
+
+test "a parallel part sees the calls from before its par" {
+  expect warnings("A -> B; par; destroy B; create B; and; C ->> D; end; B --> A")
+    == [still_open(4, "B")]
+}
+
+test "the call needn't have been made to a participant that existed" {
+  expect warnings("A -> B; create B; B --> A")
+    == ["1:1: B may not have been created yet", still_open(2, "B")]
+}
