@@ -76,6 +76,12 @@ pub fn parse(text: Str) -> Diagram fails ParseError {
     ways.are_exits_reported_rightly(result.steps, result.warnings)
   }
 
+  // A create is flagged if some way leads to it with a call to or from its participant open. No
+  // other is, unless such calls are tangled.
+  claim if succeeds {
+    ways.are_creates_reported_rightly(result.steps, result.warnings)
+  }
+
   // Unless its channel is tangled, no reply is given a call that's below it, between other
   // participants, or in another branch of a block that it's in.
   claim if succeeds {

@@ -23,6 +23,8 @@ pub type Concern =
   | already_exists(Text)
   // At a stop, or a break that's in no loop. Some call or activation may be open at its end.
   | open_at_exit
+  // At a create. A call to or from this participant may be open, and would outlive the old one.
+  | open_at_create(Text)
 
 // The direction of a call. Its reply goes the other way.
 pub data Link { caller: Text, callee: Text }
@@ -45,6 +47,7 @@ pub Warning is Shown {
       :not_created(name) => "{name} may not have been created yet"
       :already_exists(name) => "{name} may already exist"
       :open_at_exit => "this block may end the conversation with a call or an activation still open"
+      :open_at_create(name) => "a call to or from {name} may still be open when it's created"
     }
 
     "{@at}: {explanation}"

@@ -224,6 +224,8 @@ pub spec type Finding =
   | nothing_open(Location)
   | left_open(Location)
   | uneven(Location)
+  // A create, and its participant, who is the caller or the callee of a call that's open.
+  | open_at_create(Location, Text)
 
 // Whether some way through a whole diagram leads to the finding.
 pub spec fn can_happen(steps: [Step], channel: Channel, finding: Finding) -> Bool {
@@ -249,8 +251,16 @@ pub spec fn step_finds(step: Step, channel: Channel, start: Stack, finding: Find
     :block(block) if block.kind == :par => parts_find(block.branches, channel, start, finding)
     :block(block) => (finding == :uneven(block.at) and differ(through_step(step, channel), start))
       or any branch in block.branches { finds(branch.steps, channel, start, finding) }
+    :event(event) if event.kind is :create => start != :empty
+      and has_party(channel, event.participant)
+      and finding == :open_at_create(event.at, event.participant)
     else => act(step, channel) == :closes and finding == closing(step.at(), start)
   }
+}
+
+// Whether the channel is for calls to or from `who`.
+pub spec fn has_party(channel: Channel, who: Text) -> Bool {
+  channel is :calls(link) and (link.caller == who or link.callee == who)
 }
 
 // Whether two of the ways leave different items open.
@@ -308,13 +318,29 @@ pub spec fn step_uses(step: Step, channel: Channel) -> Bool {
   any branch in block.branches { uses(branch.steps, channel) }
 }
 
-// Whether a parsed diagram reports all that can happen, and nothing else unless it's tangled.
+// Whether a parsed diagram reports all that can happen, and nothing else unless it's tangled. A
+// create has one warning for all of its channels, so that's left to the next function.
 pub spec fn is_reported_rightly(steps: [Step], found: [Warning], channel: Channel) -> Bool {
   every finding: Finding {
-    if can_happen(steps, channel, finding) {
-      is_reported(steps, found, channel, finding)
+    finding is :open_at_create(_, _)
+      or if can_happen(steps, channel, finding) {
+        is_reported(steps, found, channel, finding)
+      } else {
+        not is_reported(steps, found, channel, finding) or is_tangled(steps, channel)
+      }
+  }
+}
+
+// Whether it warns of each create that may find a call open, and of no other unless it's tangled.
+pub spec fn are_creates_reported_rightly(steps: [Step], found: [Warning]) -> Bool {
+  every at: Location, who: Text {
+    if found.has(Warning { at, concern: :open_at_create(who) }) {
+      any channel: Channel {
+        has_party(channel, who)
+          and (can_happen(steps, channel, :open_at_create(at, who)) or is_tangled(steps, channel))
+      }
     } else {
-      not is_reported(steps, found, channel, finding) or is_tangled(steps, channel)
+      every channel: Channel { not can_happen(steps, channel, :open_at_create(at, who)) }
     }
   }
 }

@@ -58,6 +58,27 @@ fn left_after(exit: Group, rest: [Item]) -> List<Item> {
   if around is some(index) { copy rest[index + 1..] } else { [] }
 }
 
+// Whether some run gets to `goal` after one of the `causes`, with none of the `cures` in between.
+// They're all lines.
+fn leads_to(script: Script, goal: Int, causes: [Int], cures: [Int] = []) -> Bool {
+  var states = Set.of([(script.items, false)]), next = 0
+  while next < states.size {
+    (before, is_caused) = copy states.key_at(next)
+    next += 1
+    for (move, todo) in moves(before) {
+      line = move?.line else 0
+      if is_caused and line == goal { return true }
+      states.add((todo, causes.has(line) or (is_caused and not cures.has(line))))
+    }
+  }
+
+  false
+}
+
+fn lines_with(script: Script, act: scripts.Act, name: Str) -> List<Int> {
+  script.actions.filter(action => action.act == act and action.first == name).map(each => each.line)
+}
+
 fn first_life(script: Script, name: Str) -> Life {
   first =
     script.actions.first_where(action => action.first == name and action.act is :create | :destroy)
@@ -126,4 +147,23 @@ test "the same holds when ways leave early" {
     expect_agreement(scripts.draw(seed, 1 + seed % 12, acts, scripts.with_exits))
     expect_agreement(scripts.draw_around(:loop, seed, 3 + seed % 10, acts, scripts.with_exits))
   }
+}
+
+test "with no warnings, no reply answers a call if either end was destroyed in between" {
+  set_time_limit(120s)
+  var count = 0
+  for seed in 0..20_000 {
+    script = scripts.draw_settled(seed, 2 + seed % 9)
+    diagram = sequence.parse(script.text)
+    if not diagram.warnings.is_empty() { continue }
+    for reply in diagram.messages() {
+      :reply(calls) = reply.kind else continue
+      destroys = [reply.sender, reply.receiver].flat_map(name => lines_with(script, :destroy, name))
+      is_late = leads_to(script, reply.at.line, destroys, cures: calls.map(call => call.line))
+      expect (script.text, is_late) == (script.text, false)
+      if not destroys.is_empty() { count += 1 }
+    }
+  }
+
+  expect count > 500
 }

@@ -71,6 +71,11 @@ data Opened { line: Int, topic: Text, parts: Parts }
 
 const topics: List<Text> = ["AB", "BA", "BB", "A", "B"]
 
+// The topics of the calls to or from a participant.
+fn links_of(name: Str) -> List<Text> {
+  topics.filter(topic => topic.size == 2 and topic.contains(name))
+}
+
 fn Opened.is_seen(self, topic: Str, parts: Parts) -> Bool {
   @topic == topic
     and not @parts.any(mine => parts.any(other => mine.0 == other.0 and mine.1 != other.1))
@@ -84,6 +89,8 @@ data Findings {
   uneven: Set<(Int, Text)> = Set(),
   // The blocks that end the conversation with something open.
   exits: Set<Int> = Set(),
+  // The creates that have a call to or from their participant open.
+  creates: Set<(Int, Text)> = Set(),
 }
 
 fn expected(items: [Item], rounds: Int) -> Findings {
@@ -133,7 +140,10 @@ fn Findings.follow(edit self, action: Action, parts: Parts, edit open: List<Open
       none => @unmatched.add((action.line, topic))
     }
     :destroy => open.retain(each => not each.is_seen(topic, parts))
-    :signal | :create => {}
+    :create => for link in links_of(action.first) {
+      if open.any(each => each.is_seen(link, parts)) { @creates.add((action.line, action.first)) }
+    }
+    :signal => {}
   }
 }
 
@@ -150,6 +160,7 @@ fn reported(text: Str) -> Findings {
       :left_active(name) => found.left_open.add((line, name))
       :uneven_activations(name) => found.uneven.add((line, name))
       :open_at_exit => found.exits.add(line)
+      :open_at_create(name) => found.creates.add((line, name))
       :destroyed(_) | :not_created(_) | :already_exists(_) => true
     }
 
@@ -221,7 +232,7 @@ fn left_open_by(way: [Happening], topic: Str) -> List<Opened> {
 
 // Returns the findings that have to be exact, which are all but those that a tangled par of their
 // own topic comes before. A block is judged at its end, and a call that's left open at the text's.
-// An exit has every topic.
+// An exit has every topic, and a create has those of its participant's calls.
 fn Findings.exact_part(self, script: Script) -> Findings {
   groups = scripts.groups_in(script.items)
   var exact_until = Map.of(topics, topic => (topic, Int.max_value()))
@@ -239,6 +250,9 @@ fn Findings.exact_part(self, script: Script) -> Findings {
     left_open: @left_open.filter(((_, topic)) => exact_until[topic] == Int.max_value()),
     uneven: @uneven.filter(((line, topic)) => end_of[line] < exact_until[topic]),
     exits: @exits.filter(line => exact_until.all((_, until) => end_of[line] < until)),
+    creates: @creates.filter(
+      ((line, name)) => links_of(name).all(link => line < exact_until[link])
+    ),
   }
 }
 
@@ -248,7 +262,7 @@ fn expect_agreement(script: Script) {
   expect found.pairs.all(pair => could_close(script, pair.0, pair.1))
   expect found.pairs.has_all(model.pairs) and found.uneven.has_all(model.uneven)
   expect found.unmatched.has_all(model.unmatched) and found.left_open.has_all(model.left_open)
-  expect found.exits.has_all(model.exits)
+  expect found.exits.has_all(model.exits) and found.creates.has_all(model.creates)
   expect (script.text, found.exact_part(script)) == (script.text, model.exact_part(script))
 
   // Only an uneven block can leave a reply with more than one call.
@@ -290,6 +304,17 @@ test "and when they leave a loop, in a par or not, that has calls open before it
   shape = each(scripts.Shape.loop, scripts.Shape.par)
   acts: List<scripts.Act> = each([:call, :reply], [:activate, :activate, :deactivate, :destroy])
   for seed in 0..1500 {
+    expect_agreement(scripts.draw_around(shape, seed, 3 + seed % 7, acts, scripts.with_exits))
+  }
+}
+
+test "a create is flagged on just the ways that have one of its calls open" {
+  set_time_limit(120s)
+  shape = each(scripts.Shape.alt, scripts.Shape.loop, scripts.Shape.par)
+  acts: List<scripts.Act> =
+    each([:call, :reply, :reply, :create], [:call, :reply, :create, :create, :activate, :destroy])
+  for seed in 0..1000 {
+    expect_agreement(scripts.draw(seed, 1 + seed % 12, acts, scripts.with_exits))
     expect_agreement(scripts.draw_around(shape, seed, 3 + seed % 7, acts, scripts.with_exits))
   }
 }

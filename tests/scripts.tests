@@ -22,6 +22,8 @@ type Writer {
   around: List<Shape> = [],
   lines: List<Text> = [],
   actions: List<Action> = [],
+  // The calls and destroys that still need a reply or a create, if the script is to have those.
+  unsettled: List<Action>? = none,
 }
 
 // Draws a script with about `size` actions and blocks, which are picked from `acts` and `shapes`.
@@ -38,6 +40,16 @@ pub fn draw_around(shape: Shape, seed: Int, size: Int, acts: [Act], shapes: [Sha
   for _ in 0..2 { items.push(:action(writer.action(acts[..1]))) }
   items.push(:group(writer.group(shape, size)))
   for _ in 0..3 { items.push(:action(writer.action(acts))) }
+  Script { items, text: writer.lines.join("\n"), actions: writer.actions }
+}
+
+// Draws calls and destroys, and a reply or a create somewhere below each. Far more of these scripts
+// have nothing wrong in them than of those that are drawn freely.
+pub fn draw_settled(seed: Int, size: Int) -> Script {
+  acts: List<Act> = [:call, :destroy]
+  var writer = Writer { rng: random.new(seed), acts, shapes: with_exits, unsettled: some([]) }
+  var items = writer.items(size)
+  while writer.settle() is some(action) { items.push(:action(action)) }
   Script { items, text: writer.lines.join("\n"), actions: writer.actions }
 }
 
@@ -101,9 +113,22 @@ fn Writer.group(edit self, shape: Shape, size: Int) -> Group {
 
 // Most calls go from A to B, and most events happen to B, so that they often meet.
 fn Writer.action(edit self, acts: [Act]) -> Action {
+  if @unsettled is not none and @rng.below(2) == 0 and @settle() is some(action) { return action }
   act = acts[@rng.below(acts.size)]
   (minor, major) = [("A", "B"), ("A", "B"), ("A", "B"), ("B", "A"), ("B", "B")][@rng.below(5)]
   (first, second) = if act is :call | :signal { (minor, major) } else { (major, minor) }
+  action = @write(act, first, second)
+  if edit @unsettled is some(unsettled) { unsettled.push(action) }
+  action
+}
+
+fn Writer.settle(edit self) -> Action? {
+  edit unsettled = @unsettled else return none
+  Action { act, first, second, .. } = try unsettled.pop()
+  if act == :call { @write(:reply, second, first) } else { @write(:create, first, second) }
+}
+
+fn Writer.write(edit self, act: Act, first: Str, second: Str) -> Action {
   @lines.push(match act {
     :call => "{first} -> {second}"
     :reply => "{first} --> {second}"
