@@ -15,6 +15,7 @@
 9. The memory that parsing takes never grows with the square of the text, beyond what the limits on names and on places allow.
 10. A way that leaves early, by a `break` or a `stop`, has no effect on the steps that it skips. Nothing that it leaves open or destroyed is forgotten where it goes on or ends.
 11. In a text that's accepted, an `autonumber` changes only numbers. The participants, pairs and warnings are what they'd be with a comment in its place.
+12. In a diagram with no warnings, no reply answers a call if either of its participants was destroyed in between.
 
 ## Other rules
 - Keywords may be in any case, and aren't reserved: a word that an arrow follows is a name, apart from an `else` or an `and` that starts a line. Names are compared exactly, so `db` and `DB` are two participants. Spaces just inside a name's quotes are dropped, and a blank name is refused.
@@ -33,8 +34,9 @@
 - A `destroy` doesn't flag a message in another alternative of the same `alt`, unless an earlier round of a loop leads there. It does flag those after the block, and in any other part of a `par`.
 - A `destroy` in a `break` flags what follows the loop. It doesn't flag the rest of the loop, or later rounds, unless an outer loop leads back there. A `create` that a way skips doesn't count on that way.
 - `destroy` ends the activations that its branch can see, but leaves calls open. A note may be about a participant that doesn't exist.
+- A `create` is flagged for the calls that a reply in its place could see. So in a `par`, those are its own part's, and the earlier calls that the parts above it haven't answered. It's flagged whether or not a `destroy` came first.
 - The parts of a `par` answer earlier calls in written order, so a second reply to the same call is unmatched. The calls that they leave open count as made in written order.
 - A loop is paired as if it ran once or not at all, and that round may end early. So a reply in it doesn't list the calls of earlier rounds. If a second round could pair differently, the loop is reported as uneven.
 - An `alt` or an `opt` is uneven only if the ways that get to its own `end` differ. A loop also compares the ways that leave it by a `break`. A `break` or a `stop` is never uneven itself.
 - What's open when the conversation ends early is warned of as it would be at the bottom of the text, and only once. The block that ends it gets one warning too, if anything is open on a way that leaves by its own `end`.
-- A `par` is *tangled* for a caller and callee if two of its parts use them, and one part leaves different calls of its own open on different ways. What follows that `par` may then get extra pairs and warnings for those two, as may the blocks around it, an earlier call may be flagged as unanswered, and a `break` or a `stop` that ends the conversation after it may be flagged as leaving something open. None are missed. The same goes for parts that activate, deactivate or destroy the same participant.
+- A `par` is *tangled* for a caller and callee if two of its parts use them, and one part leaves different calls of its own open on different ways. What follows that `par` may then get extra pairs and warnings for those two, as may the blocks around it, an earlier call may be flagged as unanswered, a later `create` of either may be flagged as having a call open, and a `break` or a `stop` that ends the conversation after it may be flagged as leaving something open. None are missed. The same goes for parts that activate, deactivate or destroy the same participant.

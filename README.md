@@ -134,6 +134,7 @@ Numbers can skip ahead, but they can't go back or repeat. If that text went on w
 - the same three, for activations
 - a `stop`, or a `break` that's in no loop, that may end the conversation with a call or an activation open. What's open also gets its own warning, once
 - a message or an event for a participant that has been destroyed or not yet created, and a `create` of one that exists
+- a `create` of a participant that has a call open, to it or from it. That's one warning, however many calls there are, and their replies still list them
 
 For calls and activations, a loop is followed for one round or none, and that round may end early. If more rounds could change the answer, the loop itself gets a warning. An uneven block inside a `par` can lead to extra pairs and warnings, if another part has the same caller and callee or activates the same participant (a *tangled* `par`, in NOTES.md).
 
@@ -160,12 +161,13 @@ About calls and activations:
 - **Uneven blocks.** An `alt`, `opt` or `loop` is reported if the ways that get to its `end` leave different calls open. For a loop, those that leave it by a `break` count too.
 - **Activations** are paired and flagged by the same rules.
 - **Ending early.** A `stop`, or a `break` that's in no loop, is flagged if it may end the conversation with a call or an activation open.
+- **Restarts.** A `create` is flagged if a call to or from its participant may be open there.
 - **Nothing false.** Each of those pairs and warnings is true of some way. No reply is given a call that's below it, between other participants, or in another branch of a block that it's in.
 
 Those proofs have three gaps (src/ways.stet defines the ways):
 - They follow a loop for one round or none. That a loop is reported if more rounds would change the answer is only tested.
 - They don't mix the parts of a `par`. The parts answer earlier calls in written order, and never each other's.
-- "Nothing false" isn't proved for a caller and callee, or a participant's activations, that a *tangled* `par` (above) uses anywhere in the diagram. In a diagram with such a `par`, it isn't proved for any warning about ending early. Nothing is missed in either case.
+- "Nothing false" isn't proved for a caller and callee, or a participant's activations, that a *tangled* `par` (above) uses anywhere in the diagram. In a diagram with such a `par`, it isn't proved for any warning about ending early, or about a `create` of that caller or callee. Nothing is missed in any of those cases.
 
 About the rest:
 - **Destroyed participants.** A message is flagged if its sender or receiver may have been destroyed, and not created again, on a way that leads there. That includes a `destroy` in a `break`, in any earlier round of a loop, or in another part of a `par`. One in another alternative of the same `alt` only counts if a loop leads from it to the message. src/destruction.stet has the exact rule.
@@ -186,9 +188,10 @@ On any text, parsing ends, and no index or sum goes out of range, apart from the
 - Against a model that runs thousands of small random diagrams in every way, with and without `break` and `stop`:
   - With a tangled `par`, what comes before its end is still exact, and no reply is given a call that's below it, between other participants, or in another branch.
   - More rounds of a loop change nothing unless a block is reported, and only then can a reply have several calls.
+  - In a diagram with no warnings, no reply answers a call if its caller or callee was destroyed in between, in any order of parallel parts and with any number of rounds.
   - No pair or warning is given twice, and a reply's calls are in order.
   - Using a participant that isn't created yet, an event for a destroyed one, and creating one that exists are all flagged. None of the warnings about creating and destroying is a false alarm.
-- Speed. test/cost.sh runs twenty-three large diagrams, and fails if the time for one grows much faster than its text and its result, or if a refusal takes as long as the whole text would.
+- Speed. test/cost.sh runs twenty-six large diagrams, and fails if the time for one grows much faster than its text and its result, or if a refusal takes as long as the whole text would.
 - Memory. On random diagrams that repeat and nest, what the pairing keeps has to stay in proportion to the lines and the places. The figures above were measured by hand.
 
 **Checked at run time:** three assumptions about the pairing's own bookkeeping, one of which is that a count doesn't overflow. They panic if they're wrong.

@@ -1,7 +1,8 @@
 // Pairs each reply with its call, and each deactivation with its activation, on every way through a
 // diagram at once.
 
-part exits, proofs/every_channel, proofs/exact_pairing, proofs/exits, proofs/pairing
+part exits, parties
+part proofs/every_channel, proofs/exact_pairing, proofs/exits, proofs/pairing, proofs/parties
 
 import ./errors { ParseError }
 import ./layout
@@ -36,6 +37,8 @@ type Pairing {
   // stops do, and only then are their culprits warned of.
   breaks: Exits = Exits {},
   stops: Exits = Exits {},
+  parties: Parties = Parties {},
+  busy_creates: List<BusyCreate> = [],
   warnings: List<Warning> = [],
   // How many more places the replies and deactivations may list, beyond the first of each.
   spare_places: Size,
@@ -43,7 +46,9 @@ type Pairing {
   claim are_in(@changes, @graph) and every changes in @outer_changes { are_in(changes, @graph) }
   claim @breaks.is_in(@graph) and @breaks.is_current(@outer_changes, @changes)
   claim @stops.is_in(@graph) and @stops.is_current(@outer_changes, @changes)
-  claim every warning in @warnings { warning.concern != :open_at_exit }
+  claim @parties.is_current(@outer_changes, @changes)
+  claim every create in @busy_creates { create.has_cause() }
+  claim every warning in @warnings { warning.concern is not :open_at_exit | :open_at_create(_) }
 
 // Fills in what each reply and deactivation closes, and returns warnings in no particular order.
 // It goes down the page, and fails as soon as they list more than `spare_places` extra places.
@@ -58,6 +63,7 @@ pub fn pair_steps(edit steps: List<Step>, spare_places: Size) -> List<Warning> {
 
   claim if succeeds and layout.go_down(layout.lines(steps)) {
     ways.are_exits_reported_rightly(steps, result)
+      and ways.are_creates_reported_rightly(steps, result)
   }
 
   var pairing = Pairing { spare_places }
@@ -85,9 +91,10 @@ pub fn pair_steps(edit steps: List<Step>, spare_places: Size) -> List<Warning> {
   }
 
   spec finished = pairing
-  at_exits = pairing.exit_warnings()
+  (at_exits, at_creates) = (pairing.exit_warnings(), pairing.create_warnings())
   var found = pairing.warnings
   found.append(at_exits)
+  found.append(at_creates)
   proof if layout.go_down(layout.lines(steps)) {
     after_diagram(finished, followed, start, steps, changes, outcomes, found)
   }
@@ -147,6 +154,15 @@ fn Pairing.exit_warnings(self) -> List<Warning> {
   })
 }
 
+fn Pairing.create_warnings(self) -> List<Warning> {
+  claim every warning: Warning { result.has(warning) == @flags_create(warning) }
+
+  @busy_creates.map(create => Warning {
+    at: create.at,
+    concern: :open_at_create(create.participant),
+  })
+}
+
 // Returns the branch's changes without applying them.
 fn Pairing.follow_branch(edit self, edit steps: List<Step>) -> Changes {
   proved require @can_exit(1)
@@ -185,12 +201,14 @@ fn Pairing.leave_branch(edit self) -> Changes {
   claim identical(@outer_changes + [@changes], start.outer_changes)
     and identical(result, start.changes)
   claim identical(@graph, start.graph) and @warnings == start.warnings and @has_spent(start, 0)
+  claim @busy_creates == start.busy_creates
   claim @keeps_exits(start)
     and @breaks.depth == start.breaks.depth
     and @stops.depth == start.stops.depth
 
   @breaks.mark_all_stale(@changes)
   @stops.mark_all_stale(@changes)
+  @parties.mark_all_stale(@changes)
   outer = @outer_changes.pop() else panic("each branch pops what it pushed")
   replace(edit @changes, outer)
 }
@@ -275,7 +293,7 @@ fn Pairing.follow_event(edit self, edit event: Event) {
     :activate => @open(channel, event.at)
     :deactivate(activations) => activations = @close(channel, event.at)
     :destroy => @change(channel, stacks.empty, :cleared)
-    :create => {}
+    :create => @follow_create(event.at, event.participant)
   }
 }
 
@@ -634,6 +652,7 @@ fn Pairing.change(edit self, channel: Channel, open: Stacks, growth: Growth) {
   @changes[channel] = @change_to(open, total_growth(so_far, growth))
   @breaks.mark_stale(channel)
   @stops.mark_stale(channel)
+  @parties.mark_stale(channel)
 }
 
 fn Pairing.change_to(self, open: Stacks, growth: Growth) -> Change {

@@ -94,6 +94,14 @@ done
 { lines $n 'A -> P@'; lines $n 'loop; break; end; end'; } | check "loops over many callees" $n
 lines $n 'opt; A -> B; end; stop; end' | check "stops over optional calls" $((3 * n))
 
+# No create may pay for the calls of its participant, whether they're open or were answered.
+for count in 5000 $n; do
+  { lines $count 'A -> P@'; lines $count 'destroy A; create A'; lines $count 'P@ --> A'; } |
+    check "$count restarts over many callees" $count
+done
+{ lines $n 'A -> P@; P@ --> A'; lines $n 'opt; destroy A; create A; end'; } |
+  check "restarts after many callees" 0
+
 # No message may look back for its autonumber, or at the numbers above it.
 lines 100000 'autonumber 1; autonumber 1@; A ->> B' | check "many autonumbers" 0
 { echo 'autonumber 1000000'; lines $n 'note over A'; lines $n 'A ->> B'; } |

@@ -622,10 +622,17 @@ proof fn after_diagram(
   require every warning: Warning {
     found.has(warning)
       == (now.warnings.has(warning)
-        or (warning.concern == :open_at_exit and now.blames(warning.at)))
+        or (warning.concern == :open_at_exit and now.blames(warning.at))
+        or now.flags_create(warning))
   }
 
-  claim every each: Channel { ways.is_reported_rightly(steps, found, each) } by {
+  claim every each: Channel { ways.is_reported_rightly(steps, found, each) }
+  claim ways.are_exits_reported_rightly(steps, found) by { whole_blame(followed, steps, found) }
+  claim ways.are_creates_reported_rightly(steps, found) by { whole_creates(now, steps, found) }
+
+  prove every each: Channel {
+    ways.is_reported_rightly(steps, found, each) and has_creates(steps, each, now.view(each).faults)
+  } by {
     prove every finding: Finding {
       ways.is_warned(found, each, finding) == ways.is_warned(now.warnings, each, finding)
     }
@@ -638,9 +645,9 @@ proof fn after_diagram(
       followed.trail(:by_stop, each),
       followed.trail(:by_break, each),
       ends_on(outcomes, each),
+      now.view(each).faults,
       found,
     )
+    found_creates(steps, each, changes.get(each), followed.view(each))
   }
-
-  claim ways.are_exits_reported_rightly(steps, found) by { whole_blame(followed, steps, found) }
 }

@@ -7,7 +7,7 @@ spec fn Pairing.view(self, channel: Channel) -> View {
   branch_view(
     open_in(@outer_changes, channel),
     @changes.get(channel),
-    faults_in(@warnings, channel),
+    create_faults(@busy_creates, channel) + faults_in(@warnings, channel),
   )
 }
 
@@ -225,6 +225,8 @@ spec fn acts(step: Step, channel: Channel, from: View, to: View) -> Bool {
       and to.follows(from, :cleared)
       and to.faults == from.faults
       and to.open == [:empty]
+    :nothing if step is :event(event) and event.kind is :create =>
+      creates(event.at, event.participant, channel, from, to)
     :nothing => to == from
   }
 }
@@ -732,6 +734,7 @@ proof fn whole_diagram(
   stops: Trail,
   breaks: Trail,
   ends: [Change],
+  faults: [Finding],
   found: [Warning],
 ) {
   require branch_agrees(steps, channel, branch_view([:empty], none, []), change, followed)
@@ -743,11 +746,20 @@ proof fn whole_diagram(
         or (change is some(end) and end.listed.has(stack)))
   }
 
-  require finishes(ends, followed.faults, faults_in(found, channel)),
-    layout.go_down(layout.lines(steps))
+  require finishes(ends, followed.faults, faults), layout.go_down(layout.lines(steps))
+  require every finding: Finding {
+    finding is :open_at_create(_, _)
+      or faults.has(finding) == ways.is_warned(found, channel, finding)
+  }
+
   claim ways.is_reported_rightly(steps, found, channel)
 
   prove ways.fits(:empty, layout.lines(steps))
+  prove every way in ways.through(steps, channel) {
+    way.opened == :empty or (change is some(end) and end.listed.has(way.opened))
+  } by {
+    prove way.end(:empty) == way.opened
+  }
 
   whole_trail(steps, channel, :by_stop, stops)
   whole_trail(steps, channel, :by_break, breaks)

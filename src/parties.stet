@@ -1,0 +1,92 @@
+// Keeps track of who has calls open, so that a create needn't look at each of its channels.
+
+part of pairing
+
+// It's only brought up to date at a create, so a text that has none doesn't pay for it.
+type Parties {
+  // The channels that may have had a call open at the last create, by caller and by callee.
+  busy: Map<Text, Set<Channel>> = Map(),
+  // The channels that may have changed since. None are tracked until there has been a create.
+  stale: Set<Channel>? = none,
+}
+
+// A create, and the channels on which its participant was busy.
+data BusyCreate { at: Location, participant: Text, busy: ProofOnly<List<Channel>> }
+
+fn Parties.mark_stale(edit self, channel: Channel) {
+  if edit @stale is some(stale) { stale.add(channel) }
+}
+
+fn Parties.mark_all_stale(edit self, changes: Changes) {
+  claim identical(@busy, old @busy) and (@stale is none) == (old @stale is none)
+  claim if @stale is some(now) and old @stale is some(before) {
+    every each: Channel { now.has(each) == (before.has(each) or changes.has(each)) }
+  }
+
+  edit stale = @stale else return
+  for channel, _ in changes { stale.add(channel) }
+}
+
+fn Parties.update(edit self, channel: Channel, is_busy: Bool) {
+  claim identical(@stale, old @stale)
+  claim every who: Text, each: Channel {
+    @has(who, each)
+      == if each == channel and ways.has_party(each, who) {
+        is_busy
+      } else {
+        (old self).has(who, each)
+      }
+  }
+
+  :calls(link) = channel else return
+  @update_party(link.caller, channel, is_busy)
+  @update_party(link.callee, channel, is_busy)
+}
+
+fn Parties.update_party(edit self, name: Str, channel: Channel, is_busy: Bool) {
+  if is_busy {
+    @busy.get_or_insert(name, Set()).add(channel)
+  } else if edit @busy.get(name) is some(channels) {
+    channels.swap_remove(channel)
+  }
+}
+
+fn Pairing.follow_create(edit self, at: Location, participant: Text) {
+  claim @continues(old self) and @keeps_exits(old self) and @has_spent(old self, 0)
+  claim every each: Channel {
+    creates(at, participant, each, (old self).view(each), @view(each))
+  }
+
+  @update_parties()
+  if @parties.busy.get(participant) is some(busy) and not busy.is_empty() {
+    @busy_creates.push(BusyCreate { at, participant, busy: proof_only(busy.keys()) })
+  }
+}
+
+fn Pairing.update_parties(edit self) {
+  claim identical(self, Pairing { ..old self, parties: @parties })
+  claim every each: Channel { @parties.is_current_on(each, @outer_changes, @changes) }
+
+  var parties = replace(edit @parties, Parties {})
+  stale = replace(edit parties.stale, Set()) else used_since(0, @outer_changes, @changes)
+  prove every each: Channel {
+    stale.has(each) or parties.is_current_on(each, @outer_changes, @changes)
+  } by {
+    unused_is_empty(@outer_changes, each)
+  }
+
+  for channel in stale {
+    invariant parties.stale is not none
+    invariant every who: Text, each: Channel {
+      if parties.has(who, each) { ways.has_party(each, who) }
+    }
+
+    invariant every each: Channel {
+      _rest.has(each) or parties.is_current_on(each, @outer_changes, @changes)
+    }
+
+    parties.update(channel, is_busy: @open_on(channel) != stacks.empty)
+  }
+
+  @parties = parties
+}
