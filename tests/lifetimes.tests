@@ -72,3 +72,34 @@ test "a destroy in a break still flags another parallel part" {
 test "a create in a stop still means that the participant doesn't exist from the start" {
   expect warnings("stop; create B; end; A ->> B") == ["4:1: B may not have been created yet"]
 }
+
+fn too_early(lines: [Int]) -> List<Text> {
+  lines.map(line => "{line}:1: B may not have been created yet")
+}
+
+test "a destroy that can't lead to the first create doesn't hide a use before it" {
+  expect warnings("A ->> B; stop; destroy B; end; create B") == too_early([1, 3])
+  expect warnings("alt; destroy B; else; create B; end") == too_early([2])
+}
+
+test "a destroy that can lead there means that the participant exists from the start" {
+  expect warnings("A ->> B; loop; break; destroy B; end; end; create B")
+    == ["7:1: B may already exist"]
+
+  expect warnings("A ->> B; stop; destroy B; end; destroy B; create B; A ->> B") == []
+  expect warnings("A ->> B; stop; destroy B; create B; end; A ->> B") == []
+}
+
+test "a later round or a parallel part can lead there, but only from a destroy that's above" {
+  expect warnings("A ->> B; loop; alt; destroy B; else; create B; end; end")
+    == ["4:1: B may have been destroyed", "6:1: B may already exist"]
+
+  expect warnings("A ->> B; par; destroy B; and; create B; end") == ["5:1: B may already exist"]
+  expect warnings("loop; stop; destroy B; end; create B; destroy B; end")
+    == too_early([3]) + ["3:1: B may have been destroyed"]
+}
+
+test "the way there may go through another create" {
+  expect warnings("loop; alt; destroy B; else; create B; end; create B; end")
+    == ["5:1: B may already exist", "7:1: B may already exist"]
+}
