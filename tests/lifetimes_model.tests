@@ -80,9 +80,9 @@ fn lines_with(script: Script, act: scripts.Act, name: Str) -> List<Int> {
 }
 
 fn first_life(script: Script, name: Str) -> Life {
-  first =
-    script.actions.first_where(action => action.first == name and action.act is :create | :destroy)
-  if first?.act == :create { :unborn } else { :alive }
+  [create, ..] = lines_with(script, :create, name) else return :alive
+  destroys = lines_with(script, :destroy, name).filter(line => line < create)
+  if not destroys.is_empty() and leads_to(script, create, destroys) { :alive } else { :unborn }
 }
 
 fn faults_in_any_run(script: Script) -> Set<(Int, Text, Life)> {
@@ -146,6 +146,16 @@ test "the same holds when ways leave early" {
   for seed in 0..3000 {
     expect_agreement(scripts.draw(seed, 1 + seed % 12, acts, scripts.with_exits))
     expect_agreement(scripts.draw_around(:loop, seed, 3 + seed % 10, acts, scripts.with_exits))
+  }
+}
+
+// A free drawing seldom has several blocks between a destroy and the first create.
+test "and when creates are rare" {
+  set_time_limit(120s)
+  acts: List<scripts.Act> = [:signal, :signal, :destroy, :destroy, :create]
+  shape = each(scripts.Shape.alt, scripts.Shape.loop, scripts.Shape.par, scripts.Shape.stop)
+  for seed in 0..1500 {
+    expect_agreement(scripts.draw_around(shape, seed, 3 + seed % 8, acts, scripts.with_exits))
   }
 }
 

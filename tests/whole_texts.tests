@@ -108,13 +108,20 @@ fn said_outside(lines: [Text], first: Int, last: Int) -> (List<Warning>, List<Me
 
 test "what's in a stop has no effect on any step outside it" {
   set_time_limit(120s)
-  acts: List<scripts.Act> = [:call, :call, :reply, :activate, :deactivate, :destroy]
+  acts: List<scripts.Act> = each(
+    [:call, :call, :reply, :activate, :deactivate, :destroy],
+    [:call, :call, :reply, :create, :destroy, :destroy],
+  )
+
   var count = 0
   for seed in 0..1000 {
     script = scripts.draw(seed, 30, acts, scripts.with_exits)
     for stop in scripts.groups_in(script.items) {
       has_break = scripts.groups_in(stop.branches[0]).any(group => group.shape == :break)
-      if stop.shape != :stop or has_break { continue }
+
+      // Which create is the first goes by the page, and that decides who exists from the start.
+      has_create = scripts.actions_in(stop.branches[0]).any(action => action.act == :create)
+      if stop.shape != :stop or has_break or has_create { continue }
       lines = script.text.lines().map(line => "{line}")
       emptied: List<Text> =
         List.filled_by(lines.size, i => if stop.line <= i < stop.end - 1 { "" } else { lines[i] })
