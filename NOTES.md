@@ -29,7 +29,8 @@
 - An `autonumber`'s value is a word, and ends where a name would. So `5x` and `2.1` are bad values, which are refused where they start, and `1,000` is the value 1 with something after it, which is refused at the comma.
 - A reply lists one call for each way that leads to it: the most recent that's open on that way.
 - A call to oneself needs a reply like any other. `A ->> A` doesn't.
-- A participant exists from the start, unless it has a `create` above any `destroy` of it.
+- A `create` in a `break` or a `stop` can be a participant's first. So it can decide whether that participant exists from the start, even for the ways that skip it. That's the one exception to rule 10.
+- The way from a `destroy` to the first `create` may go through a later `create`, by a loop or a `par`.
 - A destroyed participant may be created again. A message to it isn't flagged if it has been created again on every way there.
 - A `destroy` doesn't flag a message in another alternative of the same `alt`, unless an earlier round of a loop leads there. It does flag those after the block, and in any other part of a `par`.
 - A `destroy` in a `break` flags what follows the loop. It doesn't flag the rest of the loop, or later rounds, unless an outer loop leads back there. A `create` that a way skips doesn't count on that way.

@@ -66,6 +66,21 @@ A name is made of letters, digits, `_`, `.` and inner hyphens, or is anything in
 
 A line that starts with `else` or `and` and then an arrow, such as `else -> fallback`, is refused, since it could be a message or a new branch. Put the name in quotes, or start the label with a word.
 
+### Creating and destroying
+A participant with no `create` exists from the start. One with a `create` only does if some way leads to its first `create` from a `destroy` of it that's written above. For this, loops run any number of times, and parallel parts mix in any order. So a `destroy` and then a `create` is a restart, but not if the `destroy` is in a `stop` that the `create` comes after.
+
+A call doesn't survive a restart. So a `create` gets a warning if a call to or from its participant may be open there:
+
+```text
+Client -> Worker: job
+destroy Worker
+create Worker
+Worker --> Client: done
+```
+```text
+3:1: a call to or from Worker may still be open when it's created
+```
+
 ### Leaving early
 A way that enters a `break` or a `stop`, and gets to its `end`, doesn't go on to the next line. After a `break`, it goes on below the `end` of the innermost loop, through any other blocks in between. After a `stop`, or a `break` that's in no loop, the conversation is over. If they're nested, a way leaves by the first such `end` that it gets to.
 
@@ -190,7 +205,7 @@ On any text, parsing ends, and no index or sum goes out of range, apart from the
   - More rounds of a loop change nothing unless a block is reported, and only then can a reply have several calls.
   - In a diagram with no warnings, no reply answers a call if its caller or callee was destroyed in between, in any order of parallel parts and with any number of rounds.
   - No pair or warning is given twice, and a reply's calls are in order.
-  - Using a participant that isn't created yet, an event for a destroyed one, and creating one that exists are all flagged. None of the warnings about creating and destroying is a false alarm.
+  - Who exists from the start follows the rule above. Using a participant that isn't created yet, an event for a destroyed one, and creating one that exists are all flagged. None of the warnings about creating and destroying is a false alarm.
 - Speed. test/cost.sh runs twenty-six large diagrams, and fails if the time for one grows much faster than its text and its result, or if a refusal takes as long as the whole text would.
 - Memory. On random diagrams that repeat and nest, what the pairing keeps has to stay in proportion to the lines and the places. The figures above were measured by hand.
 

@@ -2,8 +2,17 @@
 // A history doesn't depend on what comes before its stretch, so a loop only has to be read once.
 import ./tree { Location }
 
-// Which of these may be the last to have happened to a participant since the stretch began.
-pub data Past { untouched: Bool = false, created: Bool = false, destroyed: Bool = false }
+// What may have happened to a participant since the stretch began.
+pub data Past {
+  // Which of these may be the last to have happened.
+  untouched: Bool = false,
+  created: Bool = false,
+  destroyed: Bool = false,
+  // The line of the topmost destroy that may have happened, whatever came after it.
+  top_destroy: Int = below_every_line,
+}
+
+const below_every_line = Int.max_value()
 
 pub type Role = takes_part | created | destroyed
 
@@ -30,16 +39,26 @@ data Breaks {
 
 const untouched = Past { untouched: true }
 
+fn past_after(role: Role, at: Location) -> Past {
+  match role {
+    :takes_part => untouched
+    :created => Past { created: true }
+    :destroyed => Past { destroyed: true, top_destroy: at.line }
+  }
+}
+
 fn Past.either(self, other: Past) -> Past {
   Past {
     untouched: @untouched or other.untouched,
     created: @created or other.created,
     destroyed: @destroyed or other.destroyed,
+    top_destroy: min(@top_destroy, other.top_destroy),
   }
 }
 
 fn Past.then(self, later: Past) -> Past {
-  if later.untouched { @either(Past { ..later, untouched: false }) } else { later }
+  if later.untouched { return @either(Past { ..later, untouched: false }) }
+  Past { ..later, top_destroy: min(@top_destroy, later.top_destroy) }
 }
 
 // Either may finish last, and the participant is only untouched if both leave it alone.
@@ -64,12 +83,7 @@ pub fn History.of(at: Location, participant: Str, role: Role) -> History {
   claim if role == :destroyed { result.destroys(participant) }
 
   var history = History { uses: [Use { at, participant, role, past: untouched }] }
-  match role {
-    :takes_part => {}
-    :created => history.endings[participant] = Past { created: true }
-    :destroyed => history.endings[participant] = Past { destroyed: true }
-  }
-
+  if role != :takes_part { history.endings[participant] = past_after(role, at) }
   history
 }
 
@@ -272,25 +286,21 @@ fn raced_by(uses: [Use], rivals: [Use]) -> List<Use> {
         })
   }
 
-  var created = Set<Text>(), destroyed = Set<Text>()
+  var raced = Map<Text, Past>()
   for index, rival in rivals {
     invariant every who: Text {
-      destroyed.has(who)
-        == any done in rivals[..index] { done.participant == who and done.role == :destroyed }
+      past = raced.get(who) else Past {}
+      not past.untouched
+        and past.destroyed
+          == any done in rivals[..index] { done.participant == who and done.role == :destroyed }
     }
 
-    if rival.role == :created { created.add(rival.participant) }
-    if rival.role == :destroyed { destroyed.add(rival.participant) }
+    if rival.role == :takes_part { continue }
+    edit past = raced.get_or_insert(rival.participant, Past {})
+    past = past.either(past_after(rival.role, rival.at))
   }
 
-  uses.map(use => {
-    raced = Past {
-      created: created.has(use.participant),
-      destroyed: destroyed.has(use.participant),
-    }
-
-    Use { ..use, past: use.past.either(raced) }
-  })
+  uses.map(use => Use { ..use, past: use.past.either(raced.get(use.participant) else Past {}) })
 }
 
 // The stretch runs once or more, until a round ends or breaks. Only the last round that touched a

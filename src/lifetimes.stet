@@ -43,12 +43,13 @@ pub fn check(steps: [Step]) -> List<Warning> {
   found
 }
 
-// Returns the participants that don't exist at the start: those with a create above any destroy.
+// Returns the participants that don't exist at the start: those with a create, unless some way
+// leads to the first from a destroy above it.
 fn find_latecomers(uses: [Use]) -> Set<Text> {
   var seen = Set<Text>(), latecomers = Set<Text>()
   for use in uses {
-    is_first = use.role != :takes_part and seen.add(use.participant)
-    if is_first and use.role == :created { latecomers.add(use.participant) }
+    is_first = use.role == :created and seen.add(use.participant)
+    if is_first and use.past.top_destroy > use.at.line { latecomers.add(use.participant) }
   }
 
   latecomers
