@@ -1,5 +1,8 @@
 // Five characters end a line in some editors and not in others, so a line can't have one inside it.
-import ./helpers { sketch, verdict, warnings }
+import random
+import sequence
+import ./helpers { refusal, sketch, verdict, warnings }
+import ./scripts
 
 const line_breaks: List<(Text, Text)> = [
   ("\u{b}", "U+000B"),
@@ -33,4 +36,59 @@ test "at either end of a line, they're spaces" {
   expect sketch(text).messages().map(message => "{message.at} {message.kind} {message.text}")
     == ["2:1 signal hi", "3:2 signal "]
   expect warnings(text) == []
+}
+
+// Each of these lines could take in whatever was joined to its end.
+fn with_free_text(line: Str) -> Text {
+  if line.contains("->") { return "{line}: grüß dich" }
+  if line is "alt" | "opt" | "loop" | "else" { "{line} so" } else { "{line}\n# why" }
+}
+
+test "with any line break between two lines, the text is refused or has all of its steps" {
+  // These are the mandatory breaks of Unicode's line breaking algorithm.
+  line_break = each("\n", "\r", "\r\n", "\u{b}", "\u{c}", "\u{85}", "\u{2028}", "\u{2029}")
+  for seed in 0..300 {
+    var rng = random.new(seed)
+    script = scripts.draw(seed, 2 + seed % 10, scripts.Act.all, scripts.with_exits)
+    lines = script.text.lines().map(with_free_text).join("\n").lines().map(line => "{line}")
+    cut = 1 + rng.below(lines.size - 1)
+    pasted = lines[..cut].join("\n") + line_break + lines[cut..].join("\n")
+    diagram = sequence.parse(pasted) catch _ { continue }
+    expect (pasted, diagram.steps) == (pasted, sequence.parse(lines.join("\n")).steps)
+  }
+}
+
+const scraps: List<Text> = [
+  "A ->> B",
+  "A",
+  "é",
+  "客",
+  "#",
+  ":",
+  "\"",
+  "opt",
+  "else",
+  "->",
+  " ",
+  "\t",
+  "\u{a0}",
+  "\u{2003}",
+] + line_breaks.map(((line_break, _)) => line_break)
+
+test "a line is refused at the first one that's inside it, and any other is just a space" {
+  for seed in 0..5000 {
+    var rng = random.new(seed)
+    line = List.filled_by(1 + seed % 7, _ => scraps[rng.below(scraps.size)]).join("")
+    chars = line.char_list()
+    inside = List.filled_by(chars.size, i => i).filter_map(i => {
+      (_, code) = try line_breaks.first_where(((line_break, _)) => line_break == "{chars[i]}")
+      if [chars[..i], chars[i..]].any(side => side.all(char => char.is_space())) { return none }
+      refused("2:{i + 1}", code)
+    })
+
+    var spaced = line
+    for (line_break, _) in line_breaks { spaced = spaced.replace(line_break, " ") }
+    expected = inside.first() else refusal("A ->> B\n{spaced}")
+    expect (line, refusal("A ->> B\n{line}")) == (line, expected)
+  }
 }

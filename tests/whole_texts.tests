@@ -70,6 +70,7 @@ const pieces: List<Text> = [
   "0",
   "1",
   "\u{feff}",
+  "\u{2028}",
 ]
 
 test "any text is parsed, or refused at a place inside it" (picks: List<u8>) {
