@@ -12,8 +12,10 @@ pub fn Cursor.new(line_number: Int, line: Str) -> Cursor {
 
 pub fn Cursor.is_at_end(self) -> Bool { @rest.is_empty() }
 
-pub fn Cursor.location(self) -> Location {
-  Location { line: @line_number, column: @line.char_count() - @rest.char_count() + 1 }
+pub fn Cursor.location(self) -> Location { @location_of(@rest) }
+
+fn Cursor.location_of(self, end: Str) -> Location {
+  Location { line: @line_number, column: @line.char_count() - end.char_count() + 1 }
 }
 
 pub fn Cursor.error(self, take mistake: Mistake) -> ParseError {
@@ -48,6 +50,16 @@ pub fn Cursor.expect_end(self) {
   if not @is_at_end() { fail @error(:expected_line_end) }
 }
 
+// Editors disagree on whether these end a line, so what follows one may be a step or a part of this
+// line. With nothing after it, it's just a space.
+pub fn Cursor.expect_no_line_break(self) {
+  after = unicode.split_prefix_where(@rest, char => not may_break_line(char)).1
+  (char, _) = after.decode_char(0) else return
+  if not without_leading_spaces(after).is_empty() {
+    fail ParseError { at: @location_of(after), mistake: :unclear_line_break(char) }
+  }
+}
+
 // Reads a participant's name, which is a word or anything in double quotes.
 pub fn Cursor.name(edit self) -> Text {
   claim @rest.size <= old @rest.size
@@ -73,6 +85,10 @@ pub fn Cursor.text(self) -> Text { unicode.trim(@rest) }
 pub fn Cursor.text_after_colon(edit self) -> Text {
   if not @is_at_end() and not @eat(":") { fail @error(:expected_colon) }
   @text()
+}
+
+fn may_break_line(char: Char) -> Bool {
+  char is '\u{b}' | '\u{c}' | '\u{85}' | '\u{2028}' | '\u{2029}'
 }
 
 fn without_leading_spaces(text: Str) -> Str {

@@ -33,6 +33,8 @@ pub type Mistake =
   | expected_number
   // Has the last part of the number that an autonumber would have to be above.
   | number_goes_back(Int)
+  // Has a character that's inside a line, and that only some editors end a line at.
+  | unclear_line_break(Char)
 
 pub ParseError is Shown {
   fn text(self) -> Text {
@@ -58,6 +60,9 @@ pub ParseError is Shown {
       :expected_number => "expected a whole number from 1 to {max_autonumber.with_commas()}"
       :number_goes_back(reached) =>
         "numbers have to rise, and this branch has already reached {reached}"
+      :unclear_line_break(char) =>
+        "some editors show U+{Int(char).hex(4).upper_ascii()} as a line break: "
+          + "start a new line here, or remove it"
     }
 
     "{@at}: {explanation}"

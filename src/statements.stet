@@ -76,6 +76,7 @@ pub fn read_all(text: Str) -> List<Statement> {
     }
 
     var cursor = Cursor.new(index + 1, line)
+    cursor.expect_no_line_break()
     if cursor.is_at_end() or cursor.eat("#") { continue }
     at = cursor.location()
     statements.push(Statement { at, content: read_content(cursor, at) })
