@@ -1,6 +1,7 @@
 // Draws a random tree, writes it down in any of the ways that the README allows, and expects to
 // read the same tree back. Only the package's types are used to write it.
 import random
+import unicode
 import sequence {
   Autonumber, Block, BlockKind, Branch, Event, EventKind, Location, Message, MessageKind, Note,
   Number, Participant, Placement, Step,
@@ -18,9 +19,20 @@ const cast: List<(Text, Text)> = [
   ("Note", "over there"),
   ("Stop", "break"),
   ("autonumber", "20"),
+  ("Việt Café", "서버"),
 ]
 
-const texts: List<Text> = ["", "hi", "a: b", "x -> y # 1", `say "no`, "end", "grüß  dich"]
+const texts: List<Text> = [
+  "",
+  "hi",
+  "a: b",
+  "x -> y # 1",
+  `say "no`,
+  "end",
+  "grüß  dich",
+  "e\u{301}",
+]
+
 const spaces: List<Text> = [" ", " ", "  ", "\t", "\u{a0}"]
 
 table Arrow | right: Str | left: Str | kind: MessageKind {
@@ -211,8 +223,11 @@ fn Writer.spell(edit self, name: Str) -> Text {
   @quote(if @one_in(2) { name } else { alias else name })
 }
 
+// Each character may be composed or not.
 fn Writer.quote(edit self, name: Str) -> Text {
-  if name.has(' ') or @one_in(4) { "\"{name}\"" } else { name }
+  typed =
+    name.char_list().map(char => if @one_in(2) { "{char}" } else { unicode.nfd("{char}") }).join("")
+  if name.has(' ') or @one_in(4) { "\"{typed}\"" } else { typed }
 }
 
 fn Writer.keyword(edit self, word: Str) -> Text {
