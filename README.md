@@ -62,7 +62,7 @@ Each line is one statement. Indentation and blank lines don't matter, and a line
 | `stop label` … `end` | Steps that may be skipped, or else run and end the conversation. |
 | `autonumber 20` | The next message or block on this branch takes 20, and the others count on from there. |
 
-A name is made of letters, digits, `_`, `.` and inner hyphens, or is anything in double quotes.
+A name is made of letters, digits, `_`, `.` and inner hyphens, or is anything in double quotes. Every name and alias, quoted or not, is taken in Unicode's composed form (NFC), and the result gives it that way. So `Café` is one participant however its é was typed, while `db` and `DB` are two. Columns count what you wrote, and labels and texts stay as written.
 
 A line ends in LF, CR LF or CR. Some editors also break a line at U+000B, U+000C, U+0085, U+2028 or U+2029, and others don't. So a line, even a comment, is refused if it has one of those anywhere between its first and last characters that aren't spaces. The error is at the first of them, gives its code, and comes ahead of any other mistake in that line. At either end of a line, they're just spaces.
 
@@ -157,7 +157,7 @@ For calls and activations, a loop is followed for one round or none, and that ro
 
 ## Limits, time and memory
 A text is refused if it goes past one of these:
-- **A name or an alias has at most 200 characters,** counted as columns are, without its quotes or the spaces just inside them. Labels and the texts of messages and notes have no limit.
+- **A name or an alias has at most 200 characters,** counted in its composed form, without its quotes or the spaces just inside them. Labels and the texts of messages and notes have no limit.
 - **Replies and deactivations list at most 10,000,000 extra places.** For each, count the places that it lists beyond its first. Going down the page, the one that takes the sum past the limit is refused, and nothing below it is paired.
 - **Blocks can be nested 100 deep.**
 
@@ -197,7 +197,7 @@ About the rest:
 On any text, parsing ends, and no index or sum goes out of range, apart from the checks at run time below. How much time, memory and stack it takes isn't proved.
 
 **Only tested:**
-- Reading the text: what each line means, its place, and which texts are accepted or refused. Random trees are written out in all the spellings, and have to be read back the same. A line that starts with `else` or `and` has to keep its branch or be refused, whatever follows the word. Two lines that any of Unicode's line breaks joins have to keep their steps or be refused.
+- Reading the text: what each line means, its place, and which texts are accepted or refused. Random trees are written out in all the spellings, with their names composed or not, and have to be read back the same. A line that starts with `else` or `and` has to keep its branch or be refused, whatever follows the word. Two lines that any of Unicode's line breaks joins have to keep their steps or be refused.
 - That a `break` or a `stop` is only refused where it would leave a `par`, and at its word.
 - That an `autonumber` that goes back is refused at its own line, and that an accepted one gives the same participants, pairs and warnings as a comment would. Thousands of random diagrams are checked for both.
 - That a text within the limits is accepted, which line is refused otherwise, the limit on nesting, and the limit on an alias or on a name that's only declared.
@@ -208,7 +208,7 @@ On any text, parsing ends, and no index or sum goes out of range, apart from the
   - In a diagram with no warnings, no reply answers a call if its caller or callee was destroyed in between, in any order of parallel parts and with any number of rounds.
   - No pair or warning is given twice, and a reply's calls are in order.
   - Who exists from the start follows the rule above. Using a participant that isn't created yet, an event for a destroyed one, and creating one that exists are all flagged. None of the warnings about creating and destroying is a false alarm.
-- Speed. test/cost.sh runs twenty-six large diagrams, and fails if the time for one grows much faster than its text and its result, or if a refusal takes as long as the whole text would.
+- Speed. test/cost.sh runs twenty-seven large diagrams, and fails if the time for one grows much faster than its text and its result, or if a refusal takes as long as the whole text would.
 - Memory. On random diagrams that repeat and nest, what the pairing keeps has to stay in proportion to the lines and the places. The figures above were measured by hand.
 
 **Checked at run time:** three assumptions about the pairing's own bookkeeping, one of which is that a count doesn't overflow. They panic if they're wrong.

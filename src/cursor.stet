@@ -60,18 +60,20 @@ pub fn Cursor.expect_no_line_break(self) {
   }
 }
 
-// Reads a participant's name, which is a word or anything in double quotes.
+// Reads a participant's name, which is a word or anything in double quotes, and returns its
+// composed form.
 pub fn Cursor.name(edit self) -> Text {
   claim @rest.size <= old @rest.size
   claim if succeeds { result.char_count() <= max_name_length }
 
-  (name, after) = if @rest.strip_prefix("\"") is some(quoted) {
+  (written, after) = if @rest.strip_prefix("\"") is some(quoted) {
     (inside, after_quote) = quoted.cut('"')
     (unicode.trim(inside), after_quote else fail @error(:unclosed_quote))
   } else {
     split_word(@rest)
   }
 
+  name = unicode.nfc(written)
   if name.is_empty() { fail @error(:expected_name) }
   if name.char_count() > max_name_length { fail @error(:name_too_long) }
   @rest = without_leading_spaces(after)

@@ -4,7 +4,7 @@ import ./tree { BlockKind, Location, max_autonumber }
 // Code that walks the tree, here and in callers, uses stack for each level of blocks.
 pub const max_nesting = 100
 
-// In characters. Each use of an alias gets its own copy of the full name.
+// In characters of the composed form. Each use of an alias gets its own copy of the full name.
 pub const max_name_length = 200
 
 // For all of a text's replies and deactivations, beyond the first place that each lists. With no

@@ -1,4 +1,5 @@
-// The typed tree that a text is parsed into. It refers to participants by their full names.
+// The typed tree that a text is parsed into. It refers to participants by their full names. Names
+// and aliases are in Unicode's composed form (NFC).
 
 // Both count from 1, and a column counts characters.
 pub data Location { line: Int, column: Int }

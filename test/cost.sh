@@ -107,6 +107,10 @@ lines 100000 'autonumber 1; autonumber 1@; A ->> B' | check "many autonumbers" 0
 { echo 'autonumber 1000000'; lines $n 'note over A'; lines $n 'A ->> B'; } |
   check "a distant autonumber" 0
 
+# A name is composed before it's measured, and that has to put all of these accents in order.
+{ printf 'A ->> a'; lines 1000000 "$(printf '\314\201\314\226')" | tr -d '\n'; } |
+  refuse "many accents" "1:7: a name or an alias"
+
 # The 12,000 replies would list 72 million places, so the work has to stop at the one that's refused.
 { lines 12000 'opt; A -> B; end'; lines 12000 'B --> A'; } |
   refuse "too many places" '36865:1: replies and deactivations'

@@ -50,7 +50,7 @@ const lines_with_names: List<Text> = [
   "destroy @",
 ]
 
-test "the limit is the same for any name in any line, and counts as columns do" {
+test "the limit is the same for any name in any line, and counts characters" {
   line = each(lines_with_names)
   quote = each("", "\"")
   letter = each("x", "客", "𝒜", "\u{301}")
