@@ -1,5 +1,5 @@
 import sequence { Location, Message, Number }
-import ./helpers { only_message, refusal }
+import ./helpers { only_message, refusal, sketch }
 
 test "a message has a place, two ends and a text" {
   expect only_message("\n  Client -> Server: hello ") == Message {
@@ -43,3 +43,20 @@ expect refusal(`A -> "B: hi`) == "1:6: this quote isn't closed"
 
 // An arrow from another notation mustn't be read as a message to someone called "-B".
 expect refusal(each("A->>-B", "A<<--B")) == "1:5: expected a participant's name"
+
+test "two joined files may each begin with a byte order mark, which isn't a column" {
+  diagram = sketch("\u{feff}A -> B; \u{feff}# two; \u{feff}B --> A")
+  (first, third) = (Location { line: 1, column: 1 }, Location { line: 3, column: 1 })
+  expect diagram.messages().map(message => (message.at, message.kind))
+    == [(first, :call), (third, :reply([first]))]
+  expect diagram.warnings == []
+}
+
+test "a line only loses one mark, at its very start, and the text loses one more" {
+  expect refusal("A ->> B\n\u{feff}\u{feff}A ->> B") == "2:1: expected a participant's name"
+  expect refusal("A ->> B\n \u{feff}A ->> B") == "2:2: expected a participant's name"
+  expect only_message("\u{feff}\u{feff}A ->> B").at.column == 1
+  expect refusal("\u{feff}\u{feff}\u{feff}A ->> B") == "1:1: expected a participant's name"
+}
+
+expect only_message("A ->> B: x\u{feff}y").text == "x\u{feff}y"
