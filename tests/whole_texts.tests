@@ -1,4 +1,5 @@
 // Rules that hold for any text.
+import random
 import sequence { Message, Step, Warning }
 import ./scripts
 
@@ -79,6 +80,23 @@ test "any text is parsed, or refused at a place inside it" (picks: List<u8>) {
     line = text.replace("\r\n", "\n").split_in(ascii_set("\r\n"))[error.at.line - 1].char_count()
     expect 1 <= error.at.column <= line + 1
     return
+  }
+}
+
+fn outcome(text: Str) -> (sequence.Diagram?, sequence.ParseError?) {
+  (sequence.parse(text), none) catch error { (none, error) }
+}
+
+test "a byte order mark at the start of any line changes nothing, even in an error" {
+  ending = each("\n", "\r\n", "\r")
+  scraps = pieces.filter(piece => piece is not "\r" | "\u{feff}")
+  for seed in 0..1000 {
+    var rng = random.new(seed)
+    tail = List.filled_by(seed % 6, _ => scraps[rng.below(scraps.size)]).join("")
+    text = scripts.draw(seed, seed % 8, scripts.Act.all, scripts.with_exits).text + "\n" + tail
+    lines = text.split('\n').map(line => "{line}")
+    marked = lines.map(line => "\u{feff}".repeat(rng.below(2)) + line).join(ending)
+    expect (marked, outcome(marked)) == (marked, outcome(text))
   }
 }
 
