@@ -20,7 +20,7 @@
 ## Other rules
 - Keywords may be in any case, and aren't reserved: a word that an arrow follows is a name, apart from an `else` or an `and` that starts a line. Names whose composed forms differ are different participants, even if they look alike. Spaces just inside a name's quotes are dropped, and a blank name is refused.
 - A declaration holds for the whole text, even above it. Repeating one is harmless, but giving a name or an alias two meanings is refused, and so is declaring a participant again with a different alias, or without the one it had.
-- A byte order mark is ignored. A `#` after the start of a line is ordinary text.
+- Only one byte order mark is ignored at the start of a line, or two at the very top. Any other is an ordinary character. A `#` after the start of a line is ordinary text.
 - A refused text gets one error. A line that can't be read comes first, then a clash of names, then a mistake in nesting, then an `autonumber` that goes back, then too many places. An `else` or `and` before an arrow, a name that's too long, an `autonumber` with a missing or bad value, and a line with an unclear line break inside it are lines that can't be read. The long name is refused where it starts, at its opening quote if it has one.
 - A `break` or a `stop` that would leave a `par` is a mistake in nesting, and is refused at its word. If it's also nested too deep, that's the mistake that's given.
 - The limits on names and on places are enough. There's no limit on warnings, or on the work of pairing.

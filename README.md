@@ -66,6 +66,8 @@ A name is made of letters, digits, `_`, `.` and inner hyphens, or is anything in
 
 A line ends in LF, CR LF or CR. Some editors also break a line at U+000B, U+000C, U+0085, U+2028 or U+2029, and others don't. So a line, even a comment, is refused if it has one of those anywhere between its first and last characters that aren't spaces. The error is at the first of them, gives its code, and comes ahead of any other mistake in that line. At either end of a line, they're just spaces.
 
+A byte order mark at the start of any line is ignored, and isn't counted as a column, so files can be joined.
+
 A line that starts with `else` or `and` and then an arrow, such as `else -> fallback`, is refused, since it could be a message or a new branch. Put the name in quotes, or start the label with a word.
 
 ### Creating and destroying
@@ -197,7 +199,7 @@ About the rest:
 On any text, parsing ends, and no index or sum goes out of range, apart from the checks at run time below. How much time, memory and stack it takes isn't proved.
 
 **Only tested:**
-- Reading the text: what each line means, its place, and which texts are accepted or refused. Random trees are written out in all the spellings, with their names composed or not, and have to be read back the same. A line that starts with `else` or `and` has to keep its branch or be refused, whatever follows the word. Two lines that any of Unicode's line breaks joins have to keep their steps or be refused.
+- Reading the text: what each line means, its place, and which texts are accepted or refused. Random trees are written out in all the spellings, with their names composed or not, and have to be read back the same. A line that starts with `else` or `and` has to keep its branch or be refused, whatever follows the word. Two lines that any of Unicode's line breaks joins have to keep their steps or be refused, and a byte order mark at the start of a line has to change nothing.
 - That a `break` or a `stop` is only refused where it would leave a `par`, and at its word.
 - That an `autonumber` that goes back is refused at its own line, and that an accepted one gives the same participants, pairs and warnings as a comment would. Thousands of random diagrams are checked for both.
 - That a text within the limits is accepted, which line is refused otherwise, the limit on nesting, and the limit on an alias or on a name that's only declared.

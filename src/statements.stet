@@ -67,7 +67,7 @@ pub fn read_all(text: Str) -> List<Statement> {
   claim if succeeds { go_down(result) }
 
   // A lone CR has to end a line too, or the lines after it would be lost in a message's text.
-  lines = text.trim_prefix("\u{feff}").replace("\r\n", "\n").replace("\r", "\n")
+  lines = text.replace("\r\n", "\n").replace("\r", "\n")
 
   var statements = List<Statement>()
   for index, line in lines.lines() {
@@ -75,7 +75,8 @@ pub fn read_all(text: Str) -> List<Statement> {
       statement.at.line <= index and statement.is_one_line() and statement.content.has_short_names()
     }
 
-    var cursor = Cursor.new(index + 1, line)
+    // Where files were joined, any line may begin with a byte order mark.
+    var cursor = Cursor.new(index + 1, line.trim_prefix("\u{feff}"))
     cursor.expect_no_line_break()
     if cursor.is_at_end() or cursor.eat("#") { continue }
     at = cursor.location()
