@@ -1,7 +1,7 @@
 # Notes
 
 ## Open questions about the spec
-1. **Should an `autonumber` be able to go back?** Its ticket says that the next message or block takes the value, whatever it is. But `A ->> B`, `A ->> B`, `autonumber 2`, `A ->> B` would then have two messages numbered 2, against rule 6. For now the rule wins, and that text is refused at its `autonumber`. So a section that grows into the next one's numbers is refused, and no number that you cite is changed or shared. A block's number counts too, even if the block has no message in it. To let numbers go back or repeat, change rule 6.
+None.
 
 ## Rules that must always hold
 1. A reply pairs with the most recent unanswered call going the other way on its own branch, and never with a call in another alternative or parallel part of a block that it's in.
@@ -25,7 +25,7 @@
 - A `break` or a `stop` that would leave a `par` is a mistake in nesting, and is refused at its word. If it's also nested too deep, that's the mistake that's given.
 - The limits on names and on places are enough. There's no limit on warnings, or on the work of pairing.
 - Numbers follow the nesting of blocks, and not of calls, which can differ from one way to the next.
-- An `autonumber` *goes back* if the message or block that takes its value would have no higher a number than the one before it on that branch. The first that does is refused, at its word. One whose value nothing takes never goes back.
+- An `autonumber` *goes back* if the message or block that takes its value would have no higher a number than the one before it on that branch. The first that does is refused, at its word. A block's number counts too, even if the block has no message in it. An `autonumber` whose value nothing takes never goes back.
 - An `autonumber`'s value is a word, and ends where a name would. So `5x` and `2.1` are bad values, which are refused where they start, and `1,000` is the value 1 with something after it, which is refused at the comma.
 - A reply lists one call for each way that leads to it: the most recent that's open on that way.
 - A call to oneself needs a reply like any other. `A ->> A` doesn't.

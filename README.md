@@ -143,9 +143,13 @@ Numbers can skip ahead, but they can't go back or repeat. If that text went on w
 | `warnings` | In order of their lines. Each has a place and a `concern`, which src/warnings.stet lists. |
 | `messages()`, `message_at(place)` | Every message in written order, and the one at a place. |
 
+**The result isn't all that you wrote.** It keeps no comments, and doesn't say which way an arrow pointed, or whether a name or its alias was used. So a tool that writes the text back out loses those.
+
 **Numbers.** Messages and blocks count from 1 within their branch, or on from an `autonumber`. The third in block 2 is 2.3. An `alt` or a `par` adds a level for the branch, so the third in its first branch is 2.1.3.
 
 **Replies.** A reply pairs with the most recent unanswered call going the other way on its own branch, and `:reply(calls)` has that call's place. In a diagram with no warnings there's exactly one. Otherwise there may be none, or one for each way that leads to the reply. A deactivation is paired with its activation in the same way.
+
+**The written order of a `par`'s parts decides its pairs, with no warning.** The parts answer earlier calls in that order, and the calls that they leave open count as made in that order. So if one part sends `A -> B: read` and the next sends `A -> B: write`, the first reply below the `par` lists only `write`, though either could have come last.
 
 **Warnings** are given for what goes wrong on any way through the diagram:
 - a reply with no open call, or a call that's never answered

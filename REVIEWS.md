@@ -1,4 +1,5 @@
 # Reviews
+Each review describes the commit that it names. The owner has since settled gap 1 as built, and had 5, 7 and 10 changed, with the accents in 6. The rest stay.
 
 ## 2027-01-09, at d58314a
 **No bug found.** Below, a semicolon stands for a line break.
