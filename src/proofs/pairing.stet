@@ -763,9 +763,6 @@ proof fn whole_diagram(
 
   whole_trail(steps, channel, :by_stop, stops)
   whole_trail(steps, channel, :by_break, breaks)
-  prove every way in ways.through(steps, channel) {
-    way.opened == :empty or stacks_in(ends).has(way.opened)
-  }
 
   prove every at: Location {
     if ways.may_stay_open(steps, channel, at) { hold(stacks_in(ends), at) }

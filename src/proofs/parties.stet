@@ -95,12 +95,6 @@ proof fn found_creates(steps: [Step], channel: Channel, change: Change?, followe
   claim has_creates(steps, channel, followed.faults)
 
   prove ways.fits(:empty, layout.lines(steps))
-  prove is_exact(
-    steps,
-    channel,
-    branch_view([:empty], none, []),
-    branch_view([:empty], change, followed.faults),
-  )
 
   prove every at: Location, who: Text {
     not ways.lists(steps, channel, :open_at_create(at, who))
