@@ -189,8 +189,8 @@ About calls and activations:
 
 Those proofs have three gaps (src/ways.stet defines the ways):
 - They follow a loop for one round or none. That a loop is reported if more rounds would change the answer is only tested.
-- They don't mix the parts of a `par`. The parts answer earlier calls in written order, and never each other's.
-- "Nothing false" isn't proved for a caller and callee, or a participant's activations, that a *tangled* `par` (above) uses anywhere in the diagram. In a diagram with such a `par`, it isn't proved for any warning about ending early, or about a `create` of that caller or callee. Nothing is missed in any of those cases.
+- They don't mix the parts of a `par`. The parts answer earlier calls in written order, and never each other's. Nor does a `create` in one part see the calls that another makes.
+- "Nothing false" isn't proved for a caller and callee, or a participant's activations, that a *tangled* `par` (above) uses anywhere in the diagram. In a diagram with such a `par`, it isn't proved for any warning about ending early, or about a `create` of that `par`'s caller or callee. Nothing is missed in any of those cases.
 
 About the rest:
 - **Destroyed participants.** A message is flagged if its sender or receiver may have been destroyed, and not created again, on a way that leads there. That includes a `destroy` in a `break`, in any earlier round of a loop, or in another part of a `par`. One in another alternative of the same `alt` only counts if a loop leads from it to the message. src/destruction.stet has the exact rule.
