@@ -48,6 +48,18 @@ test "the checkout is outlined, and its mistakes are found" {
 
 expect run_on("loop") == (1, "")
 
+test "with no arguments, the demo logs its usage, prints nothing and exits with 2" {
+  var stdout = FakeStdout.new(), log = FakeLog.new()
+  code = with Console = edit stdout,
+      Log = edit log,
+      Env = FakeEnv { arguments: [] },
+      Fs, Disk, FileInfo, FileControl = FakeDisk.new() {
+    main()
+  }
+
+  expect code == 2 and stdout.out.is_empty() and log.lines == ["usage: demo FILE"]
+}
+
 const retry: [u8] = embed "retry.seq"
 
 test "a break and a stop are outlined, and the exit that's at fault is found" {

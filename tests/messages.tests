@@ -35,6 +35,14 @@ test "comments, blank lines, a byte order mark and any line ending are understoo
   expect message.at.line == 3 and message.sender == "A" and message.text == "hi"
 }
 
+test "a line that starts with # is a comment, unless that's in a quoted name" {
+  diagram = sketch(`#general ->> Bot: hi; "#general" ->> Bot: hi`)
+  expect diagram.steps is [:message(message)]
+    and message is Message { sender: "#general", receiver: "Bot", kind: :signal, .. }
+    and "{message.at}" == "2:1"
+  expect diagram.warnings == []
+}
+
 expect refusal("A -> B\nWeb Client -> B") == "2:5: expected an arrow such as ->, --> or ->>"
 expect refusal("Küche -> : hi") == "1:10: expected a participant's name"
 expect refusal(`"" -> B`) == "1:1: expected a participant's name"

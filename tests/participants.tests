@@ -40,6 +40,10 @@ test "a second declaration can't add an alias or change it, since one of the two
   expect refusal("{first}\nparticipant A as Y") == "2:1: A is already declared differently"
 }
 
+test "a second declaration can't leave out the alias" {
+  expect refusal("participant A as X\nparticipant A") == "2:1: A is already declared differently"
+}
+
 expect refusal("participant A\nparticipant B as A") == "2:1: A is already declared differently"
 expect refusal("participant A as X\nparticipant A as X") == "accepted"
 expect refusal("participant A as A") == "accepted"

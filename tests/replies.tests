@@ -45,6 +45,16 @@ test "a call that only some ways answer is reported" {
 expect warnings("A -> B; loop; A -> B; opt; A -> B; B --> A; end; B --> A; end; B --> A") == []
 expect answered("A -> B: x; opt; A -> B: y; end; B --> A; B --> A") == ["x or y", "x"]
 
+test "a reply in a loop only lists the call of the first round, and the loop is reported" {
+  text = "A -> B: x; A -> B: y; loop; B --> A; end"
+  expect answered(text) == ["y"]
+  expect warnings(text) == [
+    "1:1: this call from A to B may never be answered",
+    "2:1: this call from A to B may never be answered",
+    "3:1: the ways through this block leave different calls from A to B open",
+  ]
+}
+
 test "200 optional calls, with 2^200 ways through them, are all followed" {
   diagram = sketch("opt; A -> B; end; ".repeat(200) + "B --> A")
   expect diagram.messages()[200].kind is :reply(calls) and calls.size == 200

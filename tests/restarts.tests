@@ -39,3 +39,26 @@ test "the call needn't have been made to a participant that existed" {
   expect warnings("A -> B; create B; B --> A")
     == ["1:1: B may not have been created yet", still_open(2, "B")]
 }
+
+test "each create is flagged for an open call, and ahead of its participant already existing" {
+  text = "A -> B: x; destroy B; create B; create B; B --> A"
+  expect warnings(text) == [still_open(3, "B"), still_open(4, "B"), "4:1: B may already exist"]
+  expect answered(text) == ["x"]
+}
+
+test "a restart during a call to oneself is flagged once, under the full name" {
+  expect warnings(`participant "Job Runner" as J; J -> J; destroy J; create J; J --> J`)
+    == [still_open(4, "Job Runner")]
+}
+
+test "an open activation doesn't flag a create" {
+  expect warnings("activate B; create B; deactivate B") == ["1:1: B may not have been created yet"]
+}
+
+test "a create in a par is only flagged for a call that the parts above it haven't answered" {
+  expect warnings("A -> B; par; B --> A; and; destroy B; create B; end")
+    == ["3:1: B may have been destroyed"]
+
+  expect warnings("A -> B; par; destroy B; create B; and; B --> A; end")
+    == [still_open(4, "B"), "6:1: B may have been destroyed"]
+}
