@@ -8,10 +8,7 @@ type Exits {
   depth: Size = 0,
   // What those ways changed since then. A channel that none of them used isn't listed.
   ends: Outcomes = Map(),
-  // The channels that may have changed since the last exit. The next one only has to look at these,
-  // so its cost doesn't grow with the number of participants. There are none to track until there
-  // has been an exit.
-  stale: Set<Channel>? = none,
+  stale: Stale = Stale {},
   // The channels that had been used, and may have had something open, at the last exit.
   busy: Set<Channel> = Set(),
   culprits: List<Culprit> = [],
@@ -19,21 +16,6 @@ type Exits {
 
 // A block at whose end some channels were busy.
 data Culprit { at: Location, busy: ProofOnly<List<Channel>> }
-
-fn Exits.mark_stale(edit self, channel: Channel) {
-  if edit @stale is some(stale) { stale.add(channel) }
-}
-
-fn Exits.mark_all_stale(edit self, changes: Changes) {
-  claim identical(self, Exits { ..old self, stale: @stale })
-    and (@stale is none) == (old @stale is none)
-  claim if @stale is some(now) and old @stale is some(before) {
-    every each: Channel { now.has(each) == (before.has(each) or changes.has(each)) }
-  }
-
-  edit stale = @stale else return
-  for channel, _ in changes { stale.add(channel) }
-}
 
 // Adds the ways that leave by the block at `at`, given the pairing's changes at its end.
 fn Exits.add(edit self, at: Location, outer: [Changes], inner: Changes, graph: ProofOnly<Graph>) {
@@ -45,10 +27,10 @@ fn Exits.add(edit self, at: Location, outer: [Changes], inner: Changes, graph: P
     records(at, point(start.depth, outer, inner, each), start.trail(each), @trail(each))
   }
 
-  stale = replace(edit @stale, Set()) else used_since(@depth, outer, inner)
+  stale = @stale.drain(@depth, outer, inner)
   prove every each: Channel { stale.has(each) or start.is_current_on(each, outer, inner) }
   for channel in stale {
-    invariant @depth == start.depth and @culprits == start.culprits and @stale is not none
+    invariant @depth == start.depth and @culprits == start.culprits and @stale.channels is not none
     invariant are_all_in(@ends, graph)
     invariant every each: Channel {
       if stale.has(each) and not _rest.has(each) {
@@ -94,25 +76,6 @@ fn Exits.update(edit self, channel: Channel, change: Change?, graph: ProofOnly<G
   } else {
     @busy.swap_remove(channel)
   }
-}
-
-fn used_since(depth: Size, outer: [Changes], inner: Changes) -> Set<Channel> {
-  claim every each: Channel {
-    result.has(each) or point(depth, outer, inner, each).drift == (Drift {})
-  }
-
-  var used = Set.of(inner.keys())
-  for index in depth..outer.size {
-    invariant every each: Channel {
-      used.has(each)
-        or (not inner.has(each)
-          and drift_in(outer[..min(index, outer.size)], depth, each) == (Drift {}))
-    }
-
-    used.extend(outer[index].keys())
-  }
-
-  used
 }
 
 // Returns what the branches from `depth` inward have done to the channel between them.

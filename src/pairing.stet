@@ -1,7 +1,7 @@
 // Pairs each reply with its call, and each deactivation with its activation, on every way through a
 // diagram at once.
 
-part exits, parties
+part exits, parties, watchers
 part proofs/every_channel, proofs/exact_pairing, proofs/exits, proofs/pairing, proofs/parties
 
 import ./errors { ParseError }
@@ -33,20 +33,16 @@ type Pairing {
   // branch only holds what it changed, so its cost doesn't grow with the number of participants.
   changes: Changes = Map(),
   outer_changes: List<Changes> = [],
-  // The breaks are those of the innermost loop. Outside any loop, they end the conversation, as the
-  // stops do, and only then are their culprits warned of.
-  breaks: Exits = Exits {},
-  stops: Exits = Exits {},
-  parties: Parties = Parties {},
+  watchers: Watchers = Watchers {},
   busy_creates: List<BusyCreate> = [],
   warnings: List<Warning> = [],
   // How many more places the replies and deactivations may list, beyond the first of each.
   spare_places: Size,
 }
   claim are_in(@changes, @graph) and every changes in @outer_changes { are_in(changes, @graph) }
-  claim @breaks.is_in(@graph) and @breaks.is_current(@outer_changes, @changes)
-  claim @stops.is_in(@graph) and @stops.is_current(@outer_changes, @changes)
-  claim @parties.is_current(@outer_changes, @changes)
+  claim @watchers.breaks.is_in(@graph) and @watchers.breaks.is_current(@outer_changes, @changes)
+  claim @watchers.stops.is_in(@graph) and @watchers.stops.is_current(@outer_changes, @changes)
+  claim @watchers.parties.is_current(@outer_changes, @changes)
   claim every create in @busy_creates { create.has_cause() }
   claim every warning in @warnings { warning.concern is not :open_at_exit | :open_at_create(_) }
 
@@ -107,13 +103,13 @@ fn Pairing.last_ends(self, changes: Changes) -> Outcomes {
   proved require are_in(changes, @graph)
   claim are_all_in(result, @graph) and @has_last_ends(changes, result)
 
-  var outcomes = @stops.ends
-  for channel, ends in @breaks.ends {
+  var outcomes = @watchers.stops.ends
+  for channel, ends in @watchers.breaks.ends {
     invariant are_all_in(outcomes, @graph)
     invariant every each: Channel {
       ends_on(outcomes, each)
-        == ends_on(@stops.ends, each)
-          + if _rest.has(each) { [] } else { ends_on(@breaks.ends, each) }
+        == ends_on(@watchers.stops.ends, each)
+          + if _rest.has(each) { [] } else { ends_on(@watchers.breaks.ends, each) }
     }
 
     outcomes.get_or_insert(channel, []).extend(ends)
@@ -148,7 +144,7 @@ fn Pairing.exit_warnings(self) -> List<Warning> {
     result.has(warning) == (warning.concern == :open_at_exit and @blames(warning.at))
   }
 
-  (@breaks.culprits + @stops.culprits).map(culprit => Warning {
+  (@watchers.breaks.culprits + @watchers.stops.culprits).map(culprit => Warning {
     at: culprit.at,
     concern: :open_at_exit,
   })
@@ -203,12 +199,10 @@ fn Pairing.leave_branch(edit self) -> Changes {
   claim identical(@graph, start.graph) and @warnings == start.warnings and @has_spent(start, 0)
   claim @busy_creates == start.busy_creates
   claim @keeps_exits(start)
-    and @breaks.depth == start.breaks.depth
-    and @stops.depth == start.stops.depth
+    and @watchers.breaks.depth == start.watchers.breaks.depth
+    and @watchers.stops.depth == start.watchers.stops.depth
 
-  @breaks.mark_all_stale(@changes)
-  @stops.mark_all_stale(@changes)
-  @parties.mark_all_stale(@changes)
+  @watchers.mark_all_stale(@changes)
   outer = @outer_changes.pop() else panic("each branch pops what it pushed")
   replace(edit @changes, outer)
 }
@@ -320,13 +314,17 @@ fn Pairing.follow_exit(edit self, edit block: Block) {
 
 fn Pairing.add_exit(edit self, kind: BlockKind, at: Location) {
   proved require kind is :break | :stop
-  claim identical(self, Pairing { ..old self, breaks: @breaks, stops: @stops })
+  claim identical(self, Pairing {
+    ..old self,
+    watchers: Watchers { ..old @watchers, breaks: @watchers.breaks, stops: @watchers.stops },
+  })
+
   claim @continues(old self) and @has_left(old self, kind, at)
 
   if kind == :break {
-    @breaks.add(at, @outer_changes, @changes, proof_only(@graph))
+    @watchers.breaks.add(at, @outer_changes, @changes, proof_only(@graph))
   } else {
-    @stops.add(at, @outer_changes, @changes, proof_only(@graph))
+    @watchers.stops.add(at, @outer_changes, @changes, proof_only(@graph))
   }
 }
 
@@ -374,7 +372,7 @@ fn Pairing.follow_round(edit self, edit steps: List<Step>) -> (Changes, Exits) {
   claim if succeeds { @has_only_stopped(start, steps) }
   claim if succeeds { @has_spent(start, ways.extra_places(steps)) }
 
-  outer_breaks = replace(edit @breaks, Exits { depth: @outer_changes.size + 1 })
+  outer_breaks = replace(edit @watchers.breaks, Exits { depth: @outer_changes.size + 1 })
   spec entered = self
   prove every each: Channel {
     @point(:by_break, each) == (Point { open: start.view(each).open, drift: Drift {} })
@@ -384,7 +382,7 @@ fn Pairing.follow_round(edit self, edit steps: List<Step>) -> (Changes, Exits) {
   }
 
   changes = @follow_branch(edit steps)
-  (changes, replace(edit @breaks, outer_breaks))
+  (changes, replace(edit @watchers.breaks, outer_breaks))
 }
 
 fn Pairing.follow_choice(edit self, edit block: Block) {
@@ -544,11 +542,12 @@ fn Pairing.follow_part(edit self, edit steps: List<Step>) -> Changes {
   claim if succeeds { @has_spent(start, ways.extra_places(steps)) }
 
   // No way leaves a part early. With these set aside, only its changes can need its nodes.
-  (breaks, stops) = (replace(edit @breaks, Exits {}), replace(edit @stops, Exits {}))
+  (breaks, stops) =
+    (replace(edit @watchers.breaks, Exits {}), replace(edit @watchers.stops, Exits {}))
   mark = @graph.mark()
   changes = @follow_branch(edit steps)
-  @breaks = breaks
-  @stops = stops
+  @watchers.breaks = breaks
+  @watchers.stops = stops
   if not @graph.is_worth_compacting(mark) { return changes }
   compacted(edit @graph, mark, proof_only(start.graph), changes)
 }
@@ -650,9 +649,7 @@ fn Pairing.change(edit self, channel: Channel, open: Stacks, growth: Growth) {
 
   so_far = @changes.get(channel)?.growth else :exactly(0)
   @changes[channel] = @change_to(open, total_growth(so_far, growth))
-  @breaks.mark_stale(channel)
-  @stops.mark_stale(channel)
-  @parties.mark_stale(channel)
+  @watchers.mark_stale(channel)
 }
 
 fn Pairing.change_to(self, open: Stacks, growth: Growth) -> Change {

@@ -129,7 +129,9 @@ test "however many callees and exits a text has, what they keep only grows with 
     }
 
     pairing = followed(text)
-    kept = (pairing.breaks.ends.values() + pairing.stops.ends.values()).sum(ends => ends.size)
+    kept = (pairing.watchers.breaks.ends.values() + pairing.watchers.stops.ends.values()).sum(
+      ends => ends.size
+    )
     places = 1_000_000 - pairing.spare_places
     expect kept < 2 * text.lines().size
     expect stacks.node_count(pairing.graph) < 10 * (text.lines().size + places)

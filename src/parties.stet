@@ -6,26 +6,11 @@ part of pairing
 type Parties {
   // The channels that may have had a call open at the last create, by caller and by callee.
   busy: Map<Text, Set<Channel>> = Map(),
-  // The channels that may have changed since. None are tracked until there has been a create.
-  stale: Set<Channel>? = none,
+  stale: Stale = Stale {},
 }
 
 // A create, and the channels on which its participant was busy.
 data BusyCreate { at: Location, participant: Text, busy: ProofOnly<List<Channel>> }
-
-fn Parties.mark_stale(edit self, channel: Channel) {
-  if edit @stale is some(stale) { stale.add(channel) }
-}
-
-fn Parties.mark_all_stale(edit self, changes: Changes) {
-  claim identical(@busy, old @busy) and (@stale is none) == (old @stale is none)
-  claim if @stale is some(now) and old @stale is some(before) {
-    every each: Channel { now.has(each) == (before.has(each) or changes.has(each)) }
-  }
-
-  edit stale = @stale else return
-  for channel, _ in changes { stale.add(channel) }
-}
 
 fn Parties.update(edit self, channel: Channel, is_busy: Bool) {
   claim identical(@stale, old @stale)
@@ -58,17 +43,23 @@ fn Pairing.follow_create(edit self, at: Location, participant: Text) {
   }
 
   @update_parties()
-  if @parties.busy.get(participant) is some(busy) and not busy.is_empty() {
+  if @watchers.parties.busy.get(participant) is some(busy) and not busy.is_empty() {
     @busy_creates.push(BusyCreate { at, participant, busy: proof_only(busy.keys()) })
   }
 }
 
 fn Pairing.update_parties(edit self) {
-  claim identical(self, Pairing { ..old self, parties: @parties })
-  claim every each: Channel { @parties.is_current_on(each, @outer_changes, @changes) }
+  claim identical(self, Pairing {
+    ..old self,
+    watchers: Watchers { ..old @watchers, parties: @watchers.parties },
+  })
 
-  var parties = replace(edit @parties, Parties {})
-  stale = replace(edit parties.stale, Set()) else used_since(0, @outer_changes, @changes)
+  claim every each: Channel {
+    @watchers.parties.is_current_on(each, @outer_changes, @changes)
+  }
+
+  var parties = replace(edit @watchers.parties, Parties {})
+  stale = parties.stale.drain(0, @outer_changes, @changes)
   prove every each: Channel {
     stale.has(each) or parties.is_current_on(each, @outer_changes, @changes)
   } by {
@@ -76,7 +67,7 @@ fn Pairing.update_parties(edit self) {
   }
 
   for channel in stale {
-    invariant parties.stale is not none
+    invariant parties.stale.channels is not none
     invariant every who: Text, each: Channel {
       if parties.has(who, each) { ways.has_party(each, who) }
     }
@@ -88,5 +79,5 @@ fn Pairing.update_parties(edit self) {
     parties.update(channel, is_busy: @open_on(channel) != stacks.empty)
   }
 
-  @parties = parties
+  @watchers.parties = parties
 }

@@ -249,7 +249,7 @@ proof fn after_block(
 // ---- Ways that leave early
 
 spec fn Pairing.exits(self, by: Leaving) -> Exits {
-  if by == :by_break { @breaks } else { @stops }
+  if by == :by_break { @watchers.breaks } else { @watchers.stops }
 }
 
 spec fn Pairing.trail(self, by: Leaving, channel: Channel) -> Trail { @exits(by).trail(channel) }
@@ -265,7 +265,7 @@ spec fn Pairing.base(self, by: Leaving, channel: Channel) -> Drift {
 
 // Whether both Exits cover the branch that's `deeper` levels inside this one.
 spec fn Pairing.can_exit(self, deeper: Int) -> Bool {
-  max(@breaks.depth, @stops.depth) <= @outer_changes.size + deeper
+  max(@watchers.breaks.depth, @watchers.stops.depth) <= @outer_changes.size + deeper
 }
 
 spec fn Pairing.has_tracked(self, start: Pairing, steps: [Step]) -> Bool {
@@ -562,7 +562,7 @@ spec fn Pairing.has_ended(self, steps: [Step]) -> Bool {
 }
 
 spec fn Pairing.blames(self, at: Location) -> Bool {
-  any culprit in @breaks.culprits + @stops.culprits { culprit.at == at }
+  any culprit in @watchers.breaks.culprits + @watchers.stops.culprits { culprit.at == at }
 }
 
 proof fn whole_blame(now: Pairing, steps: [Step], found: [Warning]) {
@@ -586,7 +586,7 @@ proof fn whole_blame(now: Pairing, steps: [Step], found: [Warning]) {
     whole_trail(steps, each, :by_stop, now.trail(:by_stop, each))
   }
 
-  prove every culprit in now.breaks.culprits + now.stops.culprits {
+  prove every culprit in now.watchers.breaks.culprits + now.watchers.stops.culprits {
     ways.ends_open(steps, culprit.busy[0], culprit.at) or ways.is_tangled(steps, culprit.busy[0])
   } by {
     prove now.trail(:by_break, culprit.busy[0]).blamed.has(culprit.at)
@@ -596,8 +596,10 @@ proof fn whole_blame(now: Pairing, steps: [Step], found: [Warning]) {
 
 spec fn Pairing.has_last_ends(self, changes: Changes, outcomes: Outcomes) -> Bool {
   every each: Channel {
-    ends_on(outcomes, each)
-      == with_end(ends_on(@stops.ends, each) + ends_on(@breaks.ends, each), changes.get(each))
+    ends_on(outcomes, each) == with_end(
+      ends_on(@watchers.stops.ends, each) + ends_on(@watchers.breaks.ends, each),
+      changes.get(each),
+    )
   }
 }
 

@@ -95,7 +95,7 @@ spec fn Exits.is_in(self, graph: Graph) -> Bool {
 }
 
 spec fn Exits.is_current(self, outer: [Changes], inner: Changes) -> Bool {
-  some(stale) = @stale else return @busy.is_empty()
+  some(stale) = @stale.channels else return @busy.is_empty()
   every each: Channel { stale.has(each) or @is_current_on(each, outer, inner) }
 }
 

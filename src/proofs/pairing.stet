@@ -70,16 +70,16 @@ spec fn with_end(ends: [Change], change: Change?) -> [Change] {
 spec fn Pairing.continues(self, earlier: Pairing) -> Bool {
   @graph.extends(earlier.graph)
     and identical(@outer_changes, earlier.outer_changes)
-    and @breaks.depth == earlier.breaks.depth
-    and @stops.depth == earlier.stops.depth
+    and @watchers.breaks.depth == earlier.watchers.breaks.depth
+    and @watchers.stops.depth == earlier.watchers.stops.depth
 }
 
 // Whether no exit has been added since.
 spec fn Pairing.keeps_exits(self, earlier: Pairing) -> Bool {
-  identical(@breaks.ends, earlier.breaks.ends)
-    and @breaks.culprits == earlier.breaks.culprits
-    and identical(@stops.ends, earlier.stops.ends)
-    and @stops.culprits == earlier.stops.culprits
+  identical(@watchers.breaks.ends, earlier.watchers.breaks.ends)
+    and @watchers.breaks.culprits == earlier.watchers.breaks.culprits
+    and identical(@watchers.stops.ends, earlier.watchers.stops.ends)
+    and @watchers.stops.culprits == earlier.watchers.stops.culprits
 }
 
 spec fn Pairing.only_changed(self, channel: Channel, earlier: Pairing) -> Bool {

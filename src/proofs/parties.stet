@@ -7,7 +7,7 @@ spec fn Parties.has(self, who: Text, channel: Channel) -> Bool {
 }
 
 spec fn Parties.is_current(self, outer: [Changes], inner: Changes) -> Bool {
-  some(stale) = @stale else return @busy.is_empty()
+  some(stale) = @stale.channels else return @busy.is_empty()
   (every who: Text, each: Channel {
     if @has(who, each) { ways.has_party(each, who) }
   }) and every each: Channel { stale.has(each) or @is_current_on(each, outer, inner) }
