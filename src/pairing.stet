@@ -1,7 +1,7 @@
 // Pairs each reply with its call, and each deactivation with its activation, on every way through a
 // diagram at once.
 
-part exits, parties, watchers
+part pairing/choices, pairing/exits, pairing/loops, pairing/pars, pairing/parties, pairing/watchers
 part proofs/every_channel, proofs/exact_pairing, proofs/exits, proofs/pairing, proofs/parties
 
 import ./errors { ParseError }
@@ -328,119 +328,6 @@ fn Pairing.add_exit(edit self, kind: BlockKind, at: Location) {
   }
 }
 
-// A loop is followed as if it were an opt, with more ways to its end. If one round leaves things as
-// it found them then so does any number of rounds, and otherwise the loop is reported.
-fn Pairing.follow_loop(edit self, edit block: Block) {
-  proved require block.kind == :loop and @can_exit(0)
-  spec start = old self
-  claim if succeeds {
-    layout.is_like_block(block, old block) and @has_followed(start, :block(block))
-  }
-
-  claim if succeeds { @has_tracked_step(start, :block(block)) }
-  claim if succeeds { @has_spent(start, ways.branch_extra_places(block.branches)) }
-
-  (changes, breaks) = @follow_round(edit block.branches[0].steps)
-  spec broken = breaks
-  var outcomes = breaks.ends
-  collect(edit outcomes, changes, proof_only(@graph))
-  spec tried = self
-  @join_choice(block, outcomes)
-  proof {
-    after_round(tried, start, block, changes, broken, outcomes)
-    after_block(self, tried, start, block, outcomes)
-    after_loop_exits(self, start, block)
-  }
-}
-
-// Returns the changes of the ways that get to the round's end, and the ways that break.
-fn Pairing.follow_round(edit self, edit steps: List<Step>) -> (Changes, Exits) {
-  proved require @can_exit(0)
-  spec start = old self
-  claim if succeeds { layout.are_alike(steps, old steps) }
-  claim if succeeds {
-    @continues(start)
-      and identical(@changes, start.changes)
-      and are_in(result.0, @graph)
-      and result.1.is_in(@graph)
-  }
-
-  claim if succeeds {
-    @has_tried(start, steps, result.0) and has_broken(steps, start, result.1)
-  }
-
-  claim if succeeds { @has_only_stopped(start, steps) }
-  claim if succeeds { @has_spent(start, ways.extra_places(steps)) }
-
-  outer_breaks = replace(edit @watchers.breaks, Exits { depth: @outer_changes.size + 1 })
-  spec entered = self
-  prove every each: Channel {
-    @point(:by_break, each) == (Point { open: start.view(each).open, drift: Drift {} })
-      and @trail(:by_break, each) == (Trail {})
-      and @point(:by_stop, each) == start.point(:by_stop, each)
-      and @trail(:by_stop, each) == start.trail(:by_stop, each)
-  }
-
-  changes = @follow_branch(edit steps)
-  (changes, replace(edit @watchers.breaks, outer_breaks))
-}
-
-fn Pairing.follow_choice(edit self, edit block: Block) {
-  proved require block.kind is :alt | :opt and @can_exit(0)
-  spec start = old self
-  spec line = old block.at.line
-  claim if succeeds {
-    layout.is_like_block(block, old block) and @has_followed(start, :block(block))
-  }
-
-  claim if succeeds { @has_tracked_step(start, :block(block)) }
-  claim if succeeds { @has_spent(start, ways.branch_extra_places(block.branches)) }
-
-  var outcomes: Outcomes = Map()
-  spec var done = List<Branch>()
-  for index, edit branch in block.branches {
-    invariant are_all_in(outcomes, @graph) and done == block.branches[..index]
-
-    // Each alternative starts from the same point, and adds its own exits and places.
-    invariant @continues(start)
-      and identical(@changes, start.changes)
-      and @has_tracked_branches(start, done, line)
-      and @has_spent(start, ways.branch_extra_places(done))
-
-    // The outcomes have the end of every way through the alternatives that are done.
-    invariant @is_in_choice(start, done, line, outcomes)
-
-    spec (before, earlier) = (self, outcomes)
-    changes = @follow_branch(edit branch.steps)
-    collect(edit outcomes, changes, proof_only(@graph))
-    proof after_alternative(self, before, start, done, branch, line, earlier, changes, outcomes)
-    proof after_branch_exits(self, before, start, done, branch, line)
-    spec done = done + [branch]
-  }
-
-  spec tried = self
-  @join_choice(block, outcomes)
-  proof {
-    after_alternatives(tried, start, block, outcomes)
-    after_block(self, tried, start, block, outcomes)
-    after_choice_exits(self, tried, start, block)
-  }
-}
-
-fn Pairing.join_choice(edit self, block: Block, outcomes: Outcomes) {
-  proved require block.kind != :par and are_all_in(outcomes, @graph)
-  claim @continues(old self) and @keeps_exits(old self) and @has_spent(old self, 0)
-  claim every each: Channel {
-    joins(block, ends_on(outcomes, each), (old self).view(each), @view(each))
-  }
-
-  for channel, ends in outcomes {
-    invariant @has_joined(old self, block, outcomes, _rest)
-
-    @join_alternatives(block, channel, ends)
-  }
-}
-
 fn collect(edit outcomes: Outcomes, changes: Changes, graph: ProofOnly<Graph>) {
   proved require are_all_in(outcomes, graph) and are_in(changes, graph)
   claim are_all_in(outcomes, graph) and has_collected(outcomes, old outcomes, changes)
@@ -454,167 +341,6 @@ fn collect(edit outcomes: Outcomes, changes: Changes, graph: ProofOnly<Graph>) {
 
     outcomes.get_or_insert(channel, []).push(change)
   }
-}
-
-fn Pairing.join_alternatives(edit self, block: Block, channel: Channel, take ends: List<Change>) {
-  proved require block.kind != :par and ends.size > 0 and every end in ends { end.is_in(@graph) }
-  claim @only_changed(channel, old self)
-  claim joins_alternatives(block, old ends, (old self).view(channel), @view(channel))
-
-  if block.may_be_skipped() or ends.size < block.branches.size {
-    ends.push(@change_to(@open_on(channel), :exactly(0)))
-  }
-
-  open = @graph.union(ends.map(end => end.open))
-  prove every stack: Stack {
-    @graph.listed(open).has(stack) == any end in ends { end.listed.has(stack) }
-  }
-
-  growth = common_growth(ends)
-  @change(channel, open, growth)
-
-  // What one branch opened can't be open after another. Otherwise the branches can only differ in
-  // how many of the older items they closed, and only if one of them leaves some.
-  if @graph.has_items_since(open, block.at.line) or (growth == :varies and open != stacks.empty) {
-    @warn(block.at, :uneven, channel)
-  }
-}
-
-fn common_growth(ends: [Change]) -> Growth {
-  first = ends.first() else return :exactly(0)
-  if ends.all(end => end.growth == first.growth) { first.growth } else { :varies }
-}
-
-// Every part runs. So a part can answer what's still open from before the block, but what it leaves
-// open itself is kept from the other parts until the block ends.
-fn Pairing.follow_parts(edit self, edit block: Block) {
-  proved require block.kind == :par
-  spec start = old self
-  claim if succeeds {
-    layout.is_like_block(block, old block) and @has_followed(start, :block(block))
-  }
-
-  claim if succeeds { @has_tracked_step(start, :block(block)) }
-  claim if succeeds { @has_spent(start, ways.branch_extra_places(block.branches)) }
-
-  line = block.at.line
-  var outcomes: Outcomes = Map()
-  spec var done = List<Branch>()
-  proof before_block(self, line, outcomes)
-  for index, edit part in block.branches {
-    invariant @continues(start) and are_all_in(outcomes, @graph) and done == block.branches[..index]
-    invariant @has_spent(start, ways.branch_extra_places(done))
-
-    // The outcomes have what those parts opened, and only the older items are still in view.
-    invariant @is_in_par(start, done, line, outcomes)
-
-    spec (before, earlier) = (self, outcomes)
-    changes = @follow_part(edit part.steps)
-    spec after = self
-    collect(edit outcomes, changes, proof_only(@graph))
-    @keep_older(changes, line)
-    proof after_part(self, after, before, start, done, part, line, earlier, changes, outcomes)
-    spec done = done + [part]
-  }
-
-  spec tried = self
-  for channel, ends in outcomes {
-    invariant @has_joined(tried, block, outcomes, _rest)
-
-    @join_parts(channel, ends, line)
-  }
-
-  proof after_block(self, tried, start, block, outcomes)
-  proof after_no_exits(self, start, :block(block))
-}
-
-// Each par that's nested in the part may copy all the sets inside it. Those grow with the places
-// that are listed, so the old copies have to be freed, or they'd take 100 times what the limit
-// allows.
-fn Pairing.follow_part(edit self, edit steps: List<Step>) -> Changes {
-  spec start = old self
-  claim if succeeds { layout.are_alike(steps, old steps) }
-  claim if succeeds {
-    @continues(start) and identical(@changes, start.changes) and are_in(result, @graph)
-  }
-
-  claim if succeeds { @has_tried(start, steps, result) and @keeps_exits(start) }
-  claim if succeeds { @has_spent(start, ways.extra_places(steps)) }
-
-  // No way leaves a part early. With these set aside, only its changes can need its nodes.
-  (breaks, stops) =
-    (replace(edit @watchers.breaks, Exits {}), replace(edit @watchers.stops, Exits {}))
-  mark = @graph.mark()
-  changes = @follow_branch(edit steps)
-  @watchers.breaks = breaks
-  @watchers.stops = stops
-  if not @graph.is_worth_compacting(mark) { return changes }
-  compacted(edit @graph, mark, proof_only(start.graph), changes)
-}
-
-fn compacted(edit graph: Graph, mark: Mark, marked: ProofOnly<Graph>, changes: Changes) -> Changes {
-  proved require mark == marked.mark() and graph.extends(marked) and are_in(changes, graph)
-  claim graph.extends(marked) and are_in(result, graph)
-  claim every each: Channel { are_equivalent(result.get(each), changes.get(each)) }
-
-  sets = graph.compact(mark, marked, changes.values().map(change => change.open))
-  var kept: Changes = Map()
-  for index, open in sets {
-    invariant every i in 0..index {
-      are_equivalent(kept.get(changes.key_at(i)), changes.value_at(i))
-    }
-
-    invariant every channel, _ in kept { changes.has(channel) }
-
-    kept[changes.key_at(index)] = Change {
-      open,
-      growth: changes.value_at(index).growth,
-      listed: proof_only(graph.listed(open)),
-    }
-  }
-
-  kept
-}
-
-// Applies a part's changes, but leaves out the items from `line` or later.
-fn Pairing.keep_older(edit self, changes: Changes, line: Int) {
-  proved require are_in(changes, @graph)
-  claim @continues(old self) and @keeps_exits(old self)
-  claim every each: Channel {
-    sets_aside(changes.get(each), line, (old self).view(each), @view(each))
-  }
-
-  for channel, change in changes {
-    invariant @continues(old self) and @keeps_exits(old self)
-    invariant every each: Channel {
-      sets_aside(reached(changes, _rest, each), line, (old self).view(each), @view(each))
-    }
-
-    @change(channel, @graph.below(change.open, line), change.growth)
-  }
-}
-
-fn Pairing.join_parts(edit self, channel: Channel, ends: [Change], line: Int) {
-  proved require ends.size > 0 and every end in ends { end.is_in(@graph) }
-  spec older = (old self).view(channel).open
-  claim @only_changed(channel, old self)
-  claim joins_parts(ends, line, (old self).view(channel), @view(channel))
-
-  // Restacking forgets which of a part's calls go with which older ones, so it's avoided if it can
-  // be.
-  if ends is [only] { return @change(channel, only.open, :exactly(0)) }
-
-  var open = @open_on(channel)
-  for index, end in ends {
-    invariant @graph.extends(old @graph) and @graph.owns(open)
-    invariant is_piled(@graph.listed(open), piles(ends[..index], line), older)
-
-    spec before = @graph.listed(open)
-    open = @graph.restack(end.open, line, open)
-    proof next_pile(@graph.listed(open), before, ends[..index], end, line, older)
-  }
-
-  @change(channel, open, :exactly(0))
 }
 
 fn Pairing.open(edit self, channel: Channel, at: Location) {
