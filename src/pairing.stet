@@ -1,8 +1,9 @@
 // Pairs each reply with its call, and each deactivation with its activation, on every way through a
 // diagram at once.
 
-part pairing/choices, pairing/exits, pairing/loops, pairing/pars, pairing/parties, pairing/watchers
-part proofs/every_channel, proofs/exact_pairing, proofs/exits, proofs/pairing, proofs/parties
+part pairing/changes, pairing/choices, pairing/creates, pairing/exits, pairing/loops, pairing/pars
+part pairing/watchers
+part proofs/creates, proofs/every_channel, proofs/exact_pairing, proofs/exits, proofs/pairing
 
 import ./errors { ParseError }
 import ./layout
@@ -14,18 +15,6 @@ import ./ways { Exit, Finding, Leaving, Way }
 
 // Each channel has a stack of its own, of what's open on it.
 pub type Channel = calls(Link) | activations(Text)
-
-// How much a stack's height changes on the ways through some steps.
-type Growth = exactly(Int) | varies | cleared
-
-// What a branch leaves open on a channel, and its growth since the branch began.
-data Change { open: Stacks, growth: Growth, listed: ProofOnly<List<Stack>> }
-
-// Has the channels that a branch has used.
-type Changes = Map<Channel, Change>
-
-// Has a change for each of a block's branches that used the channel.
-type Outcomes = Map<Channel, List<Change>>
 
 type Pairing {
   graph: Graph = Graph.new(),
@@ -98,27 +87,6 @@ pub fn pair_steps(edit steps: List<Step>, spare_places: Size) -> List<Warning> {
   found
 }
 
-// Returns what's open when the conversation ends, whether that's early or after `changes`.
-fn Pairing.last_ends(self, changes: Changes) -> Outcomes {
-  proved require are_in(changes, @graph)
-  claim are_all_in(result, @graph) and @has_last_ends(changes, result)
-
-  var outcomes = @watchers.stops.ends
-  for channel, ends in @watchers.breaks.ends {
-    invariant are_all_in(outcomes, @graph)
-    invariant every each: Channel {
-      ends_on(outcomes, each)
-        == ends_on(@watchers.stops.ends, each)
-          + if _rest.has(each) { [] } else { ends_on(@watchers.breaks.ends, each) }
-    }
-
-    outcomes.get_or_insert(channel, []).extend(ends)
-  }
-
-  collect(edit outcomes, changes, proof_only(@graph))
-  outcomes
-}
-
 fn Pairing.warn_of_left_open(edit self, channel: Channel, ends: [Change]) {
   proved require ends.size > 0 and every end in ends { end.is_in(@graph) }
   spec before = (old self).view(channel).faults
@@ -139,26 +107,6 @@ fn Pairing.warn_of_left_open(edit self, channel: Channel, ends: [Change]) {
   }
 }
 
-fn Pairing.exit_warnings(self) -> List<Warning> {
-  claim every warning: Warning {
-    result.has(warning) == (warning.concern == :open_at_exit and @blames(warning.at))
-  }
-
-  (@watchers.breaks.culprits + @watchers.stops.culprits).map(culprit => Warning {
-    at: culprit.at,
-    concern: :open_at_exit,
-  })
-}
-
-fn Pairing.create_warnings(self) -> List<Warning> {
-  claim every warning: Warning { result.has(warning) == @flags_create(warning) }
-
-  @busy_creates.map(create => Warning {
-    at: create.at,
-    concern: :open_at_create(create.participant),
-  })
-}
-
 // Returns the branch's changes without applying them.
 fn Pairing.follow_branch(edit self, edit steps: List<Step>) -> Changes {
   proved require @can_exit(1)
@@ -177,34 +125,6 @@ fn Pairing.follow_branch(edit self, edit steps: List<Step>) -> Changes {
   @enter_branch()
   @follow_steps(edit steps)
   @leave_branch()
-}
-
-fn Pairing.enter_branch(edit self) {
-  spec start = old self
-  claim identical(self, Pairing {
-    ..start,
-    changes: @changes,
-    outer_changes: start.outer_changes + [start.changes],
-  })
-
-  claim @has_entered(start)
-
-  @outer_changes.push(replace(edit @changes, Map()))
-}
-
-fn Pairing.leave_branch(edit self) -> Changes {
-  spec start = old self
-  claim identical(@outer_changes + [@changes], start.outer_changes)
-    and identical(result, start.changes)
-  claim identical(@graph, start.graph) and @warnings == start.warnings and @has_spent(start, 0)
-  claim @busy_creates == start.busy_creates
-  claim @keeps_exits(start)
-    and @watchers.breaks.depth == start.watchers.breaks.depth
-    and @watchers.stops.depth == start.watchers.stops.depth
-
-  @watchers.mark_all_stale(@changes)
-  outer = @outer_changes.pop() else panic("each branch pops what it pushed")
-  replace(edit @changes, outer)
 }
 
 fn Pairing.follow_steps(edit self, edit steps: List<Step>) {
@@ -289,118 +209,6 @@ fn Pairing.follow_event(edit self, edit event: Event) {
     :destroy => @change(channel, stacks.empty, :cleared)
     :create => @follow_create(event.at, event.participant)
   }
-}
-
-// Only the way that skips the block goes on, so its changes are never applied.
-fn Pairing.follow_exit(edit self, edit block: Block) {
-  proved require block.kind is :break | :stop and @can_exit(0)
-  spec start = old self
-  claim if succeeds {
-    layout.is_like_block(block, old block) and @has_followed(start, :block(block))
-  }
-
-  claim if succeeds { @has_tracked_step(start, :block(block)) }
-  claim if succeeds { @has_spent(start, ways.branch_extra_places(block.branches)) }
-
-  @enter_branch()
-  spec entered = self
-  @follow_steps(edit block.branches[0].steps)
-  spec last = self
-  @add_exit(block.kind, block.at)
-  proof after_own_exits(self, last, entered, block)
-  _ = @leave_branch()
-  proof after_exit(self, start, block, last.changes)
-}
-
-fn Pairing.add_exit(edit self, kind: BlockKind, at: Location) {
-  proved require kind is :break | :stop
-  claim identical(self, Pairing {
-    ..old self,
-    watchers: Watchers { ..old @watchers, breaks: @watchers.breaks, stops: @watchers.stops },
-  })
-
-  claim @continues(old self) and @has_left(old self, kind, at)
-
-  if kind == :break {
-    @watchers.breaks.add(at, @outer_changes, @changes, proof_only(@graph))
-  } else {
-    @watchers.stops.add(at, @outer_changes, @changes, proof_only(@graph))
-  }
-}
-
-fn collect(edit outcomes: Outcomes, changes: Changes, graph: ProofOnly<Graph>) {
-  proved require are_all_in(outcomes, graph) and are_in(changes, graph)
-  claim are_all_in(outcomes, graph) and has_collected(outcomes, old outcomes, changes)
-
-  for channel, change in changes {
-    invariant are_all_in(outcomes, graph)
-    invariant every each: Channel {
-      ends_on(outcomes, each)
-        == with_end(ends_on(old outcomes, each), reached(changes, _rest, each))
-    }
-
-    outcomes.get_or_insert(channel, []).push(change)
-  }
-}
-
-fn Pairing.open(edit self, channel: Channel, at: Location) {
-  claim @only_changed(channel, old self) and opens(at, (old self).view(channel), @view(channel))
-
-  @change(channel, @graph.push(@open_on(channel), at), :exactly(1))
-}
-
-// Returns the places of whatever was opened last, on each way here.
-fn Pairing.close(edit self, channel: Channel, at: Location) -> List<Location> {
-  claim if succeeds {
-    @only_changed(channel, old self)
-      and closes(at, result, (old self).view(channel), @view(channel))
-  }
-
-  claim if succeeds { @has_spent(old self, max(result.size - 1, 0)) }
-
-  popped = @graph.pop(@open_on(channel))
-  extra = max(popped.items.size - 1, 0)
-  if extra > @spare_places { fail ParseError { at, mistake: :too_many_places } }
-  @spare_places -= extra
-  @change(channel, popped.rest, :exactly(-1))
-  if popped.may_be_empty { @warn(at, :nothing_open, channel) }
-  popped.items
-}
-
-fn Pairing.change(edit self, channel: Channel, open: Stacks, growth: Growth) {
-  proved require @graph.owns(open)
-  spec from = (old self).view(channel)
-  claim @only_changed(channel, old self) and @view(channel).follows(from, growth)
-  claim @view(channel).open == @graph.listed(open) and @view(channel).faults == from.faults
-
-  so_far = @changes.get(channel)?.growth else :exactly(0)
-  @changes[channel] = @change_to(open, total_growth(so_far, growth))
-  @watchers.mark_stale(channel)
-}
-
-fn Pairing.change_to(self, open: Stacks, growth: Growth) -> Change {
-  Change { open, growth, listed: proof_only(@graph.listed(open)) }
-}
-
-// Once a stack has been cleared, none of the older items are left, whatever else happens.
-table total_growth(first: Growth, second: Growth) -> Growth {
-  :exactly(a) | :exactly(b) => :exactly(a.checked_add(b) else panic("a line adds at most 1"))
-  :cleared    | _           => :cleared
-  _           | :cleared    => :cleared
-  _           | _           => :varies
-}
-
-fn Pairing.open_on(self, channel: Channel) -> Stacks {
-  claim @graph.owns(result) and @graph.listed(result) == @view(channel).open
-
-  if @changes.get(channel) is some(change) { return change.open }
-  for index, changes in reverse @outer_changes {
-    invariant open_in(@outer_changes[..index], channel) == @view(channel).open
-
-    if changes.get(channel) is some(change) { return change.open }
-  }
-
-  stacks.empty
 }
 
 fn Pairing.warn(edit self, at: Location, fault: Fault, channel: Channel) {

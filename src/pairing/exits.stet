@@ -1,4 +1,5 @@
-// Keeps what's open on the ways that leave early, until the pairing gets to where they go on.
+// Follows a break or a stop, and keeps what's open on the ways that leave by it, until the pairing
+// gets to where they go on or end.
 
 part of pairing
 
@@ -16,6 +17,75 @@ type Exits {
 
 // A block at whose end some channels were busy.
 data Culprit { at: Location, busy: ProofOnly<List<Channel>> }
+
+// Only the way that skips the block goes on, so its changes are never applied.
+fn Pairing.follow_exit(edit self, edit block: Block) {
+  proved require block.kind is :break | :stop and @can_exit(0)
+  spec start = old self
+  claim if succeeds {
+    layout.is_like_block(block, old block) and @has_followed(start, :block(block))
+  }
+
+  claim if succeeds { @has_tracked_step(start, :block(block)) }
+  claim if succeeds { @has_spent(start, ways.branch_extra_places(block.branches)) }
+
+  @enter_branch()
+  spec entered = self
+  @follow_steps(edit block.branches[0].steps)
+  spec last = self
+  @add_exit(block.kind, block.at)
+  proof after_own_exits(self, last, entered, block)
+  _ = @leave_branch()
+  proof after_exit(self, start, block, last.changes)
+}
+
+fn Pairing.add_exit(edit self, kind: BlockKind, at: Location) {
+  proved require kind is :break | :stop
+  claim identical(self, Pairing {
+    ..old self,
+    watchers: Watchers { ..old @watchers, breaks: @watchers.breaks, stops: @watchers.stops },
+  })
+
+  claim @continues(old self) and @has_left(old self, kind, at)
+
+  if kind == :break {
+    @watchers.breaks.add(at, @outer_changes, @changes, proof_only(@graph))
+  } else {
+    @watchers.stops.add(at, @outer_changes, @changes, proof_only(@graph))
+  }
+}
+
+// Returns what's open when the conversation ends, whether that's early or after `changes`.
+fn Pairing.last_ends(self, changes: Changes) -> Outcomes {
+  proved require are_in(changes, @graph)
+  claim are_all_in(result, @graph) and @has_last_ends(changes, result)
+
+  var outcomes = @watchers.stops.ends
+  for channel, ends in @watchers.breaks.ends {
+    invariant are_all_in(outcomes, @graph)
+    invariant every each: Channel {
+      ends_on(outcomes, each)
+        == ends_on(@watchers.stops.ends, each)
+          + if _rest.has(each) { [] } else { ends_on(@watchers.breaks.ends, each) }
+    }
+
+    outcomes.get_or_insert(channel, []).extend(ends)
+  }
+
+  collect(edit outcomes, changes, proof_only(@graph))
+  outcomes
+}
+
+fn Pairing.exit_warnings(self) -> List<Warning> {
+  claim every warning: Warning {
+    result.has(warning) == (warning.concern == :open_at_exit and @blames(warning.at))
+  }
+
+  (@watchers.breaks.culprits + @watchers.stops.culprits).map(culprit => Warning {
+    at: culprit.at,
+    concern: :open_at_exit,
+  })
+}
 
 // Adds the ways that leave by the block at `at`, given the pairing's changes at its end.
 fn Exits.add(edit self, at: Location, outer: [Changes], inner: Changes, graph: ProofOnly<Graph>) {
