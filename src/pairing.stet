@@ -1,8 +1,9 @@
 // Pairs each reply with its call, and each deactivation with its activation, on every way through a
-// diagram at once.
+// diagram at once. This file walks the steps, and each other subject has a file in pairing/. The
+// top of proofs/pairing.stet says how the proof is laid out.
 
-part pairing/changes, pairing/choices, pairing/creates, pairing/exits, pairing/loops, pairing/pars
-part pairing/watchers
+part pairing/changes, pairing/choices, pairing/creates, pairing/ending, pairing/exits
+part pairing/loops, pairing/pars, pairing/reports, pairing/watchers
 part proofs/creates, proofs/every_channel, proofs/exact_pairing, proofs/exits, proofs/pairing
 
 import ./errors { ParseError }
@@ -23,8 +24,9 @@ type Pairing {
   changes: Changes = Map(),
   outer_changes: List<Changes> = [],
   watchers: Watchers = Watchers {},
+  // pairing/reports.stet says why these two are kept apart.
+  channel_warnings: List<Warning> = [],
   busy_creates: List<BusyCreate> = [],
-  warnings: List<Warning> = [],
   // How many more places the replies and deactivations may list, beyond the first of each.
   spare_places: Size,
 }
@@ -33,10 +35,15 @@ type Pairing {
   claim @watchers.stops.is_in(@graph) and @watchers.stops.is_current(@outer_changes, @changes)
   claim @watchers.parties.is_current(@outer_changes, @changes)
   claim every create in @busy_creates { create.has_cause() }
-  claim every warning in @warnings { warning.concern is not :open_at_exit | :open_at_create(_) }
+  // The proof only looks for these two concerns in the culprits and the busy creates. One that was
+  // in this list would reach the result with nothing to show that it's true.
+  claim every warning in @channel_warnings {
+    warning.concern is not :open_at_exit | :open_at_create(_)
+  }
 
-// Fills in what each reply and deactivation closes, and returns warnings in no particular order.
-// It goes down the page, and fails as soon as they list more than `spare_places` extra places.
+// Fills in what each reply and deactivation closes, and returns the warnings, not yet sorted by
+// line. It goes down the page, and fails as soon as more than `spare_places` extra places are
+// listed.
 pub fn pair_steps(edit steps: List<Step>, spare_places: Size) -> List<Warning> {
   claim if succeeds {
     layout.are_alike(steps, old steps) and ways.extra_places(steps) <= spare_places
@@ -55,56 +62,14 @@ pub fn pair_steps(edit steps: List<Step>, spare_places: Size) -> List<Warning> {
   spec start = pairing
   changes = pairing.follow_branch(edit steps)
   spec followed = pairing
-  prove every by: Leaving, each: Channel {
-    start.point(by, each) == (Point { open: [:empty], drift: Drift {} })
-      and start.trail(by, each) == (Trail {})
-  }
-
-  prove followed.has_ended(steps)
-  outcomes = pairing.last_ends(changes)
-  for channel, ends in outcomes {
-    invariant pairing.continues(followed) and pairing.keeps_exits(followed)
-    invariant every each: Channel {
-      if _rest.has(each) {
-        pairing.view(each).faults == followed.view(each).faults
-      } else {
-        finishes(ends_on(outcomes, each), followed.view(each).faults, pairing.view(each).faults)
-      }
-    }
-
-    pairing.warn_of_left_open(channel, ends)
-  }
-
+  pairing.end_conversation(changes)
   spec finished = pairing
-  (at_exits, at_creates) = (pairing.exit_warnings(), pairing.create_warnings())
-  var found = pairing.warnings
-  found.append(at_exits)
-  found.append(at_creates)
+  found = pairing.all_warnings()
   proof if layout.go_down(layout.lines(steps)) {
-    after_diagram(finished, followed, start, steps, changes, outcomes, found)
+    after_diagram(finished, followed, start, steps, changes, found)
   }
 
   found
-}
-
-fn Pairing.warn_of_left_open(edit self, channel: Channel, ends: [Change]) {
-  proved require ends.size > 0 and every end in ends { end.is_in(@graph) }
-  spec before = (old self).view(channel).faults
-  claim @only_changed(channel, old self) and finishes(ends, before, @view(channel).faults)
-
-  open = @graph.union(ends.map(end => end.open))
-  prove every stack: Stack {
-    @graph.listed(open).has(stack) == any end in ends { end.listed.has(stack) }
-  }
-
-  items = @graph.items(open)
-  prove every at: Location { items.has(at) == hold(stacks_in(ends), at) }
-  for index, at in items {
-    invariant @only_changed(channel, old self)
-      and warns_of(items[..index], before, @view(channel).faults)
-
-    @warn(at, :left_open, channel)
-  }
 }
 
 // Returns the branch's changes without applying them.
@@ -209,23 +174,4 @@ fn Pairing.follow_event(edit self, edit event: Event) {
     :destroy => @change(channel, stacks.empty, :cleared)
     :create => @follow_create(event.at, event.participant)
   }
-}
-
-fn Pairing.warn(edit self, at: Location, fault: Fault, channel: Channel) {
-  spec from = (old self).view(channel)
-  claim @only_changed(channel, old self)
-  claim @view(channel) == (View { ..from, faults: from.faults + [fault.finding(at)] })
-
-  @warnings.push(Warning { at, concern: concern_for(fault, channel) })
-}
-
-type Fault = nothing_open | left_open | uneven
-
-table concern_for(fault: Fault, channel: Channel) -> Concern {
-  :nothing_open | :calls(link)       => :unmatched_reply(link)
-  :left_open    | :calls(link)       => :unanswered_call(link)
-  :uneven       | :calls(link)       => :uneven_calls(link)
-  :nothing_open | :activations(name) => :not_active(name)
-  :left_open    | :activations(name) => :left_active(name)
-  :uneven       | :activations(name) => :uneven_activations(name)
 }

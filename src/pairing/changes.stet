@@ -31,7 +31,9 @@ fn Pairing.leave_branch(edit self) -> Changes {
   spec start = old self
   claim identical(@outer_changes + [@changes], start.outer_changes)
     and identical(result, start.changes)
-  claim identical(@graph, start.graph) and @warnings == start.warnings and @has_spent(start, 0)
+  claim identical(@graph, start.graph)
+    and @channel_warnings == start.channel_warnings
+    and @has_spent(start, 0)
   claim @busy_creates == start.busy_creates
   claim @keeps_exits(start)
     and @watchers.breaks.depth == start.watchers.breaks.depth

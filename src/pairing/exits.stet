@@ -55,10 +55,10 @@ fn Pairing.add_exit(edit self, kind: BlockKind, at: Location) {
   }
 }
 
-// Returns what's open when the conversation ends, whether that's early or after `changes`.
-fn Pairing.last_ends(self, changes: Changes) -> Outcomes {
-  proved require are_in(changes, @graph)
-  claim are_all_in(result, @graph) and @has_last_ends(changes, result)
+// Returns what's open on the ways that end the conversation early, once every step is followed.
+fn Pairing.early_ends(self) -> Outcomes {
+  claim are_all_in(result, @graph)
+  claim every each: Channel { ends_on(result, each) == @early_ends_on(each) }
 
   var outcomes = @watchers.stops.ends
   for channel, ends in @watchers.breaks.ends {
@@ -72,7 +72,6 @@ fn Pairing.last_ends(self, changes: Changes) -> Outcomes {
     outcomes.get_or_insert(channel, []).extend(ends)
   }
 
-  collect(edit outcomes, changes, proof_only(@graph))
   outcomes
 }
 

@@ -594,12 +594,37 @@ proof fn whole_blame(now: Pairing, steps: [Step], found: [Warning]) {
   }
 }
 
-spec fn Pairing.has_last_ends(self, changes: Changes, outcomes: Outcomes) -> Bool {
-  every each: Channel {
-    ends_on(outcomes, each) == with_end(
-      ends_on(@watchers.stops.ends, each) + ends_on(@watchers.breaks.ends, each),
-      changes.get(each),
-    )
+spec fn Pairing.is_at_top(self) -> Bool {
+  (every each: Channel { @view(each) == branch_view([:empty], none, []) })
+    and every by: Leaving, each: Channel {
+      @point(by, each) == (Point { open: [:empty], drift: Drift {} })
+        and @trail(by, each) == (Trail {})
+    }
+}
+
+spec fn Pairing.early_ends_on(self, channel: Channel) -> [Change] {
+  ends_on(@watchers.stops.ends, channel) + ends_on(@watchers.breaks.ends, channel)
+}
+
+// What's open when the conversation ends, whether that's early or after `changes`.
+spec fn Pairing.last_ends(self, changes: Changes, channel: Channel) -> [Change] {
+  with_end(@early_ends_on(channel), changes.get(channel))
+}
+
+// Whether all of that has been warned of, and nothing else.
+spec fn Pairing.has_finished(self, followed: Pairing, changes: Changes) -> Bool {
+  @keeps_exits(followed) and every each: Channel {
+    finishes(followed.last_ends(changes, each), followed.view(each).faults, @view(each).faults)
+  }
+}
+
+// Whether `found` has just the warnings that wait in the three lists.
+spec fn Pairing.reports(self, found: [Warning]) -> Bool {
+  every warning: Warning {
+    found.has(warning)
+      == (@channel_warnings.has(warning)
+        or (warning.concern == :open_at_exit and @blames(warning.at))
+        or @flags_create(warning))
   }
 }
 
@@ -609,34 +634,22 @@ proof fn after_diagram(
   start: Pairing,
   steps: [Step],
   changes: Changes,
-  outcomes: Outcomes,
   found: [Warning],
 ) {
-  require every each: Channel { start.view(each) == branch_view([:empty], none, []) }
-  require followed.has_tried(start, steps, changes), followed.has_ended(steps)
-  require followed.has_last_ends(changes, outcomes),
-    now.keeps_exits(followed),
-    layout.go_down(layout.lines(steps))
-  require every each: Channel {
-    finishes(ends_on(outcomes, each), followed.view(each).faults, now.view(each).faults)
-  }
-
-  require every warning: Warning {
-    found.has(warning)
-      == (now.warnings.has(warning)
-        or (warning.concern == :open_at_exit and now.blames(warning.at))
-        or now.flags_create(warning))
-  }
+  require start.is_at_top(), layout.go_down(layout.lines(steps))
+  require followed.has_tried(start, steps, changes), followed.has_tracked(start, steps)
+  require now.has_finished(followed, changes), now.reports(found)
 
   claim every each: Channel { ways.is_reported_rightly(steps, found, each) }
   claim ways.are_exits_reported_rightly(steps, found) by { whole_blame(followed, steps, found) }
   claim ways.are_creates_reported_rightly(steps, found) by { whole_creates(now, steps, found) }
 
+  prove followed.has_ended(steps)
   prove every each: Channel {
     ways.is_reported_rightly(steps, found, each) and has_creates(steps, each, now.view(each).faults)
   } by {
     prove every finding: Finding {
-      ways.is_warned(found, each, finding) == ways.is_warned(now.warnings, each, finding)
+      ways.is_warned(found, each, finding) == ways.is_warned(now.channel_warnings, each, finding)
     }
 
     whole_diagram(
@@ -646,7 +659,7 @@ proof fn after_diagram(
       followed.view(each),
       followed.trail(:by_stop, each),
       followed.trail(:by_break, each),
-      ends_on(outcomes, each),
+      followed.last_ends(changes, each),
       now.view(each).faults,
       found,
     )

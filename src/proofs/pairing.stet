@@ -7,7 +7,7 @@ spec fn Pairing.view(self, channel: Channel) -> View {
   branch_view(
     open_in(@outer_changes, channel),
     @changes.get(channel),
-    create_faults(@busy_creates, channel) + faults_in(@warnings, channel),
+    create_faults(@busy_creates, channel) + faults_in(@channel_warnings, channel),
   )
 }
 
