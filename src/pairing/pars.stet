@@ -18,7 +18,7 @@ fn Pairing.follow_parts(edit self, edit block: Block) {
   line = block.at.line
   var outcomes: Outcomes = Map()
   spec var done = List<Branch>()
-  proof before_block(self, line, outcomes)
+  proof before_par(self, line, outcomes)
   for index, edit part in block.branches {
     invariant @continues(start) and are_all_in(outcomes, @graph) and done == block.branches[..index]
     invariant @has_spent(start, ways.branch_extra_places(done))

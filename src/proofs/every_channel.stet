@@ -67,13 +67,12 @@ spec fn Pairing.is_in_par(
   }
 }
 
-proof fn before_block(now: Pairing, line: Int, outcomes: Outcomes) {
+proof fn before_par(now: Pairing, line: Int, outcomes: Outcomes) {
   require outcomes.is_empty()
-  claim now.is_in_choice(now, [], line, outcomes), now.is_in_par(now, [], line, outcomes)
+  claim now.is_in_par(now, [], line, outcomes)
 
   prove every each: Channel {
-    alternatives_agree([], each, line, now.view(each), [], now.view(each))
-      and parts_agree([], each, line, now.view(each), [], now.view(each))
+    parts_agree([], each, line, now.view(each), [], now.view(each))
   }
 }
 

@@ -56,8 +56,6 @@ proof fn growth_in_turn(
   }
 
   claim may_become(before, all, after)
-
-  if after != :varies { return }
 }
 
 spec fn is_exact(steps: [Step], channel: Channel, from: View, to: View) -> Bool {

@@ -427,11 +427,6 @@ proof fn alternative_ends(block: Block, channel: Channel, from: View, ends: [Cha
         and are_found(block.branches, channel, start, to.faults)
     }
   }
-
-  if ways.step_is_tangled(step, channel)
-      or any start in from.open { not ways.fits(start, layout.step_lines(step)) } {
-    return
-  }
 }
 
 proof fn whole_choice(
