@@ -31,12 +31,15 @@ pub fn Cursor.eat(edit self, symbol: Str) -> Bool {
   true
 }
 
-// Reads a word and returns it in lower case. It's empty if no word comes next.
-pub fn Cursor.keyword(edit self) -> Text {
+// Reads a word, as it's written. It's empty if no word comes next.
+pub fn Cursor.word(edit self) -> Str {
   (word, after) = split_word(@rest)
   @rest = without_leading_spaces(after)
-  word.lower_ascii()
+  word
 }
+
+// Reads a word and returns it in lower case, since a keyword may be in any case.
+pub fn Cursor.keyword(edit self) -> Text { @word().lower_ascii() }
 
 // Moves past `keyword` if it's the next word.
 pub fn Cursor.eat_keyword(edit self, keyword: Str) -> Bool {

@@ -219,7 +219,7 @@ fn History.add_breaks(edit self, endings: Map<Text, Past>) {
 
 // The stretch is a break or a stop, so only the way that skips it goes on. The ways that get to its
 // end leave by a break, or are over.
-pub fn History.left(take self, is_break: Bool) -> History {
+pub fn History.as_exit(take self, is_break: Bool) -> History {
   claim result.includes(old self)
   claim every who: Text, before: Bool {
     result.ends(who, before) == before

@@ -87,7 +87,7 @@ fn block_history(block: Block) -> History {
   claim covers_step(result, :block(block))
 
   once = branches_history(block.branches, is_parallel: block.kind == :par)
-  if block.kind is :break | :stop { return once.left(is_break: block.kind == :break) }
+  if block.kind is :break | :stop { return once.as_exit(is_break: block.kind == :break) }
   entered = if block.kind == :loop { once.repeated() } else { once }
   if block.may_be_skipped() { entered.either(History.new()) } else { entered }
 }

@@ -75,7 +75,8 @@ pub fn read_all(text: Str) -> List<Statement> {
       statement.at.line <= index and statement.is_one_line() and statement.content.has_short_names()
     }
 
-    // Where files were joined, any line may begin with a byte order mark.
+    // Where files were joined, any line may begin with a byte order mark. Splitting the lines has
+    // already dropped one from the start of the text, so two are ignored at the very top.
     var cursor = Cursor.new(index + 1, line.trim_prefix("\u{feff}"))
     cursor.expect_no_line_break()
     if cursor.is_at_end() or cursor.eat("#") { continue }
@@ -152,7 +153,7 @@ fn read_event(take cursor: Cursor, at: Location, take kind: EventKind) -> Conten
 
 fn read_autonumber(take cursor: Cursor, at: Location) -> Autonumber {
   bad_value = cursor.error(:expected_number)
-  number = cursor.keyword().parse_digits(10) else fail bad_value
+  number = cursor.word().parse_digits(10) else fail bad_value
   value = AutonumberValue.of(number) else fail bad_value
   cursor.expect_end()
   Autonumber { at, value }

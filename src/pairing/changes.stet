@@ -11,7 +11,9 @@ data Change { open: Stacks, growth: Growth, listed: ProofOnly<List<Stack>> }
 // Has the channels that a branch has used.
 type Changes = Map<Channel, Change>
 
-// Has a change for each of a block's branches that used the channel.
+// Has the changes with which some ways end on each channel that they used. Those may be the
+// branches of a block, the ways that leave early, or both, as at the end of a loop or of the
+// conversation.
 type Outcomes = Map<Channel, List<Change>>
 
 fn Pairing.enter_branch(edit self) {

@@ -1,3 +1,13 @@
+// The main proof of the pairing. For one channel, it shows that the pairing misses nothing that
+// src/ways.stet says can happen: it keeps every stack that a way can leave open, and lists or warns
+// of every finding. It goes by steps, then alternatives, then parallel parts, to a whole diagram.
+//
+// The other files build on its View and its `agrees`:
+// - exact_pairing.stet is the other half, that nothing more is found unless a par is tangled. The
+//   two are proved together: `agrees` includes its `is_exact`, and the lemmas here call its lemmas.
+// - exits.stet does both halves for the ways that leave early, and creates.stet for creates.
+// - every_channel.stet states the lemmas for all channels at once. The code mostly cites those.
+
 part of pairing
 
 // All that the pairing knows about one channel, at one point in a branch.

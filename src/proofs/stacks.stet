@@ -147,7 +147,7 @@ proof fn popped_tops(
   }
 }
 
-// What `reach` returns, if it can pass through just those nodes of `reached` that `passed` has.
+// Whether `reached` is what `reach` returns, if it can pass through every node but the `ends`.
 spec fn Graph.is_reach(self, start: Stacks, reached: [Stacks], ends: [Stacks]) -> Bool {
   @owns(start)
     and reached.has(start)
