@@ -1,21 +1,7 @@
 import ./builder
 import ./statements
+import ../tests/helpers { Closing, closings_in }
 import ../tests/scripts
-
-// Returns each reply and deactivation, with how many places it lists, in order of their lines.
-fn listings(steps: [Step]) -> List<(Location, Int)> {
-  var found = List<(Location, Int)>()
-  for step in steps {
-    match step {
-      :message(message) if message.kind is :reply(calls) => found.push((message.at, calls.size))
-      :event(event) if event.kind is :deactivate(places) => found.push((event.at, places.size))
-      :block(block) => for branch in block.branches { found.append(listings(branch.steps)) }
-      else => {}
-    }
-  }
-
-  found.sorted_by(((at, _)) => at.line)
-}
 
 fn paired(text: Str, limit: Size) -> List<Step> {
   var steps = builder.build(statements.read_all(text)).steps
@@ -32,8 +18,8 @@ test "the first line that takes the sum past a limit is refused, and a limit cha
     text = scripts.draw(seed, 40, acts, shapes).text
     steps = paired(text, 1_000_000)
     var sum = 0
-    for (at, count) in listings(steps) {
-      for _ in 1..count {
+    for Closing { at, closed } in closings_in(steps) {
+      for _ in 1..closed.size {
         expect paired(text, sum) fails ParseError { at, mistake: :too_many_places }
         sum += 1
         refusals += 1
@@ -129,9 +115,8 @@ test "however many callees and exits a text has, what they keep only grows with 
     }
 
     pairing = followed(text)
-    kept = (pairing.watchers.breaks.ends.values() + pairing.watchers.stops.ends.values()).sum(
-      ends => ends.size
-    )
+    Watchers { breaks, stops, .. } = pairing.watchers
+    kept = (breaks.ends.values() + stops.ends.values()).sum(ends => ends.size)
     places = 1_000_000 - pairing.spare_places
     expect kept < 2 * text.lines().size
     expect stacks.node_count(pairing.graph) < 10 * (text.lines().size + places)

@@ -1,24 +1,14 @@
 // How calls and activations are paired along the ways that leave by a break or a stop.
-import sequence { Step }
-import ./helpers { sketch, warnings }
+import ./helpers { closings_in, sketch, warnings }
 
 const ends_open = "this block may end the conversation with a call or an activation still open"
 
 // Returns each reply's or deactivation's line, with the lines that it closes.
-fn pairs_in(steps: [Step]) -> List<Text> {
-  steps.flat_map(step => {
-    closed = match step {
-      :message(message) if message.kind is :reply(calls) => calls
-      :event(event) if event.kind is :deactivate(activations) => activations
-      :block(block) => return block.branches.flat_map(branch => pairs_in(branch.steps))
-      else => return List<Text>()
-    }
-
-    ["{step.at().line} closes {closed.map(at => "{at.line}").join(" or ")}"]
+fn pairs(text: Str) -> List<Text> {
+  closings_in(sketch(text).steps).map(closing => {
+    "{closing.at.line} closes {closing.closed.map(at => "{at.line}").join(" or ")}"
   })
 }
-
-fn pairs(text: Str) -> List<Text> { pairs_in(sketch(text).steps) }
 
 fn numbers(text: Str) -> List<Text> { sketch(text).messages().map(message => "{message.number}") }
 

@@ -1,4 +1,4 @@
-import sequence { Diagram, Message }
+import sequence { Diagram, Location, Message, Step }
 
 // Parses a text that has one message and nothing else.
 pub fn only_message(text: Str) -> Message {
@@ -27,3 +27,35 @@ pub fn answered(text: Str) -> List<Text> {
     calls.map(at => diagram.message_at(at)?.text else "?").join(" or ")
   })
 }
+
+// A reply and the calls that it lists, or a deactivation and its activations.
+pub data Closing { at: Location, closed: List<Location> }
+
+pub fn closings_in(steps: [Step]) -> List<Closing> {
+  var spare = copy steps
+  take_closings(edit spare)
+}
+
+// Returns every closing in written order, and leaves the tree as it was before pairing.
+pub fn take_closings(edit steps: List<Step>) -> List<Closing> {
+  var found = List<Closing>()
+  for edit step in steps {
+    at = step.at()
+    match edit step {
+      :message(message) => if edit message.kind is :reply(calls) {
+        found.push(Closing { at, closed: replace(edit calls, []) })
+      }
+      :event(event) => if edit event.kind is :deactivate(activations) {
+        found.push(Closing { at, closed: replace(edit activations, []) })
+      }
+      :block(block) => for edit branch in block.branches {
+        found.append(take_closings(edit branch.steps))
+      }
+      :note(_) | :autonumber(_) => {}
+    }
+  }
+
+  found
+}
+
+pub fn Closing.closed_lines(self) -> List<Int> { @closed.map(at => at.line) }

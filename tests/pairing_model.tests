@@ -1,6 +1,7 @@
 // Writes out every way through a small diagram, pairs each one with a plain list, and expects the
 // package to find just what those ways have between them.
-import sequence { Location, Step }
+import sequence
+import ./helpers { closings_in }
 import ./scripts { Action, Group, Item, Script }
 
 // The parallel parts that something is inside, each as its block's line and its own index.
@@ -149,7 +150,13 @@ fn Findings.follow(edit self, action: Action, parts: Parts, edit open: List<Open
 
 fn reported(text: Str) -> Findings {
   diagram = sequence.parse(text)
-  var found = Findings { pairs: Set.of(pairs_in(diagram.steps)) }
+  var found = Findings {}
+  for closing in closings_in(diagram.steps) {
+    lines = closing.closed_lines()
+    expect lines.is_sorted() and Set.of(lines).size == lines.size
+    for line in lines { found.pairs.add((closing.at.line, line)) }
+  }
+
   for warning in diagram.warnings {
     line = warning.at.line
     is_new = match warning.concern {
@@ -168,20 +175,6 @@ fn reported(text: Str) -> Findings {
   }
 
   found
-}
-
-fn pairs_in(steps: [Step]) -> List<(Int, Int)> {
-  steps.flat_map(step => {
-    closed: List<Location> = match step {
-      :message(message) if message.kind is :reply(calls) => calls
-      :event(event) if event.kind is :deactivate(activations) => activations
-      :block(block) => return block.branches.flat_map(branch => pairs_in(branch.steps))
-      else => []
-    }
-
-    expect closed.map(at => at.line).is_sorted() and Set.of(closed).size == closed.size
-    closed.map(at => (step.at().line, at.line))
-  })
 }
 
 // Even after a tangled par, a line can only close what its own topic opened above it, and not in

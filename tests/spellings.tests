@@ -6,6 +6,7 @@ import sequence {
   Autonumber, Block, BlockKind, Branch, Event, EventKind, Location, Message, MessageKind, Note,
   Number, Participant, Placement, Step,
 }
+import ./helpers { take_closings }
 
 // A participant's full name, and the alias that a declaration may give it.
 const cast: List<(Text, Text)> = [
@@ -244,33 +245,13 @@ fn Writer.pick(edit self, choices: [Text]) -> Text { choices[@rng.below(choices.
 
 fn Writer.one_in(edit self, count: Int) -> Bool { @rng.below(count) == 0 }
 
-// Takes the pairs out of a tree, and returns the lines that each reply or deactivation closed.
-fn take_pairs(edit steps: List<Step>) -> List<List<Int>> {
-  var pairs = List<List<Int>>()
-  for edit step in steps {
-    match edit step {
-      :message(message) => if edit message.kind is :reply(calls) {
-        pairs.push(replace(edit calls, []).map(at => at.line))
-      }
-      :event(event) => if edit event.kind is :deactivate(activations) {
-        pairs.push(replace(edit activations, []).map(at => at.line))
-      }
-      :block(block) => for edit branch in block.branches {
-        pairs.append(take_pairs(edit branch.steps))
-      }
-      :note(_) | :autonumber(_) => {}
-    }
-  }
-
-  pairs
-}
-
 fn expect_read_back(sample: Sample) {
   var diagram = sequence.parse(sample.text), plain = sequence.parse(sample.plain_text)
   for message in diagram.messages() { expect diagram.message_at(message.at) == message }
 
   // The models only run plain diagrams, so this carries their checks over to every spelling.
-  expect take_pairs(edit diagram.steps) == take_pairs(edit plain.steps)
+  expect take_closings(edit diagram.steps).map(closing => closing.closed_lines())
+    == take_closings(edit plain.steps).map(closing => closing.closed_lines())
   expect diagram.warnings.map(warning => (warning.at.line, warning.concern))
     == plain.warnings.map(warning => (warning.at.line, warning.concern))
 
