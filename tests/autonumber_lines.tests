@@ -1,6 +1,6 @@
 // How an autonumber is read.
 import sequence { Autonumber, Location }
-import ./helpers { sketch, verdict }
+import ./helpers { numbers, sketch, verdict }
 
 const expected_number = "expected a whole number from 1 to 1,000,000"
 
@@ -13,9 +13,10 @@ test "the line is a step, with its place and its value" {
 }
 
 test "the word is still a name before an arrow" {
-  diagram = sketch("autonumber ->> B: 20; B ->> autonumber")
+  text = "autonumber ->> B: 20; B ->> autonumber"
+  diagram = sketch(text)
   expect diagram.messages().map(message => message.kind) == [:signal, :signal]
-  expect diagram.messages().map(message => "{message.number}") == ["1", "2"]
+  expect numbers(text) == "1 2"
   expect diagram.participants.keys() == ["autonumber", "B"] and diagram.warnings == []
 }
 

@@ -1,11 +1,6 @@
 // What an autonumber does to the numbers.
 import sequence { Autonumber, Location }
-import ./helpers { sketch, verdict, warnings }
-
-// Returns the numbers of a sketch's messages.
-fn numbers(text: Str) -> Text {
-  sketch(text).messages().map(message => "{message.number}").join(" ")
-}
+import ./helpers { numbers, sketch, verdict, warnings }
 
 fn line(number: Int) -> Location { Location { line: number, column: 1 } }
 

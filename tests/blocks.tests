@@ -1,5 +1,5 @@
 import sequence { Step }
-import ./helpers { only_message, refusal }
+import ./helpers { only_message, verdict }
 
 // Shows a tree's nesting on one line.
 fn shape(steps: [Step]) -> Text {
@@ -47,21 +47,21 @@ test "a block knows where its branches begin and where it ends" {
 }
 
 expect only_message("loop -> end").receiver == "end"
-expect refusal("else") == "1:1: else has to be directly inside an alt"
-expect refusal("alt\nloop\nelse\nend\nend") == "3:1: else has to be directly inside an alt"
-expect refusal("par\nelse\nend") == "2:1: else has to be directly inside an alt"
-expect refusal("alt\nand\nend") == "2:1: and has to be directly inside a par"
-expect refusal("opt\nend\nend") == "3:1: there's no block to end"
-expect refusal("opt\nend user -> A") == "2:5: expected the end of the line"
-expect refusal("par\n  loop\n  end") == "1:1: this par has no end"
-expect refusal("par\n  loop") == "2:3: this loop has no end"
+expect verdict("else") == "1:1: else has to be directly inside an alt"
+expect verdict("alt\nloop\nelse\nend\nend") == "3:1: else has to be directly inside an alt"
+expect verdict("par\nelse\nend") == "2:1: else has to be directly inside an alt"
+expect verdict("alt\nand\nend") == "2:1: and has to be directly inside a par"
+expect verdict("opt\nend\nend") == "3:1: there's no block to end"
+expect verdict("opt\nend user -> A") == "2:5: expected the end of the line"
+expect verdict("par\n  loop\n  end") == "1:1: this par has no end"
+expect verdict("par\n  loop") == "2:3: this loop has no end"
 
 test "a line that can't be read is reported first, then a clash of names, then bad nesting" {
-  expect refusal("end\nparticipant A\nactor A\nA ->") == "4:5: expected a participant's name"
-  expect refusal("end\nparticipant A\nactor A") == "3:1: A is already declared differently"
+  expect verdict("end\nparticipant A\nactor A\nA ->") == "4:5: expected a participant's name"
+  expect verdict("end\nparticipant A\nactor A") == "3:1: A is already declared differently"
 }
 
 fn nested(depth: Int) -> Text { "loop\n".repeat(depth) + "A -> B\n" + "end\n".repeat(depth) }
 
-expect refusal(nested(100)) == "accepted"
-expect refusal(nested(each(101, 50_000))) == "101:1: blocks can't be nested more than 100 deep"
+expect verdict(nested(100)) == "accepted"
+expect verdict(nested(each(101, 50_000))) == "101:1: blocks can't be nested more than 100 deep"

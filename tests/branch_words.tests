@@ -1,7 +1,7 @@
 // A line that starts with else or and begins a branch, or is refused. It's never a message.
 import sequence
 import unicode
-import ./helpers { answered, refusal, sketch, warnings }
+import ./helpers { answered, sketch, verdict, warnings }
 
 const ambiguous =
   "this could be a message or a new branch: put the name in quotes, or start the label with a word"
@@ -12,7 +12,7 @@ fn cache_lookup(fourth: Str) -> Text {
 
 test "a label that starts with an arrow is refused, since the line could be a message" {
   fourth = each("else -> fallback", "else -> fall back to cache", "ELSE<-1")
-  expect refusal(cache_lookup(fourth)) == "4:1: {ambiguous}"
+  expect verdict(cache_lookup(fourth)) == "4:1: {ambiguous}"
 }
 
 test "an arrow may come later in a label" {
@@ -21,9 +21,9 @@ test "an arrow may come later in a label" {
   expect answered(text) == ["get", "get"] and warnings(text) == []
 }
 
-expect refusal("par\nA ->> B\nand ->> audit\nend") == "3:1: {ambiguous}"
-expect refusal("And --> B: x") == "1:1: {ambiguous}"
-expect refusal("end\nelse -> x") == "2:1: {ambiguous}"
+expect verdict("par\nA ->> B\nand ->> audit\nend") == "3:1: {ambiguous}"
+expect verdict("And --> B: x") == "1:1: {ambiguous}"
+expect verdict("end\nelse -> x") == "2:1: {ambiguous}"
 
 test "the two words are still names in quotes, or later in a line" {
   diagram = sketch(`"else" ->> and: x; End ->> Loop: y; else-1 ->> and: z`)
@@ -47,7 +47,7 @@ test "whatever follows the word, its branch is kept or the line is refused at it
   text = "{start}\nA ->> B\n  {word}{rest}\nA ->> B\nend"
   label = unicode.trim(rest)
   if arrows.any(arrow => label.starts_with(arrow)) {
-    expect refusal(text) == "3:3: {ambiguous}"
+    expect verdict(text) == "3:3: {ambiguous}"
   } else {
     diagram = sequence.parse(text)
     expect diagram.participants.keys() == ["A", "B"]

@@ -1,5 +1,5 @@
 // How calls and activations are paired along the ways that leave by a break or a stop.
-import ./helpers { closings_in, sketch, warnings }
+import ./helpers { closings_in, numbers, sketch, warnings }
 
 const ends_open = "this block may end the conversation with a call or an activation still open"
 
@@ -10,15 +10,13 @@ fn pairs(text: Str) -> List<Text> {
   })
 }
 
-fn numbers(text: Str) -> List<Text> { sketch(text).messages().map(message => "{message.number}") }
-
 fn request(exit: Str) -> Text {
   "Client -> Server: get; activate Server; {exit}; end; Server --> Client: 200; deactivate Server"
 }
 
 test "a request that's turned away is answered once on each way" {
   text = request("{each("break", "STOP")} no token; Server --> Client: 401; deactivate Server")
-  expect warnings(text) == [] and numbers(text) == ["1", "2.1", "3"]
+  expect warnings(text) == [] and numbers(text) == "1 2.1 3"
   expect pairs(text) == ["4 closes 1", "5 closes 2", "7 closes 1", "8 closes 2"]
 }
 
@@ -32,7 +30,7 @@ test "what's open when the conversation ends early is reported, and so is its ex
 
 test "a retry that succeeds leaves its loop" {
   text = "create W; loop; C -> W; break ok; W --> C; destroy W; end; W --> C; end"
-  expect warnings(text) == [] and numbers(text) == ["1.1", "1.2.1", "1.3"]
+  expect warnings(text) == [] and numbers(text) == "1.1 1.2.1 1.3"
   expect pairs(text) == ["5 closes 3", "8 closes 3"]
   expect warnings("{text}; C ->> W") == ["10:1: W may have been destroyed"]
   expect warnings("{text}; C ->> W".replace("break", "stop")) == []
@@ -68,7 +66,7 @@ test "a way leaves by the first end that it gets to" {
 test "an alt only compares the ways that get to its own end" {
   text = "A -> B; alt; stop; B --> A; end; else; stop; end; end; B --> A"
   expect warnings(text) == ["1:1: this call from A to B may never be answered", "7:1: {ends_open}"]
-  expect numbers(text) == ["1", "2.1.1.1", "3"] and pairs(text) == ["4 closes 1", "10 closes 1"]
+  expect numbers(text) == "1 2.1.1.1 3" and pairs(text) == ["4 closes 1", "10 closes 1"]
 }
 
 test "a call is reported once, however many ways leave it open" {

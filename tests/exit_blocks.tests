@@ -1,17 +1,17 @@
 // How a break and a stop are read, numbered and nested.
 import sequence { BlockKind }
-import ./helpers { sketch, verdict }
+import ./helpers { numbers, sketch, verdict }
 
 const leaves_par = "a break or a stop can't leave a par, whose other parts would be half done"
 
 test "each has one branch and a label, and is numbered like an opt" {
   (word, kind) = each(("break", BlockKind.break), ("STOP", BlockKind.stop))
-  diagram = sketch("A ->> B; {word} no token; B ->> A; end; B ->> A")
-  expect diagram.steps is [_, :block(block), _]
+  text = "A ->> B; {word} no token; B ->> A; end; B ->> A"
+  expect sketch(text).steps is [_, :block(block), _]
     and block.kind == kind
     and block.branches.map(branch => branch.label) == ["no token"]
 
-  expect diagram.messages().map(message => "{message.number}") == ["1", "2.1", "3"]
+  expect numbers(text) == "1 2.1 3"
 }
 
 test "the words are still names before an arrow" {

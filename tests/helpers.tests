@@ -1,21 +1,25 @@
+// What the tests share. Every text here is a sketch, in which "; " ends a line too, so that a test
+// can keep a diagram on one line.
 import sequence { Diagram, Location, Message, Step }
 
-// Parses a text that has one message and nothing else.
-pub fn only_message(text: Str) -> Message {
-  [:message(message)] = sequence.parse(text).steps else panic("expected one message")
-  message
-}
+pub fn sketch(text: Str) -> Diagram { sequence.parse(text.replace("; ", "\n")) }
 
-// Returns what a user is told about a text that's refused.
-pub fn refusal(text: Str) -> Text {
-  _ = sequence.parse(text) catch e { return "{e}" }
+// Returns "accepted", or else what a user is told about the sketch.
+pub fn verdict(text: Str) -> Text {
+  _ = sketch(text) catch e { return "{e}" }
   "accepted"
 }
 
-// Parses a text whose lines are separated by semicolons, to keep a test's sketch on one line.
-pub fn sketch(text: Str) -> Diagram { sequence.parse(text.replace("; ", "\n")) }
+// The sketch has to have one message and nothing else.
+pub fn only_message(text: Str) -> Message {
+  [:message(message)] = sketch(text).steps else panic("expected one message")
+  message
+}
 
-pub fn verdict(text: Str) -> Text { refusal(text.replace("; ", "\n")) }
+// Returns the numbers of the messages, with spaces between them.
+pub fn numbers(text: Str) -> Text {
+  sketch(text).messages().map(message => "{message.number}").join(" ")
+}
 
 pub fn warnings(text: Str) -> List<Text> { sketch(text).warnings.map(warning => "{warning}") }
 

@@ -1,7 +1,7 @@
 // Five characters end a line in some editors and not in others, so a line can't have one inside it.
 import random
 import sequence
-import ./helpers { refusal, sketch, verdict, warnings }
+import ./helpers { sketch, verdict, warnings }
 import ./scripts
 
 const line_breaks: List<(Text, Text)> = [
@@ -88,7 +88,7 @@ test "a line is refused at the first one that's inside it, and any other is just
 
     var spaced = line
     for (line_break, _) in line_breaks { spaced = spaced.replace(line_break, " ") }
-    expected = inside.first() else refusal("A ->> B\n{spaced}")
-    expect (line, refusal("A ->> B\n{line}")) == (line, expected)
+    expected = inside.first() else verdict("A ->> B\n{spaced}")
+    expect (line, verdict("A ->> B\n{line}")) == (line, expected)
   }
 }

@@ -1,5 +1,5 @@
 // Each use of an alias gets a copy of the full name, so a name's length is limited.
-import ./helpers { only_message, refusal, sketch }
+import ./helpers { only_message, sketch, verdict }
 
 const too_long = "a name or an alias can't have more than 200 characters"
 
@@ -10,19 +10,19 @@ test "a name may have 200 characters, without its quotes or the spaces inside th
 
 test "a longer one is refused where it starts" {
   name = "é".repeat(201)
-  expect refusal("A ->> " + each(name, "\"{name}\"", "\"  {name}  \"")) == "1:7: {too_long}"
+  expect verdict("A ->> " + each(name, "\"{name}\"", "\"  {name}  \"")) == "1:7: {too_long}"
 }
 
-expect refusal("participant X as " + "x".repeat(201)) == "1:18: {too_long}"
+expect verdict("participant X as " + "x".repeat(201)) == "1:18: {too_long}"
 
 test "an alias can't turn a small text into a huge result" {
   text = "participant {"x".repeat(40_000)} as A\n" + "A -> A\n".repeat(each(1, 5000))
-  expect refusal(text) == "1:13: {too_long}"
+  expect verdict(text) == "1:13: {too_long}"
 }
 
 test "a long name is a line that can't be read, so it comes before a clash or bad nesting" {
   text = "end\nparticipant A\nactor A\ncreate {"x".repeat(201)}"
-  expect refusal(text + each("", "\nA ->")) == "4:8: {too_long}"
+  expect verdict(text + each("", "\nA ->")) == "4:8: {too_long}"
 }
 
 test "labels and texts have no limit" {
@@ -54,7 +54,7 @@ test "the limit is the same for any name in any line, and counts characters" {
   line = each(lines_with_names)
   quote = each("", "\"")
   letter = each("x", "客", "𝒜", "\u{301}")
-  expect refusal(line.replace("@", quote + letter.repeat(200) + quote)) == "accepted"
-  expect refusal(line.replace("@", quote + letter.repeat(201) + quote))
+  expect verdict(line.replace("@", quote + letter.repeat(200) + quote)) == "accepted"
+  expect verdict(line.replace("@", quote + letter.repeat(201) + quote))
     == "1:{line.cut('@').0.size + 1}: {too_long}"
 }

@@ -1,6 +1,6 @@
 // A reply lists a call for each way that leads to it, so the places that a text lists are limited.
 import sequence
-import ./helpers { refusal }
+import ./helpers { verdict }
 
 const too_many = "replies and deactivations can't list more than 10,000,000 places in all, beyond the first of each"
 
@@ -28,14 +28,14 @@ test "a text may list 10,000,000 extra places" {
 
 test "the reply that lists more is refused" {
   set_time_limit(120s)
-  expect refusal(with_replies(10_001)) == "22005:1: {too_many}"
+  expect verdict(with_replies(10_001)) == "22005:1: {too_many}"
 }
 
 test "deactivations add to the same sum, and any other mistake comes first" {
   set_time_limit(120s)
   text = with_replies(10_000) + "alt\nactivate C\nelse\nactivate C\nend\ndeactivate C\n"
-  expect refusal(text) == "22010:1: {too_many}"
-  expect refusal(text + "end") == "22011:1: there's no block to end"
-  expect refusal(text + "autonumber 3\nA ->> B")
+  expect verdict(text) == "22010:1: {too_many}"
+  expect verdict(text + "end") == "22011:1: there's no block to end"
+  expect verdict(text + "autonumber 3\nA ->> B")
     == "22011:1: numbers have to rise, and this branch has already reached 3"
 }

@@ -1,5 +1,5 @@
 import sequence { Location, Message, Number }
-import ./helpers { only_message, refusal, sketch }
+import ./helpers { only_message, sketch, verdict }
 
 test "a message has a place, two ends and a text" {
   expect only_message("\n  Client -> Server: hello ") == Message {
@@ -43,14 +43,14 @@ test "a line that starts with # is a comment, unless that's in a quoted name" {
   expect diagram.warnings == []
 }
 
-expect refusal("A -> B\nWeb Client -> B") == "2:5: expected an arrow such as ->, --> or ->>"
-expect refusal("Küche -> : hi") == "1:10: expected a participant's name"
-expect refusal(`"" -> B`) == "1:1: expected a participant's name"
-expect refusal("A -> B hi") == "1:8: expected a colon before the text"
-expect refusal(`A -> "B: hi`) == "1:6: this quote isn't closed"
+expect verdict("A -> B\nWeb Client -> B") == "2:5: expected an arrow such as ->, --> or ->>"
+expect verdict("Küche -> : hi") == "1:10: expected a participant's name"
+expect verdict(`"" -> B`) == "1:1: expected a participant's name"
+expect verdict("A -> B hi") == "1:8: expected a colon before the text"
+expect verdict(`A -> "B: hi`) == "1:6: this quote isn't closed"
 
 // An arrow from another notation mustn't be read as a message to someone called "-B".
-expect refusal(each("A->>-B", "A<<--B")) == "1:5: expected a participant's name"
+expect verdict(each("A->>-B", "A<<--B")) == "1:5: expected a participant's name"
 
 test "two joined files may each begin with a byte order mark, which isn't a column" {
   diagram = sketch("\u{feff}A -> B; \u{feff}# two; \u{feff}B --> A")
@@ -61,10 +61,10 @@ test "two joined files may each begin with a byte order mark, which isn't a colu
 }
 
 test "a line only loses one mark, at its very start, and the text loses one more" {
-  expect refusal("A ->> B\n\u{feff}\u{feff}A ->> B") == "2:1: expected a participant's name"
-  expect refusal("A ->> B\n \u{feff}A ->> B") == "2:2: expected a participant's name"
+  expect verdict("A ->> B\n\u{feff}\u{feff}A ->> B") == "2:1: expected a participant's name"
+  expect verdict("A ->> B\n \u{feff}A ->> B") == "2:2: expected a participant's name"
   expect only_message("\u{feff}\u{feff}A ->> B").at.column == 1
-  expect refusal("\u{feff}\u{feff}\u{feff}A ->> B") == "1:1: expected a participant's name"
+  expect verdict("\u{feff}\u{feff}\u{feff}A ->> B") == "1:1: expected a participant's name"
 }
 
 expect only_message("A ->> B: x\u{feff}y").text == "x\u{feff}y"

@@ -1,5 +1,5 @@
 import sequence { Location, Message, Participant }
-import ./helpers { only_message, refusal }
+import ./helpers { only_message, verdict }
 
 fn names(text: Str) -> List<Text> { sequence.parse(text).participants.keys() }
 
@@ -32,20 +32,20 @@ test "a keyword can be a participant's name" {
 
 test "a name can't stand for two participants" {
   second = each("participant B as X", "participant X", "actor A as X", "participant X as Y")
-  expect refusal("participant A as X\n{second}").starts_with("2:1: ")
+  expect verdict("participant A as X\n{second}").starts_with("2:1: ")
 }
 
 test "a second declaration can't add an alias or change it, since one of the two would be lost" {
   first = each("participant A", "participant A as X")
-  expect refusal("{first}\nparticipant A as Y") == "2:1: A is already declared differently"
+  expect verdict("{first}\nparticipant A as Y") == "2:1: A is already declared differently"
 }
 
 test "a second declaration can't leave out the alias" {
-  expect refusal("participant A as X\nparticipant A") == "2:1: A is already declared differently"
+  expect verdict("participant A as X\nparticipant A") == "2:1: A is already declared differently"
 }
 
-expect refusal("participant A\nparticipant B as A") == "2:1: A is already declared differently"
-expect refusal("participant A as X\nparticipant A as X") == "accepted"
-expect refusal("participant A as A") == "accepted"
-expect refusal("participant Web Server") == "1:17: expected the end of the line"
-expect refusal("participant A as") == "1:17: expected a participant's name"
+expect verdict("participant A\nparticipant B as A") == "2:1: A is already declared differently"
+expect verdict("participant A as X\nparticipant A as X") == "accepted"
+expect verdict("participant A as A") == "accepted"
+expect verdict("participant Web Server") == "1:17: expected the end of the line"
+expect verdict("participant A as") == "1:17: expected a participant's name"
