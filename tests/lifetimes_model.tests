@@ -76,7 +76,9 @@ fn leads_to(script: Script, goal: Int, causes: [Int], cures: [Int] = []) -> Bool
 }
 
 fn lines_with(script: Script, act: scripts.Act, name: Str) -> List<Int> {
-  script.actions.filter(action => action.act == act and action.first == name).map(each => each.line)
+  scripts.actions_in(script.items)
+    .filter(action => action.act == act and action.first == name)
+    .map(each => each.line)
 }
 
 fn first_life(script: Script, name: Str) -> Life {

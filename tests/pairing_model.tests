@@ -180,8 +180,9 @@ fn reported(text: Str) -> Findings {
 // Even after a tangled par, a line can only close what its own topic opened above it, and not in
 // another branch.
 fn could_close(script: Script, line: Int, opened_at: Int) -> Bool {
-  closer = script.actions.first_where(action => action.line == line) else return false
-  opener = script.actions.first_where(action => action.line == opened_at) else return false
+  actions = scripts.actions_in(script.items)
+  closer = actions.first_where(action => action.line == line) else return false
+  opener = actions.first_where(action => action.line == opened_at) else return false
   opener.act is :call | :activate
     and topic_of(opener) == topic_of(closer)
     and opened_at < line
@@ -235,7 +236,7 @@ fn Findings.exact_part(self, script: Script) -> Findings {
     }
   }
 
-  topic_at = Map.of(script.actions, action => (action.line, topic_of(action)))
+  topic_at = Map.of(scripts.actions_in(script.items), action => (action.line, topic_of(action)))
   end_of = Map.of(groups, group => (group.line, group.end))
   Findings {
     pairs: @pairs.filter(((line, _)) => line < exact_until[topic_at[line]]),

@@ -27,7 +27,7 @@ test "every line is in the tree, numbers rise, and participants are in order" (
 
   messages = diagram.messages()
   expect messages.map(message => message.at.line)
-    == script.actions
+    == scripts.actions_in(script.items)
       .filter(action => action.act is :call | :reply | :signal)
       .map(action => action.line)
 
