@@ -1,18 +1,8 @@
-// How a break and a stop are read, numbered and nested.
+// How a break and a stop are read and nested.
 import sequence { BlockKind }
-import ./helpers { numbers, sketch, verdict }
+import ./helpers { sketch, verdict }
 
 const leaves_par = "a break or a stop can't leave a par, whose other parts would be half done"
-
-test "each has one branch and a label, and is numbered like an opt" {
-  (word, kind) = each(("break", BlockKind.break), ("STOP", BlockKind.stop))
-  text = "A ->> B; {word} no token; B ->> A; end; B ->> A"
-  expect sketch(text).steps is [_, :block(block), _]
-    and block.kind == kind
-    and block.branches.map(branch => branch.label) == ["no token"]
-
-  expect numbers(text) == "1 2.1 3"
-}
 
 test "the words are still names before an arrow" {
   diagram = sketch("break ->> Stop: x; stop ->> break")

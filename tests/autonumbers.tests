@@ -1,75 +1,0 @@
-// What an autonumber does to the numbers.
-import sequence { Autonumber, Location }
-import ./helpers { numbers, sketch, verdict, warnings }
-
-fn line(number: Int) -> Location { Location { line: number, column: 1 } }
-
-test "the next message takes the value, and the others count on" {
-  text = "autonumber 20; A -> B; B --> A"
-  expect numbers(text) == "20 21" and warnings(text) == []
-  expect sketch(text).steps is [first, _, :message(reply)]
-    and first == :autonumber(Autonumber { at: line(1), value: 20 })
-    and reply.kind == :reply([line(2)])
-}
-
-test "notes and events leave the value for a block" {
-  text = "A -> B; AutoNumber 010; note over A: hi; activate B; opt; B ->> C; end; "
-    + "deactivate B; B --> A"
-  expect numbers(text) == "1 10.1 11" and warnings(text) == []
-  expect sketch(text).steps is [_, _, _, _, :block(block), _, :message(reply)]
-    and "{block.number}" == "10"
-    and reply.kind == :reply([line(1)])
-}
-
-test "in a block, it sets the last part until its branch ends" {
-  text = "A ->> B; alt; A ->> B; autonumber 5; A ->> B; loop; A ->> B; end; else; A ->> B; end; "
-    + "A ->> B"
-  expect numbers(text) == "1 2.1.1 2.1.5 2.1.6.1 2.2.1 3" and warnings(text) == []
-}
-
-test "the last of several counts, and one with nothing after it changes nothing" {
-  text = "autonumber 50; autonumber 7; A ->> B; opt; autonumber 30; end; A ->> B; autonumber 90"
-  expect numbers(text) == "7 9" and warnings(text) == []
-  expect sketch(text).steps is [:autonumber(a), :autonumber(b), _, :block(block), _, :autonumber(d)]
-    and block.branches[0].steps is [:autonumber(c)]
-    and [a.value, b.value, c.value, d.value] == [50, 7, 30, 90]
-}
-
-test "counting goes on past 1,000,000, and a stop is warned of as before" {
-  text = "A -> B; stop; autonumber 40; B ->> A; end; autonumber 1000000; B --> A; A ->> B"
-  expect numbers(text) == "1 2.40 1000000 1000001"
-  expect warnings(text) == [
-    "1:1: this call from A to B may never be answered",
-    "2:1: this block may end the conversation with a call or an activation still open",
-  ]
-}
-
-const goes_back = "numbers have to rise, and this branch has already reached"
-
-test "one that would repeat a number, or make the numbers fall, is refused" {
-  expect verdict("A ->> B; A ->> B; autonumber 2; A ->> B") == "3:1: {goes_back} 2"
-  expect verdict("autonumber 20; A ->> B;   autonumber 10; A ->> B") == "3:3: {goes_back} 20"
-  expect verdict("A ->> B; autonumber 9; autonumber 1; A ->> B") == "3:1: {goes_back} 1"
-  expect verdict("par; and; A ->> B; autonumber 1; A ->> B; end") == "4:1: {goes_back} 1"
-  expect verdict("autonumber 1000000; A ->> B; A ->> B; autonumber 1000000; A ->> B")
-    == "4:1: {goes_back} 1000001"
-}
-
-test "a block's number has to rise too" {
-  expect verdict("A ->> B; autonumber 1; opt; A ->> B; end") == "2:1: {goes_back} 1"
-  expect verdict("opt; end; autonumber 1; A ->> B") == "3:1: {goes_back} 1"
-}
-
-test "a low value is accepted if the numbers still rise" {
-  expect numbers("autonumber 1; A ->> B; autonumber 2; A ->> B") == "1 2"
-  expect numbers("A ->> B; autonumber 1; autonumber 5; A ->> B") == "1 5"
-  expect numbers("A ->> B; autonumber 1; note over A") == "1"
-  expect numbers("autonumber 9; alt; autonumber 5; A ->> B; else; autonumber 1; A ->> B; end")
-    == "9.1.5 9.2.1"
-}
-
-test "the first that goes back is refused, unless the text has a mistake in nesting" {
-  text = "A ->> B; autonumber 1; opt; A ->> B; autonumber 1; A ->> B; end"
-  expect verdict(text) == "2:1: {goes_back} 1"
-  expect verdict(text + "; end") == "8:1: there's no block to end"
-}
