@@ -1,5 +1,8 @@
 // A call dies with the participant that made it or took it, so a create mustn't find one open.
+import sequence
 import ./helpers { answered, warnings }
+import ./runs { leads_to, lines_with }
+import ./scripts
 
 fn still_open(line: Int, name: Str) -> Text {
   "{line}:1: a call to or from {name} may still be open when it's created"
@@ -61,4 +64,23 @@ test "a create in a par is only flagged for a call that the parts above it haven
 
   expect warnings("A -> B; par; destroy B; create B; and; B --> A; end")
     == [still_open(4, "B"), "6:1: B may have been destroyed"]
+}
+
+test "with no warnings, no reply answers a call if either end was destroyed in between" {
+  set_time_limit(120s)
+  var count = 0
+  for seed in 0..20_000 {
+    script = scripts.draw_settled(seed, 2 + seed % 9)
+    diagram = sequence.parse(script.text)
+    if not diagram.warnings.is_empty() { continue }
+    for reply in diagram.messages() {
+      :reply(calls) = reply.kind else continue
+      destroys = [reply.sender, reply.receiver].flat_map(name => lines_with(script, :destroy, name))
+      is_late = leads_to(script, reply.at.line, destroys, cures: calls.map(call => call.line))
+      expect (script.text, is_late) == (script.text, false)
+      if not destroys.is_empty() { count += 1 }
+    }
+  }
+
+  expect count > 500
 }

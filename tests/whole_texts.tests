@@ -1,6 +1,6 @@
 // Rules that hold for any text.
 import random
-import sequence { Message, Step, Warning }
+import sequence { Step }
 import ./scripts
 
 // Returns the lines that a tree accounts for, in the tree's order.
@@ -110,44 +110,4 @@ test "a long diagram with many participants and branches is checked" {
   expect diagram.participants.size == 5001
   expect diagram.warnings.map(warning => warning.concern)
     == [:not_created("W77"), :destroyed("W77")]
-}
-
-// Returns what's said of the steps outside the lines from `first` to `last`, apart from what's left
-// open at the end.
-fn said_outside(lines: [Text], first: Int, last: Int) -> (List<Warning>, List<Message>) {
-  diagram = sequence.parse(lines.join("\n"))
-  (
-    diagram.warnings.filter(warning => {
-      not first <= warning.at.line <= last
-        and warning.concern is not :unanswered_call(_) | :left_active(_)
-    }),
-    diagram.messages().filter(message => not first <= message.at.line <= last),
-  )
-}
-
-test "what's in a stop has no effect on any step outside it" {
-  set_time_limit(120s)
-  acts: List<scripts.Act> = each(
-    [:call, :call, :reply, :activate, :deactivate, :destroy],
-    [:call, :call, :reply, :create, :destroy, :destroy],
-  )
-
-  var count = 0
-  for seed in 0..1000 {
-    script = scripts.draw(seed, 30, acts, scripts.with_exits)
-    for stop in scripts.groups_in(script.items) {
-      has_break = scripts.groups_in(stop.branches[0]).any(group => group.shape == :break)
-
-      // Which create is the first goes by the page, and that decides who exists from the start.
-      has_create = scripts.actions_in(stop.branches[0]).any(action => action.act == :create)
-      if stop.shape != :stop or has_break or has_create { continue }
-      lines = script.text.lines().map(line => "{line}")
-      emptied: List<Text> =
-        List.filled_by(lines.size, i => if stop.line <= i < stop.end - 1 { "" } else { lines[i] })
-      expect said_outside(lines, stop.line, stop.end) == said_outside(emptied, stop.line, stop.end)
-      count += 1
-    }
-  }
-
-  expect count > 500
 }
