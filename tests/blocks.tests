@@ -56,11 +56,6 @@ expect verdict("opt\nend user -> A") == "2:5: expected the end of the line"
 expect verdict("par\n  loop\n  end") == "1:1: this par has no end"
 expect verdict("par\n  loop") == "2:3: this loop has no end"
 
-test "a line that can't be read is reported first, then a clash of names, then bad nesting" {
-  expect verdict("end\nparticipant A\nactor A\nA ->") == "4:5: expected a participant's name"
-  expect verdict("end\nparticipant A\nactor A") == "3:1: A is already declared differently"
-}
-
 fn nested(depth: Int) -> Text { "loop\n".repeat(depth) + "A -> B\n" + "end\n".repeat(depth) }
 
 expect verdict(nested(100)) == "accepted"

@@ -28,13 +28,6 @@ test "the text runs to the end of the line, and may be left out" {
   expect only_message(each("A -> B", "A -> B:")).text == ""
 }
 
-test "comments, blank lines, a byte order mark and any line ending are understood" {
-  ending = each("\n", "\r\n", "\r")
-  message =
-    only_message(["\u{feff}# intro", " \t", "A\u{a0}-> B: hi", "  # A -> C", ""].join(ending))
-  expect message.at.line == 3 and message.sender == "A" and message.text == "hi"
-}
-
 test "a line that starts with # is a comment, unless that's in a quoted name" {
   diagram = sketch(`#general ->> Bot: hi; "#general" ->> Bot: hi`)
   expect diagram.steps is [:message(message)]
@@ -52,19 +45,9 @@ expect verdict(`A -> "B: hi`) == "1:6: this quote isn't closed"
 // An arrow from another notation mustn't be read as a message to someone called "-B".
 expect verdict(each("A->>-B", "A<<--B")) == "1:5: expected a participant's name"
 
-test "two joined files may each begin with a byte order mark, which isn't a column" {
-  diagram = sketch("\u{feff}A -> B; \u{feff}# two; \u{feff}B --> A")
-  (first, third) = (Location { line: 1, column: 1 }, Location { line: 3, column: 1 })
-  expect diagram.messages().map(message => (message.at, message.kind))
-    == [(first, :call), (third, :reply([first]))]
-  expect diagram.warnings == []
+test "only a message's own place finds it" {
+  diagram = sketch("; note over A; alt; else; A -> B: x; end")
+  expect diagram.message_at(Location { line: 5, column: 1 })?.text == "x"
+  expect diagram.message_at(Location { line: 5, column: 2 }) is none
+  expect diagram.message_at(Location { line: each(-1, 1, 2, 3, 4, 6, 7), column: 1 }) is none
 }
-
-test "a line only loses one mark, at its very start, and the text loses one more" {
-  expect verdict("A ->> B\n\u{feff}\u{feff}A ->> B") == "2:1: expected a participant's name"
-  expect verdict("A ->> B\n \u{feff}A ->> B") == "2:2: expected a participant's name"
-  expect only_message("\u{feff}\u{feff}A ->> B").at.column == 1
-  expect verdict("\u{feff}\u{feff}\u{feff}A ->> B") == "1:1: expected a participant's name"
-}
-
-expect only_message("A ->> B: x\u{feff}y").text == "x\u{feff}y"

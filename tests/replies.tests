@@ -1,4 +1,3 @@
-import sequence { Location }
 import ./helpers { answered, sketch, warnings }
 
 test "a reply pairs with the most recent unanswered call going the other way" {
@@ -58,13 +57,6 @@ test "a reply in a loop only lists the call of the first round, and the loop is 
 test "200 optional calls, with 2^200 ways through them, are all followed" {
   diagram = sketch("opt; A -> B; end; ".repeat(200) + "B --> A")
   expect diagram.messages()[200].kind is :reply(calls) and calls.size == 200
-}
-
-test "only a message's own place finds it" {
-  diagram = sketch("; note over A; alt; else; A -> B: x; end")
-  expect diagram.message_at(Location { line: 5, column: 1 })?.text == "x"
-  expect diagram.message_at(Location { line: 5, column: 2 }) is none
-  expect diagram.message_at(Location { line: each(-1, 1, 2, 3, 4, 6, 7), column: 1 }) is none
 }
 
 test "a reply doesn't pair with a call in another parallel part" {

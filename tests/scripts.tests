@@ -146,3 +146,41 @@ fn Writer.write(edit self, act: Act, first: Str, second: Str) -> Action {
 
   Action { line: @lines.size, act, first, second }
 }
+
+// Bits of text that often mean something to the parser, to be joined in any order.
+pub const pieces: List<Text> = [
+  "\n",
+  "\n",
+  "\n",
+  "\r",
+  " ",
+  "A",
+  "é",
+  "-",
+  "\"",
+  ":",
+  ",",
+  "#",
+  " -> ",
+  " --> ",
+  "<-",
+  "\nA -> B",
+  "\nalt ",
+  "\nelse",
+  "\nloop",
+  "\npar",
+  "\nbreak",
+  "\nstop ",
+  "\nand",
+  "\nend",
+  "\nnote over ",
+  "\nparticipant ",
+  " as ",
+  "\ndestroy ",
+  "\ndeactivate ",
+  "\nautonumber ",
+  "0",
+  "1",
+  "\u{feff}",
+  "\u{2028}",
+]

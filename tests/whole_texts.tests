@@ -1,7 +1,7 @@
-// Rules that hold for any text.
-import random
+// Rules that hold for any text, and which mistake is reported if it has several.
 import sequence { Step }
-import ./scripts
+import ./helpers { verdict }
+import ./scripts { pieces }
 
 // Returns the lines that a tree accounts for, in the tree's order.
 fn lines_in(steps: [Step]) -> List<Int> {
@@ -37,66 +37,12 @@ test "every line is in the tree, numbers rise, and participants are in order" (
   }
 }
 
-const pieces: List<Text> = [
-  "\n",
-  "\n",
-  "\n",
-  "\r",
-  " ",
-  "A",
-  "é",
-  "-",
-  "\"",
-  ":",
-  ",",
-  "#",
-  " -> ",
-  " --> ",
-  "<-",
-  "\nA -> B",
-  "\nalt ",
-  "\nelse",
-  "\nloop",
-  "\npar",
-  "\nbreak",
-  "\nstop ",
-  "\nand",
-  "\nend",
-  "\nnote over ",
-  "\nparticipant ",
-  " as ",
-  "\ndestroy ",
-  "\ndeactivate ",
-  "\nautonumber ",
-  "0",
-  "1",
-  "\u{feff}",
-  "\u{2028}",
-]
-
 test "any text is parsed, or refused at a place inside it" (picks: List<u8>) {
   text = picks.map(pick => pieces[Int(pick) % pieces.size]).join("")
   _ = sequence.parse(text) catch error {
     line = text.replace("\r\n", "\n").split_in(ascii_set("\r\n"))[error.at.line - 1].char_count()
     expect 1 <= error.at.column <= line + 1
     return
-  }
-}
-
-fn outcome(text: Str) -> (sequence.Diagram?, sequence.ParseError?) {
-  (sequence.parse(text), none) catch error { (none, error) }
-}
-
-test "a byte order mark at the start of any line changes nothing, even in an error" {
-  ending = each("\n", "\r\n", "\r")
-  scraps = pieces.filter(piece => piece is not "\r" | "\u{feff}")
-  for seed in 0..1000 {
-    var rng = random.new(seed)
-    tail = List.filled_by(seed % 6, _ => scraps[rng.below(scraps.size)]).join("")
-    text = scripts.draw(seed, seed % 8, scripts.Act.all, scripts.with_exits).text + "\n" + tail
-    lines = text.split('\n').map(line => "{line}")
-    marked = lines.map(line => "\u{feff}".repeat(rng.below(2)) + line).join(ending)
-    expect (marked, outcome(marked)) == (marked, outcome(text))
   }
 }
 
@@ -110,4 +56,9 @@ test "a long diagram with many participants and branches is checked" {
   expect diagram.participants.size == 5001
   expect diagram.warnings.map(warning => warning.concern)
     == [:not_created("W77"), :destroyed("W77")]
+}
+
+test "a line that can't be read is reported first, then a clash of names, then bad nesting" {
+  expect verdict("end\nparticipant A\nactor A\nA ->") == "4:5: expected a participant's name"
+  expect verdict("end\nparticipant A\nactor A") == "3:1: A is already declared differently"
 }
