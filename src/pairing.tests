@@ -9,7 +9,7 @@ fn paired(text: Str, limit: Size) -> List<Step> {
   steps
 }
 
-test "the first line that takes the sum past a limit is refused, and a limit changes nothing else" {
+test "a limit on places refuses the first line that goes past it, and changes nothing else" {
   set_time_limit(120s)
   acts: List<scripts.Act> = [:call, :call, :reply, :activate, :activate, :deactivate]
   shapes = each(scripts.without_exits, scripts.with_exits)

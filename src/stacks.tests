@@ -84,7 +84,7 @@ test "the items from a line on can be lifted off, and put on another base" {
   expect lines(popped.items) == Set.of([2]) and popped.may_be_empty and popped.rest == empty
 }
 
-test "a line tells new items from old ones" {
+test "has_items_since only finds the items from its line on" {
   var graph = Graph.new()
   before = graph.push(empty, Location { line: 1, column: 1 })
   after = graph.push(before, Location { line: 2, column: 1 })

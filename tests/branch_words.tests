@@ -10,12 +10,12 @@ fn cache_lookup(fourth: Str) -> Text {
   "Client -> Cache: get\nalt hit\nCache --> Client: value\n{fourth}\nCache --> Client: miss\nend"
 }
 
-test "a label that starts with an arrow is refused, since the line could be a message" {
+test "an else whose label starts with an arrow is refused, since it could be a message" {
   fourth = each("else -> fallback", "else -> fall back to cache", "ELSE<-1")
   expect verdict(cache_lookup(fourth)) == "4:1: {ambiguous}"
 }
 
-test "an arrow may come later in a label" {
+test "an arrow may come later in an else's label" {
   text = cache_lookup("else miss -> fallback")
   expect sketch(text).steps is [_, :block(block)] and block.branches.size == 2
   expect answered(text) == ["get", "get"] and warnings(text) == []
@@ -25,7 +25,7 @@ expect verdict("par\nA ->> B\nand ->> audit\nend") == "3:1: {ambiguous}"
 expect verdict("And --> B: x") == "1:1: {ambiguous}"
 expect verdict("end\nelse -> x") == "2:1: {ambiguous}"
 
-test "the two words are still names in quotes, or later in a line" {
+test "the words `else` and `and` are names in quotes, or later in a line" {
   diagram = sketch(`"else" ->> and: x; End ->> Loop: y; else-1 ->> and: z`)
   expect diagram.messages().map(message => "{message.number} {message.kind}")
     == ["1 signal", "2 signal", "3 signal"]
@@ -38,9 +38,7 @@ const arrows: List<Text> = ["->", "-->", "->>", "<-", "<--", "<<-"]
 const scraps: List<Text> =
   arrows + [" ", "\t", "\u{a0}", "-", "<", ">", ":", "\"", "B", "1", "else"]
 
-test "whatever follows the word, its branch is kept or the line is refused at it" (
-  picks: List<u8>,
-) {
+test "whatever follows an else or an and, it begins a branch or is refused" (picks: List<u8>) {
   (start, word) = each(("alt", "else"), ("alt", "eLSe"), ("par", "and"), ("par", "AND"))
   rest =
     each(" ", "\u{a0}", "->", "<") + picks.map(pick => scraps[Int(pick) % scraps.size]).join("")
@@ -56,7 +54,7 @@ test "whatever follows the word, its branch is kept or the line is refused at it
   }
 }
 
-test "any other keyword is a name before any arrow" {
+test "every keyword but `else` and `and` is a name before any arrow" {
   name = each(
     "alt",
     "opt",

@@ -19,7 +19,7 @@ test "two joined files may each begin with a byte order mark, which isn't a colu
   expect diagram.warnings == []
 }
 
-test "a line only loses one mark, at its very start, and the text loses one more" {
+test "a line only loses one byte order mark, at its very start, and the text loses one more" {
   expect verdict("A ->> B\n\u{feff}\u{feff}A ->> B") == "2:1: expected a participant's name"
   expect verdict("A ->> B\n \u{feff}A ->> B") == "2:2: expected a participant's name"
   expect only_message("\u{feff}\u{feff}A ->> B").at.column == 1

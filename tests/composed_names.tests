@@ -4,14 +4,14 @@ import ./helpers { answered, only_message, sketch, verdict, warnings }
 const composed = "Caf\u{e9}"
 const decomposed = "Cafe\u{301}"
 
-test "both spellings are one participant, and a text stays as written" {
+test "a name is one participant whether it's composed or not, and a text stays as written" {
   text = "destroy {composed}; A ->> {decomposed}: e\u{301}"
   expect sketch(text).participants.keys() == [composed, "A"]
   expect warnings(text) == ["2:1: {composed} may have been destroyed"]
   expect sketch(text).messages()[0].text == "e\u{301}"
 }
 
-test "a reply answers a call that was spelled the other way" {
+test "a reply answers a call whose names were composed differently" {
   text = "{decomposed} -> B: x; B --> \"{composed}\""
   expect answered(text) == ["x"] and warnings(text) == []
 }
@@ -22,7 +22,7 @@ expect verdict("participant X as \u{e9}; participant Y as e\u{301}")
 // Columns count what was written.
 expect verdict("e\u{301} B") == "1:4: expected an arrow such as ->, --> or ->>"
 
-test "the limit is on the composed form, whether that's shorter or longer" {
+test "the limit on a name is on its composed form, whether that's shorter or longer" {
   (written, name) = each(
     ("e\u{301}".repeat(200), "\u{e9}".repeat(200)),
     ("\u{3b1}\u{313}\u{300}\u{345}".repeat(200), "\u{1f82}".repeat(200)),

@@ -8,7 +8,7 @@ import ./scripts
 
 const leaves_par = "a break or a stop can't leave a par, whose other parts would be half done"
 
-test "the words are still names before an arrow" {
+test "the words break and stop are names before an arrow" {
   diagram = sketch("break ->> Stop: x; stop ->> break")
   expect diagram.messages().map(message => message.kind) == [:signal, :signal]
   expect diagram.participants.keys() == ["break", "Stop", "stop"] and diagram.warnings == []
@@ -58,7 +58,7 @@ fn request(exit: Str) -> Text {
   "Client -> Server: get; activate Server; {exit}; end; Server --> Client: 200; deactivate Server"
 }
 
-test "a request that's turned away is answered once on each way" {
+test "a request that a break or a stop turns away is answered once on each way" {
   text = request("{each("break", "STOP")} no token; Server --> Client: 401; deactivate Server")
   expect warnings(text) == [] and numbers(text) == "1 2.1 3"
   expect pairs(text) == ["4 closes 1", "5 closes 2", "7 closes 1", "8 closes 2"]
@@ -72,7 +72,7 @@ test "what's open when the conversation ends early is reported, and so is its ex
   ]
 }
 
-test "a retry that succeeds leaves its loop" {
+test "a retry that succeeds leaves its loop by a break" {
   text = "create W; loop; C -> W; break ok; W --> C; destroy W; end; W --> C; end"
   expect warnings(text) == [] and numbers(text) == "1.1 1.2.1 1.3"
   expect pairs(text) == ["5 closes 3", "8 closes 3"]
@@ -100,7 +100,7 @@ test "a break leaves through the blocks between it and its loop" {
   ]
 }
 
-test "a way leaves by the first end that it gets to" {
+test "a way leaves by the first end of a break or a stop that it gets to" {
   expect warnings("loop; stop; A -> B; break; end; B --> A; end; end") == [
     "1:1: the ways through this block leave different calls from A to B open",
     "3:1: this call from A to B may never be answered",

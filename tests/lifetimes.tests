@@ -59,7 +59,7 @@ test "a create that a way skips doesn't count on that way" {
     == ["7:1: B may have been destroyed"]
 }
 
-test "an outer loop leads back to a loop that was left" {
+test "a destroy in a break flags its own loop if an outer loop leads back there" {
   expect warnings("loop; loop; A ->> B; break; destroy B; end; end; end")
     == ["3:1: B may have been destroyed", "5:1: B may have been destroyed"]
 }
@@ -82,7 +82,7 @@ test "a destroy that can't lead to the first create doesn't hide a use before it
   expect warnings("alt; destroy B; else; create B; end") == too_early([2])
 }
 
-test "a destroy that can lead there means that the participant exists from the start" {
+test "a participant exists from the start if a destroy can lead to its first create" {
   expect warnings("A ->> B; loop; break; destroy B; end; end; create B")
     == ["7:1: B may already exist"]
 
@@ -90,7 +90,7 @@ test "a destroy that can lead there means that the participant exists from the s
   expect warnings("A ->> B; stop; destroy B; create B; end; A ->> B") == []
 }
 
-test "a later round or a parallel part can lead there, but only from a destroy that's above" {
+test "a later round or a parallel part can lead to the first create, but only from above it" {
   expect warnings("A ->> B; loop; alt; destroy B; else; create B; end; end")
     == ["4:1: B may have been destroyed", "6:1: B may already exist"]
 
@@ -99,7 +99,7 @@ test "a later round or a parallel part can lead there, but only from a destroy t
     == too_early([3]) + ["3:1: B may have been destroyed"]
 }
 
-test "the way there may go through another create" {
+test "the way from a destroy to the first create may go through another create" {
   expect warnings("loop; alt; destroy B; else; create B; end; create B; end")
     == ["5:1: B may already exist", "7:1: B may already exist"]
 }

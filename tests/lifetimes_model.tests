@@ -71,7 +71,7 @@ test "the warnings about lifetimes are the faults of the runs, once each" {
   for seed in 0..3000 { expect_agreement(scripts.draw(seed, 1 + seed % 10, acts)) }
 }
 
-test "the same holds when ways leave early" {
+test "the warnings about lifetimes are the faults of runs that may leave early" {
   set_time_limit(120s)
   acts: List<scripts.Act> = [:create, :destroy, :signal]
   for seed in 0..3000 {
@@ -81,7 +81,7 @@ test "the same holds when ways leave early" {
 }
 
 // A free drawing seldom has several blocks between a destroy and the first create.
-test "and when creates are rare" {
+test "the warnings about lifetimes are the faults of runs that have few creates" {
   set_time_limit(120s)
   acts: List<scripts.Act> = [:signal, :signal, :destroy, :destroy, :create]
   shape = each(scripts.Shape.alt, scripts.Shape.loop, scripts.Shape.par, scripts.Shape.stop)

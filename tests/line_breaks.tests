@@ -23,7 +23,7 @@ test "a pasted line break is refused, and doesn't swallow the step after it" {
 
 expect verdict("# why\u{c}destroy B") == refused("1:6", "U+000C")
 
-test "the first one comes ahead of any other mistake in its line, and of bad nesting" {
+test "a line's first unclear line break comes ahead of its other mistakes, and of bad nesting" {
   expect verdict("A B\u{2029}C") == refused("1:4", "U+2029")
   expect verdict("end; opt x\u{85}y") == refused("2:6", "U+0085")
   expect verdict("\u{c} é \u{2028}\u{b}-> B") == refused("1:5", "U+2028")
@@ -31,7 +31,7 @@ test "the first one comes ahead of any other mistake in its line, and of bad nes
 
 expect verdict("A B; A ->> B: x\u{c}y") == "1:3: expected an arrow such as ->, --> or ->>"
 
-test "at either end of a line, they're spaces" {
+test "an unclear line break at either end of a line is a space" {
   text = "\u{c}; A ->> B: hi\u{2028}; \u{2029}A ->> B"
   expect sketch(text).messages().map(message => "{message.at} {message.kind} {message.text}")
     == ["2:1 signal hi", "3:2 signal "]
@@ -75,7 +75,7 @@ const scraps: List<Text> = [
   "\u{2003}",
 ] + line_breaks.map(((line_break, _)) => line_break)
 
-test "a line is refused at the first one that's inside it, and any other is just a space" {
+test "a line is refused at the first unclear line break inside it, and any other is a space" {
   for seed in 0..5000 {
     var rng = random.new(seed)
     line = List.filled_by(1 + seed % 7, _ => scraps[rng.below(scraps.size)]).join("")

@@ -8,7 +8,7 @@ test "a name may have 200 characters, without its quotes or the spaces inside th
   expect only_message("A ->> " + each(name, "\"  {name}  \"")).receiver == name
 }
 
-test "a longer one is refused where it starts" {
+test "a name of more than 200 characters is refused where it starts" {
   name = "é".repeat(201)
   expect verdict("A ->> " + each(name, "\"{name}\"", "\"  {name}  \"")) == "1:7: {too_long}"
 }
@@ -25,7 +25,7 @@ test "a long name is a line that can't be read, so it comes before a clash or ba
   expect verdict(text + each("", "\nA ->")) == "4:8: {too_long}"
 }
 
-test "labels and texts have no limit" {
+test "labels and texts have no limit on their length" {
   long = "x".repeat(5000)
   [:block(block)] = sketch("opt {long}; A ->> B: {long}; note over A: {long}; end").steps
     else panic("expected a block")
@@ -50,7 +50,7 @@ const lines_with_names: List<Text> = [
   "destroy @",
 ]
 
-test "the limit is the same for any name in any line, and counts characters" {
+test "any name in any line may have 200 characters and no more, whatever their bytes" {
   line = each(lines_with_names)
   quote = each("", "\"")
   letter = each("x", "客", "𝒜", "\u{301}")

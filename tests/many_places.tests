@@ -26,12 +26,12 @@ test "a text may list 10,000,000 extra places" {
     == ["1:1: the ways through this block leave different calls from A to B open"]
 }
 
-test "the reply that lists more is refused" {
+test "the reply that takes the extra places past 10,000,000 is refused" {
   set_time_limit(120s)
   expect verdict(with_replies(10_001)) == "22005:1: {too_many}"
 }
 
-test "deactivations add to the same sum, and any other mistake comes first" {
+test "deactivations count toward the limit on places, and any other mistake comes first" {
   set_time_limit(120s)
   text = with_replies(10_000) + "alt\nactivate C\nelse\nactivate C\nend\ndeactivate C\n"
   expect verdict(text) == "22010:1: {too_many}"

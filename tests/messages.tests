@@ -23,7 +23,7 @@ test "a name is a word in any script, or anything in quotes" {
     is Message { sender: "Web: a -> b", receiver: "B", .. }
 }
 
-test "the text runs to the end of the line, and may be left out" {
+test "a message's text runs to the end of the line, and may be left out" {
   expect only_message(`A -> B: x: "y -> z # 1`).text == `x: "y -> z # 1`
   expect only_message(each("A -> B", "A -> B:")).text == ""
 }
@@ -45,7 +45,7 @@ expect verdict(`A -> "B: hi`) == "1:6: this quote isn't closed"
 // An arrow from another notation mustn't be read as a message to someone called "-B".
 expect verdict(each("A->>-B", "A<<--B")) == "1:5: expected a participant's name"
 
-test "only a message's own place finds it" {
+test "message_at only finds a message at its own place" {
   diagram = sketch("; note over A; alt; else; A -> B: x; end")
   expect diagram.message_at(Location { line: 5, column: 1 })?.text == "x"
   expect diagram.message_at(Location { line: 5, column: 2 }) is none

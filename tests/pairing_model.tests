@@ -276,7 +276,7 @@ test "pairs and warnings are those of the ways through a diagram" {
 }
 
 // A free drawing seldom has calls open before a par, choices inside it and replies after it.
-test "the same holds around a par" {
+test "pairs and warnings are those of the ways through a par that has calls open before it" {
   set_time_limit(120s)
   acts: List<scripts.Act> = each([:call, :reply], [:activate, :activate, :deactivate, :destroy])
   for seed in 0..2000 {
@@ -284,7 +284,7 @@ test "the same holds around a par" {
   }
 }
 
-test "the same holds when ways leave early" {
+test "pairs and warnings are those of the ways through a diagram with breaks and stops" {
   set_time_limit(120s)
   acts: List<scripts.Act> =
     each([:call, :reply], [:call, :reply, :activate, :activate, :deactivate, :destroy])
@@ -293,7 +293,7 @@ test "the same holds when ways leave early" {
   }
 }
 
-test "and when they leave a loop, in a par or not, that has calls open before it" {
+test "pairs and warnings are those of the ways that leave a loop with calls open before it" {
   set_time_limit(120s)
   shape = each(scripts.Shape.loop, scripts.Shape.par)
   acts: List<scripts.Act> = each([:call, :reply], [:activate, :activate, :deactivate, :destroy])

@@ -97,7 +97,7 @@ test "calls keep their order through pars that are nested deeply enough to be co
     == ["x or y"] + List.filled_by(30, level => "{level}") + ["first"]
 }
 
-test "what a break leaves open is kept through such pars, inside them or above them" {
+test "what a break leaves open is kept when pars around it or below it are compacted" {
   var text = "loop; break; A -> B: x; end; end; "
   for level in 0..30 { text = "par; A -> B: {level}; and; {text}end; " }
   expect answered("loop; break; A -> B: early; end; {text}end; B --> A") == ["early or 0 or x"]

@@ -25,7 +25,7 @@ test "a create gets one warning, however many calls are open" {
     == [still_open(5, "B")]
 }
 
-test "only the ways that lead to a create count" {
+test "a create is only flagged for the calls that are open on a way that leads to it" {
   expect warnings(
     "A -> B; alt; B --> A; destroy B; create B; else; destroy B; create B; B --> A; end"
   ) == [still_open(8, "B")]
@@ -33,12 +33,12 @@ test "only the ways that lead to a create count" {
   expect warnings("A -> B; stop; B --> A; destroy B; create B; end; B --> A") == []
 }
 
-test "a parallel part sees the calls from before its par" {
+test "a create in a parallel part is flagged for a call from before the par" {
   expect warnings("A -> B; par; destroy B; create B; and; C ->> D; end; B --> A")
     == [still_open(4, "B")]
 }
 
-test "the call needn't have been made to a participant that existed" {
+test "a create is flagged for an open call even if no destroy came first" {
   expect warnings("A -> B; create B; B --> A")
     == ["1:1: B may not have been created yet", still_open(2, "B")]
 }

@@ -265,4 +265,6 @@ test "a tree is read back however it's spelled" {
   for seed in 0..1000 { expect_read_back(draw(seed, seed % 25)) }
 }
 
-test "so is a larger one" (seed: Int, size: u8) { expect_read_back(draw(seed, size)) }
+test "a tree of up to 255 steps is read back however it's spelled" (seed: Int, size: u8) {
+  expect_read_back(draw(seed, size))
+}
