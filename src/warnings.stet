@@ -1,6 +1,6 @@
 // What's suspicious in a diagram that still has a clear meaning. Each warning is about something
 // that happens on at least one way through the diagram, and perhaps not on all of them. Only a
-// tangled par (NOTES.md) can lead to a warning that's true of none.
+// tangled par (README.md) can lead to a warning that's true of none.
 import ./tree { Location }
 
 pub data Warning { at: Location, concern: Concern }

@@ -205,7 +205,7 @@ fn has_line(items: [Item], line: Int) -> Bool {
   scripts.actions_in(items).any(action => action.line == line)
 }
 
-// Whether this is the one case in which the package may find more than can happen (NOTES.md): two
+// Whether this is the one case in which the package may find more than can happen (README.md): two
 // parts of a par use the topic, and what one of them opens and leaves open depends on the way.
 fn is_tangled(group: Group, topic: Str) -> Bool {
   users =
