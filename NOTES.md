@@ -1,8 +1,5 @@
 # Notes
 
-## Open questions about the spec
-None.
-
 ## Rules that must always hold
 1. A reply pairs with the most recent unanswered call going the other way on its own branch, and never with a call in another alternative or parallel part of a block that it's in.
 2. Alternatives that leave different calls open are reported.
@@ -18,26 +15,25 @@ None.
 12. In a diagram with no warnings, no reply answers a call if either of its participants was destroyed in between.
 
 ## Other rules
-- Keywords may be in any case, and aren't reserved: a word that an arrow follows is a name, apart from an `else` or an `and` that starts a line. Names whose composed forms differ are different participants, even if they look alike. Spaces just inside a name's quotes are dropped, and a blank name is refused.
+These are the ones that neither SPEC.md nor README.md gives.
+
+### Reading
+- Keywords may be in any case, and aren't reserved: a word that an arrow follows is a name, apart from rule 8.
+- A keyword or an `autonumber`'s value ends where a name would. So `and/or ->> B` begins a part, whose label is `/or ->> B`. `5x` and `2.1` are bad values, which are refused where they start, and `1,000` is the value 1 with something after it, which is refused at the comma.
+- Names whose composed forms differ are different participants, even if they look alike. Spaces just inside a name's quotes are dropped, and a blank name is refused.
 - A declaration holds for the whole text, even above it. Repeating one is harmless, but giving a name or an alias two meanings is refused, and so is declaring a participant again with a different alias, or without the one it had.
 - Only one byte order mark is ignored at the start of a line, or two at the very top. Any other is an ordinary character. A `#` after the start of a line is ordinary text.
-- A refused text gets one error. A line that can't be read comes first, then a clash of names, then a mistake in nesting, then an `autonumber` that goes back, then too many places. An `else` or `and` before an arrow, a name that's too long, an `autonumber` with a missing or bad value, and a line with an unclear line break inside it are lines that can't be read. The long name is refused where it starts, at its opening quote if it has one.
-- A `break` or a `stop` that would leave a `par` is a mistake in nesting, and is refused at its word. If it's also nested too deep, that's the mistake that's given.
-- The limits on names and on places are enough. There's no limit on warnings, or on the work of pairing.
-- Numbers follow the nesting of blocks, and not of calls, which can differ from one way to the next.
-- An `autonumber` *goes back* if the message or block that takes its value would have no higher a number than the one before it on that branch. The first that does is refused, at its word. A block's number counts too, even if the block has no message in it. An `autonumber` whose value nothing takes never goes back.
-- An `autonumber`'s value is a word, and ends where a name would. So `5x` and `2.1` are bad values, which are refused where they start, and `1,000` is the value 1 with something after it, which is refused at the comma.
-- A reply lists one call for each way that leads to it: the most recent that's open on that way.
+
+### Which error is given
+A refused text gets one error, of the first of these kinds that it has:
+- A line can't be read. That includes an `else` or `and` before an arrow, an `autonumber` with a missing or bad value, an unclear line break, and a name that's too long. The long name is refused where it starts, at its opening quote if it has one.
+- Two names clash.
+- There's a mistake in nesting. That includes a `break` or a `stop` that would leave a `par`, which is refused at its word. If it's also nested too deep, that's the mistake that's given.
+- An `autonumber` goes back, so that the message or block that takes its value would have no higher a number than the one before it on that branch. A block counts even if it has no message in it. The first that goes back is refused, at its word.
+- Too many places are listed.
+
+### Calls and lifetimes
 - A call to oneself needs a reply like any other. `A ->> A` doesn't.
-- A `create` in a `break` or a `stop` can be a participant's first. So it can decide whether that participant exists from the start, even for the ways that skip it. That's the one exception to rule 10.
-- The way from a `destroy` to the first `create` may go through a later `create`, by a loop or a `par`.
-- A destroyed participant may be created again. A message to it isn't flagged if it has been created again on every way there.
-- A `destroy` doesn't flag a message in another alternative of the same `alt`, unless an earlier round of a loop leads there. It does flag those after the block, and in any other part of a `par`.
-- A `destroy` in a `break` flags what follows the loop. It doesn't flag the rest of the loop, or later rounds, unless an outer loop leads back there. A `create` that a way skips doesn't count on that way.
-- `destroy` ends the activations that its branch can see, but leaves calls open. A note may be about a participant that doesn't exist.
-- A `create` is flagged for the calls that a reply in its place could see. So in a `par`, those are its own part's, and the earlier calls that the parts above it haven't answered. It's flagged whether or not a `destroy` came first.
-- The parts of a `par` answer earlier calls in written order, so a second reply to the same call is unmatched. The calls that they leave open count as made in written order.
-- A loop is paired as if it ran once or not at all, and that round may end early. So a reply in it doesn't list the calls of earlier rounds. If a second round could pair differently, the loop is reported as uneven.
-- An `alt` or an `opt` is uneven only if the ways that get to its own `end` differ. A loop also compares the ways that leave it by a `break`. A `break` or a `stop` is never uneven itself.
-- What's open when the conversation ends early is warned of as it would be at the bottom of the text, and only once. The block that ends it gets one warning too, if anything is open on a way that leaves by its own `end`.
-- A `par` is *tangled* for a caller and callee if two of its parts use them, and one part leaves different calls of its own open on different ways. What follows that `par` may then get extra pairs and warnings for those two, as may the blocks around it, an earlier call may be flagged as unanswered, a later `create` of either may be flagged as having a call open, and a `break` or a `stop` that ends the conversation after it may be flagged as leaving something open. None are missed. The same goes for parts that activate, deactivate or destroy the same participant.
+- A participant's first `create` is the topmost, even if it's in a `break` or a `stop`. So it can decide whether that participant exists from the start, even for the ways that skip it, which is the one exception to rule 10. The way from a `destroy` to it may go through a later `create`, by a loop or a `par`.
+- A `destroy` ends the activations that its branch can see, but leaves calls open. A `create` is flagged for the calls that a reply in its place could see, whether or not a `destroy` came first. So in a `par`, those are its own part's, and the earlier calls that the parts above it haven't answered.
+- A note may be about a participant that doesn't exist.
