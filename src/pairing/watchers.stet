@@ -22,13 +22,17 @@ inline fn Watchers.mark_stale(edit self, channel: Channel) {
 
 fn Watchers.mark_all_stale(edit self, changes: Changes) {
   spec start = old self
-  claim @only_gained_stale(start) and every each: Channel {
-    if changes.has(each) { @is_stale(each) }
+  claim @only_marks_differ(start) and every each: Channel {
+    if changes.has(each) { @is_stale(each) } else { @has_same_marks(start, each) }
   }
 
   for channel, _ in changes {
-    invariant @only_gained_stale(start) and every each: Channel {
-      if changes.has(each) and not _rest.has(each) { @is_stale(each) }
+    invariant @only_marks_differ(start) and every each: Channel {
+      if changes.has(each) and not _rest.has(each) {
+        @is_stale(each)
+      } else {
+        @has_same_marks(start, each)
+      }
     }
 
     @mark_stale(channel)
@@ -76,21 +80,21 @@ spec fn Stale.covers(self, channel: Channel) -> Bool {
   channels.has(channel)
 }
 
-spec fn Stale.includes(self, earlier: Stale) -> Bool {
-  (@channels is none) == (earlier.channels is none) and every each: Channel {
-    if earlier.covers(each) { @covers(each) }
-  }
-}
-
 spec fn Watchers.is_stale(self, channel: Channel) -> Bool {
   @breaks.stale.covers(channel) and @stops.stale.covers(channel) and @parties.stale.covers(channel)
 }
 
-spec fn Watchers.only_gained_stale(self, earlier: Watchers) -> Bool {
+spec fn Watchers.has_same_marks(self, earlier: Watchers, channel: Channel) -> Bool {
+  @breaks.stale.covers(channel) == earlier.breaks.stale.covers(channel)
+    and @stops.stale.covers(channel) == earlier.stops.stale.covers(channel)
+    and @parties.stale.covers(channel) == earlier.parties.stale.covers(channel)
+}
+
+spec fn Watchers.only_marks_differ(self, earlier: Watchers) -> Bool {
   identical(@breaks, Exits { ..earlier.breaks, stale: @breaks.stale })
     and identical(@stops, Exits { ..earlier.stops, stale: @stops.stale })
     and identical(@parties, Parties { ..earlier.parties, stale: @parties.stale })
-    and @breaks.stale.includes(earlier.breaks.stale)
-    and @stops.stale.includes(earlier.stops.stale)
-    and @parties.stale.includes(earlier.parties.stale)
+    and (@breaks.stale.channels is none) == (earlier.breaks.stale.channels is none)
+    and (@stops.stale.channels is none) == (earlier.stops.stale.channels is none)
+    and (@parties.stale.channels is none) == (earlier.parties.stale.channels is none)
 }
