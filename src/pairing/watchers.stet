@@ -26,17 +26,7 @@ fn Watchers.mark_all_stale(edit self, changes: Changes) {
     if changes.has(each) { @is_stale(each) } else { @has_same_marks(start, each) }
   }
 
-  for channel, _ in changes {
-    invariant @only_marks_differ(start) and every each: Channel {
-      if changes.has(each) and not _rest.has(each) {
-        @is_stale(each)
-      } else {
-        @has_same_marks(start, each)
-      }
-    }
-
-    @mark_stale(channel)
-  }
+  for channel, _ in changes { @mark_stale(channel) }
 }
 
 // The channels that may have changed since one watcher last looked. None are kept before its first
